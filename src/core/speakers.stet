@@ -1,0 +1,38 @@
+// The people who speak in a series, and what a label may call them.
+import ./palette { Color }
+import ./script { Position, SpeakerId }
+
+pub data Speaker {
+  // What labels say while the name is unknown or hidden, such as "Masked voice".
+  alias: Text,
+  name: Text? = none,
+  // When viewers learn the name. With no mark, they know it from the start.
+  revealed_at: Position? = none,
+  color: Color,
+  is_pinned: Bool = false,
+}
+
+pub type Cast = Map<SpeakerId, Speaker>
+
+pub fn Speaker.is_hidden_at(self, position: Position) -> Bool {
+  @revealed_at is some(mark) and position.is_before(mark)
+}
+
+pub fn Speaker.label_at(self, position: Position) -> Text {
+  if @name is some(name) and not @is_hidden_at(position) { name } else { @alias }
+}
+
+pub spec fn goes_by(speaker: Speaker, label: Text) -> Bool {
+  speaker.alias == label or speaker.name == some(label)
+}
+
+// No name or alias belongs to two speakers.
+pub spec fn has_distinct_labels(cast: Cast) -> Bool {
+  every a, one in cast {
+    every b, other in cast {
+      if a != b {
+        not goes_by(other, one.alias) and if one.name is some(name) { not goes_by(other, name) }
+      }
+    }
+  }
+}
