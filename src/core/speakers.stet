@@ -18,11 +18,15 @@ pub fn Speaker.is_hidden_at(self, position: Position) -> Bool {
   @revealed_at is some(mark) and position.is_before(mark)
 }
 
+pub fn Speaker.is_revealed_before(self, position: Position) -> Bool {
+  if @revealed_at is some(mark) { mark.is_before(position) } else { true }
+}
+
 pub fn Speaker.label_at(self, position: Position) -> Text {
   if @name is some(name) and not @is_hidden_at(position) { name } else { @alias }
 }
 
-pub spec fn goes_by(speaker: Speaker, label: Text) -> Bool {
+spec fn goes_by(speaker: Speaker, label: Text) -> Bool {
   speaker.alias == label or speaker.name == some(label)
 }
 

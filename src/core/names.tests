@@ -1,0 +1,42 @@
+import ./script { EpisodeNumber, Position }
+
+fn voice(alias: Str) -> Speaker { Speaker { alias, color: :white } }
+fn known(alias: Str, name: Str) -> Speaker { Speaker { alias, name, color: :white } }
+
+fn hidden(alias: Str, name: Str, episode: EpisodeNumber) -> Speaker {
+  Speaker { alias, name, revealed_at: Position { episode, at_ms: 0 }, color: :white }
+}
+
+fn check_pair(one: Speaker, other: Speaker) { check(Map.of_pairs([(1, one), (2, other)])) }
+
+test "two speakers can't have labels that read the same" {
+  label = each("Man 1", "MAN 1", " man  #1 ", "Ｍan 1", "Ma\u{200d}n 1")
+  expect check_pair(voice("Man 1"), voice(label)) fails :same_label(1, 2)
+  expect check_pair(voice("Man 1"), known("Waiter", label)) fails :same_label(1, 2)
+  expect check_pair(known("Cook", "Man 1"), known("Waiter", label)) fails :same_label(1, 2)
+  check_pair(voice("Man 11"), voice(label))
+}
+
+test "no alias has a hidden name in it" {
+  ann = hidden("Masked voice", "Ann", 5)
+  expect check_pair(ann, voice("ANN's mother")) fails :spoiler(2, 1)
+  expect check_pair(hidden("Ann?", "Ann", 5), voice("Waiter")) fails :spoiler(1, 1)
+  expect check_pair(hidden("声", "田中", 5), voice("田中の母")) fails :spoiler(2, 1)
+  check_pair(ann, voice("Announcer"))
+  check_pair(known("Woman", "Ann"), voice("Ann's mother"))
+}
+
+test "a name may have a hidden name in it only if it's revealed no sooner" {
+  ann = hidden("Masked voice", "Ann", 5)
+  expect check_pair(ann, known("Child", "Ann Junior")) fails :spoiler(2, 1)
+  expect check_pair(ann, hidden("Child", "Ann Junior", 4)) fails :spoiler(2, 1)
+  check_pair(ann, hidden("Child", "Ann Junior", 5))
+}
+
+test "a label is one short line that says something" {
+  for text in ["", " ", "???", "\u{200b}", "\u{3164}", "Ann\nBo", "Ann\u{202e}", "a".repeat(61)] {
+    expect not is_label(text)
+  }
+
+  for text in ["Zoë", "007", "田中", "a".repeat(60)] { expect is_label(text) }
+}
