@@ -31,3 +31,16 @@ pub data Line is Row {
 pub fn Line.position(self) -> Position { Position { episode: @episode, at_ms: @start_ms } }
 
 pub spec fn in_one_scene(a: Line, b: Line) -> Bool { a.episode == b.episode and a.scene == b.scene }
+
+// How much dialogue each speaker has, as a number of captions.
+pub type Dialogue { counts: Map<SpeakerId, Int> }
+
+pub fn Dialogue.in_lines(lines: [Line]) -> Dialogue {
+  claim every id: SpeakerId { result.of(id) == lines.count(line => line.speaker == id) }
+
+  var counts = Map<SpeakerId, Int>()
+  for line in lines { counts.increment(line.speaker) }
+  Dialogue { counts }
+}
+
+pub fn Dialogue.of(self, id: SpeakerId) -> Int { @counts.get(id) else 0 }

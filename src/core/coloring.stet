@@ -1,0 +1,121 @@
+// Choosing colors, so that speakers who share a scene have different ones wherever they can.
+import ./meetings { Meetings, share_a_scene }
+import ./palette { Color, Palette }
+import ./script { Dialogue, Line, SpeakerId }
+import ./speakers { Cast, Speaker }
+
+// Recolors speakers who share a color with a scene partner, one at a time, starting with whoever
+// has the least dialogue. Each gets the first color of the palette that no partner has. Anyone for
+// whom there's none keeps their color, and so gets a label.
+pub fn repair(edit cast: Cast, palette: [Color], lines: [Line]) {
+  claim terminates
+  claim only_unpinned_colors_differ(old cast, cast)
+
+  // Nobody is recolored without need, and whoever is gets a color that's theirs in all their
+  // scenes.
+  claim every id, speaker in cast {
+    if not wears(old cast, id, speaker.color) {
+      palette.has(speaker.color)
+        and not is_worn_near(cast, lines, id, speaker.color)
+        and is_worn_near(old cast, lines, id, (old cast)[id].color)
+    }
+  }
+
+  // Whoever still shares a color is pinned, or has run out of colors.
+  claim every id, speaker in cast {
+    if is_worn_near(cast, lines, id, speaker.color) and not speaker.is_pinned {
+      every color in palette { is_worn_near(cast, lines, id, color) }
+    }
+  }
+
+  (meetings, dialogue) = (Meetings.of(lines), Dialogue.in_lines(lines))
+  var waiting = cast.keys().filter(id => {
+    not cast[id].is_pinned and is_taken(cast, meetings, id, cast[id].color)
+  })
+
+  // Everyone is considered again after each move, since it may have freed a color for them.
+  while next_move(cast, palette, meetings, dialogue, waiting) is some(move) {
+    invariant only_unpinned_colors_differ(old cast, cast)
+    invariant every id in waiting {
+      cast.get(id) is some(speaker)
+        and not speaker.is_pinned
+        and wears(old cast, id, speaker.color)
+        and is_worn_near(old cast, lines, id, speaker.color)
+    }
+
+    invariant every id, speaker in cast {
+      if not waiting.has(id) and not speaker.is_pinned {
+        not is_worn_near(cast, lines, id, speaker.color)
+      }
+    }
+
+    invariant every id, speaker in cast {
+      if not wears(old cast, id, speaker.color) {
+        palette.has(speaker.color) and is_worn_near(old cast, lines, id, (old cast)[id].color)
+      }
+    }
+
+    decreases waiting.size
+
+    cast[move.speaker].color = move.color
+    waiting.retain(id => id != move.speaker)
+  }
+}
+
+pub spec fn only_unpinned_colors_differ(before: Cast, after: Cast) -> Bool {
+  (every id, _ in after { before.has(id) }) and every id, was in before {
+    after.get(id) is some(now)
+      and now == if was.is_pinned { was } else { Speaker { ..was, color: now.color } }
+  }
+}
+
+// Someone who shares a scene with `id` has this color.
+pub spec fn is_worn_near(cast: Cast, lines: [Line], id: SpeakerId, color: Color) -> Bool {
+  any other, speaker in cast { speaker.color == color and share_a_scene(lines, id, other) }
+}
+
+fn wears(cast: Cast, id: SpeakerId, color: Color) -> Bool {
+  cast.get(id) is some(speaker) and speaker.color == color
+}
+
+fn is_taken(cast: Cast, meetings: Meetings, id: SpeakerId, color: Color) -> Bool {
+  claim result == any other, speaker in cast { speaker.color == color and meetings.has(id, other) }
+
+  meetings.partners_of(id).any(other => wears(cast, other, color))
+}
+
+// Returns the color to move to, or none if the speaker doesn't have to move or can't.
+fn better_color(cast: Cast, palette: [Color], meetings: Meetings, id: SpeakerId) -> Color? {
+  if not is_taken(cast, meetings, id, (try cast.get(id)).color) { return none }
+  palette.first_where(color => not is_taken(cast, meetings, id, color))
+}
+
+data Move { speaker: SpeakerId, color: Color }
+
+// Of those who have a better color, picks the one with the least dialogue. In a tie, that's the
+// one who was added last.
+fn next_move(
+  cast: Cast,
+  palette: [Color],
+  meetings: Meetings,
+  dialogue: Dialogue,
+  waiting: [SpeakerId],
+) -> Move? {
+  claim every id in waiting {
+    if better_color(cast, palette, meetings, id) is not none {
+      result is some(move) and dialogue.of(move.speaker) <= dialogue.of(id)
+    }
+  }
+
+  claim if result is some(move) {
+    waiting.has(move.speaker)
+      and better_color(cast, palette, meetings, move.speaker) == some(move.color)
+  }
+
+  moves = waiting.filter_map(id => Move {
+    speaker: id,
+    color: try better_color(cast, palette, meetings, id),
+  })
+
+  moves.min_by(move => (dialogue.of(move.speaker), ~move.speaker))
+}

@@ -1,0 +1,64 @@
+// Speakers are numbered from 1, in the order of `colors`.
+fn cast_of(colors: [Color], pinned: [SpeakerId] = []) -> Cast {
+  var cast = Cast()
+  for at, color in colors {
+    cast[at + 1] = Speaker { alias: "Voice {at + 1}", color, is_pinned: pinned.has(at + 1) }
+  }
+
+  cast
+}
+
+// Each scene is written as who speaks, with a digit for each caption.
+fn lines_of(scenes: [Str]) -> List<Line> {
+  var lines = List<Line>()
+  for at, scene in scenes {
+    for digit in scene.bytes {
+      lines.push(Line {
+        id: lines.size,
+        episode: 1,
+        scene: at + 1,
+        start_ms: 0,
+        speaker: Int(digit - '0'),
+      })
+    }
+  }
+
+  lines
+}
+
+fn repaired(take cast: Cast, palette: [Color], scenes: [Str]) -> List<Color> {
+  repair(edit cast, palette, lines_of(scenes))
+  cast.map((_, speaker) => speaker.color)
+}
+
+const two: List<Color> = [:white, :yellow]
+
+test "whoever has the least dialogue in the whole series is recolored" {
+  expect repaired(cast_of([:white, :white]), two, ["122"]) == [:yellow, :white]
+  expect repaired(cast_of([:white, :white]), two, ["122", "11"]) == [:white, :yellow]
+}
+
+test "in a tie, the newer speaker is recolored" {
+  expect repaired(cast_of([:white, :white]), two, ["12"]) == [:white, :yellow]
+}
+
+test "a pinned speaker stays, however little they say" {
+  expect repaired(cast_of([:white, :white], pinned: [1]), two, ["122"]) == [:white, :yellow]
+  expect repaired(cast_of([:white, :white], pinned: [1, 2]), two, ["122"]) == [:white, :white]
+}
+
+test "if the quietest has no free color, the next quietest moves" {
+  expect repaired(cast_of([:white, :white, :yellow]), two, ["1222", "13"])
+    == [:white, :yellow, :yellow]
+}
+
+test "colors stay as they are once they've run out" {
+  expect repaired(cast_of([:white, :white, :yellow]), two, ["123"]) == [:white, :white, :yellow]
+}
+
+// Speaker 1 has no free color until speaker 2 leaves yellow, and then moves ahead of speaker 3.
+test "a color that one move frees goes to the quietest speaker who needs it" {
+  cast = cast_of([:white, :yellow, :white, :yellow, :cyan], pinned: [4, 5])
+  expect repaired(cast, [:white, :yellow, :cyan], ["133333", "12", "15", "2224"])
+    == [:yellow, :cyan, :white, :yellow, :cyan]
+}
