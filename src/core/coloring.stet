@@ -62,6 +62,29 @@ pub fn repair(edit cast: Cast, palette: [Color], lines: [Line]) {
   }
 }
 
+// Gives speakers who are new to the series their first colors. Here those with the most dialogue
+// choose first, or else minor parts could use up the palette and leave two leads sharing a color.
+pub fn color_newcomers(edit cast: Cast, palette: Palette, lines: [Line], newcomers: [SpeakerId]) {
+  claim only_unpinned_colors_differ(old cast, cast)
+
+  (meetings, dialogue) = (Meetings.of(lines), Dialogue.in_lines(lines))
+  var uncolored = Set.of(newcomers.filter(id => not cast[id].is_pinned))
+  for id in newcomers.sorted_by(id => (-dialogue.of(id), id)) {
+    invariant only_unpinned_colors_differ(old cast, cast)
+
+    if cast[id].is_pinned { continue }
+    partners = meetings.partners_of(id).filter(other => not uncolored.has(other))
+
+    // A free color scores 0. If there's none, they share with those who say the least.
+    best = palette.min_by(color => {
+      partners.filter(other => wears(cast, other, color)).sum(other => dialogue.of(other))
+    })
+
+    cast[id].color = best else panic("a palette is never empty")
+    _ = uncolored.swap_remove(id)
+  }
+}
+
 pub spec fn only_unpinned_colors_differ(before: Cast, after: Cast) -> Bool {
   (every id, _ in after { before.has(id) }) and every id, was in before {
     after.get(id) is some(now)

@@ -62,3 +62,18 @@ test "a color that one move frees goes to the quietest speaker who needs it" {
   expect repaired(cast, [:white, :yellow, :cyan], ["133333", "12", "15", "2224"])
     == [:yellow, :cyan, :white, :yellow, :cyan]
 }
+
+fn first_colors(take cast: Cast, scenes: [Str], newcomers: [SpeakerId]) -> List<Color> {
+  color_newcomers(edit cast, [:white, :yellow], lines_of(scenes), newcomers)
+  cast.map((_, speaker) => speaker.color)
+}
+
+test "newcomers with the most dialogue choose first, and the rest share with the quietest" {
+  expect first_colors(cast_of([:white, :white, :white]), ["122333"], [1, 2, 3])
+    == [:yellow, :yellow, :white]
+}
+
+test "a newcomer works around those who are known or pinned" {
+  expect first_colors(cast_of([:white, :white]), ["122"], [2]) == [:white, :yellow]
+  expect first_colors(cast_of([:white, :white], pinned: [1]), ["122"], [1, 2]) == [:white, :yellow]
+}
