@@ -7,4 +7,7 @@ limits src/main.stet
 
   // One file says which rows a statement can reach. Plain SQL can reach any (stet doc POSTGRES).
   only src/access may use server/tables
+
+  // The store is what locks a series before it changes these rows.
+  only src/store may use src/access.speakers_of
   nobody may use db.unchecked

@@ -6,6 +6,7 @@ import sql { Row }
 import server/auth
 import server/http { SignedIn, Staff }
 import server/tables
+import server/verbs
 
 // ## Callers
 
@@ -13,6 +14,11 @@ import server/tables
 pub type Role = captioner | editor | staff
 pub Role is Json
 pub Role is Row
+
+// An editor, or staff.
+pub type Editor = verbs.HasRole<Text, editor_rank>
+const editor_rank = 1
+expect Int(Role.editor) == editor_rank
 
 // The first migration adds this account, which is staff.
 const admin_id: Str = "1"
@@ -48,10 +54,17 @@ Accounts is tables.OfMember {
 pub type SeriesTable {}
 SeriesTable is tables.Shared { name = "series" }
 
+pub type Speakers {}
+Speakers is tables.Shared { name = "speaker" }
+
 pub fn accounts_for_staff(staff: Staff<Text>) -> sql.Writable<Accounts, sql.Everyone> {
   Accounts.whole().for_staff(staff)
 }
 
 pub fn all_series(_: SignedIn<Text>) -> sql.Writable<SeriesTable, sql.Everyone> {
   SeriesTable.rows()
+}
+
+pub fn speakers_of(series_id: Int) -> sql.Writable<Speakers, sql.Everyone> {
+  Speakers.rows().restrict_to("series_id = {series_id}")
 }

@@ -33,5 +33,22 @@ pub Migrations is db.Schema {
           revision bigint not null default 0)
         """,
     ),
+    db.step(
+      "create_speaker",
+      """
+        alter table series add column next_speaker bigint not null default 1;
+        create table speaker (
+          series_id bigint not null references series,
+          id bigint not null,
+          alias text not null,
+          name text,
+          reveal_episode integer,
+          reveal_ms integer,
+          color text not null,
+          is_pinned boolean not null,
+          primary key (series_id, id),
+          check ((reveal_episode is null) = (reveal_ms is null)))
+        """,
+    ),
   ]
 }

@@ -12,10 +12,12 @@ import ./access { Role }
 import ./routes/accounts
 import ./database
 import ./routes/series_routes
+import ./routes/speaker_routes
 
 fn add_routes(edit router: http.Router<Text>) {
   accounts.add_routes(edit router)
   series_routes.add_routes(edit router)
+  speaker_routes.add_routes(edit router)
   router.health("/healthz", () => true)
 }
 

@@ -14,7 +14,11 @@ pub data Speaker {
 
 pub type Cast = Map<SpeakerId, Speaker>
 
-pub fn Speaker.is_hidden_at(self, position: Position) -> Bool {
+pub fn Speaker.pinned_color(self) -> Color? {
+  if @is_pinned { @color } else { none }
+}
+
+fn Speaker.is_hidden_at(self, position: Position) -> Bool {
   @revealed_at is some(mark) and position.is_before(mark)
 }
 

@@ -1,0 +1,84 @@
+// A whole series, and each way in which it can change. A change returns a new series whose labels
+// have been checked and whose colors have been repaired.
+import json { Json }
+import ./coloring { only_unpinned_colors_differ }
+import ./names { Label }
+import ./palette { Color, Palette }
+import ./script { Line, Position, SpeakerId }
+import ./speakers { Cast, Speaker, has_distinct_labels }
+
+pub const max_speakers = 2_000
+
+pub data Series {
+  palette: Palette,
+  cast: Cast = Cast(),
+  lines: List<Line> = [],  // in the order in which they're shown
+  next_speaker: SpeakerId = 1,
+}
+
+pub type Refusal = no_speaker(SpeakerId) | not_in_palette | too_many_speakers
+
+// Who a speaker is.
+pub data Identity is Json { alias: Label, name: Label? = none, revealed_at: Position? = none }
+
+fn Identity.in_color(self, color: Color) -> Speaker {
+  Speaker { alias: @alias, name: @name, revealed_at: @revealed_at, color }
+}
+
+// Every change ends here.
+fn settled(take series: Series) -> Series {
+  claim if succeeds {
+    has_distinct_labels(result.cast)
+      and only_unpinned_colors_differ((old series).cast, result.cast)
+      and result.lines == (old series).lines
+  }
+
+  coloring.repair(edit series.cast, series.palette, series.lines)
+  names.check(series.cast)
+  series
+}
+
+// If the speaker was pinned, they still are, and to the same color.
+spec fn keeps_pin(before: Speaker, after: Speaker?) -> Bool {
+  if before.is_pinned {
+    after is some(now) and now.is_pinned and now.color == before.color
+  }
+}
+
+fn Series.add(edit self, take speaker: Speaker) {
+  if @cast.size >= max_speakers { fail Refusal.too_many_speakers }
+  if @cast.has(@next_speaker) { panic("a speaker's number is never used twice") }
+  @cast[@next_speaker] = speaker
+  @next_speaker += 1
+}
+
+// The new speaker's number is `next_speaker`. Their color is chosen when they first speak.
+pub fn Series.with_speaker(take self, identity: Identity) -> Series {
+  claim if succeeds {
+    every id, was in (old self).cast { keeps_pin(was, result.cast.get(id)) }
+  }
+
+  @add(identity.in_color(@palette[0]))
+  settled(self)
+}
+
+// A speaker who is unpinned keeps their color until a repair needs to change it.
+pub fn Series.with_edited_speaker(
+  take self,
+  id: SpeakerId,
+  identity: Identity,
+  pin: Color?,
+) -> Series {
+  claim if succeeds {
+    every other, was in (old self).cast { other == id or keeps_pin(was, result.cast.get(other)) }
+  }
+
+  claim if succeeds and pin is some(color) {
+    result.cast[id].is_pinned and result.cast[id].color == color
+  }
+
+  current = @cast.get(id) else fail Refusal.no_speaker(id)
+  if pin is some(color) and not @palette.has(color) { fail Refusal.not_in_palette }
+  @cast[id] = Speaker { ..identity.in_color(pin else current.color), is_pinned: pin is not none }
+  settled(self)
+}

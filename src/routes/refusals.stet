@@ -1,0 +1,34 @@
+// What a client is told when a rule refuses a change.
+import error
+import /src/core/names { Problem }
+import /src/core/series { Refusal, Series, max_speakers }
+
+// Runs `change`, and turns a refusal into an error with a status and a code.
+pub fn explained(change: fn() -> Series fails Refusal | Problem) -> Series {
+  change() catch e {
+    fail match e {
+      Refusal(refusal) => of_series(refusal)
+      Problem(problem) => of_names(problem)
+    }
+  }
+}
+
+fn of_series(refusal: Refusal) -> error.Error {
+  match refusal {
+    :no_speaker(id) => error.conflict("This series has no speaker {id}.", code: "no_speaker")
+    :not_in_palette => error.conflict("That color isn't in the palette.", code: "not_in_palette")
+    :too_many_speakers =>
+      error.conflict("A series can have {max_speakers} speakers.", code: "quota")
+  }
+}
+
+fn of_names(problem: Problem) -> error.Error {
+  match problem {
+    :same_label(one, other) =>
+      error.conflict("Speakers {one} and {other} would have the same label.", code: "same_label")
+    :spoiler(label_of, name_of) => error.conflict(
+      "A label of speaker {label_of} would show the name of speaker {name_of} before its reveal.",
+      code: "spoiler",
+    )
+  }
+}

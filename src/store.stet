@@ -1,0 +1,92 @@
+// Loads a series from its tables, and saves a change to it.
+import error
+import json { Json }
+import sql { Row }
+import server/db { Tx }
+import server/http { SignedIn }
+import ./access
+import ./core/palette { Color, Palette }
+import ./core/script { EpisodeNumber, Milliseconds, Position, SpeakerId }
+import ./core/series { Series }
+import ./core/speakers { Cast, Speaker }
+
+// A series' own row. Its revision goes up with each change to its speakers or captions.
+pub data Head is Row { id: Int, palette: Palette, revision: Int, next_speaker: SpeakerId }
+
+pub fn find(edit tx: Tx, caller: SignedIn<Text>, id: Int) -> Head {
+  error.found(tx.find<Head>(access.all_series(caller), id))
+}
+
+// A series that nobody else can change until this transaction ends.
+pub check Locked { pub head: Head, pub series: Series }
+
+pub fn lock(edit tx: Tx, caller: SignedIn<Text>, id: Int) -> Locked {
+  head = error.found(tx.find_for_update<Head>(access.all_series(caller), id))
+  Locked { series: load(edit tx, head), head }
+}
+
+pub fn load(edit tx: Tx, head: Head) -> Series {
+  Series { palette: head.palette, cast: load_cast(edit tx, head), next_speaker: head.next_speaker }
+}
+
+data SpeakerRow is Row {
+  series_id: Int,
+  id: SpeakerId,
+  alias: Text,
+  name: Text?,
+  reveal_episode: EpisodeNumber?,
+  reveal_ms: Milliseconds?,
+  color: Color,
+  is_pinned: Bool,
+}
+
+fn SpeakerRow.of(series_id: Int, id: SpeakerId, speaker: Speaker) -> SpeakerRow {
+  Speaker { alias, name, revealed_at, color, is_pinned } = speaker
+  (reveal_episode, reveal_ms) = (revealed_at?.episode, revealed_at?.at_ms)
+  SpeakerRow { series_id, id, alias, name, reveal_episode, reveal_ms, color, is_pinned }
+}
+
+fn SpeakerRow.speaker(self) -> Speaker {
+  revealed_at = @reveal_episode.map(episode => {
+    Position { episode, at_ms: @reveal_ms else panic("the table has both or neither") }
+  })
+
+  Speaker { alias: @alias, name: @name, revealed_at, color: @color, is_pinned: @is_pinned }
+}
+
+pub fn load_cast(edit tx: Tx, head: Head) -> Cast {
+  rows = tx.all<SpeakerRow>("select * from {access.speakers_of(head.id)} order by id")
+  Map.of(rows, row => (row.id, row.speaker()))
+}
+
+pub data Recolored is Json { speaker: SpeakerId, from: Color, to: Color }
+pub data Saved is Json { revision: Int, recolored: List<Recolored> }
+
+pub fn save(edit tx: Tx, caller: SignedIn<Text>, locked: Locked, after: Series) -> Saved {
+  (head, before) = (locked.head, locked.series)
+  changed = after.cast.filter_map((id, speaker) => {
+    if before.cast.get(id) == some(speaker) { none } else { SpeakerRow.of(head.id, id, speaker) }
+  })
+
+  _ = tx.insert_all(access.speakers_of(head.id), changed, """
+    (series_id, id) do update set alias = excluded.alias, name = excluded.name,
+      reveal_episode = excluded.reveal_episode, reveal_ms = excluded.reveal_ms,
+      color = excluded.color, is_pinned = excluded.is_pinned
+    """)
+
+  revision = head.revision + 1
+  tx.save(access.all_series(caller), head, Head {
+    ..copy head,
+    revision,
+    next_speaker: after.next_speaker,
+  })
+
+  Saved { revision, recolored: recolored(before.cast, after.cast) }
+}
+
+fn recolored(before: Cast, after: Cast) -> List<Recolored> {
+  after.filter_map((id, speaker) => {
+    from = (try before.get(id)).color
+    if from == speaker.color { none } else { Recolored { speaker: id, from, to: speaker.color } }
+  })
+}
