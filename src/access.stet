@@ -57,6 +57,9 @@ SeriesTable is tables.Shared { name = "series" }
 pub type Speakers {}
 Speakers is tables.Shared { name = "speaker" }
 
+pub type Captions {}
+Captions is tables.Shared { name = "caption" }
+
 pub fn accounts_for_staff(staff: Staff<Text>) -> sql.Writable<Accounts, sql.Everyone> {
   Accounts.whole().for_staff(staff)
 }
@@ -67,4 +70,8 @@ pub fn all_series(_: SignedIn<Text>) -> sql.Writable<SeriesTable, sql.Everyone> 
 
 pub fn speakers_of(series_id: Int) -> sql.Writable<Speakers, sql.Everyone> {
   Speakers.rows().restrict_to("series_id = {series_id}")
+}
+
+pub fn captions_of(series_id: Int) -> sql.Writable<Captions, sql.Everyone> {
+  Captions.rows().restrict_to("series_id = {series_id}")
 }

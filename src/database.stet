@@ -1,5 +1,6 @@
 // The tables.
 import server/db
+import server/db_rules
 import server/idempotency_sql
 
 pub type Migrations {}
@@ -48,6 +49,33 @@ pub Migrations is db.Schema {
           is_pinned boolean not null,
           primary key (series_id, id),
           check ((reveal_episode is null) = (reveal_ms is null)))
+        """,
+    ),
+    db.step(
+      "create_caption",
+      """
+        alter table series add column next_caption bigint not null default 1;
+        create table caption (
+          series_id bigint not null,
+          id bigint not null,
+          episode integer not null,
+          scene integer not null,
+          start_ms integer not null,
+          end_ms integer not null check (end_ms > start_ms),
+          speaker bigint not null,
+          text text not null,
+          primary key (series_id, id),
+          foreign key (series_id, speaker) references speaker);
+        create index caption_by_episode on caption (series_id, episode, id);
+        create index caption_by_speaker on caption (series_id, speaker)
+        """,
+    ),
+    db_rules.on_update(
+      "only_speaker_changes",
+      "caption",
+      """
+        (new.series_id, new.id, new.episode, new.scene, new.start_ms, new.end_ms, new.text)
+          = (old.series_id, old.id, old.episode, old.scene, old.start_ms, old.end_ms, old.text)
         """,
     ),
   ]

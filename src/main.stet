@@ -11,6 +11,7 @@ import server/http
 import ./access { Role }
 import ./routes/accounts
 import ./database
+import ./routes/episode_routes
 import ./routes/series_routes
 import ./routes/speaker_routes
 
@@ -18,6 +19,7 @@ fn add_routes(edit router: http.Router<Text>) {
   accounts.add_routes(edit router)
   series_routes.add_routes(edit router)
   speaker_routes.add_routes(edit router)
+  episode_routes.add_routes(edit router)
   router.health("/healthz", () => true)
 }
 

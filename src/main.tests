@@ -103,3 +103,135 @@ test "a speaker with a bad label or color is refused" {
     expect admin().get("{series}/speakers").int_at("items.size") == 2
   })
 }
+
+// ## Episodes
+
+// Each scene is written as who speaks, with a digit for each caption. Captions are a second apart.
+fn episode_of(scenes: [Str]) -> Text {
+  var captions = List<Text>()
+  for at, scene in scenes {
+    for digit in scene.chars {
+      start_ms = 1000 * captions.size
+      captions.push(
+        json.object()
+          .int("scene", at + 1)
+          .int("start_ms", start_ms)
+          .int("end_ms", start_ms + 900)
+          .int("speaker", Int(digit) - Int('0'))
+          .text("text", "Line {captions.size + 1}.")
+          .finish()
+      )
+    }
+  }
+
+  "\{\"captions\":[{captions.join(",")}]}"
+}
+
+fn put_episode(series: Str, episode: Int, scenes: [Str]) -> Reply {
+  admin().put("{series}/episodes/{episode}", episode_of(scenes))
+}
+
+data SeenCaption is json.Json {
+  id: Int,
+  speaker: Int,
+  color: Text,
+  label: Text?,
+  text: Text,
+  start_ms: Int,
+  end_ms: Int,
+}
+
+data SeenEpisode is json.Json { captions: List<SeenCaption> }
+
+fn captions_in(series: Str, episode: Int) -> List<SeenCaption> {
+  json.decode<SeenEpisode>(admin().get("{series}/episodes/{episode}").body).captions
+}
+
+// Returns what viewers see of each caption, such as "white" or "white Ann".
+fn looks_in(series: Str, episode: Int) -> List<Text> {
+  captions_in(series, episode).map(caption => {
+    if caption.label is some(label) { "{caption.color} {label}" } else { caption.color }
+  })
+}
+
+const known_bo: Str = `{"alias":"Detective","name":"Bo"}`
+const voice: Str = `{"alias":"Voice"}`
+
+test "an upload colors its speakers, and labels them when colors run out" {
+  with_server(() => {
+    series = add_series()
+    add_speakers(series, [hidden_ann, known_bo, voice])
+    expect put_episode(series, 1, ["1222"]).status() == 200
+    expect looks_in(series, 1) == ["yellow", "white", "white", "white"]
+    expect put_episode(series, 2, ["1132"]).status() == 200
+    expect looks_in(series, 2) == ["yellow Woman", "yellow Ann", "yellow Voice", "white"]
+    expect looks_in(series, 1) == ["yellow", "white", "white", "white"]
+  })
+}
+
+test "a pin moves the others, and two pins on one color bring labels" {
+  with_server(() => {
+    series = add_series()
+    add_speakers(series, [known_bo, voice])
+    _ = put_episode(series, 1, ["112"])
+    _ = admin().patch("{series}/speakers/2", `{"pinned_color":"white"}`)
+    expect looks_in(series, 1) == ["yellow", "yellow", "white"]
+    _ = admin().patch("{series}/speakers/1", `{"pinned_color":"white"}`)
+    expect looks_in(series, 1) == ["white Bo", "white Bo", "white Voice"]
+    _ = admin().patch("{series}/speakers/2", `{"pinned_color":null}`)
+    expect looks_in(series, 1) == ["white", "white", "yellow"]
+  })
+}
+
+test "an episode is replaced or deleted whole, and only in its own series" {
+  with_server(() => {
+    (series, other) = (add_series(), add_series())
+    for path in [copy series, copy other] {
+      add_speakers(path, [known_bo, voice])
+      _ = put_episode(path, 1, ["12"])
+    }
+
+    _ = put_episode(series, 1, ["2"])
+    expect captions_in(series, 1).map(caption => (caption.id, caption.speaker)) == [(3, 2)]
+    expect admin().delete("{series}/episodes/1").status() == 200
+    expect admin().get("{series}/episodes/1").status() == 404
+    expect admin().delete("{series}/episodes/1").status() == 404
+    expect captions_in(other, 1).size == 2
+  })
+}
+
+test "a bad upload changes nothing" {
+  with_server(() => {
+    series = add_series()
+    add_speakers(series, [voice])
+    _ = put_episode(series, 1, ["1"])
+    expect is_refused(put_episode(series, 1, ["12"]), "no_speaker")
+    expect put_episode(series, 1, []).status() == 400
+    for (good, bad) in [
+      ("900", "0"),
+      ("900", "86400001"),
+      ("Line 1.", ""),
+      ("Line ", `a\n\n`),
+      ("Line ", `\u0000`),
+    ] {
+      expect admin().put("{series}/episodes/1", episode_of(["1"]).replace(good, bad)).status()
+        == 400
+    }
+
+    expect captions_in(series, 1).map(caption => caption.id) == [1]
+  })
+}
+
+test "the database itself refuses to change a caption's words or timings" {
+  with_server(() => {
+    series = add_series()
+    add_speakers(series, [known_bo, voice])
+    _ = put_episode(series, 1, ["1"])
+    with db.Pool = db.new_pool(), Db = test_db.of_scene() {
+      expect db.transaction(tx => tx.execute("update caption set text = 'Other.'")) fails _
+      expect db.transaction(tx => tx.execute("update caption set start_ms = 1")) fails _
+      expect db.transaction(tx => tx.execute("update caption set end_ms = 901")) fails _
+      db.transaction(tx => tx.execute("update caption set speaker = 2"))
+    }
+  })
+}

@@ -6,12 +6,18 @@ import server/db { Tx }
 import server/http { SignedIn }
 import ./access
 import ./core/palette { Color, Palette }
-import ./core/script { EpisodeNumber, Milliseconds, Position, SpeakerId }
+import ./core/script { CaptionId, EpisodeNumber, Line, Milliseconds, Position, SpeakerId }
 import ./core/series { Series }
 import ./core/speakers { Cast, Speaker }
 
 // A series' own row. Its revision goes up with each change to its speakers or captions.
-pub data Head is Row { id: Int, palette: Palette, revision: Int, next_speaker: SpeakerId }
+pub data Head is Row {
+  id: Int,
+  palette: Palette,
+  revision: Int,
+  next_speaker: SpeakerId,
+  next_caption: CaptionId,
+}
 
 pub fn find(edit tx: Tx, caller: SignedIn<Text>, id: Int) -> Head {
   error.found(tx.find<Head>(access.all_series(caller), id))
@@ -26,7 +32,14 @@ pub fn lock(edit tx: Tx, caller: SignedIn<Text>, id: Int) -> Locked {
 }
 
 pub fn load(edit tx: Tx, head: Head) -> Series {
-  Series { palette: head.palette, cast: load_cast(edit tx, head), next_speaker: head.next_speaker }
+  lines =
+    tx.all<Line>("select id, episode, scene, start_ms, speaker from {access.captions_of(head.id)}")
+  Series {
+    palette: head.palette,
+    cast: load_cast(edit tx, head),
+    lines,
+    next_speaker: head.next_speaker,
+  }
 }
 
 data SpeakerRow is Row {
@@ -57,6 +70,35 @@ fn SpeakerRow.speaker(self) -> Speaker {
 pub fn load_cast(edit tx: Tx, head: Head) -> Cast {
   rows = tx.all<SpeakerRow>("select * from {access.speakers_of(head.id)} order by id")
   Map.of(rows, row => (row.id, row.speaker()))
+}
+
+pub data Caption is Row { line: Line, end_ms: Milliseconds, text: Text }
+
+// Returns the captions in the order in which they're shown.
+pub fn load_episode(edit tx: Tx, head: Head, episode: EpisodeNumber) -> List<Caption> {
+  tx.all<Caption>(
+    "select * from {access.captions_of(head.id)} where episode = {episode} order by id"
+  )
+}
+
+data CaptionRow is Row { series_id: Int, caption: Caption }
+
+// The captions' ids have to count up from the series' `next_caption`, in order of time.
+pub fn replace_captions(
+  edit tx: Tx,
+  caller: SignedIn<Text>,
+  locked: Locked,
+  episode: EpisodeNumber,
+  captions: [Caption],
+) {
+  series_id = locked.head.id
+  rows = access.captions_of(series_id)
+  tx.execute("delete from {rows} where episode = {episode}")
+  _ = tx.insert_all(rows, captions.map(caption => CaptionRow { series_id, caption }))
+  tx.must_change("""
+    update {access.all_series(caller)} set next_caption = next_caption + {captions.size}
+    where id = {series_id}
+    """)
 }
 
 pub data Recolored is Json { speaker: SpeakerId, from: Color, to: Color }

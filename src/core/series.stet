@@ -4,19 +4,26 @@ import json { Json }
 import ./coloring { only_unpinned_colors_differ }
 import ./names { Label }
 import ./palette { Color, Palette }
-import ./script { Line, Position, SpeakerId }
+import ./script { Dialogue, EpisodeNumber, Line, Position, SpeakerId }
 import ./speakers { Cast, Speaker, has_distinct_labels }
 
 pub const max_speakers = 2_000
+pub const max_captions = 200_000
+pub const max_speakers_in_scene = 100
 
 pub data Series {
   palette: Palette,
   cast: Cast = Cast(),
-  lines: List<Line> = [],  // in the order in which they're shown
+  lines: List<Line> = [],  // in no particular order
   next_speaker: SpeakerId = 1,
 }
 
-pub type Refusal = no_speaker(SpeakerId) | not_in_palette | too_many_speakers
+pub type Refusal =
+  | no_speaker(SpeakerId)
+  | not_in_palette
+  | too_many_speakers
+  | too_many_captions
+  | crowded_scene
 
 // Who a speaker is.
 pub data Identity is Json { alias: Label, name: Label? = none, revealed_at: Position? = none }
@@ -81,4 +88,30 @@ pub fn Series.with_edited_speaker(
   if pin is some(color) and not @palette.has(color) { fail Refusal.not_in_palette }
   @cast[id] = Speaker { ..identity.in_color(pin else current.color), is_pinned: pin is not none }
   settled(self)
+}
+
+// `lines` take the place of all that the episode had.
+pub fn Series.with_episode(take self, episode: EpisodeNumber, lines: [Line]) -> Series {
+  claim if succeeds {
+    every id, was in (old self).cast { keeps_pin(was, result.cast.get(id)) }
+  }
+
+  speaking = Set.of(lines.map(line => line.speaker)).keys()
+  if speaking.first_where(id => not @cast.has(id)) is some(id) { fail Refusal.no_speaker(id) }
+  if has_crowded_scene(lines) { fail Refusal.crowded_scene }
+
+  earlier = Dialogue.in_lines(@lines)
+  @lines.retain(line => line.episode != episode)
+  @lines.extend(lines)
+  if @lines.size > max_captions { fail Refusal.too_many_captions }
+
+  coloring.color_newcomers(edit @cast, @palette, @lines, speaking.filter(id => earlier.of(id) == 0))
+  settled(self)
+}
+
+// The work of a repair grows with the square of a scene's speakers.
+fn has_crowded_scene(episode: [Line]) -> Bool {
+  episode.group_by(line => line.scene).any((_, scene) => {
+    Set.of(scene.map(line => line.speaker)).size > max_speakers_in_scene
+  })
 }

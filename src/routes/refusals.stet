@@ -1,7 +1,7 @@
 // What a client is told when a rule refuses a change.
 import error
 import /src/core/names { Problem }
-import /src/core/series { Refusal, Series, max_speakers }
+import /src/core/series { Refusal, Series, max_captions, max_speakers, max_speakers_in_scene }
 
 // Runs `change`, and turns a refusal into an error with a status and a code.
 pub fn explained(change: fn() -> Series fails Refusal | Problem) -> Series {
@@ -19,6 +19,10 @@ fn of_series(refusal: Refusal) -> error.Error {
     :not_in_palette => error.conflict("That color isn't in the palette.", code: "not_in_palette")
     :too_many_speakers =>
       error.conflict("A series can have {max_speakers} speakers.", code: "quota")
+    :too_many_captions =>
+      error.conflict("A series can have {max_captions} captions.", code: "quota")
+    :crowded_scene =>
+      error.conflict("A scene can have {max_speakers_in_scene} speakers.", code: "quota")
   }
 }
 

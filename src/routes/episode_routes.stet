@@ -1,0 +1,131 @@
+// The routes that upload and show an episode's captions.
+import error
+import json { Json }
+import server/db { Tx }
+import server/http { SignedIn }
+import server/verbs { Verbs }
+import /src/core/looks
+import /src/core/palette { Color }
+import /src/core/script { CaptionId, EpisodeNumber, Line, Milliseconds, SceneNumber, SpeakerId }
+import /src/store { Caption, Saved }
+import ./refusals
+
+pub fn add_routes(edit router: http.Router<Text>) {
+  router.with(http.Options { max_body: 16 << 20 }, group => {
+    group.change("PUT /series/:series_id/episodes/:episode", put_episode)
+  })
+
+  router.query("GET /series/:series_id/episodes/:episode", show_episode)
+  router.change("DELETE /series/:series_id/episodes/:episode", delete_episode)
+}
+
+// Subtitle formats end a caption at a blank line, so it can't have one.
+type Words = Text
+  where it.char_count() <= 500 and it.split('\n').all(row => is_row_of_words(row)),
+    "must have at most 500 characters, with no blank line or control character"
+
+fn is_row_of_words(row: Str) -> Bool {
+  not row.is_blank() and row.bytes.all(byte => byte >= ' ' and byte != 0x7f)
+}
+
+data NewCaption {
+  scene: SceneNumber,
+  start_ms: Milliseconds,
+  end_ms: Milliseconds,
+  speaker: SpeakerId,
+  text: Words,
+} where start_ms < end_ms, "must end after it starts"
+
+NewCaption is Json
+
+type NewCaptions = List<NewCaption> where 1 <= it.size <= 5_000
+data NewEpisode is Json { captions: NewCaptions }
+
+// Replaces all of an episode's captions. They get new ids, so a split that was proposed for the
+// old ones can't move the wrong lines.
+fn put_episode(
+  caller: SignedIn<Text>,
+  edit tx: Tx,
+  series_id: Int,
+  episode: EpisodeNumber,
+  new: NewEpisode,
+) -> Saved {
+  locked = store.lock(edit tx, caller, series_id)
+  var captions = List<Caption>()
+  for NewCaption { scene, start_ms, end_ms, speaker, text } in new.captions.sorted_by(
+    caption => caption.start_ms
+  ) {
+    id = locked.head.next_caption + captions.size
+    captions.push(Caption { line: Line { id, episode, scene, start_ms, speaker }, end_ms, text })
+  }
+
+  replace_episode(edit tx, caller, locked, episode, captions)
+}
+
+fn delete_episode(
+  caller: SignedIn<Text>,
+  edit tx: Tx,
+  series_id: Int,
+  episode: EpisodeNumber,
+) -> Saved {
+  locked = store.lock(edit tx, caller, series_id)
+  if not locked.series.lines.any(line => line.episode == episode) { fail error.not_found() }
+  replace_episode(edit tx, caller, locked, episode, [])
+}
+
+fn replace_episode(
+  edit tx: Tx,
+  caller: SignedIn<Text>,
+  locked: store.Locked,
+  episode: EpisodeNumber,
+  captions: [Caption],
+) -> Saved {
+  after = refusals.explained(
+    () => locked.series.with_episode(episode, captions.map(caption => caption.line))
+  )
+  store.replace_captions(edit tx, caller, locked, episode, captions)
+  store.save(edit tx, caller, locked, after)
+}
+
+data CaptionView {
+  id: CaptionId,
+  scene: SceneNumber,
+  start_ms: Milliseconds,
+  end_ms: Milliseconds,
+  speaker: SpeakerId,
+  text: Text,
+  color: Color,
+  label: Text?,
+}
+
+CaptionView is Json { writes_null = true }
+
+data EpisodeView is Json { revision: Int, captions: List<CaptionView> }
+
+fn show_episode(
+  caller: SignedIn<Text>,
+  edit tx: Tx,
+  series_id: Int,
+  episode: EpisodeNumber,
+) -> EpisodeView {
+  head = store.find(edit tx, caller, series_id)
+  captions = store.load_episode(edit tx, head, episode)
+  if captions.is_empty() { fail error.not_found() }
+  shown = looks.of(store.load_cast(edit tx, head), captions.map(caption => caption.line))
+  views = List.filled_by(captions.size, i => {
+    Caption { line, end_ms, text } = captions[i]
+    Line { id, scene, start_ms, speaker, .. } = line
+    CaptionView {
+      id,
+      scene,
+      start_ms,
+      end_ms,
+      speaker,
+      text,
+      color: shown[i].color,
+      label: shown[i].label,
+    }
+  })
+
+  EpisodeView { revision: head.revision, captions: views }
+}
