@@ -235,3 +235,29 @@ test "the database itself refuses to change a caption's words or timings" {
     }
   })
 }
+
+test "the file for viewers has no name before its reveal" {
+  with_server(() => {
+    series = add_series(`["white"]`)
+    add_speakers(series, [hidden_ann, known_bo])
+    _ = put_episode(series, 2, ["112", "1"])
+    reply = admin().get("{series}/episodes/2/captions.vtt")
+    expect reply.header("content-type") == "text/vtt; charset=utf-8"
+    expect reply.body == """
+      WEBVTT
+
+      00:00:00.000 --> 00:00:00.900
+      <c.white>Woman: Line 1.</c>
+
+      00:00:01.000 --> 00:00:01.900
+      <c.white>Ann: Line 2.</c>
+
+      00:00:02.000 --> 00:00:02.900
+      <c.white>Bo: Line 3.</c>
+
+      00:00:03.000 --> 00:00:03.900
+      <c.white>Line 4.</c>
+
+      """
+  })
+}

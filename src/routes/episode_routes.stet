@@ -4,9 +4,10 @@ import json { Json }
 import server/db { Tx }
 import server/http { SignedIn }
 import server/verbs { Verbs }
-import /src/core/looks
+import /src/core/looks { Look }
 import /src/core/palette { Color }
 import /src/core/script { CaptionId, EpisodeNumber, Line, Milliseconds, SceneNumber, SpeakerId }
+import /src/core/webvtt { Cue }
 import /src/store { Caption, Saved }
 import ./refusals
 
@@ -16,6 +17,7 @@ pub fn add_routes(edit router: http.Router<Text>) {
   })
 
   router.query("GET /series/:series_id/episodes/:episode", show_episode)
+  router.query("GET /series/:series_id/episodes/:episode/captions.vtt", export_episode)
   router.change("DELETE /series/:series_id/episodes/:episode", delete_episode)
 }
 
@@ -109,23 +111,36 @@ fn show_episode(
   episode: EpisodeNumber,
 ) -> EpisodeView {
   head = store.find(edit tx, caller, series_id)
+  captions = captions_with_looks(edit tx, head, episode).map(((caption, look)) => {
+    Caption { line, end_ms, text } = caption
+    Line { id, scene, start_ms, speaker, .. } = line
+    CaptionView { id, scene, start_ms, end_ms, speaker, text, color: look.color, label: look.label }
+  })
+
+  EpisodeView { revision: head.revision, captions }
+}
+
+fn export_episode(
+  caller: SignedIn<Text>,
+  edit tx: Tx,
+  series_id: Int,
+  episode: EpisodeNumber,
+) -> http.Response {
+  head = store.find(edit tx, caller, series_id)
+  cues = captions_with_looks(edit tx, head, episode).map(((caption, look)) => {
+    Cue { start_ms: caption.line.start_ms, end_ms: caption.end_ms, text: caption.text, look }
+  })
+
+  http.text(200, webvtt.file(cues)).header("content-type", "text/vtt; charset=utf-8")
+}
+
+fn captions_with_looks(
+  edit tx: Tx,
+  head: store.Head,
+  episode: EpisodeNumber,
+) -> List<(Caption, Look)> {
   captions = store.load_episode(edit tx, head, episode)
   if captions.is_empty() { fail error.not_found() }
   shown = looks.of(store.load_cast(edit tx, head), captions.map(caption => caption.line))
-  views = List.filled_by(captions.size, i => {
-    Caption { line, end_ms, text } = captions[i]
-    Line { id, scene, start_ms, speaker, .. } = line
-    CaptionView {
-      id,
-      scene,
-      start_ms,
-      end_ms,
-      speaker,
-      text,
-      color: shown[i].color,
-      label: shown[i].label,
-    }
-  })
-
-  EpisodeView { revision: head.revision, captions: views }
+  List.filled_by(captions.size, i => (captions[i], shown[i]))
 }
