@@ -81,6 +81,15 @@ pub fn load_episode(edit tx: Tx, head: Head, episode: EpisodeNumber) -> List<Cap
   )
 }
 
+pub data EpisodeSize is Json, Row { episode: EpisodeNumber, captions: Int }
+
+pub fn episode_sizes(edit tx: Tx, head: Head) -> List<EpisodeSize> {
+  tx.all<EpisodeSize>("""
+    select episode, count(*) as captions from {access.captions_of(head.id)}
+    group by episode order by episode
+    """)
+}
+
 data CaptionRow is Row { series_id: Int, caption: Caption }
 
 // The captions' ids have to count up from the series' `next_caption`, in order of time.
