@@ -1,30 +1,4 @@
-// Speakers are numbered from 1, in the order of `colors`.
-fn cast_of(colors: [Color], pinned: [SpeakerId] = []) -> Cast {
-  var cast = Cast()
-  for at, color in colors {
-    cast[at + 1] = Speaker { alias: "Voice {at + 1}", color, is_pinned: pinned.has(at + 1) }
-  }
-
-  cast
-}
-
-// Each scene is written as who speaks, with a digit for each caption.
-fn lines_of(scenes: [Str]) -> List<Line> {
-  var lines = List<Line>()
-  for at, scene in scenes {
-    for digit in scene.bytes {
-      lines.push(Line {
-        id: lines.size,
-        episode: 1,
-        scene: at + 1,
-        start_ms: 0,
-        speaker: Int(digit - '0'),
-      })
-    }
-  }
-
-  lines
-}
+import ./samples { cast_of, lines_of }
 
 fn repaired(take cast: Cast, palette: [Color], scenes: [Str]) -> List<Color> {
   repair(edit cast, palette, lines_of(scenes))

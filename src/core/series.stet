@@ -20,6 +20,8 @@ pub data Series {
 
 pub type Refusal =
   | no_speaker(SpeakerId)
+  | same_speaker
+  | pins_differ
   | not_in_palette
   | too_many_speakers
   | too_many_captions
@@ -49,6 +51,15 @@ fn settled(take series: Series) -> Series {
 spec fn keeps_pin(before: Speaker, after: Speaker?) -> Bool {
   if before.is_pinned {
     after is some(now) and now.is_pinned and now.color == before.color
+  }
+}
+
+// If the speaker had a reveal, they still do, and it's no sooner.
+spec fn keeps_secret(before: Speaker, after: Speaker?) -> Bool {
+  if before.revealed_at is some(was) {
+    after is some(now)
+      and now.revealed_at is some(mark)
+      and (mark.episode, mark.at_ms) >= (was.episode, was.at_ms)
   }
 }
 
@@ -114,4 +125,38 @@ fn has_crowded_scene(episode: [Line]) -> Bool {
   episode.group_by(line => line.scene).any((_, scene) => {
     Set.of(scene.map(line => line.speaker)).size > max_speakers_in_scene
   })
+}
+
+// Gives all of `from`'s lines to `into`, and removes `from`.
+pub fn Series.merged(take self, from: SpeakerId, into: SpeakerId) -> Series {
+  // Lines only change speaker, and only `from`'s do.
+  claim if succeeds {
+    result.lines == (old self).lines.map(line => {
+      if line.speaker == from { Line { ..line, speaker: into } } else { line }
+    })
+  }
+
+  claim if succeeds {
+    has_distinct_labels(result.cast) and not result.cast.has(from)
+  }
+
+  // Every pin holds, and every name stays hidden for at least as long, those two speakers'
+  // included.
+  claim if succeeds {
+    every id, was in (old self).cast {
+      now = result.cast.get(if id == from { into } else { id })
+      keeps_pin(was, now) and keeps_secret(was, now)
+    }
+  }
+
+  if from == into { fail Refusal.same_speaker }
+  source = @cast.get(from) else fail Refusal.no_speaker(from)
+  target = @cast.get(into) else fail Refusal.no_speaker(into)
+  @cast[into] = target.joined_by(source) else fail Refusal.pins_differ
+  @cast.retain((id, _) => id != from)
+  for edit line in @lines {
+    if line.speaker == from { line.speaker = into }
+  }
+
+  settled(self)
 }

@@ -16,6 +16,10 @@ pub fn explained(change: fn() -> Series fails Refusal | Problem) -> Series {
 fn of_series(refusal: Refusal) -> error.Error {
   match refusal {
     :no_speaker(id) => error.conflict("This series has no speaker {id}.", code: "no_speaker")
+    :same_speaker =>
+      error.conflict("A speaker can't be merged into themselves.", code: "same_speaker")
+    :pins_differ =>
+      error.conflict("They're pinned to different colors. Unpin one first.", code: "pins_differ")
     :not_in_palette => error.conflict("That color isn't in the palette.", code: "not_in_palette")
     :too_many_speakers =>
       error.conflict("A series can have {max_speakers} speakers.", code: "quota")
