@@ -4,7 +4,7 @@ import json { Json }
 import ./coloring { only_unpinned_colors_differ }
 import ./names { Label }
 import ./palette { Color, Palette }
-import ./script { Dialogue, EpisodeNumber, Line, Position, SpeakerId }
+import ./script { CaptionId, Dialogue, EpisodeNumber, Line, Position, SpeakerId }
 import ./speakers { Cast, Speaker, has_distinct_labels }
 
 pub const max_speakers = 2_000
@@ -20,6 +20,7 @@ pub data Series {
 
 pub type Refusal =
   | no_speaker(SpeakerId)
+  | not_their_caption(CaptionId)
   | same_speaker
   | pins_differ
   | not_in_palette
@@ -121,8 +122,8 @@ pub fn Series.with_episode(take self, episode: EpisodeNumber, lines: [Line]) -> 
 }
 
 // The work of a repair grows with the square of a scene's speakers.
-fn has_crowded_scene(episode: [Line]) -> Bool {
-  episode.group_by(line => line.scene).any((_, scene) => {
+fn has_crowded_scene(lines: [Line]) -> Bool {
+  lines.group_by(line => (line.episode, line.scene)).any((_, scene) => {
     Set.of(scene.map(line => line.speaker)).size > max_speakers_in_scene
   })
 }
@@ -158,5 +159,44 @@ pub fn Series.merged(take self, from: SpeakerId, into: SpeakerId) -> Series {
     if line.speaker == from { line.speaker = into }
   }
 
+  settled(self)
+}
+
+// Gives some of `from`'s lines to a new speaker, whose number is `next_speaker`. They start in
+// `from`'s color, so captions only look different where the two have to be told apart.
+pub fn Series.split(
+  take self,
+  from: SpeakerId,
+  captions: [CaptionId],
+  identity: Identity,
+) -> Series {
+  // Lines only change speaker, and only those that were listed do.
+  claim if succeeds {
+    result.lines == (old self).lines.map(line => {
+      if captions.has(line.id) { Line { ..line, speaker: (old self).next_speaker } } else { line }
+    })
+  }
+
+  claim if succeeds { has_distinct_labels(result.cast) }
+
+  claim if succeeds {
+    every id, was in (old self).cast {
+      keeps_pin(was, result.cast.get(id)) and keeps_secret(was, result.cast.get(id))
+    }
+  }
+
+  color = (@cast.get(from) else fail Refusal.no_speaker(from)).color
+  theirs = Set.of(@lines.filter(line => line.speaker == from).map(line => line.id))
+  if captions.first_where(id => not theirs.has(id)) is some(id) {
+    fail Refusal.not_their_caption(id)
+  }
+
+  (moving, newcomer) = (Set.of(captions), @next_speaker)
+  @add(identity.in_color(color))
+  for edit line in @lines {
+    if moving.has(line.id) { line.speaker = newcomer }
+  }
+
+  if has_crowded_scene(@lines) { fail Refusal.crowded_scene }
   settled(self)
 }

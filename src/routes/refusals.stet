@@ -16,6 +16,8 @@ pub fn explained(change: fn() -> Series fails Refusal | Problem) -> Series {
 fn of_series(refusal: Refusal) -> error.Error {
   match refusal {
     :no_speaker(id) => error.conflict("This series has no speaker {id}.", code: "no_speaker")
+    :not_their_caption(id) =>
+      error.conflict("That speaker has no caption {id}.", code: "no_caption")
     :same_speaker =>
       error.conflict("A speaker can't be merged into themselves.", code: "same_speaker")
     :pins_differ =>
