@@ -41,6 +41,10 @@ pub fn sign_in(request: http.SignInRequest, admin_token: keys.Key) -> auth.SignI
   })
 }
 
+pub fn account_id(caller: SignedIn<Text>) -> Int {
+  caller.id.to_int() else panic("sign_in only gives out numbers")
+}
+
 // ## Tables
 // The service is for one team, so everyone who is signed in reaches every series.
 
@@ -60,6 +64,9 @@ Speakers is tables.Shared { name = "speaker" }
 pub type Captions {}
 Captions is tables.Shared { name = "caption" }
 
+pub type Proposals {}
+Proposals is tables.Shared { name = "proposal" }
+
 pub fn accounts_for_staff(staff: Staff<Text>) -> sql.Writable<Accounts, sql.Everyone> {
   Accounts.whole().for_staff(staff)
 }
@@ -74,4 +81,8 @@ pub fn speakers_of(series_id: Int) -> sql.Writable<Speakers, sql.Everyone> {
 
 pub fn captions_of(series_id: Int) -> sql.Writable<Captions, sql.Everyone> {
   Captions.rows().restrict_to("series_id = {series_id}")
+}
+
+pub fn proposals_of(series_id: Int) -> sql.Writable<Proposals, sql.Everyone> {
+  Proposals.rows().restrict_to("series_id = {series_id}")
 }

@@ -78,5 +78,19 @@ pub Migrations is db.Schema {
           = (old.series_id, old.id, old.episode, old.scene, old.start_ms, old.end_ms, old.text)
         """,
     ),
+    db.step(
+      "create_proposal",
+      """
+        create table proposal (
+          id bigserial primary key,
+          series_id bigint not null references series,
+          change jsonb not null,
+          status text not null default 'open',
+          proposed_by bigint not null references account,
+          decided_by bigint references account,
+          check ((status = 'open') = (decided_by is null)));
+        create index proposal_by_series on proposal (series_id, id)
+        """,
+    ),
   ]
 }

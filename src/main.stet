@@ -12,6 +12,7 @@ import ./access { Role }
 import ./routes/accounts
 import ./database
 import ./routes/episode_routes
+import ./routes/proposal_routes
 import ./routes/series_routes
 import ./routes/speaker_routes
 
@@ -20,6 +21,7 @@ fn add_routes(edit router: http.Router<Text>) {
   series_routes.add_routes(edit router)
   speaker_routes.add_routes(edit router)
   episode_routes.add_routes(edit router)
+  proposal_routes.add_routes(edit router)
   router.health("/healthz", () => true)
 }
 

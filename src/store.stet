@@ -125,6 +125,10 @@ pub fn save(edit tx: Tx, caller: SignedIn<Text>, locked: Locked, after: Series) 
       color = excluded.color, is_pinned = excluded.is_pinned
     """)
 
+  reassign_captions(edit tx, head, before.lines, after.lines)
+  gone = before.cast.keys().filter(id => not after.cast.has(id))
+  tx.execute("delete from {access.speakers_of(head.id)} where id = any({gone})")
+
   revision = head.revision + 1
   tx.save(access.all_series(caller), head, Head {
     ..copy head,
@@ -133,6 +137,19 @@ pub fn save(edit tx: Tx, caller: SignedIn<Text>, locked: Locked, after: Series) 
   })
 
   Saved { revision, recolored: recolored(before.cast, after.cast) }
+}
+
+// Saves the new speaker of each caption that's in both lists. `replace_captions` adds and removes
+// them.
+fn reassign_captions(edit tx: Tx, head: Head, before: [Line], after: [Line]) {
+  speakers = Map.of(before, line => (line.id, line.speaker))
+  moved = after.filter(line => speakers.get(line.id) is some(was) and was != line.speaker)
+  for speaker, lines in moved.group_by(line => line.speaker) {
+    ids = lines.map(line => line.id)
+    tx.must_change(
+      "update {access.captions_of(head.id)} set speaker = {speaker} where id = any({ids})"
+    )
+  }
 }
 
 fn recolored(before: Cast, after: Cast) -> List<Recolored> {

@@ -1,0 +1,22 @@
+// A merge or a split that someone proposes.
+import json { Json }
+import ./script { CaptionId, SpeakerId }
+import ./series { Identity, Series }
+
+pub type Change = merge(Merge) | split(Split)
+
+pub Change is Json {
+  tag = :member("type")
+  is_saved = true
+}
+
+pub data Merge { from: SpeakerId, into: SpeakerId }
+pub data Split { from: SpeakerId, captions: SomeCaptions, new_speaker: Identity }
+pub type SomeCaptions = List<CaptionId> where not it.is_empty(), "can't be empty"
+
+pub fn Change.applied_to(self, take series: Series) -> Series {
+  match self {
+    :merge(merge) => series.merged(merge.from, merge.into)
+    :split(split) => series.split(split.from, split.captions, split.new_speaker)
+  }
+}

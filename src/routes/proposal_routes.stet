@@ -1,0 +1,112 @@
+// Anyone may propose a merge or a split. Nothing changes until an editor accepts it.
+import error
+import json { Json }
+import sql { Row }
+import server/db { Page, Tx }
+import server/http { Created, SignedIn }
+import server/owned
+import server/row
+import server/verbs { Verbs }
+import /src/access { Editor }
+import /src/core/changes { Change }
+import /src/store { Saved }
+import ./refusals
+
+pub fn add_routes(edit router: http.Router<Text>) {
+  // A split may list nearly all of a series' captions.
+  router.with(http.Options { max_body: 4 << 20 }, group => {
+    group.change("POST /series/:series_id/proposals", propose)
+  })
+
+  router.query("GET /series/:series_id/proposals", list_proposals)
+  router.change("POST /series/:series_id/proposals/:id/accept", accept)
+  router.change("POST /series/:series_id/proposals/:id/reject", reject)
+}
+
+type Status = open | accepted | rejected
+Status is Json
+Status is Row
+
+data Proposal is Row { id: Int, status: Status, change: json.AsText<Change> }
+
+fn Proposal.open_change(self) -> Change {
+  if @status is not :open {
+    fail error.conflict("It has already been decided.", code: "decided")
+  }
+
+  @change.value
+}
+
+data Added is Json, Row { id: Int }
+
+fn propose(caller: SignedIn<Text>, edit tx: Tx, series_id: Int, change: Change) -> Created<Added> {
+  // It's tried at once, so that a mistake goes back to the one who made it.
+  locked = store.lock(edit tx, caller, series_id)
+  _ = refusals.explained(() => change.applied_to(locked.series))
+
+  Created(row.required(tx.execute_one<Added>("""
+    insert into {access.proposals_of(series_id)} (series_id, change, proposed_by)
+    values ({series_id}, {json.AsText(change)}, {access.account_id(caller)}) returning id
+    """)))
+}
+
+data Summary is Row {
+  id: Int,
+  status: Status,
+  change: json.AsText<json.Tree>,
+  proposed_by: Int,
+  decided_by: Int?,
+}
+
+Summary is Json { writes_null = true }
+
+data Filter is http.Query { status: Status? = none }
+
+// A split's list of captions can be very long, so it's left out.
+fn list_proposals(
+  caller: SignedIn<Text>,
+  edit tx: Tx,
+  series_id: Int,
+  filter: Filter,
+  paging: owned.Wanted<100>,
+) -> Page<Summary> {
+  head = store.find(edit tx, caller, series_id)
+  var rows: sql.Rows<Summary> = """
+    select id, status, change - 'captions' as change, proposed_by, decided_by
+    from {access.proposals_of(head.id)}
+    """
+  if filter.status is some(status) { rows = rows.where("status = {status}") }
+  tx.page<Summary>(rows, "id", paging.page())
+}
+
+// The revision of the series that the editor looked at.
+data Seen is Json { revision: Int }
+
+fn accept(editor: Editor, edit tx: Tx, series_id: Int, id: Int, seen: Seen) -> Saved {
+  locked = store.lock(edit tx, editor.caller, series_id)
+  change = decide(edit tx, editor, series_id, id, :accepted)
+  check_revision(locked.head, seen.revision)
+  after = refusals.explained(() => change.applied_to(locked.series))
+  store.save(edit tx, editor.caller, locked, after)
+}
+
+fn reject(editor: Editor, edit tx: Tx, series_id: Int, id: Int) {
+  _ = decide(edit tx, editor, series_id, id, :rejected)
+}
+
+// Closes an open proposal, and returns what it proposed.
+fn decide(edit tx: Tx, editor: Editor, series_id: Int, id: Int, status: Status) -> Change {
+  proposals = access.proposals_of(series_id)
+  change = error.found(tx.find_for_update<Proposal>(proposals, id)).open_change()
+  tx.must_change("""
+    update {proposals} set status = {status}, decided_by = {access.account_id(editor.caller)}
+    where id = {id}
+    """)
+  change
+}
+
+fn check_revision(head: store.Head, seen: Int) {
+  if seen != head.revision {
+    fail error.conflict("The series has changed since that preview.", code: "stale_preview")
+  }
+}
