@@ -81,6 +81,11 @@ pub fn load_episode(edit tx: Tx, head: Head, episode: EpisodeNumber) -> List<Cap
   )
 }
 
+pub fn load_captions(edit tx: Tx, head: Head, ids: [CaptionId]) -> Map<CaptionId, Caption> {
+  rows = tx.all<Caption>("select * from {access.captions_of(head.id)} where id = any({ids})")
+  Map.of(rows, caption => (caption.line.id, caption))
+}
+
 pub data EpisodeSize is Json, Row { episode: EpisodeNumber, captions: Int }
 
 pub fn episode_sizes(edit tx: Tx, head: Head) -> List<EpisodeSize> {

@@ -10,6 +10,7 @@ import server/verbs { Verbs }
 import /src/access { Editor }
 import /src/core/changes { Change }
 import /src/store { Saved }
+import ./previews { Paging, Preview }
 import ./refusals
 
 pub fn add_routes(edit router: http.Router<Text>) {
@@ -19,6 +20,7 @@ pub fn add_routes(edit router: http.Router<Text>) {
   })
 
   router.query("GET /series/:series_id/proposals", list_proposals)
+  router.query("GET /series/:series_id/proposals/:id/preview", show_preview)
   router.change("POST /series/:series_id/proposals/:id/accept", accept)
   router.change("POST /series/:series_id/proposals/:id/reject", reject)
 }
@@ -79,13 +81,29 @@ fn list_proposals(
   tx.page<Summary>(rows, "id", paging.page())
 }
 
-// The revision of the series that the editor looked at.
+// This is worked out afresh, in the same way as `accept` does it, so the two agree as long as the
+// revision is the same.
+fn show_preview(
+  caller: SignedIn<Text>,
+  edit tx: Tx,
+  series_id: Int,
+  id: Int,
+  paging: Paging,
+) -> Preview {
+  head = store.find(edit tx, caller, series_id)
+  change = error.found(tx.find<Proposal>(access.proposals_of(head.id), id)).open_change()
+  before = store.load(edit tx, head)
+  after = refusals.explained(() => change.applied_to(before))
+  previews.page(edit tx, head, before, after, paging)
+}
+
+// The revision of the series that the editor previewed.
 data Seen is Json { revision: Int }
 
 fn accept(editor: Editor, edit tx: Tx, series_id: Int, id: Int, seen: Seen) -> Saved {
   locked = store.lock(edit tx, editor.caller, series_id)
   change = decide(edit tx, editor, series_id, id, :accepted)
-  check_revision(locked.head, seen.revision)
+  previews.check_revision(locked.head, seen.revision)
   after = refusals.explained(() => change.applied_to(locked.series))
   store.save(edit tx, editor.caller, locked, after)
 }
@@ -103,10 +121,4 @@ fn decide(edit tx: Tx, editor: Editor, series_id: Int, id: Int, status: Status) 
     where id = {id}
     """)
   change
-}
-
-fn check_revision(head: store.Head, seen: Int) {
-  if seen != head.revision {
-    fail error.conflict("The series has changed since that preview.", code: "stale_preview")
-  }
 }
