@@ -1,6 +1,7 @@
 // These tests run the real server beside an empty database, on a simulated network and clock.
 import json
 import keys { FakeKeys }
+import random
 import tasks
 import server/db { Schema }
 import server/scenarios { Reply, TestClient, anonymous, as_user }
@@ -134,6 +135,7 @@ fn put_episode(series: Str, episode: Int, scenes: [Str]) -> Reply {
 
 data SeenCaption is json.Json {
   id: Int,
+  scene: Int,
   speaker: Int,
   color: Text,
   label: Text?,
@@ -468,5 +470,144 @@ test "the pages of a preview are all of one revision" {
     _ = put_episode(series, 3, ["1"])
     expect is_refused(admin().get("{preview}?after={next}"), "stale_preview")
     expect admin().get(preview).status() == 200
+  })
+}
+
+// ## The rules, over many changes
+// These only look at what the API shows, and use none of the server's own rules.
+
+data SeenMark is json.Json { episode: Int, at_ms: Int }
+
+data SeenSpeaker is json.Json {
+  id: Int,
+  name: Text?,
+  revealed_at: SeenMark?,
+  color: Text,
+  pinned_color: Text?,
+}
+
+data SeenLook is json.Json { speaker: Int, color: Text, label: Text? }
+data SeenChange is json.Json { id: Int, before: SeenLook, after: SeenLook }
+
+fn SeenCaption.look(self) -> SeenLook {
+  SeenLook { speaker: @speaker, color: @color, label: @label }
+}
+
+fn speakers_in(series: Str) -> List<SeenSpeaker> {
+  json.decode<List<SeenSpeaker>>(admin().get("{series}/speakers").json_at("items"))
+}
+
+// Returns each caption with its episode's number.
+fn all_captions(series: Str) -> List<(Int, SeenCaption)> {
+  [1, 2].flat_map(episode => captions_in(series, episode).map(caption => (episode, caption)))
+}
+
+// `originals` are the speakers as they were added, so their reveals are as they were first marked.
+fn expect_rules_hold(series: Str, originals: [SeenSpeaker], colors: Int) {
+  (captions, speakers) =
+    (all_captions(series), Map.of(speakers_in(series), speaker => (speaker.id, speaker)))
+  for (episode, one) in captions {
+    scene = captions.filter_map(((number, other)) => {
+      if number == episode and other.scene == one.scene and other.speaker != one.speaker {
+        other
+      } else {
+        none
+      }
+    })
+
+    for other in scene {
+      expect one.color != other.color or (one.label is not none and one.label != other.label)
+    }
+
+    label = one.label else continue
+    for original in originals {
+      if original.name == some(label) and original.revealed_at is some(mark) {
+        expect (episode, one.start_ms) >= (mark.episode, mark.at_ms)
+      }
+    }
+
+    // Whoever has a label and no pin meets every color somewhere.
+    theirs = captions
+      .filter(((_, caption)) => caption.speaker == one.speaker)
+      .map(((number, caption)) => (number, caption.scene))
+    near = captions.filter(
+      ((number, other)) => other.speaker != one.speaker and theirs.has((number, other.scene))
+    )
+    expect speakers[one.speaker].pinned_color is not none
+      or Set.of(near.map(((_, other)) => other.color)).size == colors
+  }
+}
+
+// Previews a proposal and accepts it, and compares the preview with what happened.
+fn expect_as_previewed(series: Str, proposal: Str) {
+  (before, words, speakers) = (all_captions(series), words_and_timings(series), speakers_in(series))
+  preview = admin().get("{proposal}/preview")
+  expect accept(admin(), proposal, preview.int_at("revision")).status() == 200
+
+  var changes = List<SeenChange>()
+  for at, (_, now) in all_captions(series) {
+    was = before[at].1.look()
+    if was != now.look() {
+      changes.push(SeenChange { id: now.id, before: was, after: now.look() })
+    }
+  }
+
+  expect json.decode<List<SeenChange>>(preview.json_at("captions")) == changes
+  expect words_and_timings(series) == words
+  for now in speakers_in(series) {
+    pin = speakers.first_where(was => was.id == now.id)?.pinned_color else continue
+    expect now.color == pin and now.pinned_color == some(pin)
+  }
+}
+
+fn random_change(edit rng: random.Rng, series: Str, round: Int) -> Text {
+  (captions, speakers) = (all_captions(series), speakers_in(series))
+  from = captions[rng.below(captions.size)].1.speaker
+  change = json.object().int("from", from)
+  if rng.below(5) < 3 {
+    return change.text("type", "merge").int("into", speakers[rng.below(speakers.size)].id).finish()
+  }
+
+  theirs =
+    captions.filter(((_, caption)) => caption.speaker == from).map(((_, caption)) => caption.id)
+  change.text("type", "split")
+    .put("captions", theirs.first_items(1 + rng.below(3)))
+    .object("new_speaker", json.object().text("alias", "Twin {round}"))
+    .finish()
+}
+
+test "the rules hold through random merges, splits and pins" {
+  set_time_limit(5m)
+  var rng = random.new(each(0..8))
+  with_server(() => {
+    palette = ["white", "yellow", "cyan"]
+    series = add_series(json.encode(palette))
+    for id in 1..=7 {
+      var speaker = json.object().text("alias", "Voice {id}")
+      if rng.below(3) > 0 { speaker = speaker.text("name", "Name {id}") }
+      mark = SeenMark { episode: 1 + rng.below(2), at_ms: 1000 * rng.below(12) }
+      if rng.below(2) > 0 { speaker = speaker.put("revealed_at", mark) }
+      add_speakers(series, [speaker.finish()])
+    }
+
+    for episode in [1, 2] {
+      scenes = List.filled_by(3, _ => List.filled_by(4, _ => "{1 + rng.below(7)}").join(""))
+      _ = put_episode(series, episode, scenes)
+    }
+
+    originals = speakers_in(series)
+    for round in 0..8 {
+      if round % 3 == 0 {
+        pin = json.object().text("pinned_color", palette[rng.below(3)]).finish()
+        _ = admin().patch("{series}/speakers/{1 + rng.below(7)}", pin)
+      }
+
+      reply = admin().post("{series}/proposals", random_change(edit rng, series, round))
+      if not is_refused(reply, "same_speaker") and not is_refused(reply, "pins_differ") {
+        expect_as_previewed(series, "{series}/proposals/{reply.int_at("id")}")
+      }
+
+      expect_rules_hold(series, originals, palette.size)
+    }
   })
 }
