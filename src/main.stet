@@ -19,9 +19,14 @@ import ./routes/speaker_routes
 fn add_routes(edit router: http.Router<Text>) {
   accounts.add_routes(edit router)
   series_routes.add_routes(edit router)
-  speaker_routes.add_routes(edit router)
-  episode_routes.add_routes(edit router)
-  proposal_routes.add_routes(edit router)
+
+  // These work on a whole series at once.
+  router.with(http.Options { cpu: 10s }, group => {
+    speaker_routes.add_routes(edit group)
+    episode_routes.add_routes(edit group)
+    proposal_routes.add_routes(edit group)
+  })
+
   router.health("/healthz", () => true)
 }
 

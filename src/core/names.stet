@@ -1,14 +1,17 @@
 // Which names and aliases a series may have together.
 import unicode
-import ./script { SpeakerId }
+import ./script { Position, SpeakerId }
 import ./speakers { Cast, Speaker, has_distinct_labels }
 
 // A name or an alias, as someone typed it.
 pub type Label = Text
   where is_label(it), "must be one line of at most 60 characters, with a letter or a digit"
 
+// One character can stand for many, as ㌀ does, and `phrases` grows with the square of their
+// number.
 fn is_label(text: Str) -> Bool {
   text.char_count() <= 60
+    and unicode.nfkc(text).char_count() <= 60
     and not text.chars.any(c => c.is_unsafe_to_print() or c is '\n' | '\r' | '\t')
     and spelling(text).chars.any(c => unicode.is_letter(c) or unicode.is_digit(c))
 }
@@ -57,26 +60,42 @@ fn assign(edit owners: Map<Text, SpeakerId>, key: Str, id: SpeakerId) {
 }
 
 fn check_no_spoilers(cast: Cast) {
-  aliases = cast.map((id, speaker) => (id, spelling(speaker.alias)))
-  known_names = cast.filter_map((id, speaker) => (id, spelling(try speaker.name)))
-  for (hidden_id, name) in known_names {
-    mark = cast[hidden_id].revealed_at else continue
-    for (id, alias) in aliases {
-      if alias.contains(name) { fail Problem.spoiler(id, hidden_id) }
+  var hidden_names = Map<Text, (SpeakerId, Position)>()
+  for id, speaker in cast {
+    if speaker.name is some(name) and speaker.revealed_at is some(mark) {
+      hidden_names[spelling(name)] = (id, mark)
+    }
+  }
+
+  for id, speaker in cast {
+    for phrase in phrases(speaker.alias) {
+      if hidden_names.get(phrase) is some((owner, _)) { fail Problem.spoiler(id, owner) }
     }
 
-    for (id, other_name) in known_names {
-      if other_name.contains(name) and cast[id].is_revealed_before(mark) {
-        fail Problem.spoiler(id, hidden_id)
+    for phrase in phrases(speaker.name else continue) {
+      if hidden_names.get(phrase) is some((owner, mark)) and speaker.is_revealed_before(mark) {
+        fail Problem.spoiler(id, owner)
       }
     }
   }
 }
 
-// Returns a label's words without case or punctuation, with a space on both sides of each, so that
-// `contains` only finds whole words. Chinese and Japanese have no spaces, so each wide character
-// counts as a word.
-fn spelling(label: Str) -> Text {
+fn spelling(label: Str) -> Text { words(label).join(" ") }
+
+// Returns the spelling of each run of one or more of a label's words.
+fn phrases(label: Str) -> List<Text> {
+  all = words(label)
+  var found = List<Text>()
+  for start in 0..all.size {
+    for end in start + 1..=all.size { found.push(all[start..end].join(" ")) }
+  }
+
+  found
+}
+
+// Returns a label's words without case or punctuation. Chinese and Japanese have no spaces, so each
+// wide character counts as a word.
+fn words(label: Str) -> List<Text> {
   var spaced = ""
   for c in unicode.fold_full(unicode.nfkc(label)).chars {
     if unicode.is_default_ignorable(c) { continue }
@@ -89,5 +108,5 @@ fn spelling(label: Str) -> Text {
     }
   }
 
-  " {unicode.words(spaced).join(" ")} "
+  unicode.words(spaced).map(word => copy word)
 }

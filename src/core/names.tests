@@ -1,4 +1,4 @@
-import ./script { EpisodeNumber, Position }
+import ./script { EpisodeNumber }
 
 fn voice(alias: Str) -> Speaker { Speaker { alias, color: :white } }
 fn known(alias: Str, name: Str) -> Speaker { Speaker { alias, name, color: :white } }
@@ -34,7 +34,17 @@ test "a name may have a hidden name in it only if it's revealed no sooner" {
 }
 
 test "a label is one short line that says something" {
-  for text in ["", " ", "???", "\u{200b}", "\u{3164}", "Ann\nBo", "Ann\u{202e}", "a".repeat(61)] {
+  for text in [
+    "",
+    " ",
+    "???",
+    "\u{200b}",
+    "\u{3164}",
+    "Ann\nBo",
+    "Ann\u{202e}",
+    "a".repeat(61),
+    "㌀".repeat(16),
+  ] {
     expect not is_label(text)
   }
 

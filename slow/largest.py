@@ -1,0 +1,137 @@
+#!/usr/bin/env python3
+"""Fills a series to its quotas, and takes it through a merge and a split on the built program.
+
+It takes a few minutes. It needs the program's path in PROGRAM, an empty database in DATABASE_URL,
+a free port in PORT, and that port's http address in URL.
+"""
+import json
+import os
+import random
+import subprocess
+import time
+import urllib.error
+import urllib.request
+
+TOKEN = "a token for the largest series"
+SPEAKERS, EPISODES, CAPTIONS = 2_000, 40, 5_000
+slowest = {}
+
+
+def call(job, method, path, body=None, status=200):
+    data = None if body is None else json.dumps(body, ensure_ascii=False).encode()
+    headers = {"authorization": f"Bearer {TOKEN}", "content-type": "application/json"}
+    request = urllib.request.Request(os.environ["URL"] + path, data, headers, method=method)
+    start = time.monotonic()
+    try:
+        reply = urllib.request.urlopen(request, timeout=120)
+    except urllib.error.HTTPError as refusal:
+        reply = refusal
+    text = reply.read().decode()
+    slowest[job] = max(slowest.get(job, 0), time.monotonic() - start)
+    assert reply.status == status, (job, reply.status, text[:300])
+    return json.loads(text) if "json" in reply.headers.get("content-type", "") else text
+
+
+def wait_until_up():
+    for _ in range(300):
+        try:
+            return call("health", "GET", "/healthz")
+        except OSError:
+            time.sleep(0.1)
+    raise TimeoutError("the server didn't start")
+
+
+def episode(number):
+    """Speakers 1 and 2 have half the lines. The first episodes have the largest scenes and words."""
+    rng = random.Random(number)
+    scene_size = 200 if number <= 10 else 10
+    text = "😀" * 500 if number == 1 else "Words that somebody says."
+    return {"captions": [
+        {"scene": 1 + at // scene_size, "start_ms": 1000 * at, "end_ms": 1000 * at + 900, "text": text,
+         "speaker": rng.randint(1, 2) if at % 2 == 0 or at % 200 > 195 else rng.randint(3, SPEAKERS)}
+        for at in range(CAPTIONS)]}
+
+
+def add_series(palette):
+    series = f"/series/{call('add series', 'POST', '/series', {'title': 'Harbor', 'palette': palette}, 201)['id']}"
+    for number in range(1, SPEAKERS + 1):
+        speaker = {"alias": f"Voice {number}", "name": f"Name {number}",
+                   "revealed_at": {"episode": 1 + number % EPISODES, "at_ms": 0}}
+        call("add speaker", "POST", f"{series}/speakers", speaker, 201)
+    return series
+
+
+def fill(series):
+    for number in range(1, EPISODES + 1):
+        call("upload", "PUT", f"{series}/episodes/{number}", episode(number))
+
+    refused = call("add speaker", "POST", f"{series}/speakers", {"alias": "One more"}, 409)
+    assert "quota" in str(refused)
+    refused = call("upload", "PUT", f"{series}/episodes/99", {"captions": episode(99)["captions"][:1]}, 409)
+    assert "quota" in str(refused)
+
+
+def preview_and_accept(series, change):
+    """Returns the captions of the whole preview."""
+    proposal = f"{series}/proposals/{call('propose', 'POST', f'{series}/proposals', change, 201)['id']}"
+    captions, after = [], ""
+    while after is not None:
+        page = call("preview", "GET", f"{proposal}/preview?limit=5000&after={after}")
+        captions += page["captions"]
+        after = page["next"]
+    assert len(captions) == page["total_captions"]
+    call("accept", "POST", f"{proposal}/accept", {"revision": page["revision"]})
+    return captions
+
+
+def check_episode(series, number, previewed):
+    captions = call("show", "GET", f"{series}/episodes/{number}")["captions"]
+    seen = {}
+    for caption, sent in zip(captions, episode(number)["captions"], strict=True):
+        assert all(caption[field] == sent[field] for field in ["text", "start_ms", "end_ms"])
+        look = {field: caption[field] for field in ["speaker", "color", "label"]}
+        assert previewed.get(caption["id"], look) == look
+        place = (caption["scene"], caption["color"], caption["label"])
+        assert seen.setdefault(place, caption["speaker"]) == caption["speaker"]
+
+
+def recolor_everyone():
+    """All the speakers get white by talking alone, and then meet in scenes of each size."""
+    series = add_series(["white", "yellow", "cyan", "green", "magenta", "red", "blue"])
+    for number, scene_size in enumerate([1, 2, 7, 100], 1):
+        order = random.Random(number).choices(range(1, SPEAKERS + 1), k=CAPTIONS - SPEAKERS)
+        captions = [{"scene": 1 + at // scene_size, "start_ms": at, "end_ms": at + 1, "text": "Hi.", "speaker": speaker}
+                    for at, speaker in enumerate([*range(1, SPEAKERS + 1), *order])]
+        call("upload that recolors", "PUT", f"{series}/episodes/{number}", {"captions": captions})
+
+
+def run():
+    wait_until_up()
+    recolor_everyone()
+    series = add_series(["white", "yellow", "cyan", "green"])
+    fill(series)
+    call("pin", "PATCH", f"{series}/speakers/1", {"pinned_color": "green"})
+
+    merged = preview_and_accept(series, {"type": "merge", "from": 2, "into": 1})
+    previewed = {caption["id"]: caption["after"] for caption in merged}
+    for number in [1, 2, EPISODES]:
+        check_episode(series, number, previewed)
+
+    moved = [caption["id"] for caption in merged if caption["before"]["speaker"] == 2]
+    assert len(moved) > 45_000
+    preview_and_accept(series, {"type": "split", "from": 1, "captions": moved, "new_speaker": {"alias": "Twin"}})
+    assert call("export", "GET", f"{series}/episodes/1/captions.vtt").count(" --> ") == CAPTIONS
+    assert len(call("list", "GET", f"{series}/speakers")["items"]) == SPEAKERS
+    assert len(call("list", "GET", f"{series}/episodes")["items"]) == EPISODES
+    assert len(call("list", "GET", f"{series}/proposals")["items"]) == 2
+    call("delete", "DELETE", f"{series}/episodes/1")
+
+
+server = subprocess.Popen([os.environ["PROGRAM"]], env={**os.environ, "ADMIN_TOKEN": TOKEN})
+try:
+    run()
+finally:
+    server.terminate()
+    server.wait()
+    for job, seconds in slowest.items():
+        print(f"slowest {job}: {seconds:.2f} s")
