@@ -18,3 +18,19 @@ SPEC.md is a short brief. These are the choices that the owner is likeliest to w
 5. Those with the least dialogue are recolored first, and labels appear only when colors have run out.
 6. What I accept is exactly what I previewed, and a preview changes nothing.
 7. Only an editor accepts a merge or a split, pins a color or moves a reveal.
+
+## Other rules
+- A scene is a number within its episode. Captions of different scenes may share a color, even if their times overlap.
+- A name is shown on captions that start at or after its reveal. A name with no reveal is known from the start.
+- Colors are repaired after every change, so an upload or a pin can recolor speakers in other episodes too. Those two have no preview.
+- A recolored speaker gets the palette's first color that no scene partner has. Of two with equal dialogue, the one who was added later moves.
+- Nobody is recolored just to make room, so labels can appear where a different coloring of the whole series would need none.
+- Speakers get their first colors when they first speak, those with the most dialogue first. If none is free, they share with the scene partners who say the least.
+- Unpinning a color leaves it as it is, until a repair needs to change it.
+- A merged speaker keeps `into`'s number, alias, name and color. They take `from`'s name if they had none, and `from`'s color and pin if that was pinned. Speakers who are pinned to different colors can't be merged.
+- A split's new speaker starts unpinned, in the old one's color. The pin and the reveal stay with the old one, so after splitting a mistaken merge, an editor should look at those.
+- No two speakers can have names or aliases that differ only in case, spacing or punctuation.
+- A label can't have the whole of a hidden name among its words, as "Ann's mother" does. A part of one, such as "Ann" of "Ann Lee", isn't noticed. A caption's own words are never looked at.
+- A caption ends after it starts, within 24 hours of its episode's start. It may have several lines, but no blank one.
+- Uploading an episode again gives its captions new ids, so a split that names the old ones is refused.
+- A proposal stays open while the series changes. If it can no longer work, its preview says why. A decided one has no preview, and the list of proposals leaves out a split's captions.
