@@ -27,7 +27,7 @@ SPEC.md is a short brief. These are the choices that the owner is likeliest to w
 - Nobody is recolored just to make room, so labels can appear where a different coloring of the whole series would need none.
 - Speakers get their first colors when they first speak, those with the most dialogue first. If none is free, they share with the scene partners who say the least.
 - Unpinning a color leaves it as it is, until a repair needs to change it.
-- A merged speaker keeps `into`'s number, alias, name and color. They take `from`'s name if they had none, and `from`'s color and pin if that was pinned. Speakers who are pinned to different colors can't be merged.
+- A merged speaker keeps `into`'s number, alias, name and color. They take `from`'s name if they had none, `from`'s color if they had no captions and no pin, and `from`'s color and pin if that was pinned. Speakers who are pinned to different colors can't be merged.
 - A split's new speaker starts unpinned, in the old one's color. The pin and the reveal stay with the old one, so after splitting a mistaken merge, an editor should look at those.
 - No two speakers can have names or aliases that differ only in case, spacing or punctuation.
 - A label can't have the whole of a hidden name among its words, as "Ann's mother" does. A part of one, such as "Ann" of "Ann Lee", isn't noticed. A caption's own words are never looked at.

@@ -152,7 +152,14 @@ pub fn Series.merged(take self, from: SpeakerId, into: SpeakerId) -> Series {
 
   if from == into { fail Refusal.same_speaker }
   source = @cast.get(from) else fail Refusal.no_speaker(from)
-  target = @cast.get(into) else fail Refusal.no_speaker(into)
+  var target = copy @cast.get(into) else fail Refusal.no_speaker(into)
+
+  // Viewers have never seen the color of someone who hasn't spoken, so it's no reason to move
+  // anyone.
+  if not target.is_pinned and not @lines.any(line => line.speaker == into) {
+    target.color = source.color
+  }
+
   @cast[into] = target.joined_by(source) else fail Refusal.pins_differ
   @cast.retain((id, _) => id != from)
   for edit line in @lines {

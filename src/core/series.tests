@@ -16,6 +16,13 @@ test "a merge recolors whoever then has less dialogue, counting the lines that m
   expect colors(series_of(cast, ["11", "22233"]).merged(3, 1)) == [(1, :white), (2, :yellow)]
 }
 
+test "a merge into someone who hasn't spoken keeps the color that viewers know" {
+  expect colors(series_of(cast_of([:white, :white, :yellow]), ["233"]).merged(3, 1))
+    == [(1, :yellow), (2, :white)]
+  expect colors(series_of(cast_of([:white, :white, :yellow], pinned: [1]), ["233"]).merged(3, 1))
+    == [(1, :white), (2, :yellow)]
+}
+
 test "a merged speaker keeps the pin of either" {
   series = series_of(cast_of([:white, :yellow, :white], pinned: [2]), ["1", "2333"])
   expect series.merged(2, 1).cast[1].pinned_color() == :yellow
