@@ -1,14 +1,7 @@
 # Notes
 
 ## Open questions
-SPEC.md is a short brief. These are the choices that the owner is likeliest to want changed.
-
-- **Whose reveal survives a merge?** The later one, which can never spoil anything. But if Ann is known from the start, and a masked voice that's revealed in episode 5 is merged into her, then all of her labels before episode 5 show her alias. The preview shows that.
-- **Is a color a spoiler?** A speaker has one color for the whole series, so after a merge an attentive viewer could match the masked voice to Ann. Only names are protected.
-- **How is dialogue measured?** By the number of captions in the whole series, and not by words or time.
-- **Who gets a label when colors run out?** Everyone who shares the color, on each of their captions in that scene.
-- **Who sees which series?** The service is for one team, so everyone with an account sees every series, hidden names included.
-- **What about sound effects and music?** Every caption has one speaker, so those need a speaker of their own.
+None.
 
 ## Rules that must always hold
 1. I can always tell two speakers in a scene apart, by color or by name label.
@@ -20,6 +13,11 @@ SPEC.md is a short brief. These are the choices that the owner is likeliest to w
 7. Only an editor accepts a merge or a split, pins a color or moves a reveal.
 
 ## Other rules
+- The service is for one team, so everyone with an account sees every series, hidden names included.
+- Every caption has one speaker, so sound effects and music need a speaker of their own.
+- Dialogue is measured by the number of captions in the whole series, and not by words or time.
+- When colors run out, everyone who shares the color gets a label, on each of their captions in that scene.
+- Only names are protected from spoilers. A speaker has one color for the whole series, so after a merge an attentive viewer could match a masked voice to a known character.
 - A scene is a number within its episode. Captions of different scenes may share a color, even if their times overlap.
 - A name is shown on captions that start at or after its reveal. A name with no reveal is known from the start.
 - Colors are repaired after every change, so an upload or a pin can recolor speakers in other episodes too. Those two have no preview.
@@ -28,6 +26,7 @@ SPEC.md is a short brief. These are the choices that the owner is likeliest to w
 - Speakers get their first colors when they first speak, those with the most dialogue first. If none is free, they share with the scene partners who say the least.
 - Unpinning a color leaves it as it is, until a repair needs to change it.
 - A merged speaker keeps `into`'s number, alias, name and color. They take `from`'s name if they had none, `from`'s color if they had no captions and no pin, and `from`'s color and pin if that was pinned. Speakers who are pinned to different colors can't be merged.
+- A merge keeps the later reveal. So if Ann is known from the start, and a masked voice that's revealed in episode 5 is merged into her, all of her labels before episode 5 show her alias. The preview shows that.
 - A split's new speaker starts unpinned, in the old one's color. The pin and the reveal stay with the old one, so after splitting a mistaken merge, an editor should look at those.
 - No two speakers can have names or aliases that differ only in case, spacing or punctuation.
 - A label can't have the whole of a hidden name among its words, as "Ann's mother" does. A part of one, such as "Ann" of "Ann Lee", isn't noticed. A caption's own words are never looked at.
