@@ -475,6 +475,39 @@ test "the pages of a preview are all of one revision" {
   })
 }
 
+// ## Merges that hand over a reveal
+
+const masked_voice: Str = `{"alias":"Masked voice","revealed_at":{"episode":5,"at_ms":0}}`
+
+// Bo (2) talks to speaker 1 in episode 1, and to speaker 3 in episodes 2 and 6.
+fn add_mystery(first: Str, third: Str = masked_voice, palette: Str = `["white"]`) -> Text {
+  series = add_series(palette)
+  add_speakers(series, [first, `{"alias":"Bo"}`, third])
+  for (episode, scene) in [(1, "12"), (2, "32"), (6, "32")] {
+    expect put_episode(series, episode, [scene]).status() == 200
+  }
+
+  series
+}
+
+test "a merge doesn't name the masked voice in the file for viewers" {
+  ann = each(`{"alias":"Ann"}`, `{"alias":"Ann","name":"Ann Lee"}`)
+  with_server(() => {
+    series = add_mystery(ann, palette: `["white","yellow"]`)
+    for id in [1, 2] {
+      _ = admin().patch("{series}/speakers/{id}", `{"pinned_color":"white"}`)
+    }
+
+    reply = admin().post("{series}/proposals", voice_is_ann)
+    if reply.status() == 201 {
+      _ = accept(admin(), "{series}/proposals/{reply.int_at("id")}", revision_of(series))
+    }
+
+    file = admin().get("{series}/episodes/2/captions.vtt").body
+    expect file.contains("Line 1.") and not file.contains("Ann")
+  })
+}
+
 // ## The rules, over many changes
 // These only look at what the API shows, and use none of the server's own rules.
 
