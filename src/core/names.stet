@@ -80,6 +80,11 @@ fn check_no_spoilers(cast: Cast) {
   }
 }
 
+pub fn has_a_word_of(label: Str, name: Str) -> Bool {
+  shown = words(label)
+  words(name).any(word => shown.has(word))
+}
+
 fn spelling(label: Str) -> Text { words(label).join(" ") }
 
 // Returns the spelling of each run of one or more of a label's words.

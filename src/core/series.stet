@@ -2,7 +2,8 @@
 // have been checked and whose colors have been repaired.
 import json { Json }
 import ./coloring { only_unpinned_colors_differ }
-import ./names { Label }
+import ./looks
+import ./names { Label, has_a_word_of }
 import ./palette { Color, Palette }
 import ./script { CaptionId, Dialogue, EpisodeNumber, Line, Position, SpeakerId }
 import ./speakers { Cast, Speaker, has_distinct_labels }
@@ -147,6 +148,19 @@ pub fn Series.merged(take self, from: SpeakerId, into: SpeakerId) -> Series {
     every id, was in (old self).cast {
       now = result.cast.get(if id == from { into } else { id })
       keeps_pin(was, now) and keeps_secret(was, now)
+    }
+  }
+
+  // If `into` was less of a secret than `from`, their alias may be the very name that's hidden. So
+  // we have to know the name, and no label of theirs has a word of it until `from`'s reveal.
+  claim if succeeds and (old self).cast[from].revealed_at is some(mark) {
+    if not keeps_secret((old self).cast[from], (old self).cast[into]) {
+      result.cast[into].name is some(name) and every at, line in result.lines {
+        if line.speaker == into and (line.episode, line.start_ms) < (mark.episode, mark.at_ms) {
+          label = looks.of(result.cast, result.lines)[at].label
+          if label is some(shown) { not has_a_word_of(shown, name) }
+        }
+      }
     }
   }
 
