@@ -304,8 +304,13 @@ fn accept(client: TestClient, proposal: Str, revision: Int) -> Reply {
   client.post("{proposal}/accept", json.object().int("revision", revision).finish())
 }
 
+fn episodes_in(series: Str) -> List<Int> {
+  listed = admin().get("{series}/episodes")
+  List.filled_by(listed.int_at("items.size"), at => listed.int_at("items.{at}.episode"))
+}
+
 fn words_and_timings(series: Str) -> List<(Int, Int, Int, Text)> {
-  [1, 2]
+  episodes_in(series)
     .flat_map(episode => captions_in(series, episode))
     .map(caption => { (caption.id, caption.start_ms, caption.end_ms, caption.text) })
 }
@@ -508,6 +513,122 @@ test "a merge doesn't name the masked voice in the file for viewers" {
   })
 }
 
+// Returns the label of the first caption of each episode.
+fn labels_in(series: Str) -> List<Text> {
+  episodes_in(series).map(episode => captions_in(series, episode)[0].label else "-")
+}
+
+fn is_refused_for_alias(reply: Reply) -> Bool {
+  is_refused(reply, "spoiler")
+    and reply.contains("Give speaker 1 a name, and an alias that doesn't give it away.")
+}
+
+fn expect_merge_refused(series: Str) {
+  before = (revision_of(series), labels_in(series), speakers_in(series))
+  expect is_refused_for_alias(admin().post("{series}/proposals", voice_is_ann))
+  expect admin().get("{series}/proposals").int_at("items.size") == 0
+  expect (revision_of(series), labels_in(series), speakers_in(series)) == before
+}
+
+fn labels_after(series: Str, change: Str = voice_is_ann) -> List<Text> {
+  expect_as_previewed(series, propose(series, change))
+  labels_in(series)
+}
+
+test "a reveal isn't handed to a speaker with no name, even if no caption has a label" {
+  with_server(() => {
+    series = add_mystery(`{"alias":"Ann"}`)
+    expect_merge_refused(series)
+    expect labels_in(series) == ["Ann", "Masked voice", "Masked voice"]
+
+    colorful = add_mystery(`{"alias":"Ann"}`, palette: `["white","yellow","cyan","green"]`)
+    expect_merge_refused(colorful)
+    expect labels_in(colorful) == ["-", "-", "-"]
+  })
+}
+
+test "a reveal is only handed to a speaker whose alias has no word of their name" {
+  with_server(() => {
+    expect_merge_refused(add_mystery(`{"alias":"Ann","name":"Ann Lee"}`))
+    expect_merge_refused(
+      add_mystery(`{"alias":"Dr. LEE","name":"Ann Lee","revealed_at":{"episode":3,"at_ms":0}}`)
+    )
+    expect labels_after(add_mystery(`{"alias":"Woman in the annex","name":"Ann"}`))
+      == ["Woman in the annex", "Woman in the annex", "Ann"]
+  })
+}
+
+test "the name that the alias is compared with may come from the voice" {
+  with_server(() => {
+    named = `{"alias":"Masked voice","name":"Ann Lee","revealed_at":{"episode":5,"at_ms":0}}`
+    expect_merge_refused(add_mystery(`{"alias":"Ann"}`, named))
+    expect labels_after(add_mystery(`{"alias":"Woman"}`, named)) == ["Woman", "Woman", "Ann Lee"]
+  })
+}
+
+test "a merge that hands over no reveal needs no name" {
+  with_server(() => {
+    expect labels_after(add_mystery(`{"alias":"Ann"}`, `{"alias":"Masked voice"}`))
+      == ["Ann", "Ann", "Ann"]
+    expect labels_after(add_mystery(`{"alias":"Caller","revealed_at":{"episode":5,"at_ms":0}}`))
+      == ["Caller", "Caller", "Caller"]
+
+    series = add_mystery(`{"alias":"Caller","revealed_at":{"episode":4,"at_ms":0}}`)
+    expect_merge_refused(series)
+    expect labels_after(series, `{"type":"merge","from":1,"into":3}`)
+      == ["Masked voice", "Masked voice", "Masked voice"]
+  })
+}
+
+// Proposes merging the voice into "Ann", and only then marks its reveal. Returns the proposal's
+// path, and the `next` of a page of its preview from before that.
+fn propose_before_marking(series: Str) -> (Text, Text) {
+  proposal = propose(series, voice_is_ann)
+  next = admin().get("{proposal}/preview?limit=1").text_at("next")
+  mark = `{"revealed_at":{"episode":5,"at_ms":0}}`
+  expect admin().patch("{series}/speakers/3", mark).status() == 200
+  (proposal, next)
+}
+
+test "a proposal that a new reveal makes unsafe stays open until the alias is mended" {
+  with_server(() => {
+    series = add_mystery(`{"alias":"Ann"}`, `{"alias":"Masked voice"}`)
+    (proposal, _) = propose_before_marking(series)
+    seen = revision_of(series)
+    expect is_refused_for_alias(admin().get("{proposal}/preview"))
+    expect is_refused_for_alias(accept(admin(), proposal, seen))
+    expect admin().get("{series}/proposals?status=open").int_at("items.size") == 1
+    expect revision_of(series) == seen
+    expect labels_in(series) == ["Ann", "Masked voice", "Masked voice"]
+
+    _ = admin().patch("{series}/speakers/1", `{"alias":"Woman","name":"Ann"}`)
+    expect_as_previewed(series, proposal)
+    expect labels_in(series) == ["Woman", "Woman", "Ann"]
+  })
+}
+
+test "any other refusal goes before the one for an unsafe alias" {
+  with_server(() => {
+    series = add_mystery(`{"alias":"Ann"}`, `{"alias":"Masked voice"}`, `["white","yellow"]`)
+    (proposal, stale) = propose_before_marking(series)
+    expect is_refused(accept(admin(), proposal, revision_of(series) - 1), "stale_preview")
+    expect is_refused(admin().get("{proposal}/preview?after={stale}"), "stale_preview")
+    expect admin().get("{proposal}/preview?after=x").status() == 400
+
+    _ = admin().patch("{series}/speakers/1", `{"name":"Ann"}`)
+    expect admin().get("{proposal}/preview").contains("would show the name of speaker 1")
+
+    _ = admin().patch("{series}/speakers/1", `{"name":null,"pinned_color":"white"}`)
+    _ = admin().patch("{series}/speakers/3", `{"pinned_color":"yellow"}`)
+    expect is_refused(admin().get("{proposal}/preview"), "pins_differ")
+    expect is_refused(admin().get("{proposal}/preview?after={stale}"), "pins_differ")
+
+    _ = admin().patch("{series}/speakers/3", `{"pinned_color":null}`)
+    expect admin().post("{proposal}/reject", "").status() == 204
+    expect is_refused(admin().get("{proposal}/preview"), "decided")
+  })
+}
+
 // ## The rules, over many changes
 // These only look at what the API shows, and use none of the server's own rules.
 
@@ -515,6 +636,7 @@ data SeenMark is json.Json { episode: Int, at_ms: Int }
 
 data SeenSpeaker is json.Json {
   id: Int,
+  alias: Text,
   name: Text?,
   revealed_at: SeenMark?,
   color: Text,
@@ -534,7 +656,8 @@ fn speakers_in(series: Str) -> List<SeenSpeaker> {
 
 // Returns each caption with its episode's number.
 fn all_captions(series: Str) -> List<(Int, SeenCaption)> {
-  [1, 2].flat_map(episode => captions_in(series, episode).map(caption => (episode, caption)))
+  episodes_in(series)
+    .flat_map(episode => captions_in(series, episode).map(caption => (episode, caption)))
 }
 
 // `originals` are the speakers as they were added, so their reveals are as they were first marked.
@@ -595,6 +718,23 @@ fn expect_as_previewed(series: Str, proposal: Str) {
   }
 }
 
+data SeenMerge is json.Json { from: Int, into: Int }
+
+// Whether it's a merge that hands a reveal to a speaker with no name, or with a word of it in their
+// alias.
+fn needs_safer_alias(series: Str, change: Str) -> Bool {
+  merge = json.try_decode<SeenMerge>(change) else return false
+  speakers = Map.of(speakers_in(series), speaker => (speaker.id, speaker))
+  (from, into) = (speakers[merge.from], speakers[merge.into])
+  mark = from.revealed_at else return false
+  if into.revealed_at is some(own) and (own.episode, own.at_ms) >= (mark.episode, mark.at_ms) {
+    return false
+  }
+
+  name = (into.name else from.name) else return true
+  name.words().any(word => into.alias.words().has(word))
+}
+
 fn random_change(edit rng: random.Rng, series: Str, round: Int) -> Text {
   (captions, speakers) = (all_captions(series), speakers_in(series))
   from = captions[rng.below(captions.size)].1.speaker
@@ -619,7 +759,10 @@ test "the rules hold through random merges, splits and pins" {
     series = add_series(json.encode(palette))
     for id in 1..=7 {
       var speaker = json.object().text("alias", "Voice {id}")
-      if rng.below(3) > 0 { speaker = speaker.text("name", "Name {id}") }
+
+      // Only the first kind of name has a word of the alias in it.
+      name = if id % 2 == 0 { "Name {id}" } else { "Name{id}" }
+      if rng.below(3) > 0 { speaker = speaker.text("name", name) }
       mark = SeenMark { episode: 1 + rng.below(2), at_ms: 1000 * rng.below(12) }
       if rng.below(2) > 0 { speaker = speaker.put("revealed_at", mark) }
       add_speakers(series, [speaker.finish()])
@@ -637,9 +780,14 @@ test "the rules hold through random merges, splits and pins" {
         _ = admin().patch("{series}/speakers/{1 + rng.below(7)}", pin)
       }
 
-      reply = admin().post("{series}/proposals", random_change(edit rng, series, round))
+      change = random_change(edit rng, series, round)
+      reply = admin().post("{series}/proposals", change)
       if not is_refused(reply, "same_speaker") and not is_refused(reply, "pins_differ") {
-        expect_as_previewed(series, "{series}/proposals/{reply.int_at("id")}")
+        if needs_safer_alias(series, change) {
+          expect is_refused(reply, "spoiler")
+        } else {
+          expect_as_previewed(series, "{series}/proposals/{reply.int_at("id")}")
+        }
       }
 
       expect_rules_hold(series, originals, palette.size)

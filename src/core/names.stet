@@ -80,6 +80,12 @@ fn check_no_spoilers(cast: Cast) {
   }
 }
 
+// Nobody can tell from its letters whether an alias is really a name, so it takes a name to
+// compare it with.
+pub fn has_safe_alias(speaker: Speaker) -> Bool {
+  speaker.name is some(name) and not has_a_word_of(speaker.alias, name)
+}
+
 pub fn has_a_word_of(label: Str, name: Str) -> Bool {
   shown = words(label)
   words(name).any(word => shown.has(word))

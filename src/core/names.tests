@@ -33,6 +33,19 @@ test "a name may have a hidden name in it only if it's revealed no sooner" {
   check_pair(ann, hidden("Child", "Ann Junior", 5))
 }
 
+test "an alias is safe if there's a name, and it has none of its words however they're written" {
+  expect not has_safe_alias(voice("Woman"))
+  for alias in ["Ann", "Dr. LEE", "lee's double", "Mary-Ann", "Ａnn", "A\u{200d}nn"] {
+    expect not has_safe_alias(known(alias, "Ann Lee"))
+  }
+
+  for alias in ["Woman in the annex", "Annie", "Leek seller"] {
+    expect has_safe_alias(known(alias, "Ann Lee"))
+  }
+
+  expect not has_safe_alias(known("田さん", "田中")) and has_safe_alias(known("声", "田中"))
+}
+
 test "a label is one short line that says something" {
   for text in [
     "",

@@ -2,7 +2,6 @@
 // have been checked and whose colors have been repaired.
 import json { Json }
 import ./coloring { only_unpinned_colors_differ }
-import ./looks
 import ./names { Label, has_a_word_of }
 import ./palette { Color, Palette }
 import ./script { CaptionId, Dialogue, EpisodeNumber, Line, Position, SpeakerId }
@@ -24,6 +23,7 @@ pub type Refusal =
   | not_their_caption(CaptionId)
   | same_speaker
   | pins_differ
+  | unsafe_alias(SpeakerId)
   | not_in_palette
   | too_many_speakers
   | too_many_captions
@@ -36,7 +36,7 @@ fn Identity.in_color(self, color: Color) -> Speaker {
   Speaker { alias: @alias, name: @name, revealed_at: @revealed_at, color }
 }
 
-// Every change ends here.
+// Every change goes through here.
 fn settled(take series: Series) -> Series {
   claim if succeeds {
     has_distinct_labels(result.cast)
@@ -155,13 +155,21 @@ pub fn Series.merged(take self, from: SpeakerId, into: SpeakerId) -> Series {
   // we have to know the name, and no label of theirs has a word of it until `from`'s reveal.
   claim if succeeds and (old self).cast[from].revealed_at is some(mark) {
     if not keeps_secret((old self).cast[from], (old self).cast[into]) {
-      result.cast[into].name is some(name) and every at, line in result.lines {
-        if line.speaker == into and (line.episode, line.start_ms) < (mark.episode, mark.at_ms) {
-          label = looks.of(result.cast, result.lines)[at].label
-          if label is some(shown) { not has_a_word_of(shown, name) }
+      result.cast[into].name is some(name) and every position: Position {
+        if (position.episode, position.at_ms) < (mark.episode, mark.at_ms) {
+          not has_a_word_of(result.cast[into].label_at(position), name)
         }
       }
     }
+  }
+
+  // No other merge is refused for its alias.
+  claim if fails Refusal.unsafe_alias(_) {
+    (was_from, was_into) = ((old self).cast[from], (old self).cast[into])
+    not keeps_secret(was_from, was_into)
+      and if (was_into.name else was_from.name) is some(name) {
+        has_a_word_of(was_into.alias, name)
+      }
   }
 
   if from == into { fail Refusal.same_speaker }
@@ -180,7 +188,13 @@ pub fn Series.merged(take self, from: SpeakerId, into: SpeakerId) -> Series {
     if line.speaker == from { line.speaker = into }
   }
 
-  settled(self)
+  // This comes last, since any other refusal goes before it.
+  after = settled(self)
+  if source.is_hidden_longer_than(target) and not names.has_safe_alias(after.cast[into]) {
+    fail Refusal.unsafe_alias(into)
+  }
+
+  after
 }
 
 // Gives some of `from`'s lines to a new speaker, whose number is `next_speaker`. They start in

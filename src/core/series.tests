@@ -62,6 +62,25 @@ test "a merge is refused if it would hide a name that an alias gives away" {
   expect series_of(cast, []).merged(2, 1) fails names.Problem.spoiler(3, 1)
 }
 
+test "a reveal that's later by a millisecond is handed over, and one that ties isn't" {
+  var cast = cast_of([:white, :white])
+  cast[1].revealed_at = Position { episode: 5, at_ms: 9 }
+  cast[2].revealed_at = Position { episode: 5, at_ms: 10 }
+  expect series_of(cast, []).merged(2, 1) fails Refusal.unsafe_alias(1)
+  cast[1].revealed_at = cast[2].revealed_at
+  expect series_of(cast, []).merged(2, 1).cast.size == 1
+}
+
+test "if both speakers have names, the alias is compared with the one that's kept" {
+  var cast = cast_of([:white, :white])
+  cast[1] = Speaker { alias: "Ann", name: "Ann Lee", color: :white }
+  cast[2].name = "Mrs Smith"
+  cast[2].revealed_at = Position { episode: 5, at_ms: 0 }
+  expect series_of(cast, []).merged(2, 1) fails Refusal.unsafe_alias(1)
+  cast[1].alias = "Mrs X"
+  expect series_of(cast, []).merged(2, 1).cast[1].name == "Ann Lee"
+}
+
 // ## Splits
 
 fn twin() -> Identity { Identity { alias: "Twin" } }

@@ -45,15 +45,18 @@ pub spec fn has_distinct_labels(cast: Cast) -> Bool {
   }
 }
 
+pub fn Speaker.is_hidden_longer_than(self, other: Speaker) -> Bool {
+  @revealed_at is some(mark) and other.is_revealed_before(mark)
+}
+
 // Returns the one speaker that two turn out to be, or none if they're pinned to different colors.
 // The later reveal is kept, since a caption of either could otherwise show the name too soon.
 pub fn Speaker.joined_by(self, other: Speaker) -> Speaker? {
   if @is_pinned and other.is_pinned and @color != other.color { return none }
-  is_other_later = other.revealed_at is some(mark) and @is_revealed_before(mark)
   Speaker {
     alias: @alias,
     name: @name else other.name,
-    revealed_at: if is_other_later { other.revealed_at } else { @revealed_at },
+    revealed_at: if other.is_hidden_longer_than(self) { other.revealed_at } else { @revealed_at },
     color: other.pinned_color() else @color,
     is_pinned: @is_pinned or other.is_pinned,
   }

@@ -63,6 +63,8 @@ fn captions_shown(head: Head, paging: Paging) -> Size {
   shown
 }
 
+pub fn check_cursor(head: Head, paging: Paging) { _ = captions_shown(head, paging) }
+
 pub fn page(edit tx: Tx, head: Head, before: Series, after: Series, paging: Paging) -> Preview {
   start = captions_shown(head, paging)
   affected = preview.affected(before, after)

@@ -9,6 +9,7 @@ import server/row
 import server/verbs { Verbs }
 import /src/access { Editor }
 import /src/core/changes { Change }
+import /src/core/series { Refusal }
 import /src/store { Saved }
 import ./previews { Paging, Preview }
 import ./refusals
@@ -93,7 +94,13 @@ fn show_preview(
   head = store.find(edit tx, caller, series_id)
   change = error.found(tx.find<Proposal>(access.proposals_of(head.id), id)).open_change()
   before = store.load(edit tx, head)
-  after = refusals.explained(() => change.applied_to(before))
+  after = refusals.explained(() => {
+    change.applied_to(before) catch Refusal.unsafe_alias(speaker) {
+      previews.check_cursor(head, paging)  // Any other refusal goes before this one.
+      fail Refusal.unsafe_alias(speaker)
+    }
+  })
+
   previews.page(edit tx, head, before, after, paging)
 }
 

@@ -4,11 +4,12 @@ import /src/core/names { Problem }
 import /src/core/series { Refusal, Series, max_captions, max_speakers, max_speakers_in_scene }
 
 // Runs `change`, and turns a refusal into an error with a status and a code.
-pub fn explained(change: fn() -> Series fails Refusal | Problem) -> Series {
+pub fn explained(change: fn() -> Series fails Refusal | Problem | error.Error) -> Series {
   change() catch e {
     fail match e {
       Refusal(refusal) => of_series(refusal)
       Problem(problem) => of_names(problem)
+      error.Error(other) => other
     }
   }
 }
@@ -22,6 +23,10 @@ fn of_series(refusal: Refusal) -> error.Error {
       error.conflict("A speaker can't be merged into themselves.", code: "same_speaker")
     :pins_differ =>
       error.conflict("They're pinned to different colors. Unpin one first.", code: "pins_differ")
+    :unsafe_alias(id) => error.conflict(
+      "The alias of speaker {id} could show who this is before the reveal. Give speaker {id} a name, and an alias that doesn't give it away.",
+      code: "spoiler",
+    )
     :not_in_palette => error.conflict("That color isn't in the palette.", code: "not_in_palette")
     :too_many_speakers =>
       error.conflict("A series can have {max_speakers} speakers.", code: "quota")
