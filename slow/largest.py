@@ -112,7 +112,12 @@ def run():
     fill(series)
     call("pin", "PATCH", f"{series}/speakers/1", {"pinned_color": "green"})
 
-    merged = preview_and_accept(series, {"type": "merge", "from": 2, "into": 1})
+    # Speaker 2 has the later reveal, and "Voice 1" has a word of "Name 1" in it.
+    merge = {"type": "merge", "from": 2, "into": 1}
+    assert "spoiler" in str(call("propose", "POST", f"{series}/proposals", merge, 409))
+    call("edit", "PATCH", f"{series}/speakers/1", {"alias": "Stranger"})
+
+    merged = preview_and_accept(series, merge)
     previewed = {caption["id"]: caption["after"] for caption in merged}
     for number in [1, 2, EPISODES]:
         check_episode(series, number, previewed)
