@@ -1,16 +1,19 @@
 # Notes
 
 ## Open questions
-None.
+- **Should more merges be refused for their alias?** These two go through today, and both label the masked voice's early lines "Ann":
+  - `into` has the alias "Ann", and already has a reveal that's no sooner than the voice's. No reveal is handed over, so the alias isn't looked at.
+  - `into` has the alias "Ann" and the name "Mrs Smith", and the voice has the name "Ann Lee". The alias is only compared with the name that's kept, which is "Mrs Smith".
 
 ## Rules that must always hold
 1. I can always tell two speakers in a scene apart, by color or by name label.
 2. A merge or a split never changes a caption's words or timings, and never loses one.
-3. No label shows a character's name before its marked reveal.
+3. No label shows a character's name before its marked reveal. A merge doesn't show it even if I typed that name as their alias, within the limits that README.md gives.
 4. A color that an editor has pinned stays as it is.
 5. Those with the least dialogue are recolored first, and labels appear only when colors have run out.
 6. What I accept is exactly what I previewed, and a preview changes nothing.
 7. Only an editor accepts a merge or a split, pins a color or moves a reveal.
+8. A merge that no rule refuses goes through.
 
 ## Other rules
 - The service is for one team, so everyone with an account sees every series, hidden names included.
@@ -27,9 +30,10 @@ None.
 - Unpinning a color leaves it as it is, until a repair needs to change it.
 - A merged speaker keeps `into`'s number, alias, name and color. They take `from`'s name if they had none, `from`'s color if they had no captions and no pin, and `from`'s color and pin if that was pinned. Speakers who are pinned to different colors can't be merged.
 - A merge keeps the later reveal. So if Ann is known from the start, and a masked voice that's revealed in episode 5 is merged into her, all of her labels before episode 5 show her alias. The preview shows that.
+- The refusal of a merge for its alias comes after any other that applies, including that of a stale revision or page.
 - A split's new speaker starts unpinned, in the old one's color. The pin and the reveal stay with the old one, so after splitting a mistaken merge, an editor should look at those.
 - No two speakers can have names or aliases that differ only in case, spacing or punctuation.
-- A label can't have the whole of a hidden name among its words, as "Ann's mother" does. A part of one, such as "Ann" of "Ann Lee", isn't noticed. A caption's own words are never looked at.
+- A label can't have the whole of a hidden name among its words, as "Ann's mother" does. A part of one, such as "Ann" of "Ann Lee", is only noticed in the merged speaker's alias, by a merge that hands over a reveal. A caption's own words are never looked at.
 - A caption ends after it starts, within 24 hours of its episode's start. It may have several lines, but no blank one.
 - Uploading an episode again gives its captions new ids, so a split that names the old ones is refused.
 - A proposal stays open while the series changes. If it can no longer work, its preview says why. A decided one has no preview, and the list of proposals leaves out a split's captions.
