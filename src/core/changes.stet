@@ -15,6 +15,10 @@ pub data Split { from: SpeakerId, captions: SomeCaptions, new_speaker: Identity 
 pub type SomeCaptions = List<CaptionId> where not it.is_empty(), "can't be empty"
 
 pub fn Change.applied_to(self, take series: Series) -> Series {
+  claim if succeeds {
+    result.is_settled() and result.palette == (old series).palette
+  }
+
   match self {
     :merge(merge) => series.merged(merge.from, merge.into)
     :split(split) => series.split(split.from, split.captions, split.new_speaker)

@@ -21,12 +21,7 @@ pub fn repair(edit cast: Cast, palette: [Color], lines: [Line]) {
     }
   }
 
-  // Whoever still shares a color is pinned, or has run out of colors.
-  claim every id, speaker in cast {
-    if is_worn_near(cast, lines, id, speaker.color) and not speaker.is_pinned {
-      every color in palette { is_worn_near(cast, lines, id, color) }
-    }
-  }
+  claim shares_only_as_last_resort(cast, palette, lines)
 
   (meetings, dialogue) = (Meetings.of(lines), Dialogue.in_lines(lines))
   var waiting = cast.keys().filter(id => {
@@ -89,6 +84,15 @@ pub spec fn only_unpinned_colors_differ(before: Cast, after: Cast) -> Bool {
   (every id, _ in after { before.has(id) }) and every id, was in before {
     after.get(id) is some(now)
       and now == if was.is_pinned { was } else { Speaker { ..was, color: now.color } }
+  }
+}
+
+// Whoever shares a color is pinned, or has run out of colors.
+pub spec fn shares_only_as_last_resort(cast: Cast, palette: [Color], lines: [Line]) -> Bool {
+  every id, speaker in cast {
+    if is_worn_near(cast, lines, id, speaker.color) and not speaker.is_pinned {
+      every color in palette { is_worn_near(cast, lines, id, color) }
+    }
   }
 }
 

@@ -1,7 +1,8 @@
 // A whole series, and each way in which it can change. A change returns a new series whose labels
 // have been checked and whose colors have been repaired.
 import json { Json }
-import ./coloring { only_unpinned_colors_differ }
+import ./coloring { is_worn_near, only_unpinned_colors_differ, shares_only_as_last_resort }
+import ./looks
 import ./names { Label, has_a_word_of }
 import ./palette { Color, Palette }
 import ./script { CaptionId, Dialogue, EpisodeNumber, Line, Position, SpeakerId }
@@ -36,12 +37,31 @@ fn Identity.in_color(self, color: Color) -> Speaker {
   Speaker { alias: @alias, name: @name, revealed_at: @revealed_at, color }
 }
 
+// What's true of a series after any change.
+pub spec fn Series.is_settled(self) -> Bool {
+  has_distinct_labels(@cast) and shares_only_as_last_resort(@cast, @palette, @lines)
+}
+
+// In a settled series, a caption only has a label if its speaker is pinned or meets every color.
+// `shown` are the lines that a route shows, such as one episode's.
+pub proof fn labels_are_a_last_resort(series: Series, shown: [Line]) {
+  require series.is_settled()
+  require every line in shown { series.lines.has(line) and series.cast.has(line.speaker) }
+
+  claim every at, look in looks.of(series.cast, shown) {
+    id = shown[at].speaker
+    if look.label is not none and not series.cast[id].is_pinned {
+      every color in series.palette { is_worn_near(series.cast, series.lines, id, color) }
+    }
+  }
+}
+
 // Every change goes through here.
 fn settled(take series: Series) -> Series {
   claim if succeeds {
-    has_distinct_labels(result.cast)
+    result.is_settled()
       and only_unpinned_colors_differ((old series).cast, result.cast)
-      and result.lines == (old series).lines
+      and identical(result, Series { ..old series, cast: result.cast })
   }
 
   coloring.repair(edit series.cast, series.palette, series.lines)
@@ -74,6 +94,7 @@ fn Series.add(edit self, take speaker: Speaker) {
 
 // The new speaker's number is `next_speaker`. Their color is chosen when they first speak.
 pub fn Series.with_speaker(take self, identity: Identity) -> Series {
+  claim if succeeds { result.is_settled() and result.palette == (old self).palette }
   claim if succeeds {
     every id, was in (old self).cast { keeps_pin(was, result.cast.get(id)) }
   }
@@ -89,6 +110,7 @@ pub fn Series.with_edited_speaker(
   identity: Identity,
   pin: Color?,
 ) -> Series {
+  claim if succeeds { result.is_settled() and result.palette == (old self).palette }
   claim if succeeds {
     every other, was in (old self).cast { other == id or keeps_pin(was, result.cast.get(other)) }
   }
@@ -105,6 +127,7 @@ pub fn Series.with_edited_speaker(
 
 // `lines` take the place of all that the episode had.
 pub fn Series.with_episode(take self, episode: EpisodeNumber, lines: [Line]) -> Series {
+  claim if succeeds { result.is_settled() and result.palette == (old self).palette }
   claim if succeeds {
     every id, was in (old self).cast { keeps_pin(was, result.cast.get(id)) }
   }
@@ -138,9 +161,8 @@ pub fn Series.merged(take self, from: SpeakerId, into: SpeakerId) -> Series {
     })
   }
 
-  claim if succeeds {
-    has_distinct_labels(result.cast) and not result.cast.has(from)
-  }
+  claim if succeeds { result.is_settled() and result.palette == (old self).palette }
+  claim if succeeds { not result.cast.has(from) }
 
   // Every pin holds, and every name stays hidden for at least as long, those two speakers'
   // included.
@@ -212,7 +234,7 @@ pub fn Series.split(
     })
   }
 
-  claim if succeeds { has_distinct_labels(result.cast) }
+  claim if succeeds { result.is_settled() and result.palette == (old self).palette }
 
   claim if succeeds {
     every id, was in (old self).cast {
