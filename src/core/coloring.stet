@@ -1,5 +1,9 @@
 // Choosing colors, so that speakers who share a scene have different ones wherever they can.
-import ./meetings { Meetings, share_a_scene }
+import ./color_rules {
+  Stages, is_repaired_in_order, is_worn_near, only_unpinned_colors_differ,
+  shares_only_as_last_resort, spares_the_leads,
+}
+import ./meetings { Meetings }
 import ./palette { Color, Palette }
 import ./script { Dialogue, Line, SpeakerId }
 import ./speakers { Cast, Speaker }
@@ -22,6 +26,8 @@ pub fn repair(edit cast: Cast, palette: [Color], lines: [Line]) {
   }
 
   claim shares_only_as_last_resort(cast, palette, lines)
+  claim is_repaired_in_order(old cast, cast, palette, lines)
+  claim spares_the_leads(old cast, cast, palette, lines)
 
   (meetings, dialogue) = (Meetings.of(lines), Dialogue.in_lines(lines))
   var waiting = cast.keys().filter(id => {
@@ -29,7 +35,10 @@ pub fn repair(edit cast: Cast, palette: [Color], lines: [Line]) {
   })
 
   // Everyone is considered again after each move, since it may have freed a color for them.
+  spec var stages = Stages { casts: [cast] }
   while next_move(cast, palette, meetings, dialogue, waiting) is some(move) {
+    invariant stages.lead_from(old cast, cast, palette, lines)
+    invariant spares_the_leads(old cast, cast, palette, lines)
     invariant only_unpinned_colors_differ(old cast, cast)
     invariant every id in waiting {
       cast.get(id) is some(speaker)
@@ -52,7 +61,12 @@ pub fn repair(edit cast: Cast, palette: [Color], lines: [Line]) {
 
     decreases waiting.size
 
+    spec was = cast
+    prove color_rules.is_next_to_move(cast, palette, lines, move.speaker)
+    prove color_rules.is_first_free(cast, palette, lines, move.speaker, move.color)
     cast[move.speaker].color = move.color
+    prove color_rules.is_one_move(was, cast, palette, lines)
+    spec stages = Stages { casts: stages.casts + [cast] }
     waiting.retain(id => id != move.speaker)
   }
 }
@@ -78,27 +92,6 @@ pub fn color_newcomers(edit cast: Cast, palette: Palette, lines: [Line], newcome
     cast[id].color = best else panic("a palette is never empty")
     _ = uncolored.swap_remove(id)
   }
-}
-
-pub spec fn only_unpinned_colors_differ(before: Cast, after: Cast) -> Bool {
-  (every id, _ in after { before.has(id) }) and every id, was in before {
-    after.get(id) is some(now)
-      and now == if was.is_pinned { was } else { Speaker { ..was, color: now.color } }
-  }
-}
-
-// Whoever shares a color is pinned, or has run out of colors.
-pub spec fn shares_only_as_last_resort(cast: Cast, palette: [Color], lines: [Line]) -> Bool {
-  every id, speaker in cast {
-    if is_worn_near(cast, lines, id, speaker.color) and not speaker.is_pinned {
-      every color in palette { is_worn_near(cast, lines, id, color) }
-    }
-  }
-}
-
-// Someone who shares a scene with `id` has this color.
-pub spec fn is_worn_near(cast: Cast, lines: [Line], id: SpeakerId, color: Color) -> Bool {
-  any other, speaker in cast { speaker.color == color and share_a_scene(lines, id, other) }
 }
 
 fn wears(cast: Cast, id: SpeakerId, color: Color) -> Bool {
@@ -130,7 +123,7 @@ fn next_move(
 ) -> Move? {
   claim every id in waiting {
     if better_color(cast, palette, meetings, id) is not none {
-      result is some(move) and dialogue.of(move.speaker) <= dialogue.of(id)
+      result is some(move) and (dialogue.of(move.speaker), id) <= (dialogue.of(id), move.speaker)
     }
   }
 

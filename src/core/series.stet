@@ -1,7 +1,8 @@
 // A whole series, and each way in which it can change. A change returns a new series whose labels
 // have been checked and whose colors have been repaired.
 import json { Json }
-import ./coloring { is_worn_near, only_unpinned_colors_differ, shares_only_as_last_resort }
+import ./coloring
+import ./color_rules { is_worn_near, only_unpinned_colors_differ, shares_only_as_last_resort }
 import ./looks
 import ./names { Label, has_a_word_of }
 import ./palette { Color, Palette }
