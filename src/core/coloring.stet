@@ -75,11 +75,15 @@ pub fn repair(edit cast: Cast, palette: [Color], lines: [Line]) {
 // choose first, or else minor parts could use up the palette and leave two leads sharing a color.
 pub fn color_newcomers(edit cast: Cast, palette: Palette, lines: [Line], newcomers: [SpeakerId]) {
   claim only_unpinned_colors_differ(old cast, cast)
+  claim every id, speaker in cast { newcomers.has(id) or (old cast).get(id) == speaker }
 
   (meetings, dialogue) = (Meetings.of(lines), Dialogue.in_lines(lines))
   var uncolored = Set.of(newcomers.filter(id => not cast[id].is_pinned))
   for id in newcomers.sorted_by(id => (-dialogue.of(id), id)) {
     invariant only_unpinned_colors_differ(old cast, cast)
+    invariant every other, speaker in cast {
+      newcomers.has(other) or (old cast).get(other) == speaker
+    }
 
     if cast[id].is_pinned { continue }
     partners = meetings.partners_of(id).filter(other => not uncolored.has(other))

@@ -2,7 +2,10 @@
 // have been checked and whose colors have been repaired.
 import json { Json }
 import ./coloring
-import ./color_rules { is_worn_near, only_unpinned_colors_differ, shares_only_as_last_resort }
+import ./color_rules {
+  is_repaired_in_order, spares_the_leads, is_worn_near, only_unpinned_colors_differ,
+  shares_only_as_last_resort,
+}
 import ./looks
 import ./names { Label, has_a_word_of }
 import ./palette { Color, Palette }
@@ -57,11 +60,38 @@ pub proof fn labels_are_a_last_resort(series: Series, shown: [Line]) {
   }
 }
 
+// The series has these very speakers, except for the colors that a repair moved, in order of least
+// dialogue.
+spec fn Series.is_repair_of(self, cast: Cast) -> Bool {
+  only_unpinned_colors_differ(cast, @cast)
+    and is_repaired_in_order(cast, @cast, @palette, @lines)
+    and spares_the_leads(cast, @cast, @palette, @lines)
+}
+
+// The same, once `id` has become `speaker`, and `removed` has gone.
+spec fn Series.is_repair_after(
+  self,
+  was: Cast,
+  id: SpeakerId,
+  speaker: Speaker,
+  removed: SpeakerId?,
+) -> Bool {
+  any cast: Cast {
+    @is_repair_of(cast) and cast.get(id) == speaker and every other: SpeakerId {
+      other == id or cast.get(other) == if removed == other { none } else { was.get(other) }
+    }
+  }
+}
+
+spec fn Identity.as_speaker(self, color: Color, is_pinned: Bool) -> Speaker {
+  Speaker { alias: @alias, name: @name, revealed_at: @revealed_at, color, is_pinned }
+}
+
 // Every change goes through here.
 fn settled(take series: Series) -> Series {
   claim if succeeds {
     result.is_settled()
-      and only_unpinned_colors_differ((old series).cast, result.cast)
+      and result.is_repair_of((old series).cast)
       and identical(result, Series { ..old series, cast: result.cast })
   }
 
@@ -100,6 +130,13 @@ pub fn Series.with_speaker(take self, identity: Identity) -> Series {
     every id, was in (old self).cast { keeps_pin(was, result.cast.get(id)) }
   }
 
+  claim if succeeds {
+    was = old self
+    speaker = identity.as_speaker(was.palette[0], is_pinned: false)
+    result.lines == was.lines
+      and result.is_repair_after(was.cast, was.next_speaker, speaker, removed: none)
+  }
+
   @add(identity.in_color(@palette[0]))
   settled(self)
 }
@@ -120,6 +157,12 @@ pub fn Series.with_edited_speaker(
     result.cast[id].is_pinned and result.cast[id].color == color
   }
 
+  claim if succeeds {
+    speaker = identity.as_speaker(pin else (old self).cast[id].color, is_pinned: pin is not none)
+    result.lines == (old self).lines
+      and result.is_repair_after((old self).cast, id, speaker, removed: none)
+  }
+
   current = @cast.get(id) else fail Refusal.no_speaker(id)
   if pin is some(color) and not @palette.has(color) { fail Refusal.not_in_palette }
   @cast[id] = Speaker { ..identity.in_color(pin else current.color), is_pinned: pin is not none }
@@ -131,6 +174,21 @@ pub fn Series.with_episode(take self, episode: EpisodeNumber, lines: [Line]) -> 
   claim if succeeds { result.is_settled() and result.palette == (old self).palette }
   claim if succeeds {
     every id, was in (old self).cast { keeps_pin(was, result.cast.get(id)) }
+  }
+
+  claim if succeeds {
+    result.lines == (old self).lines.filter(line => line.episode != episode) + lines
+  }
+
+  // Apart from the repair, only those who hadn't spoken get a color.
+  claim if succeeds {
+    any colored: Cast {
+      result.is_repair_of(colored)
+        and only_unpinned_colors_differ((old self).cast, colored)
+        and every line in (old self).lines {
+          colored.get(line.speaker) == (old self).cast.get(line.speaker)
+        }
+    }
   }
 
   speaking = Set.of(lines.map(line => line.speaker)).keys()
@@ -153,6 +211,18 @@ fn has_crowded_scene(lines: [Line]) -> Bool {
   })
 }
 
+// Who two speakers are once they're merged, before any color is repaired.
+spec fn merged_speaker(from: Speaker, into: Speaker, has_into_spoken: Bool) -> Speaker {
+  keeps_color = into.is_pinned or (has_into_spoken and not from.is_pinned)
+  Speaker {
+    alias: into.alias,
+    name: into.name else from.name,
+    revealed_at: if keeps_secret(from, into) { into.revealed_at } else { from.revealed_at },
+    color: if keeps_color { into.color } else { from.color },
+    is_pinned: into.is_pinned or from.is_pinned,
+  }
+}
+
 // Gives all of `from`'s lines to `into`, and removes `from`.
 pub fn Series.merged(take self, from: SpeakerId, into: SpeakerId) -> Series {
   // Lines only change speaker, and only `from`'s do.
@@ -164,6 +234,12 @@ pub fn Series.merged(take self, from: SpeakerId, into: SpeakerId) -> Series {
 
   claim if succeeds { result.is_settled() and result.palette == (old self).palette }
   claim if succeeds { not result.cast.has(from) }
+  claim if succeeds {
+    was = old self
+    speaker =
+      merged_speaker(was.cast[from], was.cast[into], was.lines.any(line => line.speaker == into))
+    result.is_repair_after(was.cast, into, speaker, removed: from)
+  }
 
   // Every pin holds, and every name stays hidden for at least as long, those two speakers'
   // included.
@@ -241,6 +317,12 @@ pub fn Series.split(
     every id, was in (old self).cast {
       keeps_pin(was, result.cast.get(id)) and keeps_secret(was, result.cast.get(id))
     }
+  }
+
+  claim if succeeds {
+    was = old self
+    speaker = identity.as_speaker(was.cast[from].color, is_pinned: false)
+    result.is_repair_after(was.cast, was.next_speaker, speaker, removed: none)
   }
 
   color = (@cast.get(from) else fail Refusal.no_speaker(from)).color
