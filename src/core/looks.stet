@@ -32,6 +32,15 @@ pub fn of(cast: Cast, lines: [Line]) -> List<Look> {
     }
   }
 
+  // From then on it's their name, if they have one.
+  claim every i, line in lines {
+    if result[i].label is some(label) and cast.get(line.speaker) is some(speaker) {
+      is_hidden = speaker.revealed_at is some(mark)
+        and (line.episode, line.start_ms) < (mark.episode, mark.at_ms)
+      is_hidden or label == (speaker.name else speaker.alias)
+    }
+  }
+
   // A caption has its speaker's color, and a label only if someone else in its scene has it too.
   claim every i, line in lines {
     cast.get(line.speaker)?.color == some(result[i].color)

@@ -1,6 +1,7 @@
 // Which names and aliases a series may have together.
 import unicode
-import ./script { Position, SpeakerId }
+import ./looks
+import ./script { Line, Position, SpeakerId }
 import ./speakers { Cast, Speaker, has_distinct_labels }
 
 // A name or an alias, as someone typed it.
@@ -20,9 +21,59 @@ pub type Problem =
   | same_label(one: SpeakerId, other: SpeakerId)
   | spoiler(label_of: SpeakerId, name_of: SpeakerId)
 
+// Viewers could mistake a label of one for a label of the other.
+pub spec fn read_alike(one: Speaker, other: Speaker) -> Bool {
+  is_spelled(other, spelling(one.alias))
+    or (one.name is some(name) and is_spelled(other, spelling(name)))
+}
+
+spec fn is_spelled(speaker: Speaker, spelled: Text) -> Bool {
+  spelling(speaker.alias) == spelled or (speaker.name is some(name) and spelling(name) == spelled)
+}
+
+// A label that `speaker` could have before `hidden`'s reveal has the whole of their name in it.
+pub spec fn gives_away(speaker: Speaker, hidden: Speaker) -> Bool {
+  hidden.name is some(secret)
+    and hidden.revealed_at is some(mark)
+    and (phrases(speaker.alias).has(spelling(secret))
+      or (speaker.name is some(name)
+        and phrases(name).has(spelling(secret))
+        and if speaker.revealed_at is some(own) {
+          (own.episode, own.at_ms) < (mark.episode, mark.at_ms)
+        }))
+}
+
+pub spec fn has_distinct_spellings(cast: Cast) -> Bool {
+  every a, one in cast {
+    every b, other in cast { a == b or not read_alike(one, other) }
+  }
+}
+
+pub spec fn has_no_spoilers(cast: Cast) -> Bool {
+  every _, speaker in cast {
+    every _, hidden in cast { not gives_away(speaker, hidden) }
+  }
+}
+
+// Until a name's reveal, it isn't in the label of any caption, whoever speaks it.
+pub proof fn no_label_has_a_hidden_name(cast: Cast, lines: [Line], hidden: SpeakerId) {
+  require has_no_spoilers(cast), cast.has(hidden)
+  require every line in lines { cast.has(line.speaker) }
+
+  claim if cast[hidden].name is some(secret) and cast[hidden].revealed_at is some(mark) {
+    every at, look in looks.of(cast, lines) {
+      if (lines[at].episode, lines[at].start_ms) < (mark.episode, mark.at_ms)
+          and look.label is some(label) {
+        not phrases(label).has(spelling(secret))
+      }
+    }
+  }
+}
+
 // Fails if viewers could mistake one speaker's label for another's, or if a label would give away
 // a name that's still hidden.
 pub fn check(cast: Cast) {
+  claim succeeds == (has_distinct_spellings(cast) and has_no_spoilers(cast))
   claim if succeeds { has_distinct_labels(cast) }
 
   check_distinct(cast)
@@ -30,6 +81,7 @@ pub fn check(cast: Cast) {
 }
 
 fn check_distinct(cast: Cast) {
+  claim succeeds == has_distinct_spellings(cast)
   claim if succeeds { has_distinct_labels(cast) }
 
   var owners = Owners {}
@@ -39,6 +91,21 @@ fn check_distinct(cast: Cast) {
         owners.by_text.get(earlier.alias) == some(done)
           and if earlier.name is some(name) { owners.by_text.get(name) == some(done) }
       }
+    }
+
+    invariant every done, earlier in cast {
+      if not _rest.has(done) {
+        owners.by_spelling.get(spelling(earlier.alias)) == some(done)
+          and if earlier.name is some(name) { owners.by_spelling.get(spelling(name)) == some(done) }
+      }
+    }
+
+    invariant every spelled, owner in owners.by_spelling {
+      cast.get(owner) is some(earlier) and is_spelled(earlier, spelled)
+    }
+
+    invariant every text, owner in owners.by_text {
+      cast.get(owner) is some(earlier) and (earlier.alias == text or earlier.name == some(text))
     }
 
     owners.assign(speaker.alias, id)
@@ -60,22 +127,64 @@ fn assign(edit owners: Map<Text, SpeakerId>, key: Str, id: SpeakerId) {
 }
 
 fn check_no_spoilers(cast: Cast) {
+  claim if has_distinct_spellings(cast) { succeeds == has_no_spoilers(cast) }
+
   var hidden_names = Map<Text, (SpeakerId, Position)>()
   for id, speaker in cast {
+    invariant every spelled, found in hidden_names {
+      cast.get(found.0) is some(hidden)
+        and hidden.revealed_at == found.1
+        and hidden.name is some(name)
+        and spelling(name) == spelled
+    }
+
+    invariant every done, hidden in cast {
+      if not _rest.has(done) and hidden.revealed_at is not none and hidden.name is some(name) {
+        hidden_names.has(spelling(name))
+      }
+    }
+
     if speaker.name is some(name) and speaker.revealed_at is some(mark) {
       hidden_names[spelling(name)] = (id, mark)
     }
   }
 
   for id, speaker in cast {
+    invariant if has_distinct_spellings(cast) {
+      every done, earlier in cast {
+        _rest.has(done) or every _, hidden in cast { not gives_away(earlier, hidden) }
+      }
+    }
+
     for phrase in phrases(speaker.alias) {
       if hidden_names.get(phrase) is some((owner, _)) { fail Problem.spoiler(id, owner) }
     }
 
-    for phrase in phrases(speaker.name else continue) {
-      if hidden_names.get(phrase) is some((owner, mark)) and speaker.is_revealed_before(mark) {
-        fail Problem.spoiler(id, owner)
+    if speaker.name is some(name) {
+      for phrase in phrases(name) {
+        if hidden_names.get(phrase) is some((owner, mark)) and speaker.is_revealed_before(mark) {
+          fail Problem.spoiler(id, owner)
+        }
       }
+    }
+
+    prove every spelled in phrases(speaker.alias) { not hidden_names.has(spelled) }
+    prove if speaker.name is some(name) {
+      every spelled in phrases(name) {
+        if hidden_names.get(spelled) is some(found) { not speaker.is_revealed_before(found.1) }
+      }
+    }
+
+    prove if has_distinct_spellings(cast) {
+      every _, hidden in cast {
+        if hidden.revealed_at is some(mark) and hidden.name is some(name) {
+          hidden_names.get(spelling(name)) is some(found) and found.1 == mark
+        }
+      }
+    }
+
+    prove if has_distinct_spellings(cast) {
+      every _, hidden in cast { not gives_away(speaker, hidden) }
     }
   }
 }

@@ -7,7 +7,7 @@ import ./color_rules {
   shares_only_as_last_resort,
 }
 import ./looks
-import ./names { Label, has_a_word_of }
+import ./names { Label, gives_away, has_a_word_of, has_distinct_spellings, has_no_spoilers }
 import ./palette { Color, Palette }
 import ./script { CaptionId, Dialogue, EpisodeNumber, Line, Position, SpeakerId }
 import ./speakers { Cast, Speaker, has_distinct_labels }
@@ -43,7 +43,10 @@ fn Identity.in_color(self, color: Color) -> Speaker {
 
 // What's true of a series after any change.
 pub spec fn Series.is_settled(self) -> Bool {
-  has_distinct_labels(@cast) and shares_only_as_last_resort(@cast, @palette, @lines)
+  has_distinct_labels(@cast)
+    and has_distinct_spellings(@cast)
+    and has_no_spoilers(@cast)
+    and shares_only_as_last_resort(@cast, @palette, @lines)
 }
 
 // In a settled series, a caption only has a label if its speaker is pinned or meets every color.
