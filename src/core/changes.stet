@@ -19,6 +19,10 @@ pub fn Change.applied_to(self, take series: Series) -> Series {
     result.is_settled() and result.palette == (old series).palette
   }
 
+  claim if self is :merge(merge) and (old series).has_valid_names() {
+    succeeds == (old series).may_merge(merge.from, merge.into)
+  }
+
   match self {
     :merge(merge) => series.merged(merge.from, merge.into)
     :split(split) => series.split(split.from, split.captions, split.new_speaker)

@@ -31,6 +31,7 @@ pub spec fn shares_only_as_last_resort(cast: Cast, palette: [Color], lines: [Lin
 // A lead never loses their color to a smaller part who could have moved instead. If the quieter of
 // two who shared a color kept it, they're pinned, or each color was taken before or after.
 pub spec fn spares_the_leads(before: Cast, after: Cast, palette: [Color], lines: [Line]) -> Bool {
+  opaque
   every lead, was in before {
     every minor, speaker in before {
       if share_a_scene(lines, minor, lead)
@@ -54,6 +55,7 @@ pub spec fn is_repaired_in_order(
   palette: [Color],
   lines: [Line],
 ) -> Bool {
+  opaque
   any stages: Stages { stages.lead_from(before, after, palette, lines) }
 }
 

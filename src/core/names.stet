@@ -44,12 +44,14 @@ pub spec fn gives_away(speaker: Speaker, hidden: Speaker) -> Bool {
 }
 
 pub spec fn has_distinct_spellings(cast: Cast) -> Bool {
+  opaque
   every a, one in cast {
     every b, other in cast { a == b or not read_alike(one, other) }
   }
 }
 
 pub spec fn has_no_spoilers(cast: Cast) -> Bool {
+  opaque
   every _, speaker in cast {
     every _, hidden in cast { not gives_away(speaker, hidden) }
   }

@@ -43,10 +43,11 @@ fn Identity.in_color(self, color: Color) -> Speaker {
 
 // What's true of a series after any change.
 pub spec fn Series.is_settled(self) -> Bool {
-  has_distinct_labels(@cast)
-    and has_distinct_spellings(@cast)
-    and has_no_spoilers(@cast)
-    and shares_only_as_last_resort(@cast, @palette, @lines)
+  @has_valid_names() and shares_only_as_last_resort(@cast, @palette, @lines)
+}
+
+pub spec fn Series.has_valid_names(self) -> Bool {
+  has_distinct_labels(@cast) and has_distinct_spellings(@cast) and has_no_spoilers(@cast)
 }
 
 // In a settled series, a caption only has a label if its speaker is pinned or meets every color.
@@ -92,6 +93,8 @@ spec fn Identity.as_speaker(self, color: Color, is_pinned: Bool) -> Speaker {
 
 // Every change goes through here.
 fn settled(take series: Series) -> Series {
+  claim succeeds
+    == (has_distinct_spellings((old series).cast) and has_no_spoilers((old series).cast))
   claim if succeeds {
     result.is_settled()
       and result.is_repair_of((old series).cast)
@@ -226,8 +229,50 @@ spec fn merged_speaker(from: Speaker, into: Speaker, has_into_spoken: Bool) -> S
   }
 }
 
+// No rule refuses the merge.
+pub spec fn Series.may_merge(self, from: SpeakerId, into: SpeakerId) -> Bool {
+  source = @cast.get(from) else return false
+  target = @cast.get(into) else return false
+  merged = merged_speaker(source, target, has_into_spoken: true)
+  from != into
+    and not (source.is_pinned and target.is_pinned and source.color != target.color)
+    and spoils_nothing(merged, @cast, from, into)
+    and (keeps_secret(source, target)
+      or (merged.name is some(name) and not has_a_word_of(merged.alias, name)))
+}
+
+// No label of the merged speaker would show a hidden name, and nobody else's would show theirs.
+spec fn spoils_nothing(merged: Speaker, cast: Cast, from: SpeakerId, into: SpeakerId) -> Bool {
+  opaque
+  not gives_away(merged, merged) and every id, other in cast {
+    id == from or id == into or not (gives_away(other, merged) or gives_away(merged, other))
+  }
+}
+
+// A merge can't make two labels read alike, and any spoiler that it makes is the merged speaker's.
+proof fn names_after_merge(
+  before: Cast,
+  after: Cast,
+  from: SpeakerId,
+  into: SpeakerId,
+  merged: Speaker,
+) {
+  require has_distinct_spellings(before), has_no_spoilers(before)
+  require from != into, before.has(from), before.has(into), after.has(into), not after.has(from)
+  require merged.alias == before[into].alias,
+    merged.name == (before[into].name else before[from].name)
+  require after[into] == Speaker { ..merged, color: after[into].color }
+  require every id: SpeakerId { id == from or id == into or after.get(id) == before.get(id) }
+
+  claim has_distinct_spellings(after)
+  claim has_no_spoilers(after) == spoils_nothing(merged, before, from, into)
+}
+
 // Gives all of `from`'s lines to `into`, and removes `from`.
 pub fn Series.merged(take self, from: SpeakerId, into: SpeakerId) -> Series {
+  // A merge that no rule refuses goes through, and no other does.
+  claim if (old self).has_valid_names() { succeeds == (old self).may_merge(from, into) }
+
   // Lines only change speaker, and only `from`'s do.
   claim if succeeds {
     result.lines == (old self).lines.map(line => {
@@ -288,6 +333,15 @@ pub fn Series.merged(take self, from: SpeakerId, into: SpeakerId) -> Series {
   @cast.retain((id, _) => id != from)
   for edit line in @lines {
     if line.speaker == from { line.speaker = into }
+  }
+
+  spec had_valid_names = (old self).has_valid_names()
+  spec joined = merged_speaker(source, (old self).cast[into], has_into_spoken: true)
+  prove if had_valid_names {
+    has_distinct_spellings(@cast)
+      and has_no_spoilers(@cast) == spoils_nothing(joined, (old self).cast, from, into)
+  } by {
+    names_after_merge((old self).cast, @cast, from, into, joined)
   }
 
   // This comes last, since any other refusal goes before it.
