@@ -25,6 +25,21 @@ pub fn affected(before: Series, after: Series) -> List<Affected> {
     }
   }
 
+  // Nothing else is listed, and nothing is listed twice.
+  spec compared = range_list(0, before.lines.size).map(at => Affected {
+    line: before.lines[at],
+    look: was[at],
+    new_speaker: after.lines[at].speaker,
+    new_look: now[at],
+  })
+
+  claim is_permutation(result, compared.filter(caption => is_changed(caption)))
+
+  // They're in order of episode and time. Ids settle a tie, so each page has the same order.
+  claim every i in 0..result.size {
+    every j in i + 1..result.size { place(result[i].line) <= place(result[j].line) }
+  }
+
   (old_looks, new_looks) = (looks.of(before.cast, before.lines), looks.of(after.cast, after.lines))
   all = List.filled_by(before.lines.size, at => Affected {
     line: before.lines[at],
@@ -33,10 +48,18 @@ pub fn affected(before: Series, after: Series) -> List<Affected> {
     new_look: new_looks[at],
   })
 
-  // Within an episode, ids are in order of time.
+  prove all == compared
   all
     .filter(
       caption => caption.look != caption.new_look or caption.line.speaker != caption.new_speaker
     )
-    .sorted_by(caption => (caption.line.episode, caption.line.id))
+    .sorted_by(caption => (caption.line.episode, caption.line.start_ms, caption.line.id))
 }
+
+spec fn is_changed(caption: Affected) -> Bool {
+  caption.line.speaker != caption.new_speaker
+    or caption.look.color != caption.new_look.color
+    or caption.look.label != caption.new_look.label
+}
+
+spec fn place(line: Line) -> (Int, Int, Int) { (line.episode, line.start_ms, line.id) }

@@ -57,6 +57,14 @@ fn parse_cursor(text: Str) -> (Int, Size)? {
 }
 
 fn captions_shown(head: Head, paging: Paging) -> Size {
+  claim if succeeds {
+    if paging.after is some(text) {
+      parse_cursor(text) == (head.revision, result)
+    } else {
+      result == 0
+    }
+  }
+
   (revision, shown) = parse_cursor(paging.after else return 0)
     else fail error.bad_request("`after` has to be the `next` of a page.")
   check_revision(head, revision)
@@ -66,6 +74,25 @@ fn captions_shown(head: Head, paging: Paging) -> Size {
 pub fn check_cursor(head: Head, paging: Paging) { _ = captions_shown(head, paging) }
 
 pub fn page(edit tx: Tx, head: Head, before: Series, after: Series, paging: Paging) -> Preview {
+  // A page is the next part of the list, with nothing skipped, and says where the rest begins.
+  claim if succeeds and head.revision >= 0 {
+    all = preview.affected(before, after)
+    first = captions_shown(head, paging)
+    last = min(first + paging.limit, all.size)
+    result.revision == head.revision
+      and result.total_captions == all.size
+      and result.captions.size == last - first
+      and (every at, shown in result.captions { describes(shown, all[first + at]) })
+      and if result.next is some(next) {
+        last < all.size
+          and parse_cursor(next) is some(place)
+          and place.0 == head.revision
+          and place.1 == last
+      } else {
+        last == all.size
+      }
+  }
+
   start = captions_shown(head, paging)
   affected = preview.affected(before, after)
   if start > affected.size { fail error.bad_request("`after` is past the last page.") }
@@ -80,6 +107,15 @@ pub fn page(edit tx: Tx, head: Head, before: Series, after: Series, paging: Pagi
     captions: wanted.map(item => caption_change(item, captions[item.line.id])),
     next: if end < affected.size { cursor(head, end) } else { none },
   }
+}
+
+spec fn describes(shown: CaptionChange, affected: Affected) -> Bool {
+  (line, was, now) = (affected.line, affected.look, affected.new_look)
+  (shown.id, shown.episode, shown.scene, shown.start_ms)
+      == (line.id, line.episode, line.scene, line.start_ms)
+    and shown.before == Appearance { speaker: line.speaker, color: was.color, label: was.label }
+    and shown.after
+      == Appearance { speaker: affected.new_speaker, color: now.color, label: now.label }
 }
 
 fn speaker_changes(before: Cast, after: Cast) -> List<SpeakerChange> {
