@@ -53,13 +53,28 @@ data SpeakerRow is Row {
   is_pinned: Bool,
 }
 
+// The row says all that there is to say of the speaker, their pin and their reveal included.
+spec fn SpeakerRow.holds(self, speaker: Speaker?) -> Bool {
+  speaker is some(Speaker { alias, name, revealed_at, color, is_pinned })
+    and (@alias, @name, @color, @is_pinned) == (alias, name, color, is_pinned)
+    and if revealed_at is some(mark) {
+      @reveal_episode == mark.episode and @reveal_ms == mark.at_ms
+    } else {
+      @reveal_episode is none
+    }
+}
+
 fn SpeakerRow.of(series_id: Int, id: SpeakerId, speaker: Speaker) -> SpeakerRow {
+  claim result.holds(speaker) and (result.series_id, result.id) == (series_id, id)
+
   Speaker { alias, name, revealed_at, color, is_pinned } = speaker
   (reveal_episode, reveal_ms) = (revealed_at?.episode, revealed_at?.at_ms)
   SpeakerRow { series_id, id, alias, name, reveal_episode, reveal_ms, color, is_pinned }
 }
 
 fn SpeakerRow.speaker(self) -> Speaker {
+  claim @holds(result)
+
   revealed_at = @reveal_episode.map(episode => {
     Position { episode, at_ms: @reveal_ms else panic("the table has both or neither") }
   })
@@ -68,7 +83,15 @@ fn SpeakerRow.speaker(self) -> Speaker {
 }
 
 pub fn load_cast(edit tx: Tx, head: Head) -> Cast {
-  rows = tx.all<SpeakerRow>("select * from {access.speakers_of(head.id)} order by id")
+  cast_in(tx.all<SpeakerRow>("select * from {access.speakers_of(head.id)} order by id"))
+}
+
+fn cast_in(rows: [SpeakerRow]) -> Cast {
+  claim every row in rows { result.has(row.id) }
+  claim every id, speaker in result {
+    any row in rows { row.id == id and row.holds(speaker) }
+  }
+
   Map.of(rows, row => (row.id, row.speaker()))
 }
 
@@ -120,10 +143,7 @@ pub data Saved is Json { revision: Int, recolored: List<Recolored> }
 
 pub fn save(edit tx: Tx, caller: SignedIn<Text>, locked: Locked, after: Series) -> Saved {
   (head, before) = (locked.head, locked.series)
-  changed = after.cast.filter_map((id, speaker) => {
-    if before.cast.get(id) == some(speaker) { none } else { SpeakerRow.of(head.id, id, speaker) }
-  })
-
+  changed = changed_rows(head.id, before.cast, after.cast)
   _ = tx.insert_all(access.speakers_of(head.id), changed, """
     (series_id, id) do update set alias = excluded.alias, name = excluded.name,
       reveal_episode = excluded.reveal_episode, reveal_ms = excluded.reveal_ms,
@@ -131,7 +151,7 @@ pub fn save(edit tx: Tx, caller: SignedIn<Text>, locked: Locked, after: Series) 
     """)
 
   reassign_captions(edit tx, head, before.lines, after.lines)
-  gone = before.cast.keys().filter(id => not after.cast.has(id))
+  gone = removed_speakers(before.cast, after.cast)
   tx.execute("delete from {access.speakers_of(head.id)} where id = any({gone})")
 
   revision = head.revision + 1
@@ -144,17 +164,47 @@ pub fn save(edit tx: Tx, caller: SignedIn<Text>, locked: Locked, after: Series) 
   Saved { revision, recolored: recolored(before.cast, after.cast) }
 }
 
+fn changed_rows(series_id: Int, before: Cast, after: Cast) -> List<SpeakerRow> {
+  claim every row in result { row.series_id == series_id and row.holds(after.get(row.id)) }
+  claim every id, speaker in after {
+    before.get(id) == speaker or any row in result { row.id == id }
+  }
+
+  after.filter_map((id, speaker) => {
+    if before.get(id) == some(speaker) { none } else { SpeakerRow.of(series_id, id, speaker) }
+  })
+}
+
+fn removed_speakers(before: Cast, after: Cast) -> List<SpeakerId> {
+  claim every id: SpeakerId { result.has(id) == (before.has(id) and not after.has(id)) }
+
+  before.keys().filter(id => not after.has(id))
+}
+
 // Saves the new speaker of each caption that's in both lists. `replace_captions` adds and removes
 // them.
 fn reassign_captions(edit tx: Tx, head: Head, before: [Line], after: [Line]) {
-  speakers = Map.of(before, line => (line.id, line.speaker))
-  moved = after.filter(line => speakers.get(line.id) is some(was) and was != line.speaker)
-  for speaker, lines in moved.group_by(line => line.speaker) {
+  for speaker, lines in moved_lines(before, after).group_by(line => line.speaker) {
     ids = lines.map(line => line.id)
     tx.must_change(
       "update {access.captions_of(head.id)} set speaker = {speaker} where id = any({ids})"
     )
   }
+}
+
+fn moved_lines(before: [Line], after: [Line]) -> List<Line> {
+  claim every line in result {
+    after.has(line) and any was in before { was.id == line.id and was.speaker != line.speaker }
+  }
+
+  claim every line in after {
+    if any was in before { was.id == line.id } {
+      result.has(line) or any was in before { was.id == line.id and was.speaker == line.speaker }
+    }
+  }
+
+  speakers = Map.of(before, line => (line.id, line.speaker))
+  after.filter(line => speakers.get(line.id) is some(was) and was != line.speaker)
 }
 
 fn recolored(before: Cast, after: Cast) -> List<Recolored> {
