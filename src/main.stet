@@ -15,6 +15,10 @@ import ./routes/episode_routes
 import ./routes/proposal_routes
 import ./routes/series_routes
 import ./routes/speaker_routes
+import ./store
+
+// Speakers are only written by the two functions that make their callers prove the rules.
+claim never uses store.write except [store.save, store.save_edit]
 
 fn add_routes(edit router: http.Router<Text>) {
   accounts.add_routes(edit router)

@@ -4,7 +4,7 @@ import json { Json }
 import sql { Row }
 import server/db { Tx }
 import server/http { SignedIn }
-import ./access
+import ./access { Editor }
 import ./core/palette { Color, Palette }
 import ./core/script { CaptionId, EpisodeNumber, Line, Milliseconds, Position, SpeakerId }
 import ./core/series { Series }
@@ -142,6 +142,25 @@ pub data Recolored is Json { speaker: SpeakerId, from: Color, to: Color }
 pub data Saved is Json { revision: Int, recolored: List<Recolored> }
 
 pub fn save(edit tx: Tx, caller: SignedIn<Text>, locked: Locked, after: Series) -> Saved {
+  proved require after.is_settled(), after.keeps_marks_of(locked.series, edited: none)
+
+  write(edit tx, caller, locked, after)
+}
+
+// This is the only way to clear or change a pin, or to make a reveal sooner.
+pub fn save_edit(
+  edit tx: Tx,
+  editor: Editor,
+  locked: Locked,
+  after: Series,
+  edited: SpeakerId,
+) -> Saved {
+  proved require after.is_settled(), after.keeps_marks_of(locked.series, edited)
+
+  write(edit tx, editor.caller, locked, after)
+}
+
+fn write(edit tx: Tx, caller: SignedIn<Text>, locked: Locked, after: Series) -> Saved {
   (head, before) = (locked.head, locked.series)
   changed = changed_rows(head.id, before.cast, after.cast)
   _ = tx.insert_all(access.speakers_of(head.id), changed, """

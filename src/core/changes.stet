@@ -1,6 +1,6 @@
 // A merge or a split that someone proposes.
 import json { Json }
-import ./script { CaptionId, SpeakerId }
+import ./script { CaptionId, Line, SpeakerId }
 import ./series { Identity, Series }
 
 pub type Change = merge(Merge) | split(Split)
@@ -17,6 +17,15 @@ pub type SomeCaptions = List<CaptionId> where not it.is_empty(), "can't be empty
 pub fn Change.applied_to(self, take series: Series) -> Series {
   claim if succeeds {
     result.is_settled() and result.palette == (old series).palette
+  }
+
+  claim if succeeds { result.keeps_marks_of(old series, edited: none) }
+
+  // Lines only change speaker.
+  claim if succeeds {
+    result.lines.size == (old series).lines.size and every at, line in result.lines {
+      Line { ..(old series).lines[at], speaker: line.speaker } == line
+    }
   }
 
   claim if self is :merge(merge) and (old series).has_valid_names() {

@@ -122,6 +122,23 @@ spec fn keeps_secret(before: Speaker, after: Speaker?) -> Bool {
   }
 }
 
+// Every pin and reveal of `before` still holds, unless it's the speaker's who was `edited`. If a
+// speaker has gone, it holds of whoever has their lines.
+pub spec fn Series.keeps_marks_of(self, before: Series, edited: SpeakerId?) -> Bool {
+  every id, was in before.cast {
+    edited == id or any heir, now in @cast {
+      keeps_pin(was, now)
+        and keeps_secret(was, now)
+        and (heir == id or @took_over(before, id, heir))
+    }
+  }
+}
+
+spec fn Series.took_over(self, before: Series, gone: SpeakerId, heir: SpeakerId) -> Bool {
+  not @cast.has(gone)
+    and every at, line in before.lines { line.speaker != gone or @lines.get(at)?.speaker == heir }
+}
+
 fn Series.add(edit self, take speaker: Speaker) {
   if @cast.size >= max_speakers { fail Refusal.too_many_speakers }
   if @cast.has(@next_speaker) { panic("a speaker's number is never used twice") }

@@ -91,6 +91,13 @@ fn show_preview(
   id: Int,
   paging: Paging,
 ) -> Preview {
+  claim before previews.page(_, shown, was, now, _) {
+    last store.load(_, shown) returned loaded
+      and identical(was, loaded)
+      and last Proposal.open_change returned proposed
+      and identical(now, proposed.applied_to(was))
+  }
+
   head = store.find(edit tx, caller, series_id)
   change = error.found(tx.find<Proposal>(access.proposals_of(head.id), id)).open_change()
   before = store.load(edit tx, head)
@@ -108,6 +115,15 @@ fn show_preview(
 data Seen is Json { revision: Int }
 
 fn accept(editor: Editor, edit tx: Tx, series_id: Int, id: Int, seen: Seen) -> Saved {
+  // What's saved is the proposal, applied to the revision that the editor previewed.
+  claim before store.save(_, _, current, saved) {
+    current.head.revision == seen.revision
+      and last decide(_, _, series_id, id, :accepted) returned proposed
+      and identical(saved, proposed.applied_to(current.series))
+  }
+
+  claim store.replace_captions never called
+
   locked = store.lock(edit tx, editor.caller, series_id)
   change = decide(edit tx, editor, series_id, id, :accepted)
   previews.check_revision(locked.head, seen.revision)

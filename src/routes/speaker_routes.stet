@@ -77,5 +77,5 @@ fn edit_speaker(
     locked.series.with_edited_speaker(id, Identity { alias, name, revealed_at }, pinned_color)
   })
 
-  store.save(edit tx, editor.caller, locked, after)
+  store.save_edit(edit tx, editor, locked, after, edited: id)
 }
