@@ -425,6 +425,73 @@ test "an accept whose reply is lost can be sent again" {
   })
 }
 
+// ## What's saved
+
+test "a merge saves the pin and the reveal that it hands over" {
+  with_server(() => {
+    series = add_mystery(`{"alias":"Woman","name":"Ann"}`, palette: `["white","yellow"]`)
+    _ = admin().patch("{series}/speakers/3", `{"pinned_color":"yellow"}`)
+    expect accept(admin(), propose(series, voice_is_ann), revision_of(series)).status() == 200
+    expect test_db.rows("""
+      select concat_ws(' ', id, alias, name, reveal_episode, reveal_ms, color, is_pinned)
+      from speaker order by id
+      """)
+        .map(row => row[0] else "")
+      == ["1 Woman Ann 5 0 yellow t", "2 Bo white f"]
+  })
+}
+
+// A trigger stands in for a slip in one of the store's statements.
+type Slip = loses_pin | loses_reveal | keeps_speaker | loses_captions | moves_too_many
+
+fn add_slip(edit tx: Tx, slip: Slip) {
+  match slip {
+    :loses_pin => tx.execute("""
+      create function slip() returns trigger language plpgsql
+      as 'begin new.is_pinned = false; return new; end'
+      """)
+    :loses_reveal => tx.execute("""
+      create function slip() returns trigger language plpgsql
+      as 'begin new.reveal_episode = null; new.reveal_ms = null; return new; end'
+      """)
+    :keeps_speaker => tx.execute("""
+      create function slip() returns trigger language plpgsql as 'begin return new; end'
+      """)
+    :loses_captions => tx.execute("""
+      create function slip() returns trigger language plpgsql
+      as 'begin delete from caption where speaker = 2; return coalesce(new, old); end'
+      """)
+    :moves_too_many => tx.execute("""
+      create function slip() returns trigger language plpgsql
+      as 'begin update caption set speaker = 1 where speaker = 2; return coalesce(new, old); end'
+      """)
+  }
+
+  if slip is :loses_pin | :loses_reveal {
+    tx.execute("create trigger slip before update on speaker for each row execute function slip()")
+  } else {
+    tx.execute("create trigger slip before delete on speaker for each row execute function slip()")
+  }
+}
+
+test "a change that isn't stored as it was worked out is rolled back" {
+  slip = each(Slip.all)
+  with_server(() => {
+    series = add_mystery(`{"alias":"Woman","name":"Ann"}`)
+    _ = admin().patch("{series}/speakers/3", `{"pinned_color":"white"}`)
+    proposal = propose(series, voice_is_ann)
+    before = (revision_of(series), speakers_in(series), all_captions(series))
+    with db.Pool = db.new_pool(), Db = test_db.of_scene() {
+      db.transaction(tx => add_slip(edit tx, slip))
+      expect accept(admin(), proposal, before.0).status() == 500
+      expect (revision_of(series), speakers_in(series), all_captions(series)) == before
+
+      db.transaction(tx => tx.execute("drop function slip cascade"))
+      expect_as_previewed(series, proposal)
+    }
+  })
+}
+
 // ## Previews
 
 test "a preview has each affected caption of every episode, and changes nothing" {

@@ -6,7 +6,7 @@ import server/db { Tx }
 import server/http { SignedIn }
 import ./access { Editor }
 import ./core/palette { Color, Palette }
-import ./core/script { CaptionId, EpisodeNumber, Line, Milliseconds, Position, SpeakerId }
+import ./core/script { CaptionId, Dialogue, EpisodeNumber, Line, Milliseconds, Position, SpeakerId }
 import ./core/series { Series }
 import ./core/speakers { Cast, Speaker }
 
@@ -161,6 +161,10 @@ pub fn save_edit(
 }
 
 fn write(edit tx: Tx, caller: SignedIn<Text>, locked: Locked, after: Series) -> Saved {
+  claim if succeeds {
+    last load_cast(_, _) returned stored and stored == after.cast
+  }
+
   (head, before) = (locked.head, locked.series)
   changed = changed_rows(head.id, before.cast, after.cast)
   _ = tx.insert_all(access.speakers_of(head.id), changed, """
@@ -180,7 +184,27 @@ fn write(edit tx: Tx, caller: SignedIn<Text>, locked: Locked, after: Series) -> 
     next_speaker: after.next_speaker,
   })
 
+  check_stored(edit tx, head, after)
   Saved { revision, recolored: recolored(before.cast, after.cast) }
+}
+
+data Spoken is Row { speaker: SpeakerId, captions: Int }
+
+// No proof can see what a statement does, so this reads back what was saved. Captions are only
+// counted, since there may be 200,000 of them. A failure rolls the whole change back.
+fn check_stored(edit tx: Tx, head: Head, series: Series) {
+  if load_cast(edit tx, head) != series.cast {
+    fail error.other("the stored speakers aren't those that were saved")
+  }
+
+  stored = tx.all<Spoken>(
+    "select speaker, count(*) as captions from {access.captions_of(head.id)} group by speaker"
+  )
+  dialogue = Dialogue.in_lines(series.lines)
+  if stored.sum(row => row.captions) != series.lines.size
+      or stored.any(row => row.captions != dialogue.of(row.speaker)) {
+    fail error.other("the stored captions aren't those that were saved")
+  }
 }
 
 fn changed_rows(series_id: Int, before: Cast, after: Cast) -> List<SpeakerRow> {
