@@ -92,5 +92,33 @@ pub Migrations is db.Schema {
         create index proposal_by_series on proposal (series_id, id)
         """,
     ),
+    db.step(
+      "index_labels",
+      """
+        create index speaker_by_alias on speaker (series_id, alias);
+        create index speaker_by_name on speaker (series_id, name)
+        """,
+    ),
+
+    // One speaker's alias can't be another's name either, so a unique index won't do.
+    db_rules.on_insert(
+      "new_labels_are_distinct",
+      "speaker",
+      """
+        not exists (select 1 from speaker other
+          where other.series_id = new.series_id and other.id <> new.id
+            and (other.alias in (new.alias, new.name) or other.name in (new.alias, new.name)))
+        """,
+    ),
+    db_rules.on_update(
+      "edited_labels_are_distinct",
+      "speaker",
+      """
+        (new.series_id, new.alias, new.name) is not distinct from (old.series_id, old.alias, old.name)
+          or not exists (select 1 from speaker other
+            where other.series_id = new.series_id and other.id <> new.id
+              and (other.alias in (new.alias, new.name) or other.name in (new.alias, new.name)))
+        """,
+    ),
   ]
 }

@@ -441,6 +441,40 @@ test "a merge saves the pin and the reveal that it hands over" {
   })
 }
 
+test "the database itself refuses two speakers with one label" {
+  with_server(() => {
+    for _ in 0..2 { add_speakers(add_series(), [hidden_ann, known_bo]) }
+    with db.Pool = db.new_pool(), Db = test_db.of_scene() {
+      labels: List<(Text, Text?, Bool)> = [
+        ("Woman", none, false),
+        ("Ann", none, false),
+        ("Cook", some("Woman"), false),
+        ("Cook", some("Ann"), false),
+        ("Cook", some("Cook"), true),
+        ("Waiter", none, true),
+      ]
+
+      for (alias, name, is_distinct) in labels {
+        was_added = is_committed(tx => tx.execute("""
+          insert into speaker (series_id, id, alias, name, color, is_pinned)
+          select 1, max(id) + 1, {alias}, {name}, 'white', false from speaker
+          """))
+        was_edited = is_committed(
+          tx => tx.execute(
+            "update speaker set alias = {alias}, name = {name} where series_id = 2 and id = 2"
+          )
+        )
+        expect (was_added, was_edited) == (is_distinct, is_distinct)
+      }
+    }
+  })
+}
+
+fn is_committed(change: fn(edit Tx)) -> Bool {
+  db.transaction(tx => change(edit tx)) catch _ { return false }
+  true
+}
+
 // A trigger stands in for a slip in one of the store's statements.
 type Slip = loses_pin | loses_reveal | keeps_speaker | loses_captions | moves_too_many
 
