@@ -8,6 +8,8 @@ import server/db { Schema }
 import server/request_search
 import server/scenarios { Reply, TestClient, anonymous, as_user }
 import server/test_db
+import ./model { Refusal, SeenCaption, SeenMark, SeenSpeaker, Step }
+import ./walks { Move }
 
 with scenarios
 
@@ -133,17 +135,6 @@ fn episode_of(scenes: [Str]) -> Text {
 
 fn put_episode(series: Str, episode: Int, scenes: [Str]) -> Reply {
   admin().put("{series}/episodes/{episode}", episode_of(scenes))
-}
-
-data SeenCaption is json.Json {
-  id: Int,
-  scene: Int,
-  speaker: Int,
-  color: Text,
-  label: Text?,
-  text: Text,
-  start_ms: Int,
-  end_ms: Int,
 }
 
 data SeenEpisode is json.Json { captions: List<SeenCaption> }
@@ -733,22 +724,11 @@ test "any other refusal goes before the one for an unsafe alias" {
 // ## The rules, over many changes
 // These only look at what the API shows, and use none of the server's own rules.
 
-data SeenMark is json.Json { episode: Int, at_ms: Int }
-
-data SeenSpeaker is json.Json {
-  id: Int,
-  alias: Text,
-  name: Text?,
-  revealed_at: SeenMark?,
-  color: Text,
-  pinned_color: Text?,
-}
-
 data SeenLook is json.Json { speaker: Int, color: Text, label: Text? }
 data SeenChange is json.Json { id: Int, before: SeenLook, after: SeenLook }
 
-fn SeenCaption.look(self) -> SeenLook {
-  SeenLook { speaker: @speaker, color: @color, label: @label }
+fn look_of(caption: SeenCaption) -> SeenLook {
+  SeenLook { speaker: caption.speaker, color: caption.color, label: caption.label }
 }
 
 fn speakers_in(series: Str) -> List<SeenSpeaker> {
@@ -805,9 +785,9 @@ fn expect_as_previewed(series: Str, proposal: Str) {
 
   var changes = List<SeenChange>()
   for at, (_, now) in all_captions(series) {
-    was = before[at].1.look()
-    if was != now.look() {
-      changes.push(SeenChange { id: now.id, before: was, after: now.look() })
+    was = look_of(before[at].1)
+    if was != look_of(now) {
+      changes.push(SeenChange { id: now.id, before: was, after: look_of(now) })
     }
   }
 
@@ -892,6 +872,73 @@ test "the rules hold through random merges, splits and pins" {
       }
 
       expect_rules_hold(series, originals, palette.size)
+    }
+  })
+}
+
+// Sends a step, and returns the reply. A merge or a split is only proposed.
+fn send(series: Str, step: Step) -> Reply {
+  match step {
+    :add(new) => admin().post("{series}/speakers", json.encode(new))
+    :patch(id, change) => admin().patch("{series}/speakers/{id}", match change {
+      :alias(alias) => field("alias", some(alias))
+      :name(name) => field("name", name)
+      :revealed_at(mark) => field("revealed_at", mark)
+      :pinned_color(color) => field("pinned_color", color)
+    })
+    :upload(episode, captions) =>
+      admin().put("{series}/episodes/{episode}", json.object().put("captions", captions).finish())
+    :delete(episode) => admin().delete("{series}/episodes/{episode}")
+    :merge(from, into) => admin().post(
+      "{series}/proposals",
+      json.object().text("type", "merge").int("from", from).int("into", into).finish(),
+    )
+    :split(from, captions, new) => admin().post(
+      "{series}/proposals",
+      json.object()
+        .text("type", "split")
+        .int("from", from)
+        .put("captions", captions)
+        .put("new_speaker", new)
+        .finish(),
+    )
+  }
+}
+
+fn field<T: json.Json>(name: Str, value: T?) -> Text {
+  "\{\"{name}\":{if value is some(sent) { json.encode(sent) } else { "null" }}}"
+}
+
+fn expect_as_modeled(series: Str, move: Move) {
+  reply = send(series, move.step)
+  match move.refusal {
+    some(:not_found) => expect reply.status() == 404
+    some(:unsafe_alias) => expect is_refused(reply, "spoiler") and reply.contains("Give speaker")
+    some(refusal) => expect is_refused(reply, refusal.name) and not reply.contains("Give speaker")
+    none => match move.step {
+      :add(_) => expect reply.int_at("id") == move.before.next_speaker
+      :merge(_, _) | :split(_, _, _) =>
+        expect_as_previewed(series, "{series}/proposals/{reply.int_at("id")}")
+      :patch(_, _) | :upload(_, _) | :delete(_) => expect reply.status() == 200
+    }
+  }
+
+  expect speakers_in(series) == move.after.speakers.values()
+  expect all_captions(series) == move.after.captions()
+}
+
+const walk_count = 8
+
+test "the server agrees with a plain model through random changes" {
+  set_time_limit(5m)
+  moves = walks.walk(u64(each(0..walk_count)))
+  with_server(() => {
+    series = add_series(json.encode(walks.palette))
+    var revision = 0
+    for move in moves {
+      expect_as_modeled(series, move)
+      if move.refusal is none { revision += 1 }
+      expect admin().get("/series").int_at("items.0.revision") == revision
     }
   })
 }

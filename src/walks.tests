@@ -1,0 +1,97 @@
+// Random steps through a series, each with what the model says comes of it.
+import random { Rng }
+import ./model { Edit, Model, NewCaption, NewSpeaker, Refusal, SeenMark, Step }
+
+pub const palette: List<Text> = ["white", "yellow", "cyan"]
+
+// A step that's refused leaves `after` as `before`.
+pub data Move { step: Step, refusal: Refusal?, before: Model, after: Model }
+
+// It begins with seven speakers and two episodes.
+pub fn walk(seed: u64) -> List<Move> {
+  var rng = random.new(seed), model = Model { palette }, moves = List<Move>()
+  for round in 0..48 {
+    step: Step = if round < 7 {
+      :add(NewSpeaker { ..any_speaker(edit rng, round), alias: "Voice {round}" })
+    } else if round < 9 {
+      :upload(round - 6, any_captions(edit rng, model))
+    } else {
+      any_step(edit rng, model, round)
+    }
+
+    var refusal: Refusal? = none
+    after = model.after(step) catch e {
+      refusal = e
+      copy model
+    }
+
+    moves.push(Move { step, refusal, before: model, after })
+    model = after
+  }
+
+  moves
+}
+
+fn any_step(edit rng: Rng, model: Model, round: Int) -> Step {
+  id = any_id(edit rng, model)
+  match rng.below(20) {
+    0..=1 => :add(any_speaker(edit rng, round))
+    2..=8 => :patch(id, any_edit(edit rng, round))
+    9..=11 => :upload(1 + rng.below(3), any_captions(edit rng, model))
+    12 => :delete(1 + rng.below(3))
+    13..=16 => :merge(id, any_id(edit rng, model))
+    else => {
+      var captions = model.rows.filter(row => row.caption.speaker == id).map(row => row.id)
+      rng.shuffle(edit captions)
+      captions.truncate(1 + rng.below(3))
+      if captions.is_empty() or rng.below(8) == 0 {
+        captions.push(1 + rng.below(model.next_caption))
+      }
+
+      :split(id, captions, any_speaker(edit rng, round))
+    }
+  }
+}
+
+// Now and then it's a speaker who has been merged away, or never was.
+fn any_id(edit rng: Rng, model: Model) -> Int {
+  if rng.below(16) == 0 { return 1 + rng.below(model.next_speaker) }
+  rng.choice(model.speakers.keys()) else 1
+}
+
+// Their times are out of order, and often tie with each other or with a reveal.
+fn any_captions(edit rng: Rng, model: Model) -> List<NewCaption> {
+  ids = model.speakers.keys() + [any_id(edit rng, model)]
+  List.filled_by(6 + rng.below(8), at => {
+    (scene, start_ms) = (1 + rng.below(2), 1000 * rng.below(6))
+    speaker = ids[rng.below(ids.size)]
+    NewCaption { scene, start_ms, end_ms: start_ms + 900 + at, speaker, text: "Line {at}." }
+  })
+}
+
+fn any_edit(edit rng: Rng, round: Int) -> Edit {
+  NewSpeaker { alias, name, revealed_at } = any_speaker(edit rng, round)
+  match rng.below(10) {
+    0..=1 => :alias(alias)
+    2..=3 => :name(name)
+    4..=5 => :revealed_at(revealed_at)
+    6 => :pinned_color(if rng.below(3) == 0 { "red" } else { none })
+    else => :pinned_color(palette[rng.below(palette.size)])
+  }
+}
+
+// These have words of each other, and the whole of each other, in different spellings.
+const tricky: List<Text> = ["Ann", "Ann Lee", "ANN-LEE", "Dr. Lee", "Ann's mother", "Annie"]
+
+fn any_speaker(edit rng: Rng, round: Int) -> NewSpeaker {
+  alias = if rng.below(3) == 0 { tricky[rng.below(tricky.size)] } else { "Voice {round}" }
+  name: Text? = match rng.below(6) {
+    0..=1 => none
+    2 => "Name {round}"  // This has a word of "Voice {round}".
+    3 => tricky[rng.below(tricky.size)]
+    else => "Name{round}"
+  }
+
+  mark = SeenMark { episode: 1 + rng.below(3), at_ms: 1000 * rng.below(6) }
+  NewSpeaker { alias, name, revealed_at: if rng.below(2) == 0 { mark } else { none } }
+}
