@@ -1,7 +1,6 @@
 // These tests run the real server beside an empty database, on a simulated network and clock.
 import json
 import keys { FakeKeys }
-import random
 import tasks
 import server/access_test { Customer }
 import server/db { Schema }
@@ -741,10 +740,7 @@ fn all_captions(series: Str) -> List<(Int, SeenCaption)> {
     .flat_map(episode => captions_in(series, episode).map(caption => (episode, caption)))
 }
 
-// `originals` are the speakers as they were added, so their reveals are as they were first marked.
-fn expect_rules_hold(series: Str, originals: [SeenSpeaker], colors: Int) {
-  (captions, speakers) =
-    (all_captions(series), Map.of(speakers_in(series), speaker => (speaker.id, speaker)))
+fn expect_told_apart(captions: [(Int, SeenCaption)], speakers: Map<Int, SeenSpeaker>, colors: Int) {
   for (episode, one) in captions {
     scene = captions.filter_map(((number, other)) => {
       if number == episode and other.scene == one.scene and other.speaker != one.speaker {
@@ -758,12 +754,7 @@ fn expect_rules_hold(series: Str, originals: [SeenSpeaker], colors: Int) {
       expect one.color != other.color or (one.label is not none and one.label != other.label)
     }
 
-    label = one.label else continue
-    for original in originals {
-      if original.name == some(label) and original.revealed_at is some(mark) {
-        expect (episode, one.start_ms) >= (mark.episode, mark.at_ms)
-      }
-    }
+    if one.label is none { continue }
 
     // Whoever has a label and no pin meets every color somewhere.
     theirs = captions
@@ -774,6 +765,42 @@ fn expect_rules_hold(series: Str, originals: [SeenSpeaker], colors: Int) {
     )
     expect speakers[one.speaker].pinned_color is not none
       or Set.of(near.map(((_, other)) => other.color)).size == colors
+  }
+}
+
+fn labels_before(captions: [(Int, SeenCaption)], mark: SeenMark) -> List<(Int, Text)> {
+  captions
+    .filter(((episode, caption)) => (episode, caption.start_ms) < (mark.episode, mark.at_ms))
+    .filter_map(((_, caption)) => (caption.speaker, try caption.label))
+}
+
+// Checks what one step did to the speakers that there were before it, and to what viewers see.
+fn expect_rules_hold(series: Str, move: Move, before: [SeenSpeaker]) {
+  (captions, speakers) =
+    (all_captions(series), Map.of(speakers_in(series), speaker => (speaker.id, speaker)))
+  expect_told_apart(captions, speakers, walks.palette.size)
+
+  untouched = before.filter(was => not (move.step is :patch(id, _) and id == was.id))
+  for hidden in untouched + speakers.values() {
+    for (_, label) in labels_before(captions, hidden.revealed_at else continue) {
+      expect not model.has_whole_name(label, hidden.name else continue)
+    }
+  }
+
+  for was in untouched {
+    is_merged = move.step is :merge(from, _) and from == was.id and move.refusal is none
+    now = speakers[if is_merged and move.step is :merge(_, into) { into } else { was.id }]
+    if was.pinned_color is some(pin) { expect now.color == pin and now.pinned_color == some(pin) }
+
+    mark = was.revealed_at else continue
+    expect now.revealed_at is some(kept)
+      and (kept.episode, kept.at_ms) >= (mark.episode, mark.at_ms)
+    if is_merged and move.hands_over_reveal() {
+      name = now.name else panic("a reveal was handed to a speaker with no name")
+      for (speaker, label) in labels_before(captions, mark) {
+        expect speaker != now.id or not model.share_a_word(label, name)
+      }
+    }
   }
 }
 
@@ -797,83 +824,6 @@ fn expect_as_previewed(series: Str, proposal: Str) {
     pin = speakers.first_where(was => was.id == now.id)?.pinned_color else continue
     expect now.color == pin and now.pinned_color == some(pin)
   }
-}
-
-data SeenMerge is json.Json { from: Int, into: Int }
-
-// Whether it's a merge that hands a reveal to a speaker with no name, or with a word of it in their
-// alias.
-fn needs_safer_alias(series: Str, change: Str) -> Bool {
-  merge = json.try_decode<SeenMerge>(change) else return false
-  speakers = Map.of(speakers_in(series), speaker => (speaker.id, speaker))
-  (from, into) = (speakers[merge.from], speakers[merge.into])
-  mark = from.revealed_at else return false
-  if into.revealed_at is some(own) and (own.episode, own.at_ms) >= (mark.episode, mark.at_ms) {
-    return false
-  }
-
-  name = (into.name else from.name) else return true
-  name.words().any(word => into.alias.words().has(word))
-}
-
-fn random_change(edit rng: random.Rng, series: Str, round: Int) -> Text {
-  (captions, speakers) = (all_captions(series), speakers_in(series))
-  from = captions[rng.below(captions.size)].1.speaker
-  change = json.object().int("from", from)
-  if rng.below(5) < 3 {
-    return change.text("type", "merge").int("into", speakers[rng.below(speakers.size)].id).finish()
-  }
-
-  theirs =
-    captions.filter(((_, caption)) => caption.speaker == from).map(((_, caption)) => caption.id)
-  change.text("type", "split")
-    .put("captions", theirs.first_items(1 + rng.below(3)))
-    .object("new_speaker", json.object().text("alias", "Twin {round}"))
-    .finish()
-}
-
-test "the rules hold through random merges, splits and pins" {
-  set_time_limit(5m)
-  var rng = random.new(each(0..8))
-  with_server(() => {
-    palette = ["white", "yellow", "cyan"]
-    series = add_series(json.encode(palette))
-    for id in 1..=7 {
-      var speaker = json.object().text("alias", "Voice {id}")
-
-      // Only the first kind of name has a word of the alias in it.
-      name = if id % 2 == 0 { "Name {id}" } else { "Name{id}" }
-      if rng.below(3) > 0 { speaker = speaker.text("name", name) }
-      mark = SeenMark { episode: 1 + rng.below(2), at_ms: 1000 * rng.below(12) }
-      if rng.below(2) > 0 { speaker = speaker.put("revealed_at", mark) }
-      add_speakers(series, [speaker.finish()])
-    }
-
-    for episode in [1, 2] {
-      scenes = List.filled_by(3, _ => List.filled_by(4, _ => "{1 + rng.below(7)}").join(""))
-      _ = put_episode(series, episode, scenes)
-    }
-
-    originals = speakers_in(series)
-    for round in 0..8 {
-      if round % 3 == 0 {
-        pin = json.object().text("pinned_color", palette[rng.below(3)]).finish()
-        _ = admin().patch("{series}/speakers/{1 + rng.below(7)}", pin)
-      }
-
-      change = random_change(edit rng, series, round)
-      reply = admin().post("{series}/proposals", change)
-      if not is_refused(reply, "same_speaker") and not is_refused(reply, "pins_differ") {
-        if needs_safer_alias(series, change) {
-          expect is_refused(reply, "spoiler")
-        } else {
-          expect_as_previewed(series, "{series}/proposals/{reply.int_at("id")}")
-        }
-      }
-
-      expect_rules_hold(series, originals, palette.size)
-    }
-  })
 }
 
 // Sends a step, and returns the reply. A merge or a split is only proposed.
@@ -910,6 +860,7 @@ fn field<T: json.Json>(name: Str, value: T?) -> Text {
 }
 
 fn expect_as_modeled(series: Str, move: Move) {
+  speakers = speakers_in(series)
   reply = send(series, move.step)
   match move.refusal {
     some(:not_found) => expect reply.status() == 404
@@ -923,13 +874,14 @@ fn expect_as_modeled(series: Str, move: Move) {
     }
   }
 
+  expect_rules_hold(series, move, speakers)
   expect speakers_in(series) == move.after.speakers.values()
   expect all_captions(series) == move.after.captions()
 }
 
-const walk_count = 8
+const walk_count = 16
 
-test "the server agrees with a plain model through random changes" {
+test "the rules hold through random changes, and the server agrees with a plain model" {
   set_time_limit(5m)
   moves = walks.walk(u64(each(0..walk_count)))
   with_server(() => {
@@ -941,6 +893,39 @@ test "the server agrees with a plain model through random changes" {
       expect admin().get("/series").int_at("items.0.revision") == revision
     }
   })
+}
+
+// The test above holds the server to each move of these walks, so it meets all of this too.
+test "the random changes include each kind that matters" {
+  moves = List.filled_by(walk_count, seed => walks.walk(u64(seed))).flat_map(walk => walk)
+  for refusal in Refusal.all { expect moves.any(move => move.refusal == refusal) }
+
+  done = moves.filter(move => move.refusal is none)
+  merges = done.filter(move => move.step is :merge(_, _))
+  handovers = merges.filter(move => move.hands_over_reveal())
+  expect handovers.size >= 5 and merges.size - handovers.size >= 5
+  expect handovers.any(move => {
+    move.step is :merge(_, into)
+      and move.after.speakers[into].revealed_at is some(mark)
+      and labels_before(move.after.captions(), mark).any(((speaker, _)) => speaker == into)
+  })
+
+  expect merges.any(move => {
+    move.step is :merge(from, into)
+      and move.before.speakers[from].pinned_color is not none
+      and move.before.speakers[into].pinned_color is none
+  })
+
+  // Each of these changes what viewers see of a caption that was already there.
+  visible = done.filter(move => move.changes_a_look())
+  expect visible.any(move => move.step is :patch(_, :alias(_)))
+  expect visible.any(move => move.step is :patch(_, :name(_)))
+  expect visible.any(move => move.step is :patch(_, :revealed_at(_)))
+  expect visible.any(move => move.step is :patch(_, :pinned_color(_)))
+  expect visible.any(move => move.step is :upload(_, _))
+  expect visible.any(move => move.step is :delete(_))
+  expect visible.any(move => move.step is :merge(_, _))
+  expect visible.any(move => move.step is :split(_, _, _))
 }
 
 // ## Every route

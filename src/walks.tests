@@ -7,6 +7,17 @@ pub const palette: List<Text> = ["white", "yellow", "cyan"]
 // A step that's refused leaves `after` as `before`.
 pub data Move { step: Step, refusal: Refusal?, before: Model, after: Model }
 
+pub fn Move.hands_over_reveal(self) -> Bool {
+  @step is :merge(from, into) and @before.hands_over_reveal(from, into)
+}
+
+pub fn Move.changes_a_look(self) -> Bool {
+  earlier = Map.of(@before.captions(), ((_, caption)) => (caption.id, caption))
+  @after.captions().any(((_, now)) => {
+    earlier.get(now.id) is some(was) and (was.color != now.color or was.label != now.label)
+  })
+}
+
 // It begins with seven speakers and two episodes.
 pub fn walk(seed: u64) -> List<Move> {
   var rng = random.new(seed), model = Model { palette }, moves = List<Move>()
