@@ -173,7 +173,8 @@ fn write(edit tx: Tx, caller: SignedIn<Text>, locked: Locked, after: Series) -> 
       color = excluded.color, is_pinned = excluded.is_pinned
     """)
 
-  reassign_captions(edit tx, head, before.lines, after.lines)
+  moved = moved_lines(before.lines, after.lines)
+  reassign_captions(edit tx, head, moved)
   gone = removed_speakers(before.cast, after.cast)
   tx.execute("delete from {access.speakers_of(head.id)} where id = any({gone})")
 
@@ -184,24 +185,28 @@ fn write(edit tx: Tx, caller: SignedIn<Text>, locked: Locked, after: Series) -> 
     next_speaker: after.next_speaker,
   })
 
-  check_stored(edit tx, head, after)
+  check_speakers(edit tx, head, after.cast)
+  if not moved.is_empty() { check_captions(edit tx, head, after.lines) }
   Saved { revision, recolored: recolored(before.cast, after.cast) }
+}
+
+// No proof can see what a statement does, so this reads back what was saved. A failure rolls the
+// whole change back.
+fn check_speakers(edit tx: Tx, head: Head, cast: Cast) {
+  if load_cast(edit tx, head) != cast {
+    fail error.other("the stored speakers aren't those that were saved")
+  }
 }
 
 data Spoken is Row { speaker: SpeakerId, captions: Int }
 
-// No proof can see what a statement does, so this reads back what was saved. Captions are only
-// counted, since there may be 200,000 of them. A failure rolls the whole change back.
-fn check_stored(edit tx: Tx, head: Head, series: Series) {
-  if load_cast(edit tx, head) != series.cast {
-    fail error.other("the stored speakers aren't those that were saved")
-  }
-
+// The same for captions, which are only counted, since there may be 200,000 of them.
+fn check_captions(edit tx: Tx, head: Head, lines: [Line]) {
   stored = tx.all<Spoken>(
     "select speaker, count(*) as captions from {access.captions_of(head.id)} group by speaker"
   )
-  dialogue = Dialogue.in_lines(series.lines)
-  if stored.sum(row => row.captions) != series.lines.size
+  dialogue = Dialogue.in_lines(lines)
+  if stored.sum(row => row.captions) != lines.size
       or stored.any(row => row.captions != dialogue.of(row.speaker)) {
     fail error.other("the stored captions aren't those that were saved")
   }
@@ -224,10 +229,8 @@ fn removed_speakers(before: Cast, after: Cast) -> List<SpeakerId> {
   before.keys().filter(id => not after.has(id))
 }
 
-// Saves the new speaker of each caption that's in both lists. `replace_captions` adds and removes
-// them.
-fn reassign_captions(edit tx: Tx, head: Head, before: [Line], after: [Line]) {
-  for speaker, lines in moved_lines(before, after).group_by(line => line.speaker) {
+fn reassign_captions(edit tx: Tx, head: Head, moved: [Line]) {
+  for speaker, lines in moved.group_by(line => line.speaker) {
     ids = lines.map(line => line.id)
     tx.must_change(
       "update {access.captions_of(head.id)} set speaker = {speaker} where id = any({ids})"
@@ -235,6 +238,8 @@ fn reassign_captions(edit tx: Tx, head: Head, before: [Line], after: [Line]) {
   }
 }
 
+// Returns the lines that are in both lists and have a new speaker. `replace_captions` adds and
+// removes the others.
 fn moved_lines(before: [Line], after: [Line]) -> List<Line> {
   claim every line in result {
     after.has(line) and any was in before { was.id == line.id and was.speaker != line.speaker }
