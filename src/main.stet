@@ -19,6 +19,7 @@ import ./store
 
 // Speakers are only written by the two functions that make their callers prove the rules.
 claim never uses store.write except [store.save, store.save_edit]
+claim never uses access.speakers_of except [store.save, store.save_edit, store.load_cast]
 
 fn add_routes(edit router: http.Router<Text>) {
   accounts.add_routes(edit router)
