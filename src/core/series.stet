@@ -3,8 +3,8 @@
 import json { Json }
 import ./coloring
 import ./color_rules {
-  is_repaired_in_order, spares_the_leads, is_worn_near, only_unpinned_colors_differ,
-  shares_only_as_last_resort,
+  is_repaired_in_order, is_worn_near, only_unpinned_colors_differ, shares_only_as_last_resort,
+  spares_the_leads,
 }
 import ./looks
 import ./names { Label, gives_away, has_a_word_of, has_distinct_spellings, has_no_spoilers }
