@@ -17,9 +17,19 @@ import ./routes/series_routes
 import ./routes/speaker_routes
 import ./store
 
-// Speakers are only written by the two functions that make their callers prove the rules.
-claim never uses store.write except [store.save, store.save_edit]
-claim never uses access.speakers_of except [store.save, store.save_edit, store.load_cast]
+// Speakers and captions are only written by the functions that make their callers prove the rules.
+claim never uses store.write except [store.save, store.save_edit, store.save_episode]
+claim never uses access.speakers_of except [store.write, store.load_cast]
+claim never uses store.replace_captions except [store.save_episode]
+
+claim never uses access.captions_of except [
+  store.write,
+  store.replace_captions,
+  store.load,
+  store.load_episode,
+  store.load_captions,
+  store.episode_sizes,
+]
 
 fn add_routes(edit router: http.Router<Text>) {
   accounts.add_routes(edit router)

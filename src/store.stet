@@ -121,7 +121,7 @@ pub fn episode_sizes(edit tx: Tx, head: Head) -> List<EpisodeSize> {
 data CaptionRow is Row { series_id: Int, caption: Caption }
 
 // The captions' ids have to count up from the series' `next_caption`, in order of time.
-pub fn replace_captions(
+fn replace_captions(
   edit tx: Tx,
   caller: SignedIn<Text>,
   locked: Locked,
@@ -143,6 +143,7 @@ pub data Saved is Json { revision: Int, recolored: List<Recolored> }
 
 pub fn save(edit tx: Tx, caller: SignedIn<Text>, locked: Locked, after: Series) -> Saved {
   proved require after.is_settled(), after.keeps_marks_of(locked.series, edited: none)
+  proved require after.keeps_lines_of(locked.series)
 
   write(edit tx, caller, locked, after)
 }
@@ -156,8 +157,27 @@ pub fn save_edit(
   edited: SpeakerId,
 ) -> Saved {
   proved require after.is_settled(), after.keeps_marks_of(locked.series, edited)
+  proved require after.lines == locked.series.lines
 
   write(edit tx, editor.caller, locked, after)
+}
+
+// This is the only way to add or remove captions. They take the place of all that the episode had.
+pub fn save_episode(
+  edit tx: Tx,
+  caller: SignedIn<Text>,
+  locked: Locked,
+  after: Series,
+  episode: EpisodeNumber,
+  captions: [Caption],
+) -> Saved {
+  proved require after.is_settled(), after.keeps_marks_of(locked.series, edited: none)
+  proved require after.lines
+    == locked.series.lines.filter(line => line.episode != episode)
+      + captions.map(caption => caption.line)
+
+  replace_captions(edit tx, caller, locked, episode, captions)
+  write(edit tx, caller, locked, after)
 }
 
 fn write(edit tx: Tx, caller: SignedIn<Text>, locked: Locked, after: Series) -> Saved {

@@ -1,6 +1,6 @@
 // A merge or a split that someone proposes.
 import json { Json }
-import ./script { CaptionId, Line, SpeakerId }
+import ./script { CaptionId, SpeakerId }
 import ./series { Identity, Series }
 
 pub type Change = merge(Merge) | split(Split)
@@ -20,13 +20,7 @@ pub fn Change.applied_to(self, take series: Series) -> Series {
   }
 
   claim if succeeds { result.keeps_marks_of(old series, edited: none) }
-
-  // Lines only change speaker.
-  claim if succeeds {
-    result.lines.size == (old series).lines.size and every at, line in result.lines {
-      Line { ..(old series).lines[at], speaker: line.speaker } == line
-    }
-  }
+  claim if succeeds { result.keeps_lines_of(old series) }
 
   claim if self is :merge(merge) and (old series).has_valid_names() {
     succeeds == (old series).may_merge(merge.from, merge.into)

@@ -139,6 +139,12 @@ spec fn Series.took_over(self, before: Series, gone: SpeakerId, heir: SpeakerId)
     and every at, line in before.lines { line.speaker != gone or @lines.get(at)?.speaker == heir }
 }
 
+// It has the same lines as `before`, except for who speaks them.
+pub spec fn Series.keeps_lines_of(self, before: Series) -> Bool {
+  @lines.size == before.lines.size
+    and every at, line in @lines { Line { ..before.lines[at], speaker: line.speaker } == line }
+}
+
 fn Series.add(edit self, take speaker: Speaker) {
   if @cast.size >= max_speakers { fail Refusal.too_many_speakers }
   if @cast.has(@next_speaker) { panic("a speaker's number is never used twice") }

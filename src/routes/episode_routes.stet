@@ -85,8 +85,7 @@ fn replace_episode(
   after = refusals.explained(
     () => locked.series.with_episode(episode, captions.map(caption => caption.line))
   )
-  store.replace_captions(edit tx, caller, locked, episode, captions)
-  store.save(edit tx, caller, locked, after)
+  store.save_episode(edit tx, caller, locked, after, episode, captions)
 }
 
 data CaptionView {
