@@ -1,0 +1,99 @@
+#!/usr/bin/env python3
+"""Changes series that are within every quota, but have big casts who meet in crowded scenes."""
+import json
+import os
+import random
+import subprocess
+import time
+import urllib.error
+import urllib.request
+
+TOKEN = "a token for the crowded series"
+SPEAKERS, EPISODES, CAPTIONS, CROWD = 2_000, 40, 5_000, 100
+COLORS = ["white", "yellow", "cyan", "green", "magenta", "red", "blue"]
+PSQL = ["psql", "-qAt", "-v", "ON_ERROR_STOP=1", os.environ["DATABASE_URL"]]
+
+
+def call(method, path, body=None):
+    data = None if body is None else json.dumps(body).encode()
+    headers = {"authorization": f"Bearer {TOKEN}", "content-type": "application/json"}
+    request = urllib.request.Request(os.environ["URL"] + path, data, headers, method=method)
+    try:
+        return json.load(urllib.request.urlopen(request, timeout=120))
+    except urllib.error.HTTPError as refusal:
+        raise AssertionError(f"{method} {path}: {refusal.status} {refusal.read()}") from None
+
+
+def wait_until_up():
+    for _ in range(300):
+        try:
+            return call("GET", "/series")
+        except OSError:
+            time.sleep(0.1)
+    raise TimeoutError("the server didn't start")
+
+
+def insert(table, rows, then):
+    """Stores rows directly, since thousands of requests would take minutes."""
+    lines = "".join("\t".join(map(str, row)) + "\n" for row in rows)
+    subprocess.run(PSQL, input=f"copy {table} from stdin;\n{lines}\\.\n{then}", encoding="utf-8", check=True)
+
+
+def add_series(palette, color_of=lambda speaker: "white"):
+    series = call("POST", "/series", {"title": "Harbor", "palette": palette})["id"]
+    insert("speaker (series_id, id, alias, color, is_pinned)",
+           [(series, id, f"Voice {id}", color_of(id), False) for id in range(1, SPEAKERS + 1)],
+           f"update series set next_speaker = {SPEAKERS + 1} where id = {series}")
+    return series
+
+
+def scenes_of(size, cast, rng):
+    """Returns a full episode, in which everyone in a scene has one caption."""
+    return [rng.sample(cast, size) for _ in range(CAPTIONS // size)]
+
+
+def upload(series, episode, scenes):
+    return call("PUT", f"/series/{series}/episodes/{episode}", {"captions": [
+        {"scene": number, "start_ms": number, "end_ms": number + 900, "speaker": speaker, "text": "Hi."}
+        for number, scene in enumerate(scenes, 1) for speaker in scene]})
+
+
+def merge(series, source, target):
+    proposals = f"/series/{series}/proposals"
+    proposal = call("POST", proposals, {"type": "merge", "from": source, "into": target})["id"]
+    revision = call("GET", f"{proposals}/{proposal}/preview")["revision"]
+    call("POST", f"{proposals}/{proposal}/accept", {"revision": revision})
+
+
+def many_move_while_many_cannot():
+    """Half the cast have run out of colors. The others speak alone, and then meet in pairs."""
+    series, rng = add_series(COLORS[:4]), random.Random(1)
+    for episode in [1, 2, 3]:
+        upload(series, episode, scenes_of(CROWD, range(1, 1001), rng))
+    upload(series, 4, [[id] for id in range(1001, 2001)])
+    recolored = upload(series, 5, [[id, id + 1] for id in range(1001, 2001, 2)])["recolored"]
+    assert recolored == [{"speaker": id, "from": "white", "to": "yellow"} for id in range(1002, 2001, 2)]
+
+
+def every_scene_is_full():
+    series, rng = add_series(COLORS, lambda id: COLORS[id % 7]), random.Random(2)
+    cast = range(1, SPEAKERS + 1)
+    lines = [(episode, number, speaker) for episode in range(1, EPISODES)
+             for number, scene in enumerate(scenes_of(CROWD, cast, rng), 1) for speaker in scene]
+    insert("caption (series_id, id, episode, scene, speaker, start_ms, end_ms, text)",
+           [(series, id, *line, 0, 900, "Hi.") for id, line in enumerate(lines, 1)],
+           f"update series set next_caption = {len(lines) + 1} where id = {series}")
+
+    upload(series, EPISODES, scenes_of(CROWD, cast, rng))
+    merge(series, 2, 1)
+    call("DELETE", f"/series/{series}/episodes/1")
+
+
+server = subprocess.Popen([os.environ["PROGRAM"]], env={**os.environ, "ADMIN_TOKEN": TOKEN})
+try:
+    wait_until_up()
+    many_move_while_many_cannot()
+    every_scene_is_full()
+finally:
+    server.terminate()
+    server.wait()
