@@ -3,10 +3,12 @@
 import json
 import os
 import random
+import signal
 import subprocess
 import time
 import urllib.error
 import urllib.request
+from concurrent.futures import ThreadPoolExecutor
 
 TOKEN = "a token for the crowded series"
 SPEAKERS, EPISODES, CAPTIONS, CROWD = 2_000, 40, 5_000, 100
@@ -89,9 +91,54 @@ def every_scene_is_full():
     call("DELETE", f"/series/{series}/episodes/1")
 
 
+def cpu_seconds():
+    with open(f"/proc/{server.pid}/stat") as stat:
+        user, system = stat.read().rsplit(")", 1)[1].split()[11:13]
+    return (int(user) + int(system)) / os.sysconf("SC_CLK_TCK")
+
+
+def cost_of_uploads(palette, episodes):
+    series, start = add_series(palette), cpu_seconds()
+    for number, scenes in enumerate(episodes, 1):
+        upload(series, number, scenes)
+    return cpu_seconds() - start
+
+
+def any_episode(rng):
+    first, last = rng.choice([(1, SPEAKERS), (1, SPEAKERS // 2), (SPEAKERS // 2 + 1, SPEAKERS)])
+    return scenes_of(rng.choice([1, 2, 7, 30, CROWD, CROWD]), range(first, last + 1), rng)
+
+
+def no_shape_is_much_slower():
+    """Who meets whom mustn't multiply the work. The comparison is with two people who say it all."""
+    plain = cost_of_uploads(COLORS, [scenes_of(2, [1, 2], random.Random(0))] * 6)
+    for seed in range(8):
+        rng = random.Random(seed)
+        cost = cost_of_uploads(COLORS[:rng.choice([2, 4, 7])], [any_episode(rng) for _ in range(6)])
+        assert cost < 4 * plain, f"seed {seed} took {cost / plain:.0f} times as long"
+
+
+def a_slow_change_is_saved():
+    """The server is paused for 5 s while it works out a change, as if its machine were slow or busy."""
+    series = add_series(COLORS)
+    with subprocess.Popen(PSQL, stdin=subprocess.PIPE, stdout=subprocess.PIPE, text=True) as holder, \
+            ThreadPoolExecutor() as pool:
+        print(f"begin; select id from series where id = {series} for update;", file=holder.stdin, flush=True)
+        holder.stdout.readline()
+        reply = pool.submit(upload, series, 1, [[1, 2]])
+        time.sleep(1)
+        server.send_signal(signal.SIGSTOP)
+        holder.stdin.close()  # The server's transaction gets the lock, and then sits idle.
+        time.sleep(5)
+        server.send_signal(signal.SIGCONT)
+        assert reply.result()["revision"] == 1
+
+
 server = subprocess.Popen([os.environ["PROGRAM"]], env={**os.environ, "ADMIN_TOKEN": TOKEN})
 try:
     wait_until_up()
+    no_shape_is_much_slower()
+    a_slow_change_is_saved()
     many_move_while_many_cannot()
     every_scene_is_full()
 finally:
