@@ -31,12 +31,14 @@ claim never uses access.captions_of except [
   store.episode_sizes,
 ]
 
+// The CPU time of a request that works on a whole series at once.
+const series_cpu = 10s
+
 fn add_routes(edit router: http.Router<Text>) {
   accounts.add_routes(edit router)
   series_routes.add_routes(edit router)
 
-  // These work on a whole series at once.
-  router.with(http.Options { cpu: 10s }, group => {
+  router.with(http.Options { cpu: series_cpu }, group => {
     speaker_routes.add_routes(edit group)
     episode_routes.add_routes(edit group)
     proposal_routes.add_routes(edit group)
@@ -64,6 +66,9 @@ fn main() {
   // the server.
   var opened = db.open_from_settings(db.all_read_committed())
   opened.migrate<database.Migrations>()
+
+  // A transaction is idle while its change is worked out, and while others have its core.
+  opened.idle_transaction_timeout = series_cpu * 3
 
   // Up to four cores serve requests. They share what's created above, and the database's
   // connections. Each has its own copy of anything that's created inside this call.
