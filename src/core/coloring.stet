@@ -1,4 +1,5 @@
 // Choosing colors, so that speakers who share a scene have different ones wherever they can.
+import bitset { BitSet }
 import ./color_rules {
   Stages, is_repaired_in_order, is_worn_near, only_unpinned_colors_differ,
   shares_only_as_last_resort, spares_the_leads,
@@ -30,13 +31,15 @@ pub fn repair(edit cast: Cast, palette: [Color], lines: [Line]) {
   claim spares_the_leads(old cast, cast, palette, lines)
 
   (meetings, dialogue) = (Meetings.of(lines), Dialogue.in_lines(lines))
+  var wearers = Wearers.of(cast)
   var waiting = cast.keys().filter(id => {
-    not cast[id].is_pinned and is_taken(cast, meetings, id, cast[id].color)
+    not cast[id].is_pinned and is_taken(cast, wearers, meetings, id, cast[id].color)
   })
 
   // Everyone is considered again after each move, since it may have freed a color for them.
   spec var stages = Stages { casts: [cast] }
-  while next_move(cast, palette, meetings, dialogue, waiting) is some(move) {
+  while next_move(cast, wearers, palette, meetings, dialogue, waiting) is some(move) {
+    invariant wearers.are_of(cast)
     invariant stages.lead_from(old cast, cast, palette, lines)
     invariant spares_the_leads(old cast, cast, palette, lines)
     invariant only_unpinned_colors_differ(old cast, cast)
@@ -67,6 +70,7 @@ pub fn repair(edit cast: Cast, palette: [Color], lines: [Line]) {
     cast[move.speaker].color = move.color
     prove color_rules.is_one_move(was, cast, palette, lines)
     spec stages = Stages { casts: stages.casts + [cast] }
+    wearers = Wearers.of(cast)
     waiting.retain(id => id != move.speaker)
   }
 }
@@ -102,16 +106,59 @@ fn wears(cast: Cast, id: SpeakerId, color: Color) -> Bool {
   cast.get(id) is some(speaker) and speaker.color == color
 }
 
-fn is_taken(cast: Cast, meetings: Meetings, id: SpeakerId, color: Color) -> Bool {
-  claim result == any other, speaker in cast { speaker.color == color and meetings.has(id, other) }
+// Who has each color.
+type Wearers { by_color: Map<Color, BitSet> = Map() }
 
-  meetings.partners_of(id).any(other => wears(cast, other, color))
+spec fn Wearers.has(self, id: SpeakerId, color: Color) -> Bool {
+  @by_color.get(color) is some(ids) and ids.has(id)
+}
+
+spec fn Wearers.are_of(self, cast: Cast) -> Bool {
+  opaque
+  every id: SpeakerId {
+    every color: Color { @has(id, color) == wears(cast, id, color) }
+  }
+}
+
+fn Wearers.of(cast: Cast) -> Wearers {
+  claim result.are_of(cast)
+
+  var wearers = Wearers {}
+  for id, speaker in cast {
+    invariant every other: SpeakerId {
+      every color: Color {
+        wearers.has(other, color) == (wears(cast, other, color) and not _rest.has(other))
+      }
+    }
+
+    wearers.by_color.get_or_insert(speaker.color, BitSet.new()).add(id)
+  }
+
+  wearers
+}
+
+fn is_taken(cast: Cast, wearers: Wearers, meetings: Meetings, id: SpeakerId, color: Color) -> Bool {
+  claim if wearers.are_of(cast) {
+    result == any other, speaker in cast { speaker.color == color and meetings.has(id, other) }
+  }
+
+  prove if wearers.are_of(cast) {
+    every other: SpeakerId { wearers.has(other, color) == wears(cast, other, color) }
+  }
+
+  wearers.by_color.get(color) is some(ids) and meetings.has_any(id, ids)
 }
 
 // Returns the color to move to, or none if the speaker doesn't have to move or can't.
-fn better_color(cast: Cast, palette: [Color], meetings: Meetings, id: SpeakerId) -> Color? {
-  if not is_taken(cast, meetings, id, (try cast.get(id)).color) { return none }
-  palette.first_where(color => not is_taken(cast, meetings, id, color))
+fn better_color(
+  cast: Cast,
+  wearers: Wearers,
+  palette: [Color],
+  meetings: Meetings,
+  id: SpeakerId,
+) -> Color? {
+  if not is_taken(cast, wearers, meetings, id, (try cast.get(id)).color) { return none }
+  palette.first_where(color => not is_taken(cast, wearers, meetings, id, color))
 }
 
 data Move { speaker: SpeakerId, color: Color }
@@ -120,25 +167,26 @@ data Move { speaker: SpeakerId, color: Color }
 // one who was added last.
 fn next_move(
   cast: Cast,
+  wearers: Wearers,
   palette: [Color],
   meetings: Meetings,
   dialogue: Dialogue,
   waiting: [SpeakerId],
 ) -> Move? {
   claim every id in waiting {
-    if better_color(cast, palette, meetings, id) is not none {
+    if better_color(cast, wearers, palette, meetings, id) is not none {
       result is some(move) and (dialogue.of(move.speaker), id) <= (dialogue.of(id), move.speaker)
     }
   }
 
   claim if result is some(move) {
     waiting.has(move.speaker)
-      and better_color(cast, palette, meetings, move.speaker) == some(move.color)
+      and better_color(cast, wearers, palette, meetings, move.speaker) == some(move.color)
   }
 
   moves = waiting.filter_map(id => Move {
     speaker: id,
-    color: try better_color(cast, palette, meetings, id),
+    color: try better_color(cast, wearers, palette, meetings, id),
   })
 
   moves.min_by(move => (dialogue.of(move.speaker), ~move.speaker))

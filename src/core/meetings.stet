@@ -1,5 +1,6 @@
 // Which speakers share a scene, anywhere in a series.
-import ./script { EpisodeNumber, Line, SceneNumber, SpeakerId, in_one_scene }
+import bitset { BitSet }
+import ./script { Line, SpeakerId, in_one_scene }
 
 pub spec fn share_a_scene(lines: [Line], a: SpeakerId, b: SpeakerId) -> Bool {
   a != b and any one in lines {
@@ -7,7 +8,8 @@ pub spec fn share_a_scene(lines: [Line], a: SpeakerId, b: SpeakerId) -> Bool {
   }
 }
 
-pub type Meetings { partners: Map<SpeakerId, Set<SpeakerId>> = Map() }
+// In a big cast, millions of pairs may meet. Speakers are numbered from 1, so each takes one bit.
+pub type Meetings { partners: Map<SpeakerId, BitSet> = Map() }
 
 pub spec fn Meetings.has(self, a: SpeakerId, b: SpeakerId) -> Bool {
   @partners.get(a) is some(partners) and partners.has(b)
@@ -16,7 +18,13 @@ pub spec fn Meetings.has(self, a: SpeakerId, b: SpeakerId) -> Bool {
 pub fn Meetings.partners_of(self, id: SpeakerId) -> List<SpeakerId> {
   claim every other: SpeakerId { result.has(other) == @has(id, other) }
 
-  if @partners.get(id) is some(partners) { partners.keys() } else { [] }
+  if @partners.get(id) is some(partners) { partners.list().map(other => other) } else { [] }
+}
+
+pub fn Meetings.has_any(self, id: SpeakerId, others: BitSet) -> Bool {
+  claim result == any other: SpeakerId { others.has(other) and @has(id, other) }
+
+  @partners.get(id) is some(partners) and partners.has_any(others)
 }
 
 pub fn Meetings.of(lines: [Line]) -> Meetings {
@@ -24,22 +32,13 @@ pub fn Meetings.of(lines: [Line]) -> Meetings {
     every b: SpeakerId { result.has(a, b) == share_a_scene(lines, a, b) }
   }
 
-  var meetings = Meetings {}, scenes = Map<(EpisodeNumber, SceneNumber), List<SpeakerId>>()
-  for at, line in lines {
-    invariant every done in lines[..at] {
-      scenes.get((done.episode, done.scene)) is some(present) and present.has(done.speaker)
-    }
-
-    invariant every place, present in scenes {
-      every id in present {
-        any done in lines[..at] { done.speaker == id and (done.episode, done.scene) == place }
-      }
-    }
-
-    invariant every one in lines[..at] {
-      every other in lines[..at] {
-        if in_one_scene(one, other) and one.speaker != other.speaker {
-          meetings.has(one.speaker, other.speaker)
+  var meetings = Meetings {}
+  scenes = lines.group_by(line => (line.episode, line.scene))
+  for _, scene in scenes {
+    invariant every place, done in scenes {
+      _rest.has(place) or every one in done {
+        every other in done {
+          one.speaker == other.speaker or meetings.has(one.speaker, other.speaker)
         }
       }
     }
@@ -50,34 +49,57 @@ pub fn Meetings.of(lines: [Line]) -> Meetings {
       }
     }
 
-    edit present = scenes.get_or_insert((line.episode, line.scene), [])
-    if present.has(line.speaker) { continue }
-    meetings.introduce(line.speaker, present)
-    present.push(line.speaker)
+    prove every one in scene {
+      lines.has(one) and every other in scene { in_one_scene(one, other) }
+    }
+
+    meetings.introduce(scene)
+  }
+
+  prove every line in lines {
+    scenes.get((line.episode, line.scene)) is some(scene) and scene.has(line)
   }
 
   meetings
 }
 
-fn Meetings.introduce(edit self, id: SpeakerId, others: [SpeakerId]) {
+spec fn speaks_in(lines: [Line], id: SpeakerId) -> Bool {
+  any line in lines { line.speaker == id }
+}
+
+fn Meetings.introduce(edit self, scene: [Line]) {
   claim every a: SpeakerId {
     every b: SpeakerId {
       @has(a, b)
-        == ((old self).has(a, b) or (a == id and others.has(b)) or (b == id and others.has(a)))
+        == if speaks_in(scene, a) {
+          a != b and ((old self).has(a, b) or speaks_in(scene, b))
+        } else {
+          (old self).has(a, b)
+        }
     }
   }
 
-  for at, other in others {
+  var present = BitSet.new()
+  for at, line in scene {
+    invariant every id: SpeakerId { present.has(id) == speaks_in(scene[..at], id) }
+
+    present.add(line.speaker)
+  }
+
+  for at, line in scene {
     invariant every a: SpeakerId {
       every b: SpeakerId {
         @has(a, b)
-          == ((old self).has(a, b)
-            or (a == id and others[..at].has(b))
-            or (b == id and others[..at].has(a)))
+          == if speaks_in(scene[..at], a) {
+            a != b and ((old self).has(a, b) or present.has(b))
+          } else {
+            (old self).has(a, b)
+          }
       }
     }
 
-    @partners.get_or_insert(id, Set()).add(other)
-    @partners.get_or_insert(other, Set()).add(id)
+    edit partners = @partners.get_or_insert(line.speaker, BitSet.new())
+    partners.add_all(present)
+    partners.remove(line.speaker)
   }
 }

@@ -1,3 +1,5 @@
+import ./script { EpisodeNumber, SceneNumber }
+
 fn line(speaker: SpeakerId, episode: EpisodeNumber, scene: SceneNumber) -> Line {
   Line { id: 0, episode, scene, start_ms: 0, speaker }
 }
