@@ -109,6 +109,15 @@ test "a speaker with a bad label or color is refused" {
   })
 }
 
+test "spaces and punctuation don't make a label new, or hide a name in it" {
+  with_server(() => {
+    series = add_series()
+    add_speakers(series, [`{"alias":"Man 1","name":"T.J.","revealed_at":{"episode":2,"at_ms":0}}`])
+    expect is_refused(admin().post("{series}/speakers", `{"alias":"TJ's mother"}`), "spoiler")
+    expect is_refused(admin().post("{series}/speakers", `{"alias":"Man1"}`), "same_label")
+  })
+}
+
 // ## Episodes
 
 // Each scene is written as who speaks, with a digit for each caption. Captions are a second apart.
@@ -584,6 +593,23 @@ fn add_mystery(first: Str, third: Str = masked_voice, palette: Str = `["white"]`
   }
 
   series
+}
+
+test "a merge doesn't show a name that's typed with other capitals, spaces or punctuation" {
+  (alias, name) = each(
+    ("TJ", "T.J."),
+    ("Mr OBrien", "Pat O'Brien"),
+    ("De Luca", "DeLuca"),
+    ("ALİ", "Ali"),
+    ("IŞIK", "Işık"),
+    ("ΝΙΚΟΣ", "Νίκος"),
+  )
+
+  with_server(() => {
+    expect_merge_refused(
+      add_mystery(json.object().text("alias", alias).text("name", name).finish())
+    )
+  })
 }
 
 test "a merge doesn't name the masked voice in the file for viewers" {
