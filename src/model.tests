@@ -188,12 +188,25 @@ fn words_of(label: Str) -> List<Text> {
   spaced.words().map(word => copy word)
 }
 
-fn spelling(label: Str) -> Text { " {words_of(label).join(" ")} " }
+fn spelling(label: Str) -> Text { words_of(label).join("") }
 
-pub fn has_whole_name(label: Str, name: Str) -> Bool { spelling(label).contains(spelling(name)) }
+// The name's letters are in the label, from the start of a word to the end of one.
+pub fn has_whole_name(label: Str, name: Str) -> Bool {
+  var edges: List<Int> = [0]
+  for word in words_of(label) { edges.push(edges[edges.size - 1] + word.size) }
+  letters = spelling(name)
+  edges.any(at => spelling(label)[at..].starts_with(letters) and edges.has(at + letters.size))
+}
 
 pub fn share_a_word(label: Str, name: Str) -> Bool {
-  words_of(label).any(word => words_of(name).has(word))
+  words = words_of(name)
+  for first in 0..words.size {
+    for last in first..words.size {
+      if has_whole_name(label, words[first..=last].join(" ")) { return true }
+    }
+  }
+
+  false
 }
 
 fn is_known_before(speaker: SeenSpeaker, mark: SeenMark) -> Bool {

@@ -92,7 +92,9 @@ fn any_edit(edit rng: Rng, round: Int) -> Edit {
 }
 
 // These have words of each other, and the whole of each other, in different spellings.
-const tricky: List<Text> = ["Ann", "Ann Lee", "ANN-LEE", "Dr. Lee", "Ann's mother", "Annie"]
+const tricky: List<Text> = [
+  "Ann", "Ann Lee", "ANN-LEE", "Dr. Lee", "Ann's mother", "Annie", "AnnLee", "Dr. L.E.E.",
+]
 
 fn any_speaker(edit rng: Rng, round: Int) -> NewSpeaker {
   alias = if rng.below(3) == 0 { tricky[rng.below(tricky.size)] } else { "Voice {round}" }

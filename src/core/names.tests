@@ -1,3 +1,4 @@
+import random
 import ./script { EpisodeNumber }
 
 fn voice(alias: Str) -> Speaker { Speaker { alias, color: :white } }
@@ -62,4 +63,57 @@ test "a label is one short line that says something" {
   }
 
   for text in ["Zoë", "007", "田中", "a".repeat(60)] { expect is_label(text) }
+}
+
+// ## A name is the same name however it's typed
+
+// Each check has to see `name` in `typed`, and the other way around.
+fn expect_one_name(name: Str, typed: Str) {
+  for (one, other) in [(name, typed), (typed, name)] {
+    expect check_pair(voice(one), voice(other)) fails :same_label(1, 2)
+    expect check_pair(hidden("00", one, 5), voice("1 {other} 2")) fails :spoiler(2, 1)
+    expect not has_safe_alias(known("1 {other} 2", "3 {one} 4"))
+  }
+}
+
+// Capitals are as each language writes them.
+const in_capitals: List<(Text, Text)> = [
+  ("Pat O'Brien", "PAT O'BRIEN"),
+  ("T.J.", "T.J."),
+  ("Zoë Strauß", "ZOË STRAUSS"),
+  ("Ali Işık", "ALİ IŞIK"),
+  ("Νίκος Μάιος", "ΝΙΚΟΣ ΜΑΪΟΣ"),
+  ("Пётр", "ПЁТР"),
+  ("Nguyễn", "NGUYỄN"),
+  ("田中 アン", "田中 ｱﾝ"),
+]
+
+const gaps: List<Text> = ["", "", "", " ", ".", "-", "’", ". ", "\u{a0}", "\u{200b}"]
+
+test "case, spaces and punctuation make no difference, wherever they are" (seed: Int) {
+  var rng = random.new(u64.wrap(seed)), typed = ""
+  (name, capitals) = in_capitals[rng.below(in_capitals.size)]
+  for c in (if rng.below(2) == 0 { name } else { capitals }).chars {
+    if unicode.is_letter(c) { typed.add("{c}{gaps[rng.below(gaps.size)]}") }
+  }
+
+  expect_one_name(name, if rng.below(2) == 0 { unicode.nfd(typed) } else { typed })
+}
+
+test "every letter is the same as its capital and its small form" {
+  set_time_limit(120s)
+  for code in 0..0x20000 {
+    c = Char.of(u32(code)) else continue
+    if not unicode.is_letter(c) { continue }
+    letter = "{c}"
+    for form in [unicode.upper(letter), unicode.lower(letter)] {
+      if form != letter { expect_one_name(letter, form) }
+    }
+  }
+}
+
+test "names that differ by a letter or an accent are different names" {
+  (one, other) =
+    each(("Hà", "Hạ"), ("カン", "ガン"), ("Ann", "Anna"), ("Νίκος", "Νίκη"), ("Ali", "Alí"))
+  check_pair(hidden("Voice", one, 5), voice(other))
 }
