@@ -606,9 +606,9 @@ test "a merge doesn't show a name that's typed with other capitals, spaces or pu
   )
 
   with_server(() => {
-    expect_merge_refused(
-      add_mystery(json.object().text("alias", alias).text("name", name).finish())
-    )
+    series = add_mystery(json.object().text("alias", alias).text("name", name).finish())
+    expect is_refused(admin().post("{series}/proposals", voice_is_ann), "spoiler")
+    expect labels_in(series) == [copy name, "Masked voice", "Masked voice"]
   })
 }
 

@@ -14,7 +14,9 @@ fn is_label(text: Str) -> Bool {
   text.char_count() <= 60
     and unicode.nfkc(text).char_count() <= 60
     and not text.chars.any(c => c.is_unsafe_to_print() or c is '\n' | '\r' | '\t')
-    and spelling(text).chars.any(c => unicode.is_letter(c) or unicode.is_digit(c))
+    and unicode.fold_full(unicode.nfkc(text)).chars.any(c => {
+      (unicode.is_letter(c) or unicode.is_digit(c)) and not unicode.is_default_ignorable(c)
+    })
 }
 
 pub type Problem =
@@ -197,19 +199,25 @@ pub fn has_safe_alias(speaker: Speaker) -> Bool {
   speaker.name is some(name) and not has_a_word_of(speaker.alias, name)
 }
 
+// A word may be written in parts on either side, as "TJ" is in "T.J.".
 pub fn has_a_word_of(label: Str, name: Str) -> Bool {
-  shown = words(label)
-  words(name).any(word => shown.has(word))
+  shown = Set.of(phrases(label))
+  phrases(name).any(phrase => shown.has(phrase))
 }
 
-fn spelling(label: Str) -> Text { words(label).join(" ") }
+// Returns a label without case, spaces or punctuation.
+fn spelling(label: Str) -> Text { words(label).join("") }
 
 // Returns the spelling of each run of one or more of a label's words.
 fn phrases(label: Str) -> List<Text> {
   all = words(label)
   var found = List<Text>()
   for start in 0..all.size {
-    for end in start + 1..=all.size { found.push(all[start..end].join(" ")) }
+    var run = ""
+    for word in all[start..] {
+      run.add(word)
+      found.push(run)
+    }
   }
 
   found
@@ -219,8 +227,7 @@ fn phrases(label: Str) -> List<Text> {
 // wide character counts as a word.
 fn words(label: Str) -> List<Text> {
   var spaced = ""
-  for c in unicode.fold_full(unicode.nfkc(label)).chars {
-    if unicode.is_default_ignorable(c) { continue }
+  for c in without_case(label).chars {
     if c.is_space() or unicode.is_punctuation_or_symbol(c) {
       spaced.push(' ')
     } else if unicode.char_width(c) == 2 {
@@ -232,3 +239,22 @@ fn words(label: Str) -> List<Text> {
 
   unicode.words(spaced).map(word => copy word)
 }
+
+// Folding isn't enough for two languages. Turkish pairs i with İ and ı with I, so all four count as
+// one letter. Greek drops its accents in capitals, so those don't count.
+fn without_case(label: Str) -> Text {
+  var plain = "", letter: Char = ' '
+  for c in unicode.nfkd(unicode.fold_full(unicode.nfkd(label))).chars {
+    if unicode.is_default_ignorable(c) { continue }
+    if unicode.category(c) is not :nonspacing_mark {
+      letter = if c == 'ı' { 'i' } else { c }
+      plain.push_char(letter)
+    } else if unicode.script(letter) is not :greek and not (letter == 'i' and c == dot_above) {
+      plain.push_char(c)
+    }
+  }
+
+  unicode.nfc(plain)
+}
+
+const dot_above: Char = '\u{307}'
