@@ -33,6 +33,7 @@
 - The refusal of a merge for its alias comes after any other that applies, including that of a stale revision or page.
 - A split's new speaker starts unpinned, in the old one's color. The pin and the reveal stay with the old one, so after splitting a mistaken merge, an editor should look at those.
 - No two speakers can have names or aliases that differ only in case, spacing or punctuation. Accents count, except in Greek, whose capitals drop them. Turkish i and ı count as one letter.
+- If a series' stored names break these rules, as they can when the comparison gets stricter, its captions can still be read, but a change that leaves the names so is refused, and says whose they are. The exception is an edit, which is only refused for its own speaker's labels, so that an editor can mend them one at a time.
 - A label can't have the whole of a hidden name among its words, as "Ann's mother" does, even if it's spaced another way, as in "TJ's mother" for "T.J.". A part of one, such as "Ann" of "Ann Lee", is only noticed in the merged speaker's alias, by a merge that hands over a reveal. A caption's own words are never looked at.
 - A caption ends after it starts, within 24 hours of its episode's start. It may have several lines, but no blank one.
 - Uploading an episode again gives its captions new ids, so a split that names the old ones is refused.

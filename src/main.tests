@@ -118,6 +118,27 @@ test "spaces and punctuation don't make a label new, or hide a name in it" {
   })
 }
 
+test "stored labels that no longer pass can be mended one at a time" {
+  with_server(() => {
+    series = add_series()
+    add_speakers(series, [hidden_ann, `{"alias":"Man 1"}`, `{"alias":"Cook"}`, voice])
+    with db.Pool = db.new_pool(), Db = test_db.of_scene() {
+      db.transaction(tx => {
+        tx.execute("update speaker set alias = 'Man1' where id = 3")
+        tx.execute("update speaker set alias = 'A.N.N.' where id = 4")
+      })
+    }
+
+    expect is_refused(put_episode(series, 1, ["12"]), "same_label")
+    expect is_refused(admin().patch("{series}/speakers/3", `{"alias":"WOMAN"}`), "same_label")
+    expect is_refused(admin().patch("{series}/speakers/3", `{"alias":"Ann's cook"}`), "spoiler")
+    expect admin().patch("{series}/speakers/3", `{"alias":"Cook"}`).status() == 200
+    expect is_refused(put_episode(series, 1, ["12"]), "same_label")
+    expect admin().patch("{series}/speakers/4", `{"alias":"Voice"}`).status() == 200
+    expect put_episode(series, 1, ["12"]).status() == 200
+  })
+}
+
 // ## Episodes
 
 // Each scene is written as who speaks, with a digit for each caption. Captions are a second apart.

@@ -156,7 +156,8 @@ pub fn save_edit(
   after: Series,
   edited: SpeakerId,
 ) -> Saved {
-  proved require after.is_settled(), after.keeps_marks_of(locked.series, edited)
+  proved require after.is_settled_after_edit(locked.series, edited)
+  proved require after.keeps_marks_of(locked.series, edited)
   proved require after.lines == locked.series.lines
 
   write(edit tx, editor.caller, locked, after)

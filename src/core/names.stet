@@ -84,6 +84,53 @@ pub fn check(cast: Cast) {
   check_no_spoilers(cast)
 }
 
+// The speaker has no part in any problem.
+pub spec fn fits_in(cast: Cast, id: SpeakerId) -> Bool {
+  opaque
+  cast.has(id) and every other, _ in cast { go_together(cast, id, other) }
+}
+
+spec fn go_together(cast: Cast, a: SpeakerId, b: SpeakerId) -> Bool {
+  opaque
+  cast.get(a) is some(one)
+    and cast.get(b) is some(other)
+    and (a == b or not read_alike(one, other))
+    and not gives_away(one, other)
+    and not gives_away(other, one)
+}
+
+// Like `check`, after an edit of one speaker. Names that were saved under a looser comparison may
+// have several problems, which an editor can only mend one at a time. So in such a cast, only the
+// edited speaker's count.
+pub fn check_edit(before: Cast, after: Cast, id: SpeakerId) {
+  require after.has(id)
+  claim if succeeds { fits_in(after, id) }
+  claim if succeeds and has_distinct_spellings(before) and has_no_spoilers(before) {
+    has_distinct_labels(after) and has_distinct_spellings(after) and has_no_spoilers(after)
+  }
+
+  check(after) catch problem {
+    check(before) catch _ { return check_speaker(after, id) }
+    fail problem
+  }
+}
+
+fn check_speaker(cast: Cast, id: SpeakerId) {
+  require cast.has(id)
+  claim if succeeds { fits_in(cast, id) }
+
+  for other, _ in cast {
+    invariant every done, _ in cast { _rest.has(done) or go_together(cast, id, done) }
+
+    var pair = Cast()
+    pair[other] = cast[other]
+    pair[id] = cast[id]
+    check(pair)
+    prove go_together(pair, id, other)
+    prove go_together(cast, id, other)
+  }
+}
+
 fn check_distinct(cast: Cast) {
   claim succeeds == has_distinct_spellings(cast)
   claim if succeeds { has_distinct_labels(cast) }

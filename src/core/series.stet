@@ -46,6 +46,13 @@ pub spec fn Series.is_settled(self) -> Bool {
   @has_valid_names() and shares_only_as_last_resort(@cast, @palette, @lines)
 }
 
+// The same after an edit, except that other speakers' names are only valid if they were `before`.
+pub spec fn Series.is_settled_after_edit(self, before: Series, id: SpeakerId) -> Bool {
+  shares_only_as_last_resort(@cast, @palette, @lines)
+    and names.fits_in(@cast, id)
+    and if before.has_valid_names() { @has_valid_names() }
+}
+
 pub spec fn Series.has_valid_names(self) -> Bool {
   has_distinct_labels(@cast) and has_distinct_spellings(@cast) and has_no_spoilers(@cast)
 }
@@ -91,7 +98,7 @@ spec fn Identity.as_speaker(self, color: Color, is_pinned: Bool) -> Speaker {
   Speaker { alias: @alias, name: @name, revealed_at: @revealed_at, color, is_pinned }
 }
 
-// Every change goes through here.
+// Every change but an edit goes through here.
 fn settled(take series: Series) -> Series {
   claim succeeds
     == (has_distinct_spellings((old series).cast) and has_no_spoilers((old series).cast))
@@ -177,7 +184,10 @@ pub fn Series.with_edited_speaker(
   identity: Identity,
   pin: Color?,
 ) -> Series {
-  claim if succeeds { result.is_settled() and result.palette == (old self).palette }
+  claim if succeeds {
+    result.is_settled_after_edit(old self, id) and result.palette == (old self).palette
+  }
+
   claim if succeeds {
     every other, was in (old self).cast { other == id or keeps_pin(was, result.cast.get(other)) }
   }
@@ -194,8 +204,11 @@ pub fn Series.with_edited_speaker(
 
   current = @cast.get(id) else fail Refusal.no_speaker(id)
   if pin is some(color) and not @palette.has(color) { fail Refusal.not_in_palette }
+  before = copy @cast
   @cast[id] = Speaker { ..identity.in_color(pin else current.color), is_pinned: pin is not none }
-  settled(self)
+  coloring.repair(edit @cast, @palette, @lines)
+  names.check_edit(before, @cast, id)
+  self
 }
 
 // `lines` take the place of all that the episode had.
