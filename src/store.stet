@@ -173,6 +173,7 @@ pub fn save_episode(
   captions: [Caption],
 ) -> Saved {
   proved require after.is_settled(), after.keeps_marks_of(locked.series, edited: none)
+  proved require every caption in captions { caption.line.episode == episode }
   proved require after.lines
     == locked.series.lines.filter(line => line.episode != episode)
       + captions.map(caption => caption.line)

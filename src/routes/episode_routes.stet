@@ -82,6 +82,8 @@ fn replace_episode(
   episode: EpisodeNumber,
   captions: [Caption],
 ) -> Saved {
+  proved require every caption in captions { caption.line.episode == episode }
+
   after = refusals.explained(
     () => locked.series.with_episode(episode, captions.map(caption => caption.line))
   )

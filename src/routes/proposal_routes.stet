@@ -122,7 +122,8 @@ fn accept(editor: Editor, edit tx: Tx, series_id: Int, id: Int, seen: Seen) -> S
       and identical(saved, proposed.applied_to(current.series))
   }
 
-  claim store.save_episode never called
+  claim if succeeds { store.save returned _ }
+  claim store.save_edit never called and store.save_episode never called
 
   locked = store.lock(edit tx, editor.caller, series_id)
   change = decide(edit tx, editor, series_id, id, :accepted)
