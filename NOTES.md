@@ -1,9 +1,14 @@
 # Notes
 
 ## Open questions
-- **Should more merges be refused for their alias?** These two go through today, and both label the masked voice's early lines "Ann":
-  - `into` has the alias "Ann", and already has a reveal that's no sooner than the voice's. No reveal is handed over, so the alias isn't looked at.
+- **Should more merges be refused for a part of a name?** These go through today, and each shows "Ann" before the reveal. Refusing them would go beyond the one refusal that was asked for.
+  - `into` has the alias "Ann", and already has a reveal that's no sooner than the voice's. No reveal is handed over, so the alias isn't looked at, even if the voice has the name "Ann Lee".
   - `into` has the alias "Ann" and the name "Mrs Smith", and the voice has the name "Ann Lee". The alias is only compared with the name that's kept, which is "Mrs Smith".
+  - `into` has the name "Ann Lee", and a bystander has the alias "Ann's mother". Other speakers' labels are only searched for the whole name.
+- **Should a name that a merge drops stay hidden?** If both speakers have names, `from`'s is forgotten. So "Ann Lee's mother" can be added afterward, and a split can bring "Ann Lee" back with no reveal. The merge could be refused instead, until the names agree.
+- **Should a name be noticed inside a longer word, or without its accents?** It isn't, so "Annas Mutter" passes for "Anna", and "ZOE" for "Zoë". Thai has no spaces, so a Thai name inside a longer alias isn't noticed at all. Noticing them would also refuse "Woman in the annex" for "Ann", and confuse "Hà" with "Hạ".
+- **Are these refusals too strict?** Each can be got round with another alias. "Man in a hat" spells the name "Ina", and has a word of "John A. Smith". Each Chinese, Japanese or Korean character is a word, so "アナウンサー" has a word of "アン".
+- **Should an upload say which revision it's based on?** It doesn't, so uploading an old copy of an episode undoes an accepted split there, with no warning.
 
 ## Rules that must always hold
 1. I can always tell two speakers in a scene apart, by color or by name label.
