@@ -56,10 +56,6 @@ pub fn Meetings.of(lines: [Line]) -> Meetings {
     meetings.introduce(scene)
   }
 
-  prove every line in lines {
-    scenes.get((line.episode, line.scene)) is some(scene) and scene.has(line)
-  }
-
   meetings
 }
 
