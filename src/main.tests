@@ -767,6 +767,83 @@ test "any other refusal goes before the one for an unsafe alias" {
   })
 }
 
+// ## Merges of two names
+
+const masked_ann: Str =
+  `{"alias":"Masked voice","name":"Ann Lee","revealed_at":{"episode":5,"at_ms":0}}`
+
+const mrs_smith: Str = `{"alias":"Woman","name":"Mrs Smith"}`
+
+fn is_refused_for_names(reply: Reply) -> Bool {
+  is_refused(reply, "names_differ")
+    and reply.contains("Speakers 3 and 1")
+    and reply.contains("Clear one name first.")
+}
+
+test "a merge that would drop a hidden name is refused, and the name stays protected" {
+  first = each(
+    `{"alias":"Ann","name":"Mrs Smith"}`,
+    mrs_smith,
+    `{"alias":"Smith","name":"Mrs Smith"}`,
+    `{"alias":"Ann","name":"Mrs Smith","revealed_at":{"episode":7,"at_ms":0}}`,
+  )
+
+  with_server(() => {
+    series = add_mystery(first, masked_ann)
+    before = (revision_of(series), labels_in(series), speakers_in(series))
+    expect is_refused_for_names(admin().post("{series}/proposals", voice_is_ann))
+    expect admin().get("{series}/proposals").int_at("items.size") == 0
+    expect is_refused(admin().post("{series}/speakers", `{"alias":"Ann Lee's mother"}`), "spoiler")
+    expect (revision_of(series), labels_in(series), speakers_in(series)) == before
+  })
+}
+
+fn labels_after_clearing(id: Int, patch: Str) -> List<Text> {
+  series = add_mystery(mrs_smith, masked_ann)
+  expect admin().patch("{series}/speakers/{id}", patch).status() == 200
+  labels_after(series)
+}
+
+test "two named speakers can be merged once a name or the voice's reveal is cleared" {
+  with_server(() => {
+    expect labels_after_clearing(1, `{"name":null}`) == ["Woman", "Woman", "Ann Lee"]
+    expect labels_after_clearing(3, `{"name":null}`) == ["Woman", "Woman", "Mrs Smith"]
+    expect labels_after_clearing(3, `{"revealed_at":null}`)
+      == ["Mrs Smith", "Mrs Smith", "Mrs Smith"]
+  })
+}
+
+test "a proposal stays open if a new name means that it would drop a hidden one" {
+  with_server(() => {
+    series = add_mystery(`{"alias":"Woman"}`, masked_ann)
+    proposal = propose(series, voice_is_ann)
+    expect admin().patch("{series}/speakers/1", `{"name":"Mrs Smith"}`).status() == 200
+    seen = revision_of(series)
+    expect is_refused_for_names(admin().get("{proposal}/preview"))
+    expect is_refused_for_names(accept(admin(), proposal, seen))
+    expect admin().get("{series}/proposals?status=open").int_at("items.size") == 1
+    expect revision_of(series) == seen
+  })
+}
+
+test "the refusal for two names comes just after the one for two pins" {
+  with_server(() => {
+    series = add_mystery(`{"alias":"Woman"}`, masked_ann, `["white","yellow"]`)
+    proposal = propose(series, voice_is_ann)
+    stale = admin().get("{proposal}/preview?limit=1").text_at("next")
+
+    // With the voice's reveal, this alias would be a spoiler too.
+    _ = admin().patch("{series}/speakers/1", `{"alias":"Mrs Smith?","name":"Mrs Smith"}`)
+    expect is_refused_for_names(admin().get("{proposal}/preview"))
+    expect is_refused_for_names(admin().get("{proposal}/preview?after={stale}"))
+    expect is_refused(accept(admin(), proposal, revision_of(series) - 1), "stale_preview")
+
+    _ = admin().patch("{series}/speakers/1", `{"pinned_color":"white"}`)
+    _ = admin().patch("{series}/speakers/3", `{"pinned_color":"yellow"}`)
+    expect is_refused(admin().get("{proposal}/preview"), "pins_differ")
+  })
+}
+
 // ## The rules, over many changes
 // These only look at what the API shows, and use none of the server's own rules.
 
