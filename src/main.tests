@@ -919,6 +919,7 @@ fn expect_rules_hold(series: Str, move: Move, before: [SeenSpeaker]) {
     mark = was.revealed_at else continue
     expect now.revealed_at is some(kept)
       and (kept.episode, kept.at_ms) >= (mark.episode, mark.at_ms)
+    expect was.name is none or now.name == was.name
     if is_merged and move.hands_over_reveal() {
       name = now.name else panic("a reveal was handed to a speaker with no name")
       for (speaker, label) in labels_before(captions, mark) {

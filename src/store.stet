@@ -148,7 +148,7 @@ pub fn save(edit tx: Tx, caller: SignedIn<Text>, locked: Locked, after: Series) 
   write(edit tx, caller, locked, after)
 }
 
-// This is the only way to clear or change a pin, or to make a reveal sooner.
+// This is the only way to clear or change a pin or a hidden name, or to make a reveal sooner.
 pub fn save_edit(
   edit tx: Tx,
   editor: Editor,

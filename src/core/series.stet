@@ -129,13 +129,21 @@ spec fn keeps_secret(before: Speaker, after: Speaker?) -> Bool {
   }
 }
 
-// Every pin and reveal of `before` still holds, unless it's the speaker's who was `edited`. If a
-// speaker has gone, it holds of whoever has their lines.
+// If the speaker had a name with a reveal, they still have that name.
+spec fn keeps_hidden_name(before: Speaker, after: Speaker?) -> Bool {
+  if before.name is not none and before.revealed_at is not none {
+    after is some(now) and now.name == before.name
+  }
+}
+
+// Every pin, reveal and hidden name of `before` still holds, unless it's the speaker's who was
+// `edited`. If a speaker has gone, it holds of whoever has their lines.
 pub spec fn Series.keeps_marks_of(self, before: Series, edited: SpeakerId?) -> Bool {
   every id, was in before.cast {
     edited == id or any heir, now in @cast {
       keeps_pin(was, now)
         and keeps_secret(was, now)
+        and keeps_hidden_name(was, now)
         and (heir == id or @took_over(before, id, heir))
     }
   }
@@ -325,12 +333,12 @@ pub fn Series.merged(take self, from: SpeakerId, into: SpeakerId) -> Series {
     result.is_repair_after(was.cast, into, speaker, removed: from)
   }
 
-  // Every pin holds, and every name stays hidden for at least as long, those two speakers'
-  // included.
+  // Every pin holds, and every hidden name is kept and stays hidden for at least as long, those two
+  // speakers' included.
   claim if succeeds {
     every id, was in (old self).cast {
       now = result.cast.get(if id == from { into } else { id })
-      keeps_pin(was, now) and keeps_secret(was, now)
+      keeps_pin(was, now) and keeps_secret(was, now) and keeps_hidden_name(was, now)
     }
   }
 
