@@ -3,9 +3,7 @@
 ## Open questions
 - **Should more merges be refused for a part of a name?** These go through today, and each shows "Ann" before the reveal. Refusing them would go beyond the one refusal that was asked for.
   - `into` has the alias "Ann", and already has a reveal that's no sooner than the voice's. No reveal is handed over, so the alias isn't looked at, even if the voice has the name "Ann Lee".
-  - `into` has the alias "Ann" and the name "Mrs Smith", and the voice has the name "Ann Lee". The alias is only compared with the name that's kept, which is "Mrs Smith".
   - `into` has the name "Ann Lee", and a bystander has the alias "Ann's mother". Other speakers' labels are only searched for the whole name.
-- **Should a name that a merge drops stay hidden?** If both speakers have names, `from`'s is forgotten. So "Ann Lee's mother" can be added afterward, and a split can bring "Ann Lee" back with no reveal. The merge could be refused instead, until the names agree.
 - **Should a name be noticed inside a longer word, or without its accents?** It isn't, so "Annas Mutter" passes for "Anna", and "ZOE" for "Zoë". Thai has no spaces, so a Thai name inside a longer alias isn't noticed at all. Noticing them would also refuse "Woman in the annex" for "Ann", and confuse "Hà" with "Hạ".
 - **Are these refusals too strict?** Each can be got round with another alias. "Man in a hat" spells the name "Ina", and has a word of "John A. Smith". Each Chinese, Japanese or Korean character is a word, so "アナウンサー" has a word of "アン".
 - **Should an upload say which revision it's based on?** It doesn't, so uploading an old copy of an episode undoes an accepted split there, with no warning.
@@ -19,6 +17,7 @@
 6. What I accept is exactly what I previewed, and a preview changes nothing.
 7. Only an editor accepts a merge or a split, pins a color or moves a reveal.
 8. A merge that no rule refuses goes through.
+9. A merge never drops a name that has a marked reveal.
 
 ## Other rules
 - The service is for one team, so everyone with an account sees every series, hidden names included.
@@ -34,6 +33,7 @@
 - Speakers get their first colors when they first speak, those with the most dialogue first. If none is free, they share with the scene partners who say the least.
 - Unpinning a color leaves it as it is, until a repair needs to change it.
 - A merged speaker keeps `into`'s number, alias, name and color. They take `from`'s name if they had none, `from`'s color if they had no captions and no pin, and `from`'s color and pin if that was pinned. Speakers who are pinned to different colors can't be merged.
+- If both speakers have names and `from` has no reveal, a merge drops `from`'s name. If `from` has one, the merge gets `names_differ`, even if the names read alike. That comes just after `pins_differ`, and so before `spoiler`.
 - A merge keeps the later reveal. So if Ann is known from the start, and a masked voice that's revealed in episode 5 is merged into her, all of her labels before episode 5 show her alias. The preview shows that.
 - The refusal of a merge for its alias comes after any other that applies, including that of a stale revision or page.
 - A split's new speaker starts unpinned, in the old one's color. The pin and the reveal stay with the old one, so after splitting a mistaken merge, an editor should look at those.

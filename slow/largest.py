@@ -112,8 +112,11 @@ def run():
     fill(series)
     call("pin", "PATCH", f"{series}/speakers/1", {"pinned_color": "green"})
 
-    # Speaker 2 has the later reveal, and "Voice 1" has a word of "Name 1" in it.
     merge = {"type": "merge", "from": 2, "into": 1}
+    assert "names_differ" in str(call("propose", "POST", f"{series}/proposals", merge, 409))
+    call("edit", "PATCH", f"{series}/speakers/2", {"name": None})
+
+    # Speaker 2 has the later reveal, and "Voice 1" has a word of "Name 1" in it.
     assert "spoiler" in str(call("propose", "POST", f"{series}/proposals", merge, 409))
     call("edit", "PATCH", f"{series}/speakers/1", {"alias": "Stranger"})
 

@@ -44,6 +44,7 @@ pub type Refusal =
   | no_caption
   | same_speaker
   | pins_differ
+  | names_differ
   | not_in_palette
   | same_label
   | spoiler
@@ -152,7 +153,12 @@ fn Model.merge(edit self, from: Int, into: Int) {
     fail Refusal.pins_differ
   }
 
-  if merged.name is none { merged.name = voice.name }
+  if merged.name is none {
+    merged.name = voice.name
+  } else if voice.name is not none and voice.revealed_at is not none {
+    fail Refusal.names_differ
+  }
+
   if @hands_over_reveal(from, into) { merged.revealed_at = voice.revealed_at }
   @speakers[into] = merged
   @speakers.retain((id, _) => id != from)

@@ -28,6 +28,7 @@ pub type Refusal =
   | not_their_caption(CaptionId)
   | same_speaker
   | pins_differ
+  | names_differ(from: SpeakerId, into: SpeakerId)
   | unsafe_alias(SpeakerId)
   | not_in_palette
   | too_many_speakers
@@ -280,6 +281,7 @@ pub spec fn Series.may_merge(self, from: SpeakerId, into: SpeakerId) -> Bool {
   merged = merged_speaker(source, target, has_into_spoken: true)
   from != into
     and not (source.is_pinned and target.is_pinned and source.color != target.color)
+    and keeps_hidden_name(source, merged)
     and spoils_nothing(merged, @cast, from, into)
     and (keeps_secret(source, target)
       or (merged.name is some(name) and not has_a_word_of(merged.alias, name)))
@@ -374,6 +376,7 @@ pub fn Series.merged(take self, from: SpeakerId, into: SpeakerId) -> Series {
   }
 
   @cast[into] = target.joined_by(source) else fail Refusal.pins_differ
+  if target.name is not none and source.has_hidden_name() { fail Refusal.names_differ(from, into) }
   @cast.retain((id, _) => id != from)
   for edit line in @lines {
     if line.speaker == from { line.speaker = into }

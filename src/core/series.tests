@@ -71,14 +71,15 @@ test "a reveal that's later by a millisecond is handed over, and one that ties i
   expect series_of(cast, []).merged(2, 1).cast.size == 1
 }
 
-test "if both speakers have names, the alias is compared with the one that's kept" {
+test "if both speakers have names, only one that has no reveal can be dropped" {
   var cast = cast_of([:white, :white])
   cast[1] = Speaker { alias: "Ann", name: "Ann Lee", color: :white }
   cast[2].name = "Mrs Smith"
   cast[2].revealed_at = Position { episode: 5, at_ms: 0 }
-  expect series_of(cast, []).merged(2, 1) fails Refusal.unsafe_alias(1)
+  expect series_of(cast, []).merged(2, 1) fails Refusal.names_differ(2, 1)
   cast[1].alias = "Mrs X"
-  expect series_of(cast, []).merged(2, 1).cast[1].name == "Ann Lee"
+  expect series_of(cast, []).merged(2, 1) fails Refusal.names_differ(2, 1)
+  expect series_of(cast, []).merged(1, 2).cast[2].name == "Mrs Smith"
 }
 
 // ## Splits

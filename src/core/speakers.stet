@@ -18,6 +18,8 @@ pub fn Speaker.pinned_color(self) -> Color? {
   if @is_pinned { @color } else { none }
 }
 
+pub fn Speaker.has_hidden_name(self) -> Bool { @name is not none and @revealed_at is not none }
+
 fn Speaker.is_hidden_at(self, position: Position) -> Bool {
   @revealed_at is some(mark) and position.is_before(mark)
 }

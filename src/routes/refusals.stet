@@ -23,6 +23,10 @@ fn of_series(refusal: Refusal) -> error.Error {
       error.conflict("A speaker can't be merged into themselves.", code: "same_speaker")
     :pins_differ =>
       error.conflict("They're pinned to different colors. Unpin one first.", code: "pins_differ")
+    :names_differ(from, into) => error.conflict(
+      "Speakers {from} and {into} both have names, and the hidden one of speaker {from} would be lost. Clear one name first.",
+      code: "names_differ",
+    )
     :unsafe_alias(id) => error.conflict(
       "The alias of speaker {id} could show who this is before the reveal. Give speaker {id} a name, and an alias that doesn't give it away.",
       code: "spoiler",
