@@ -8,7 +8,7 @@ import server/db { Schema }
 import server/request_search
 import server/scenarios { Reply, TestClient, anonymous, as_user, start }
 import server/test_db
-import ./model { Refusal, SeenCaption, SeenMark, SeenSpeaker, Step }
+import ./model { Model, Refusal, SeenCaption, SeenMark, SeenSpeaker, Step }
 import ./walks { Move }
 
 with scenarios
@@ -1109,8 +1109,11 @@ fn send(series: Str, step: Step) -> Reply {
       :revealed_at(mark) => field("revealed_at", mark)
       :pinned_color(color) => field("pinned_color", color)
     })
-    :upload(episode, captions) =>
-      admin().put("{series}/episodes/{episode}", json.object().put("captions", captions).finish())
+    :upload(episode, captions, revision) => {
+      var body = json.object().put("captions", captions)
+      if revision is some(copied) { body = body.int("revision", copied) }
+      admin().put("{series}/episodes/{episode}", body.finish())
+    }
     :delete(episode) => admin().delete("{series}/episodes/{episode}")
     :merge(from, into) => admin().post(
       "{series}/proposals",
@@ -1143,13 +1146,24 @@ fn expect_as_modeled(series: Str, move: Move) {
       :add(_) => expect reply.int_at("id") == move.before.next_speaker
       :merge(_, _) | :split(_, _, _) =>
         expect_as_previewed(series, "{series}/proposals/{reply.int_at("id")}")
-      :patch(_, _) | :upload(_, _) | :delete(_) => expect reply.status() == 200
+      :patch(_, _) | :upload(_, _, _) | :delete(_) => expect reply.status() == 200
     }
   }
 
   expect_rules_hold(series, move, speakers)
   expect speakers_in(series) == move.after.speakers.values()
   expect all_captions(series) == move.after.captions()
+}
+
+// Tries the oldest good copy of each episode, and the one before it. Nobody is speaker 0, so even
+// the good one changes nothing.
+fn expect_copies_as_modeled(series: Str, now: Model) {
+  for episode in 1..=3 {
+    var oldest = 0
+    while now.is_stale(episode, oldest) { oldest += 1 }
+    expect is_refused(put_copy(series, episode, oldest, scene: "0"), "no_speaker")
+    expect oldest == 0 or is_stale(put_copy(series, episode, oldest - 1, scene: "0"))
+  }
 }
 
 const walk_count = 16
@@ -1162,7 +1176,11 @@ test "the rules hold through random changes, and the server agrees with a plain 
     var revision = 0
     for move in moves {
       expect_as_modeled(series, move)
-      if move.refusal is none { revision += 1 }
+      if move.refusal is none {
+        revision += 1
+        expect_copies_as_modeled(series, move.after)
+      }
+
       expect admin().get("/series").int_at("items.0.revision") == revision
     }
   })
@@ -1189,13 +1207,24 @@ test "the random changes include each kind that matters" {
       and move.before.speakers[into].pinned_color is none
   })
 
+  // A merge changes some episodes and not others, and an old copy is still good.
+  expect merges.any(move => {
+    changed =
+      Set.of(move.after.rows.map(row => move.after.is_stale(row.episode, move.before.revision())))
+    changed.size == 2
+  })
+
+  expect done.any(
+    move => move.step is :upload(_, _, some(copied)) and copied < move.before.revision()
+  )
+
   // Each of these changes what viewers see of a caption that was already there.
   visible = done.filter(move => move.changes_a_look())
   expect visible.any(move => move.step is :patch(_, :alias(_)))
   expect visible.any(move => move.step is :patch(_, :name(_)))
   expect visible.any(move => move.step is :patch(_, :revealed_at(_)))
   expect visible.any(move => move.step is :patch(_, :pinned_color(_)))
-  expect visible.any(move => move.step is :upload(_, _))
+  expect visible.any(move => move.step is :upload(_, _, _))
   expect visible.any(move => move.step is :delete(_))
   expect visible.any(move => move.step is :merge(_, _))
   expect visible.any(move => move.step is :split(_, _, _))

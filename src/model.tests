@@ -32,7 +32,7 @@ pub type Edit = alias(Text) | name(Text?) | revealed_at(SeenMark?) | pinned_colo
 pub type Step =
   | add(NewSpeaker)
   | patch(speaker: Int, change: Edit)
-  | upload(episode: Int, captions: List<NewCaption>)
+  | upload(episode: Int, captions: List<NewCaption>, revision: Int?)
   | delete(episode: Int)
   | merge(from: Int, into: Int)
   | split(from: Int, captions: List<Int>, new_speaker: NewSpeaker)
@@ -40,6 +40,7 @@ pub type Step =
 // Each is the code of a 409, except that `not_found` is a 404, and `unsafe_alias` is a `spoiler`.
 pub type Refusal =
   | not_found
+  | stale_episode
   | no_speaker
   | no_caption
   | same_speaker
@@ -55,7 +56,8 @@ pub data Row { id: Int, episode: Int, caption: NewCaption }
 pub data Model {
   palette: List<Text>,
   speakers: Map<Int, SeenSpeaker> = Map(),
-  rows: List<Row> = [],  // in the order in which they're shown
+  rows: List<Row> = [],        // in the order in which they're shown
+  past: List<List<Row>> = [],  // the rows at each earlier revision, from 0
   next_speaker: Int = 1,
   next_caption: Int = 1,
 }
@@ -64,10 +66,14 @@ pub data Model {
 
 pub fn Model.after(take self, step: Step) -> Model {
   var handed_a_reveal: Int? = none
+  earlier_rows = copy @rows
   match step {
     :add(new) => @add(new, copy @palette[0])
     :patch(id, change) => @patch(id, change)
-    :upload(episode, captions) => @upload(episode, captions)
+    :upload(episode, captions, revision) => {
+      if revision is some(copied) and @is_stale(episode, copied) { fail Refusal.stale_episode }
+      @upload(episode, captions)
+    }
     :delete(episode) => {
       if not @rows.any(row => row.episode == episode) { fail Refusal.not_found }
       @upload(episode, [])
@@ -86,7 +92,17 @@ pub fn Model.after(take self, step: Step) -> Model {
   }
 
   while @next_move() is some((id, color)) { @speakers[id].color = color }
+  @past.push(earlier_rows)
   self
+}
+
+pub fn Model.revision(self) -> Int { @past.size }
+
+// A copy is good if the episode has had the very same rows at every revision since.
+pub fn Model.is_stale(self, episode: Int, revision: Int) -> Bool {
+  now = @rows.filter(row => row.episode == episode)
+  revision > @revision()
+    or @past[revision..].any(rows => rows.filter(row => row.episode == episode) != now)
 }
 
 fn Model.add(edit self, new: NewSpeaker, color: Text) {

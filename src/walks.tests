@@ -25,7 +25,7 @@ pub fn walk(seed: u64) -> List<Move> {
     step: Step = if round < 7 {
       :add(NewSpeaker { ..any_speaker(edit rng, round), alias: "Voice {round}" })
     } else if round < 9 {
-      :upload(round - 6, any_captions(edit rng, model))
+      :upload(round - 6, any_captions(edit rng, model), none)
     } else {
       any_step(edit rng, model, round)
     }
@@ -48,7 +48,8 @@ fn any_step(edit rng: Rng, model: Model, round: Int) -> Step {
   match rng.below(20) {
     0..=1 => :add(any_speaker(edit rng, round))
     2..=8 => :patch(id, any_edit(edit rng, round))
-    9..=11 => :upload(1 + rng.below(3), any_captions(edit rng, model))
+    9..=11 =>
+      :upload(1 + rng.below(3), any_captions(edit rng, model), any_revision(edit rng, model))
     12 => :delete(1 + rng.below(3))
     13..=16 => :merge(id, any_id(edit rng, model))
     else => {
@@ -68,6 +69,11 @@ fn any_step(edit rng: Rng, model: Model, round: Int) -> Step {
 fn any_id(edit rng: Rng, model: Model) -> Int {
   if rng.below(16) == 0 { return 1 + rng.below(model.next_speaker) }
   rng.choice(model.speakers.keys()) else 1
+}
+
+// It's missing, recent, or one that the series hasn't reached.
+fn any_revision(edit rng: Rng, model: Model) -> Int? {
+  if rng.below(3) == 0 { none } else { max(model.revision() + 1 - rng.below(8), 0) }
 }
 
 // Their times are out of order, and often tie with each other or with a reveal.
