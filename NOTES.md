@@ -6,7 +6,6 @@
   - `into` has the name "Ann Lee", and a bystander has the alias "Ann's mother". Other speakers' labels are only searched for the whole name.
 - **Should a name be noticed inside a longer word, or without its accents?** It isn't, so "Annas Mutter" passes for "Anna", and "ZOE" for "Zoë". Thai has no spaces, so a Thai name inside a longer alias isn't noticed at all. Noticing them would also refuse "Woman in the annex" for "Ann", and confuse "Hà" with "Hạ".
 - **Are these refusals too strict?** Each can be got round with another alias. "Man in a hat" spells the name "Ina", and has a word of "John A. Smith". Each Chinese, Japanese or Korean character is a word, so "アナウンサー" has a word of "アン".
-- **Should an upload say which revision it's based on?** It doesn't, so uploading an old copy of an episode undoes an accepted split there, with no warning.
 
 ## Rules that must always hold
 1. I can always tell two speakers in a scene apart, by color or by name label.
@@ -18,6 +17,7 @@
 7. Only an editor accepts a merge or a split, pins a color or moves a reveal.
 8. A merge that no rule refuses goes through.
 9. A merge never drops a name that has a marked reveal.
+10. An upload that gives its revision never overwrites a later change to that episode, and work elsewhere never makes it stale.
 
 ## Other rules
 - The service is for one team, so everyone with an account sees every series, hidden names included.
@@ -42,4 +42,6 @@
 - A label can't have the whole of a hidden name among its words, as "Ann's mother" does, even if it's spaced another way, as in "TJ's mother" for "T.J.". A part of one, such as "Ann" of "Ann Lee", is only noticed in the merged speaker's alias, by a merge that hands over a reveal. A caption's own words are never looked at.
 - A caption ends after it starts, within 24 hours of its episode's start. It may have several lines, but no blank one.
 - Uploading an episode again gives its captions new ids, so a split that names the old ones is refused.
+- An upload gets `stale_episode` before any other refusal by a rule, but after a 400 or a 404. Uploading the very same captions again counts as a change. Like any other number, a `revision` gets 400 if it has an exponent or is 2^63 or more.
+- An episode that was stored before uploads had a revision counts as last changed at the revision that its series had at the upgrade. One that had been deleted by then left no trace, so it counts as never changed.
 - A proposal stays open while the series changes. If it can no longer work, its preview says why. A decided one has no preview, and the list of proposals leaves out a split's captions.

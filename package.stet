@@ -9,5 +9,5 @@ limits src/main.stet
   only src/access may use server/tables
 
   // The store is what locks a series before it changes these rows.
-  only src/store may use src/access.speakers_of, src/access.captions_of
+  only src/store may use src/access.speakers_of, src/access.captions_of, src/access.episodes_of
   nobody may use db.unchecked

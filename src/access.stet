@@ -64,6 +64,9 @@ Speakers is tables.Shared { name = "speaker" }
 pub type Captions {}
 Captions is tables.Shared { name = "caption" }
 
+pub type Episodes {}
+Episodes is tables.Shared { name = "episode" }
+
 pub type Proposals {}
 Proposals is tables.Shared { name = "proposal" }
 
@@ -81,6 +84,10 @@ pub fn speakers_of(series_id: Int) -> sql.Writable<Speakers, sql.Everyone> {
 
 pub fn captions_of(series_id: Int) -> sql.Writable<Captions, sql.Everyone> {
   Captions.rows().restrict_to("series_id = {series_id}")
+}
+
+pub fn episodes_of(series_id: Int) -> sql.Writable<Episodes, sql.Everyone> {
+  Episodes.rows().restrict_to("series_id = {series_id}")
 }
 
 pub fn proposals_of(series_id: Int) -> sql.Writable<Proposals, sql.Everyone> {

@@ -120,5 +120,21 @@ pub Migrations is db.Schema {
               and (other.alias in (new.alias, new.name) or other.name in (new.alias, new.name)))
         """,
     ),
+
+    // A deleted episode keeps its row. An older build would change episodes without recording it,
+    // so it must not start.
+    db.step(
+      "create_episode",
+      """
+        create table episode (
+          series_id bigint not null references series,
+          number integer not null,
+          changed_at bigint not null,
+          primary key (series_id, number));
+        insert into episode (series_id, number, changed_at)
+          select distinct series.id, caption.episode, series.revision
+          from series join caption on caption.series_id = series.id
+        """,
+    ).block_rollback(),
   ]
 }

@@ -21,6 +21,7 @@ import ./store
 claim never uses store.write except [store.save, store.save_edit, store.save_episode]
 claim never uses access.speakers_of except [store.write, store.load_cast]
 claim never uses store.replace_captions except [store.save_episode]
+claim never uses access.episodes_of except [store.write, store.replace_captions, store.last_change]
 
 claim never uses access.captions_of except [
   store.write,

@@ -19,6 +19,9 @@ pub data Head is Row {
   next_caption: CaptionId,
 }
 
+// The revision that the change in progress makes.
+fn Head.next_revision(self) -> Int { @revision + 1 }
+
 pub fn find(edit tx: Tx, caller: SignedIn<Text>, id: Int) -> Head {
   error.found(tx.find<Head>(access.all_series(caller), id))
 }
@@ -118,6 +121,23 @@ pub fn episode_sizes(edit tx: Tx, head: Head) -> List<EpisodeSize> {
     """)
 }
 
+// Returns the revision at which the episode last changed, which is 0 if it never has.
+pub fn last_change(edit tx: Tx, locked: Locked, episode: EpisodeNumber) -> Int {
+  episodes = access.episodes_of(locked.head.id)
+  tx.one<Int>("select changed_at from {episodes} where number = {episode}") else 0
+}
+
+data EpisodeRow is Row { series_id: Int, number: EpisodeNumber, changed_at: Int }
+
+fn mark_changed(edit tx: Tx, head: Head, episodes: Set<EpisodeNumber>) {
+  (series_id, changed_at) = (head.id, head.next_revision())
+  _ = tx.insert_all(
+    access.episodes_of(series_id),
+    episodes.map(number => EpisodeRow { series_id, number, changed_at }),
+    "(series_id, number) do update set changed_at = excluded.changed_at",
+  )
+}
+
 data CaptionRow is Row { series_id: Int, caption: Caption }
 
 // The captions' ids have to count up from the series' `next_caption`, in order of time.
@@ -136,6 +156,7 @@ fn replace_captions(
     update {access.all_series(caller)} set next_caption = next_caption + {captions.size}
     where id = {series_id}
     """)
+  mark_changed(edit tx, locked.head, Set.of([episode]))
 }
 
 pub data Recolored is Json { speaker: SpeakerId, from: Color, to: Color }
@@ -200,7 +221,7 @@ fn write(edit tx: Tx, caller: SignedIn<Text>, locked: Locked, after: Series) -> 
   gone = removed_speakers(before.cast, after.cast)
   tx.execute("delete from {access.speakers_of(head.id)} where id = any({gone})")
 
-  revision = head.revision + 1
+  revision = head.next_revision()
   tx.save(access.all_series(caller), head, Head {
     ..copy head,
     revision,
@@ -258,6 +279,8 @@ fn reassign_captions(edit tx: Tx, head: Head, moved: [Line]) {
       "update {access.captions_of(head.id)} set speaker = {speaker} where id = any({ids})"
     )
   }
+
+  mark_changed(edit tx, head, Set.of(moved.map(line => line.episode)))
 }
 
 // Returns the lines that are in both lists and have a new speaker. `replace_captions` adds and

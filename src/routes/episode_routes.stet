@@ -41,7 +41,10 @@ data NewCaption {
 NewCaption is Json
 
 type NewCaptions = List<NewCaption> where 1 <= it.size <= 5_000
-data NewEpisode is Json { captions: NewCaptions }
+type Revision = Int where it >= 0
+
+// `revision` is the one that came with the copy that the captions were made from.
+data NewEpisode is Json { captions: NewCaptions, revision: Revision? = none }
 
 // Replaces all of an episode's captions. They get new ids, so a split that was proposed for the
 // old ones can't move the wrong lines.
@@ -52,7 +55,17 @@ fn put_episode(
   episode: EpisodeNumber,
   new: NewEpisode,
 ) -> Saved {
+  // Under the lock that it saves with, it saw no change to the episode since the client's copy.
+  claim before store.save_episode(_, _, current, _, replaced, _) {
+    if new.revision is some(copied_at) {
+      last store.last_change(_, current, replaced) returned changed_at
+        and changed_at <= copied_at <= current.head.revision
+    }
+  }
+
   locked = store.lock(edit tx, caller, series_id)
+  if new.revision is some(copied_at) { check_copy(edit tx, locked, episode, copied_at) }
+
   var captions = List<Caption>()
   for NewCaption { scene, start_ms, end_ms, speaker, text } in new.captions.sorted_by(
     caption => caption.start_ms
@@ -62,6 +75,16 @@ fn put_episode(
   }
 
   replace_episode(edit tx, caller, locked, episode, captions)
+}
+
+fn check_copy(edit tx: Tx, locked: store.Locked, episode: EpisodeNumber, copied_at: Revision) {
+  if copied_at > locked.head.revision {
+    fail error.conflict("The series hasn't reached that revision.", code: "stale_episode")
+  }
+
+  if store.last_change(edit tx, locked, episode) > copied_at {
+    fail error.conflict("The episode has changed since that revision.", code: "stale_episode")
+  }
 }
 
 fn delete_episode(
