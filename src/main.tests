@@ -119,16 +119,19 @@ test "spaces and punctuation don't make a label new, or hide a name in it" {
   })
 }
 
+// Stores an alias directly, as a build with a looser comparison could have.
+fn store_alias(id: Int, alias: Str) {
+  with db.Pool = db.new_pool(), Db = test_db.of_scene() {
+    db.transaction(tx => tx.execute("update speaker set alias = {alias} where id = {id}"))
+  }
+}
+
 test "stored labels that no longer pass can be mended one at a time" {
   with_server(() => {
     series = add_series()
     add_speakers(series, [hidden_ann, `{"alias":"Man 1"}`, `{"alias":"Cook"}`, voice])
-    with db.Pool = db.new_pool(), Db = test_db.of_scene() {
-      db.transaction(tx => {
-        tx.execute("update speaker set alias = 'Man1' where id = 3")
-        tx.execute("update speaker set alias = 'A.N.N.' where id = 4")
-      })
-    }
+    store_alias(3, "Man1")
+    store_alias(4, "A.N.N.")
 
     expect is_refused(put_episode(series, 1, ["12"]), "same_label")
     expect is_refused(admin().patch("{series}/speakers/3", `{"alias":"WOMAN"}`), "same_label")
@@ -136,6 +139,30 @@ test "stored labels that no longer pass can be mended one at a time" {
     expect admin().patch("{series}/speakers/3", `{"alias":"Cook"}`).status() == 200
     expect is_refused(put_episode(series, 1, ["12"]), "same_label")
     expect admin().patch("{series}/speakers/4", `{"alias":"Voice"}`).status() == 200
+    expect put_episode(series, 1, ["12"]).status() == 200
+  })
+}
+
+test "where stored labels no longer pass, an edit changes nobody else's names" {
+  with_server(() => {
+    series = add_series()
+    add_speakers(series, [
+      `{"alias":"Woman","name":"Ann","revealed_at":{"episode":3,"at_ms":0}}`,
+      `{"alias":"Man 1"}`,
+      `{"alias":"Man 2"}`,
+      `{"alias":"Cook"}`,
+      voice,
+    ])
+    store_alias(3, "Man1")
+
+    var speakers = speakers_in(series)
+    expect is_refused(admin().patch("{series}/speakers/4", `{"alias":"Ann's cook"}`), "spoiler")
+    expect is_refused(admin().patch("{series}/speakers/4", `{"alias":"VOICE"}`), "same_label")
+    expect admin().patch("{series}/speakers/4", `{"alias":"Chef"}`).status() == 200
+    speakers[3].alias = "Chef"
+    expect speakers_in(series) == speakers
+
+    expect admin().patch("{series}/speakers/3", `{"alias":"Porter"}`).status() == 200
     expect put_episode(series, 1, ["12"]).status() == 200
   })
 }
