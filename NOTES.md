@@ -18,6 +18,7 @@
 8. A merge that no rule refuses goes through.
 9. A merge never drops a name that has a marked reveal.
 10. An upload that gives its revision never overwrites a later change to that episode, and work elsewhere never makes it stale.
+11. An edit never makes a series' names worse, and broken names can be mended one at a time.
 
 ## Other rules
 - The service is for one team, so everyone with an account sees every series, hidden names included.

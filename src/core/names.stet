@@ -99,6 +99,31 @@ spec fn go_together(cast: Cast, a: SpeakerId, b: SpeakerId) -> Bool {
     and not gives_away(other, one)
 }
 
+// Any labels that read alike or give away a name did so `before`, and those speakers' aliases,
+// names and reveals haven't changed.
+pub spec fn are_no_worse(before: Cast, after: Cast) -> Bool {
+  opaque
+  every a, one in after {
+    every b, other in after {
+      if (a != b and read_alike(one, other)) or gives_away(one, other) {
+        is_named_as(one, before.get(a)) and is_named_as(other, before.get(b))
+      }
+    }
+  }
+}
+
+spec fn is_named_as(speaker: Speaker, other: Speaker?) -> Bool {
+  other is some(Speaker { alias, name, revealed_at, .. })
+    and (speaker.alias, speaker.name, speaker.revealed_at) == (alias, name, revealed_at)
+}
+
+// An edit makes nothing worse if its speaker fits in, and everyone else is named as they were.
+pub proof fn only_one_renamed(before: Cast, after: Cast, id: SpeakerId) {
+  require fits_in(after, id)
+  require every other, speaker in after { other == id or is_named_as(speaker, before.get(other)) }
+  claim are_no_worse(before, after)
+}
+
 // Like `check`, after an edit of one speaker. Names that were saved under a looser comparison may
 // have several problems, which an editor can only mend one at a time. So in such a cast, only the
 // edited speaker's count.

@@ -47,10 +47,12 @@ pub spec fn Series.is_settled(self) -> Bool {
   @has_valid_names() and shares_only_as_last_resort(@cast, @palette, @lines)
 }
 
-// The same after an edit, except that other speakers' names are only valid if they were `before`.
+// The same after an edit, except that other speakers' names may keep the problems that they had
+// `before`.
 pub spec fn Series.is_settled_after_edit(self, before: Series, id: SpeakerId) -> Bool {
   shares_only_as_last_resort(@cast, @palette, @lines)
     and names.fits_in(@cast, id)
+    and names.are_no_worse(before.cast, @cast)
     and if before.has_valid_names() { @has_valid_names() }
 }
 
@@ -217,6 +219,7 @@ pub fn Series.with_edited_speaker(
   @cast[id] = Speaker { ..identity.in_color(pin else current.color), is_pinned: pin is not none }
   coloring.repair(edit @cast, @palette, @lines)
   names.check_edit(before, @cast, id)
+  proof names.only_one_renamed(before, @cast, id)
   self
 }
 
