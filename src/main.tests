@@ -167,6 +167,23 @@ test "where stored labels no longer pass, an edit changes nobody else's names" {
   })
 }
 
+test "two stored aliases that each give away their own name can be mended one at a time" {
+  with_server(() => {
+    series = add_series()
+    add_speakers(series, [
+      hidden_ann,
+      `{"alias":"Man","name":"T.J.","revealed_at":{"episode":5,"at_ms":0}}`,
+    ])
+    store_alias(1, "A.N.N.")
+    store_alias(2, "TJ")
+
+    expect admin().patch("{series}/speakers/1", `{"alias":"Woman"}`).status() == 200
+    expect is_refused(put_episode(series, 1, ["12"]), "spoiler")
+    expect admin().patch("{series}/speakers/2", `{"alias":"Man"}`).status() == 200
+    expect put_episode(series, 1, ["12"]).status() == 200
+  })
+}
+
 // ## Episodes
 
 // Each scene is written as who speaks, with a digit for each caption. Captions are a second apart.
