@@ -142,7 +142,7 @@ pub fn check_edit(before: Cast, after: Cast, id: SpeakerId) {
 
 fn check_speaker(cast: Cast, id: SpeakerId) {
   require cast.has(id)
-  claim if succeeds { fits_in(cast, id) }
+  claim succeeds == fits_in(cast, id)
 
   for other, _ in cast {
     invariant every done, _ in cast { _rest.has(done) or go_together(cast, id, done) }

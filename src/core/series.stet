@@ -188,6 +188,15 @@ pub fn Series.with_speaker(take self, identity: Identity) -> Series {
   settled(self)
 }
 
+// The speaker's new labels would have no part in any problem, whatever problems others have.
+spec fn Series.may_edit(self, id: SpeakerId, identity: Identity, pin: Color?) -> Bool {
+  edited = identity.as_speaker(@palette[0], is_pinned: false)
+  @cast.has(id)
+    and (if pin is some(color) { @palette.has(color) })
+    and spoils_nothing(edited, @cast, id, id)
+    and every other, speaker in @cast { other == id or not names.read_alike(edited, speaker) }
+}
+
 // A speaker who is unpinned keeps their color until a repair needs to change it.
 pub fn Series.with_edited_speaker(
   take self,
@@ -195,6 +204,9 @@ pub fn Series.with_edited_speaker(
   identity: Identity,
   pin: Color?,
 ) -> Series {
+  // An edit that no rule refuses goes through, in any series, and no other does.
+  claim succeeds == (old self).may_edit(id, identity, pin)
+
   claim if succeeds {
     result.is_settled_after_edit(old self, id) and result.palette == (old self).palette
   }
