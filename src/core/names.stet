@@ -112,16 +112,15 @@ pub spec fn are_no_worse(before: Cast, after: Cast) -> Bool {
   }
 }
 
-spec fn is_named_as(speaker: Speaker, other: Speaker?) -> Bool {
+pub spec fn is_named_as(speaker: Speaker, other: Speaker?) -> Bool {
   other is some(Speaker { alias, name, revealed_at, .. })
     and (speaker.alias, speaker.name, speaker.revealed_at) == (alias, name, revealed_at)
 }
 
-// An edit makes nothing worse if its speaker fits in, and everyone else is named as they were.
-pub proof fn only_one_renamed(before: Cast, after: Cast, id: SpeakerId) {
-  require fits_in(after, id)
-  require every other, speaker in after { other == id or is_named_as(speaker, before.get(other)) }
-  claim are_no_worse(before, after)
+// Everyone but `id` is named as they were.
+pub spec fn renames_only(before: Cast, after: Cast, id: SpeakerId) -> Bool {
+  opaque
+  every other, speaker in after { other == id or is_named_as(speaker, before.get(other)) }
 }
 
 // Like `check`, after an edit of one speaker. Names that were saved under a looser comparison may
@@ -130,6 +129,10 @@ pub proof fn only_one_renamed(before: Cast, after: Cast, id: SpeakerId) {
 pub fn check_edit(before: Cast, after: Cast, id: SpeakerId) {
   require after.has(id)
   claim if succeeds { fits_in(after, id) }
+  claim if renames_only(before, after, id) and fits_in(after, id) {
+    succeeds and are_no_worse(before, after)
+  }
+
   claim if succeeds and has_distinct_spellings(before) and has_no_spoilers(before) {
     has_distinct_labels(after) and has_distinct_spellings(after) and has_no_spoilers(after)
   }
@@ -147,13 +150,32 @@ fn check_speaker(cast: Cast, id: SpeakerId) {
   for other, _ in cast {
     invariant every done, _ in cast { _rest.has(done) or go_together(cast, id, done) }
 
-    var pair = Cast()
-    pair[other] = cast[other]
-    pair[id] = cast[id]
-    check(pair)
-    prove go_together(pair, id, other)
+    if other != id and have_one_spelling(cast[id], cast[other]) {
+      fail Problem.same_label(other, id)
+    }
+
+    if shows_too_soon(cast[other], cast[id]) { fail Problem.spoiler(other, id) }
+    if shows_too_soon(cast[id], cast[other]) { fail Problem.spoiler(id, other) }
     prove go_together(cast, id, other)
   }
+}
+
+fn have_one_spelling(one: Speaker, other: Speaker) -> Bool {
+  claim result == read_alike(one, other)
+
+  theirs = [spelling(other.alias), spelling(other.name else other.alias)]
+  theirs.has(spelling(one.alias)) or theirs.has(spelling(one.name else one.alias))
+}
+
+fn shows_too_soon(speaker: Speaker, hidden: Speaker) -> Bool {
+  claim result == gives_away(speaker, hidden)
+
+  secret = spelling(hidden.name else return false)
+  mark = hidden.revealed_at else return false
+  phrases(speaker.alias).has(secret)
+    or (speaker.name is some(name)
+      and speaker.is_revealed_before(mark)
+      and phrases(name).has(secret))
 }
 
 fn check_distinct(cast: Cast) {

@@ -188,13 +188,32 @@ pub fn Series.with_speaker(take self, identity: Identity) -> Series {
   settled(self)
 }
 
-// The speaker's new labels would have no part in any problem, whatever problems others have.
+// No rule refuses the edit.
 spec fn Series.may_edit(self, id: SpeakerId, identity: Identity, pin: Color?) -> Bool {
-  edited = identity.as_speaker(@palette[0], is_pinned: false)
   @cast.has(id)
     and (if pin is some(color) { @palette.has(color) })
-    and spoils_nothing(edited, @cast, id, id)
-    and every other, speaker in @cast { other == id or not names.read_alike(edited, speaker) }
+    and would_fit(identity.as_speaker(@palette[0], is_pinned: false), @cast, id)
+}
+
+// In `id`'s place, the speaker would have no part in any problem, whatever problems others have.
+spec fn would_fit(edited: Speaker, cast: Cast, id: SpeakerId) -> Bool {
+  opaque
+  not gives_away(edited, edited) and every other, speaker in cast {
+    other == id
+      or not (names.read_alike(edited, speaker)
+        or gives_away(edited, speaker)
+        or gives_away(speaker, edited))
+  }
+}
+
+// Colors and pins make no difference to names.
+proof fn names_after_edit(before: Cast, after: Cast, id: SpeakerId, edited: Speaker) {
+  require after.has(id), names.is_named_as(after[id], edited)
+  require every other, was in before { other == id or names.is_named_as(was, after.get(other)) }
+  require every other, _ in after { before.has(other) }
+
+  claim names.renames_only(before, after, id)
+  claim names.fits_in(after, id) == would_fit(edited, before, id)
 }
 
 // A speaker who is unpinned keeps their color until a repair needs to change it.
@@ -230,8 +249,8 @@ pub fn Series.with_edited_speaker(
   before = copy @cast
   @cast[id] = Speaker { ..identity.in_color(pin else current.color), is_pinned: pin is not none }
   coloring.repair(edit @cast, @palette, @lines)
+  proof names_after_edit(before, @cast, id, identity.as_speaker(@palette[0], is_pinned: false))
   names.check_edit(before, @cast, id)
-  proof names.only_one_renamed(before, @cast, id)
   self
 }
 
