@@ -1,11 +1,7 @@
 # Notes
 
 ## Open questions
-- **Should more merges be refused for a part of a name?** These go through today, and each shows "Ann" before the reveal. Refusing them would go beyond the one refusal that was asked for.
-  - `into` has the alias "Ann", and already has a reveal that's no sooner than the voice's. No reveal is handed over, so the alias isn't looked at, even if the voice has the name "Ann Lee".
-  - `into` has the name "Ann Lee", and a bystander has the alias "Ann's mother". Other speakers' labels are only searched for the whole name.
-- **Should a name be noticed inside a longer word, or without its accents?** It isn't, so "Annas Mutter" passes for "Anna", and "ZOE" for "Zoë". Thai has no spaces, so a Thai name inside a longer alias isn't noticed at all. Noticing them would also refuse "Woman in the annex" for "Ann", and confuse "Hà" with "Hạ".
-- **Are these refusals too strict?** Each can be got round with another alias. "Man in a hat" spells the name "Ina", and has a word of "John A. Smith". Each Chinese, Japanese or Korean character is a word, so "アナウンサー" has a word of "アン".
+None.
 
 ## Rules that must always hold
 1. I can always tell two speakers in a scene apart, by color or by name label.
