@@ -63,7 +63,7 @@ def add_series(palette):
 
 def fill(series):
     for number in range(1, EPISODES + 1):
-        call("upload", "PUT", f"{series}/episodes/{number}", episode(number))
+        call("upload", "PUT", f"{series}/episodes/{number}", {**episode(number), "revision": 0})
 
     refused = call("add speaker", "POST", f"{series}/speakers", {"alias": "One more"}, 409)
     assert "quota" in str(refused)
@@ -124,6 +124,9 @@ def run():
     previewed = {caption["id"]: caption["after"] for caption in merged}
     for number in [1, 2, EPISODES]:
         check_episode(series, number, previewed)
+
+    stale = {**episode(1), "revision": SPEAKERS + EPISODES}
+    assert "stale_episode" in str(call("upload", "PUT", f"{series}/episodes/1", stale, 409))
 
     moved = [caption["id"] for caption in merged if caption["before"]["speaker"] == 2]
     assert len(moved) > 45_000

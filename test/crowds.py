@@ -12,6 +12,7 @@ from concurrent.futures import ThreadPoolExecutor
 
 TOKEN = "a token for the crowded series"
 SPEAKERS, EPISODES, CAPTIONS, CROWD = 2_000, 40, 5_000, 100
+LAST_EPISODE = 99_999
 COLORS = ["white", "yellow", "cyan", "green", "magenta", "red", "blue"]
 PSQL = ["psql", "-qAt", "-v", "ON_ERROR_STOP=1", os.environ["DATABASE_URL"]]
 
@@ -54,8 +55,8 @@ def scenes_of(size, cast, rng):
     return [rng.sample(cast, size) for _ in range(CAPTIONS // size)]
 
 
-def upload(series, episode, scenes):
-    return call("PUT", f"/series/{series}/episodes/{episode}", {"captions": [
+def upload(series, episode, scenes, **fields):
+    return call("PUT", f"/series/{series}/episodes/{episode}", {**fields, "captions": [
         {"scene": number, "start_ms": number, "end_ms": number + 900, "speaker": speaker, "text": "Hi."}
         for number, scene in enumerate(scenes, 1) for speaker in scene]})
 
@@ -89,6 +90,23 @@ def every_scene_is_full():
     upload(series, EPISODES, scenes_of(CROWD, cast, rng))
     merge(series, 2, 1)
     call("DELETE", f"/series/{series}/episodes/1")
+
+
+def a_merge_changes_the_most_episodes():
+    """Speaker 2 has a caption in every episode that there can be, but the first."""
+    series = add_series(COLORS)
+    insert("caption (series_id, id, episode, scene, speaker, start_ms, end_ms, text)",
+           [(series, id, id, 1, 2, 0, 900, "Hi.") for id in range(2, LAST_EPISODE + 1)],
+           f"update series set next_caption = {LAST_EPISODE + 1} where id = {series}")
+
+    merge(series, 2, 1)
+    assert upload(series, 1, [[1]], revision=0)["revision"] == 2
+    try:
+        refusal = upload(series, LAST_EPISODE, [[1]], revision=0)
+    except AssertionError as error:
+        refusal = str(error)
+    assert "stale_episode" in refusal
+    assert upload(series, LAST_EPISODE, [[1]], revision=1)["revision"] == 3
 
 
 def cpu_seconds():
@@ -141,6 +159,7 @@ try:
     a_slow_change_is_saved()
     many_move_while_many_cannot()
     every_scene_is_full()
+    a_merge_changes_the_most_episodes()
 finally:
     server.terminate()
     server.wait()
