@@ -136,5 +136,17 @@ pub Migrations is db.Schema {
           from series join caption on caption.series_id = series.id
         """,
     ).block_rollback(),
+
+    // An older build would take a disguise for an ordinary speaker, and repair the wrong colors.
+    db.step(
+      "add_disguise",
+      """
+        alter table speaker
+          add column disguise_of bigint,
+          add foreign key (series_id, disguise_of) references speaker,
+          add check (disguise_of is null
+            or (disguise_of <> id and name is null and reveal_episode is not null))
+        """,
+    ).block_rollback(),
   ]
 }

@@ -89,7 +89,7 @@ test "only an editor edits a speaker, and what isn't sent is kept" {
     expect eve.patch("{series}/speakers/1", `{"alias":"Stranger"}`).int_at("revision") == 3
     expect cap.get("{series}/speakers").json_at("items.0")
       == `{"id":1,"alias":"Stranger","name":"Ann","revealed_at":{"episode":2,"at_ms":1000},`
-        + `"color":"yellow","pinned_color":"yellow"}`
+        + `"color":"yellow","pinned_color":"yellow","disguise_of":null}`
   })
 }
 
@@ -535,6 +535,27 @@ test "the database itself refuses two speakers with one label" {
   })
 }
 
+test "the database itself refuses a disguise with a name, no reveal or no other character" {
+  with_server(() => {
+    add_speakers(add_series(), [known_bo, masked_voice])
+    with db.Pool = db.new_pool(), Db = test_db.of_scene() {
+      for (character, is_allowed) in [(2, false), (3, false), (1, true)] {
+        expect is_committed(
+          tx => tx.execute("update speaker set disguise_of = {character} where id = 2")
+        ) == is_allowed
+      }
+
+      expect not is_committed(tx => tx.execute("update speaker set name = 'Zed' where id = 2"))
+      expect not is_committed(
+        tx => tx.execute("update speaker set reveal_episode = null, reveal_ms = null")
+      )
+      expect not is_committed(tx => tx.execute("delete from speaker where id = 1"))
+    }
+
+    expect speakers_in("/series/1").map(speaker => speaker.disguise_of) == [none, some(1)]
+  })
+}
+
 fn is_committed(change: fn(edit Tx)) -> Bool {
   db.transaction(tx => change(edit tx)) catch _ { return false }
   true
@@ -603,8 +624,8 @@ test "a preview has each affected caption of every episode, and changes nothing"
     expect [0, 1, 2, 3].map(at => preview.int_at("captions.{at}.id")) == [5, 6, 7, 8]
     expect preview.json_at("captions.1")
       == `{"id":6,"episode":2,"scene":1,"start_ms":0,"end_ms":900,"text":"Line 1.",`
-        + `"before":{"speaker":3,"color":"yellow","label":null},`
-        + `"after":{"speaker":1,"color":"white","label":null}}`
+        + `"before":{"speaker":3,"shown_as":3,"color":"yellow","label":null},`
+        + `"after":{"speaker":1,"shown_as":1,"color":"white","label":null}}`
 
     expect preview.int_at("speakers.size") == 2
       and preview.text_at("speakers.0.after.color") == "yellow"
@@ -1039,11 +1060,12 @@ test "episodes from before uploads had a revision last changed at their series' 
 // ## The rules, over many changes
 // These only look at what the API shows, and use none of the server's own rules.
 
-data SeenLook is json.Json { speaker: Int, color: Text, label: Text? }
+data SeenLook is json.Json { speaker: Int, shown_as: Int, color: Text, label: Text? }
 data SeenChange is json.Json { id: Int, before: SeenLook, after: SeenLook }
 
 fn look_of(caption: SeenCaption) -> SeenLook {
-  SeenLook { speaker: caption.speaker, color: caption.color, label: caption.label }
+  SeenCaption { speaker, shown_as, color, label, .. } = caption
+  SeenLook { speaker, shown_as, color, label }
 }
 
 fn speakers_in(series: Str) -> List<SeenSpeaker> {

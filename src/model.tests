@@ -11,12 +11,14 @@ pub data SeenSpeaker is Json {
   revealed_at: SeenMark?,
   color: Text,
   pinned_color: Text?,
+  disguise_of: Int?,
 }
 
 pub data SeenCaption is Json {
   id: Int,
   scene: Int,
   speaker: Int,
+  shown_as: Int,
   color: Text,
   label: Text?,
   text: Text,
@@ -108,7 +110,16 @@ pub fn Model.is_stale(self, episode: Int, revision: Int) -> Bool {
 fn Model.add(edit self, new: NewSpeaker, color: Text) {
   NewSpeaker { alias, name, revealed_at } = new
   id = @next_speaker
-  @speakers[id] = SeenSpeaker { id, alias, name, revealed_at, color, pinned_color: none }
+  @speakers[id] = SeenSpeaker {
+    id,
+    alias,
+    name,
+    revealed_at,
+    color,
+    pinned_color: none,
+    disguise_of: none,
+  }
+
   @next_speaker += 1
 }
 
@@ -288,6 +299,19 @@ pub fn Model.captions(self) -> List<(Int, SeenCaption)> {
     is_hidden = revealed_at is some(mark) and (row.episode, start_ms) < (mark.episode, mark.at_ms)
     is_shared = @others_in_scene(row).any(other => @speakers[other].color == color)
     label: Text? = if not is_shared { none } else if is_hidden { alias } else { name else alias }
-    (row.episode, SeenCaption { id: row.id, scene, speaker, color, label, text, start_ms, end_ms })
+    (
+      row.episode,
+      SeenCaption {
+        id: row.id,
+        scene,
+        speaker,
+        shown_as: speaker,
+        color,
+        label,
+        text,
+        start_ms,
+        end_ms,
+      },
+    )
   })
 }

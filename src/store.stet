@@ -54,12 +54,14 @@ data SpeakerRow is Row {
   reveal_ms: Milliseconds?,
   color: Color,
   is_pinned: Bool,
+  disguise_of: SpeakerId?,
 }
 
 // The row says all that there is to say of the speaker, their pin and their reveal included.
 spec fn SpeakerRow.holds(self, speaker: Speaker?) -> Bool {
-  speaker is some(Speaker { alias, name, revealed_at, color, is_pinned })
+  speaker is some(Speaker { alias, name, revealed_at, color, is_pinned, disguise_of })
     and (@alias, @name, @color, @is_pinned) == (alias, name, color, is_pinned)
+    and @disguise_of == disguise_of
     and if revealed_at is some(mark) {
       @reveal_episode == mark.episode and @reveal_ms == mark.at_ms
     } else {
@@ -70,9 +72,19 @@ spec fn SpeakerRow.holds(self, speaker: Speaker?) -> Bool {
 fn SpeakerRow.of(series_id: Int, id: SpeakerId, speaker: Speaker) -> SpeakerRow {
   claim result.holds(speaker) and (result.series_id, result.id) == (series_id, id)
 
-  Speaker { alias, name, revealed_at, color, is_pinned } = speaker
+  Speaker { alias, name, revealed_at, color, is_pinned, disguise_of } = speaker
   (reveal_episode, reveal_ms) = (revealed_at?.episode, revealed_at?.at_ms)
-  SpeakerRow { series_id, id, alias, name, reveal_episode, reveal_ms, color, is_pinned }
+  SpeakerRow {
+    series_id,
+    id,
+    alias,
+    name,
+    reveal_episode,
+    reveal_ms,
+    color,
+    is_pinned,
+    disguise_of,
+  }
 }
 
 fn SpeakerRow.speaker(self) -> Speaker {
@@ -82,7 +94,14 @@ fn SpeakerRow.speaker(self) -> Speaker {
     Position { episode, at_ms: @reveal_ms else panic("the table has both or neither") }
   })
 
-  Speaker { alias: @alias, name: @name, revealed_at, color: @color, is_pinned: @is_pinned }
+  Speaker {
+    alias: @alias,
+    name: @name,
+    revealed_at,
+    color: @color,
+    is_pinned: @is_pinned,
+    disguise_of: @disguise_of,
+  }
 }
 
 pub fn load_cast(edit tx: Tx, head: Head) -> Cast {
@@ -213,7 +232,7 @@ fn write(edit tx: Tx, caller: SignedIn<Text>, locked: Locked, after: Series) -> 
   _ = tx.insert_all(access.speakers_of(head.id), changed, """
     (series_id, id) do update set alias = excluded.alias, name = excluded.name,
       reveal_episode = excluded.reveal_episode, reveal_ms = excluded.reveal_ms,
-      color = excluded.color, is_pinned = excluded.is_pinned
+      color = excluded.color, is_pinned = excluded.is_pinned, disguise_of = excluded.disguise_of
     """)
 
   moved = moved_lines(before.lines, after.lines)

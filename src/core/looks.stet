@@ -3,20 +3,22 @@
 import json { Json }
 import ./palette { Color }
 import ./script { EpisodeNumber, Line, SceneNumber, SpeakerId, in_one_scene }
-import ./speakers { Cast, has_distinct_labels }
+import ./speakers { Cast, has_distinct_labels, shown_as }
 
-pub data Look { color: Color, label: Text? }
+pub data Look { shown_as: SpeakerId, color: Color, label: Text? }
 pub Look is Json { writes_null = true }
 
 // Returns a look for each of `lines`, which have to include the whole of each of their scenes.
 pub fn of(cast: Cast, lines: [Line]) -> List<Look> {
   claim result.size == lines.size
 
-  // Two speakers in one scene differ in color, or else both have labels and those differ.
+  claim every i, line in lines { result[i].shown_as == shown_as(cast, line) }
+
+  // Two who are shown in one scene differ in color, or else both have labels and those differ.
   claim if has_distinct_labels(cast) {
     every i in 0..lines.size {
       every j in 0..lines.size {
-        if in_one_scene(lines[i], lines[j]) and lines[i].speaker != lines[j].speaker {
+        if in_one_scene(lines[i], lines[j]) and result[i].shown_as != result[j].shown_as {
           can_be_told_apart(result[i], result[j])
         }
       }
@@ -25,7 +27,7 @@ pub fn of(cast: Cast, lines: [Line]) -> List<Look> {
 
   // Before a speaker's reveal, the only label that they can have is their alias.
   claim every i, line in lines {
-    if cast.get(line.speaker) is some(speaker) and speaker.revealed_at is some(mark) {
+    if cast.get(result[i].shown_as) is some(speaker) and speaker.revealed_at is some(mark) {
       if (line.episode, line.start_ms) < (mark.episode, mark.at_ms) {
         result[i].label is none or result[i].label == some(speaker.alias)
       }
@@ -34,35 +36,37 @@ pub fn of(cast: Cast, lines: [Line]) -> List<Look> {
 
   // From then on it's their name, if they have one.
   claim every i, line in lines {
-    if result[i].label is some(label) and cast.get(line.speaker) is some(speaker) {
+    if result[i].label is some(label) and cast.get(result[i].shown_as) is some(speaker) {
       is_hidden = speaker.revealed_at is some(mark)
         and (line.episode, line.start_ms) < (mark.episode, mark.at_ms)
       is_hidden or label == (speaker.name else speaker.alias)
     }
   }
 
-  // A caption has its speaker's color, and a label only if someone else in its scene has it too.
+  // A caption has the color of whoever it's shown as, and a label only if someone else in its scene
+  // has it too.
   claim every i, line in lines {
-    cast.get(line.speaker)?.color == some(result[i].color)
+    cast.get(result[i].shown_as)?.color == some(result[i].color)
       and if result[i].label is not none {
         any j, other in lines {
           in_one_scene(line, other)
-            and other.speaker != line.speaker
+            and result[j].shown_as != result[i].shown_as
             and result[j].color == result[i].color
         }
       }
   }
 
-  turns = lines.map(line => Turn {
-    slot: Slot { episode: line.episode, scene: line.scene, color: cast[line.speaker].color },
-    speaker: line.speaker,
+  turns = lines.map(line => {
+    speaker = shown_as(cast, line)
+    slot = Slot { episode: line.episode, scene: line.scene, color: cast[speaker].color }
+    Turn { slot, speaker }
   })
 
   shared = shared_slots(turns)
   List.filled_by(lines.size, i => {
-    (line, slot) = (lines[i], turns[i].slot)
-    label = if shared.has(slot) { some(cast[line.speaker].label_at(line.position())) } else { none }
-    Look { color: slot.color, label }
+    Turn { slot, speaker } = turns[i]
+    label = if shared.has(slot) { some(cast[speaker].label_at(lines[i].position())) } else { none }
+    Look { shown_as: speaker, color: slot.color, label }
   })
 }
 

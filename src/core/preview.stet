@@ -1,13 +1,13 @@
-// What a merge or a split does to the captions.
+// What a proposal does to the captions.
 import ./looks { Look }
 import ./script { Line, SpeakerId }
 import ./series { Series }
 
-// A caption that gets another speaker, color or label.
+// A caption that gets another speaker, color or label, or is shown as someone else.
 pub data Affected { line: Line, look: Look, new_speaker: SpeakerId, new_look: Look }
 
 // Returns them in the order in which viewers see them. `after` has to have the same captions as
-// `before`, in the same order, as it does after a merge or a split.
+// `before`, in the same order, as it does after any proposal.
 pub fn affected(before: Series, after: Series) -> List<Affected> {
   require before.lines.size == after.lines.size
 
@@ -58,6 +58,7 @@ pub fn affected(before: Series, after: Series) -> List<Affected> {
 
 spec fn is_changed(caption: Affected) -> Bool {
   caption.line.speaker != caption.new_speaker
+    or caption.look.shown_as != caption.new_look.shown_as
     or caption.look.color != caption.new_look.color
     or caption.look.label != caption.new_look.label
 }

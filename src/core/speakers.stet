@@ -1,6 +1,6 @@
 // The people who speak in a series, and what a label may call them.
 import ./palette { Color }
-import ./script { Position, SpeakerId }
+import ./script { Line, Position, SpeakerId }
 
 pub data Speaker {
   // What labels say while the name is unknown or hidden, such as "Masked voice".
@@ -10,6 +10,8 @@ pub data Speaker {
   revealed_at: Position? = none,
   color: Color,
   is_pinned: Bool = false,
+  // The character whom this speaker's captions are shown as, from the reveal on.
+  disguise_of: SpeakerId? = none,
 }
 
 pub type Cast = Map<SpeakerId, Speaker>
@@ -30,6 +32,22 @@ pub fn Speaker.is_revealed_before(self, position: Position) -> Bool {
 
 pub fn Speaker.label_at(self, position: Position) -> Text {
   if @name is some(name) and not @is_hidden_at(position) { name } else { @alias }
+}
+
+// Returns whom viewers take a line to be from. Every rule about colors and labels goes by this.
+pub fn shown_as(cast: Cast, line: Line) -> SpeakerId {
+  // It's the character, if the speaker is a disguise and the line starts at or after its reveal.
+  claim if cast.get(line.speaker) is some(speaker) and speaker.disguise_of is some(character) {
+    is_masked = speaker.revealed_at is some(mark)
+      and (line.episode, line.start_ms) < (mark.episode, mark.at_ms)
+    result == if is_masked { line.speaker } else { character }
+  } else {
+    result == line.speaker
+  }
+
+  speaker = cast.get(line.speaker) else return line.speaker
+  character = speaker.disguise_of else return line.speaker
+  if speaker.is_hidden_at(line.position()) { line.speaker } else { character }
 }
 
 spec fn goes_by(speaker: Speaker, label: Text) -> Bool {

@@ -3,7 +3,7 @@ import ./looks { Look }
 import ./palette { Color }
 import ./script { Milliseconds }
 
-// A cue isn't told who speaks, so nothing but its label can give a name away.
+// A cue isn't given the cast, so nothing but its label can give a name away.
 pub data Cue { start_ms: Milliseconds, end_ms: Milliseconds, text: Text, look: Look }
 
 pub fn file(cues: [Cue]) -> Text {
@@ -32,7 +32,7 @@ fn escaped(text: Str) -> Text {
 }
 
 test "words and labels can't be read as markup or as a timing" {
-  look = Look { color: :green, label: "<Bo>" }
+  look = Look { shown_as: 1, color: :green, label: "<Bo>" }
   expect file([Cue { start_ms: 5, end_ms: 3_723_456, text: "A & B\n--> </c>", look }])
     == "WEBVTT\n\n00:00:00.005 --> 01:02:03.456\n<c.lime>&lt;Bo&gt;: A &amp; B\n--&gt; &lt;/c&gt;</c>\n"
 }

@@ -119,6 +119,7 @@ data CaptionView {
   start_ms: Milliseconds,
   end_ms: Milliseconds,
   speaker: SpeakerId,
+  shown_as: SpeakerId,
   text: Text,
   color: Color,
   label: Text?,
@@ -138,7 +139,8 @@ fn show_episode(
   captions = captions_with_looks(edit tx, head, episode).map(((caption, look)) => {
     Caption { line, end_ms, text } = caption
     Line { id, scene, start_ms, speaker, .. } = line
-    CaptionView { id, scene, start_ms, end_ms, speaker, text, color: look.color, label: look.label }
+    Look { shown_as, color, label } = look
+    CaptionView { id, scene, start_ms, end_ms, speaker, shown_as, text, color, label }
   })
 
   EpisodeView { revision: head.revision, captions }

@@ -3,6 +3,7 @@ import error
 import json { Json }
 import server/db { Tx }
 import server/http
+import /src/core/looks { Look }
 import /src/core/palette { Color }
 import /src/core/preview { Affected }
 import /src/core/script { CaptionId, EpisodeNumber, Line, Milliseconds, SceneNumber, SpeakerId }
@@ -35,8 +36,12 @@ pub data CaptionChange is Json {
   after: Appearance,
 }
 
-pub data Appearance { speaker: SpeakerId, color: Color, label: Text? }
+pub data Appearance { speaker: SpeakerId, shown_as: SpeakerId, color: Color, label: Text? }
 pub Appearance is Json { writes_null = true }
+
+fn Appearance.of(speaker: SpeakerId, look: Look) -> Appearance {
+  Appearance { speaker, shown_as: look.shown_as, color: look.color, label: look.label }
+}
 
 pub type PageSize = Int where 1 <= it <= 5_000
 pub data Paging is http.Query { after: Text? = none, limit: PageSize = 1_000 }
@@ -113,9 +118,18 @@ spec fn describes(shown: CaptionChange, affected: Affected) -> Bool {
   (line, was, now) = (affected.line, affected.look, affected.new_look)
   (shown.id, shown.episode, shown.scene, shown.start_ms)
       == (line.id, line.episode, line.scene, line.start_ms)
-    and shown.before == Appearance { speaker: line.speaker, color: was.color, label: was.label }
-    and shown.after
-      == Appearance { speaker: affected.new_speaker, color: now.color, label: now.label }
+    and shown.before == Appearance {
+      speaker: line.speaker,
+      shown_as: was.shown_as,
+      color: was.color,
+      label: was.label,
+    }
+    and shown.after == Appearance {
+      speaker: affected.new_speaker,
+      shown_as: now.shown_as,
+      color: now.color,
+      label: now.label,
+    }
 }
 
 fn speaker_changes(before: Cast, after: Cast) -> List<SpeakerChange> {
@@ -136,7 +150,7 @@ fn caption_change(affected: Affected, caption: Caption) -> CaptionChange {
     start_ms,
     end_ms: caption.end_ms,
     text: caption.text,
-    before: Appearance { speaker, color: look.color, label: look.label },
-    after: Appearance { speaker: new_speaker, color: new_look.color, label: new_look.label },
+    before: Appearance.of(speaker, look),
+    after: Appearance.of(new_speaker, new_look),
   }
 }

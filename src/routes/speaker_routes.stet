@@ -39,13 +39,15 @@ pub data SpeakerView {
   revealed_at: Position?,
   color: Color,
   pinned_color: Color?,
+  disguise_of: SpeakerId?,
 }
 
 pub SpeakerView is Json { writes_null = true }
 
 pub fn SpeakerView.of(id: SpeakerId, speaker: Speaker) -> SpeakerView {
-  Speaker { alias, name, revealed_at, color, .. } = speaker
-  SpeakerView { id, alias, name, revealed_at, color, pinned_color: speaker.pinned_color() }
+  Speaker { alias, name, revealed_at, color, disguise_of, .. } = speaker
+  pinned_color = speaker.pinned_color()
+  SpeakerView { id, alias, name, revealed_at, color, pinned_color, disguise_of }
 }
 
 data SpeakerList is Json { items: List<SpeakerView> }
