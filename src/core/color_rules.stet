@@ -3,7 +3,12 @@
 import ./meetings { share_a_scene }
 import ./palette { Color }
 import ./script { Line, SpeakerId }
-import ./speakers { Cast, Speaker }
+import ./speakers { Cast, Speaker, shown_as }
+
+// The lines as viewers take them. These are the `lines` that every rule below is given.
+pub spec fn as_shown(cast: Cast, lines: [Line]) -> [Line] {
+  lines.map(line => Line { ..line, speaker: shown_as(cast, line) })
+}
 
 pub spec fn only_unpinned_colors_differ(before: Cast, after: Cast) -> Bool {
   (every id, _ in after { before.has(id) }) and every id, was in before {

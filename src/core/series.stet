@@ -3,14 +3,14 @@
 import json { Json }
 import ./coloring
 import ./color_rules {
-  is_repaired_in_order, is_worn_near, only_unpinned_colors_differ, shares_only_as_last_resort,
-  spares_the_leads,
+  as_shown, is_repaired_in_order, is_worn_near, only_unpinned_colors_differ,
+  shares_only_as_last_resort, spares_the_leads,
 }
 import ./looks
 import ./names { Label, gives_away, has_a_word_of, has_distinct_spellings, has_no_spoilers }
 import ./palette { Color, Palette }
 import ./script { CaptionId, Dialogue, EpisodeNumber, Line, Position, SpeakerId }
-import ./speakers { Cast, Speaker, has_distinct_labels }
+import ./speakers { Cast, Speaker, has_distinct_labels, shown_as }
 
 pub const max_speakers = 2_000
 pub const max_captions = 200_000
@@ -42,15 +42,22 @@ fn Identity.in_color(self, color: Color) -> Speaker {
   Speaker { alias: @alias, name: @name, revealed_at: @revealed_at, color }
 }
 
+// Returns the lines with the speakers that they're shown as, which is what colors are chosen by.
+fn Series.shown_lines(self) -> List<Line> {
+  claim result == as_shown(@cast, @lines)
+
+  @lines.map(line => Line { ..line, speaker: shown_as(@cast, line) })
+}
+
 // What's true of a series after any change.
 pub spec fn Series.is_settled(self) -> Bool {
-  @has_valid_names() and shares_only_as_last_resort(@cast, @palette, @lines)
+  @has_valid_names() and shares_only_as_last_resort(@cast, @palette, as_shown(@cast, @lines))
 }
 
 // The same after an edit, except that other speakers' names may keep the problems that they had
 // `before`.
 pub spec fn Series.is_settled_after_edit(self, before: Series, id: SpeakerId) -> Bool {
-  shares_only_as_last_resort(@cast, @palette, @lines)
+  shares_only_as_last_resort(@cast, @palette, as_shown(@cast, @lines))
     and names.fits_in(@cast, id)
     and names.are_no_worse(before.cast, @cast)
     and if before.has_valid_names() { @has_valid_names() }
@@ -60,16 +67,20 @@ pub spec fn Series.has_valid_names(self) -> Bool {
   has_distinct_labels(@cast) and has_distinct_spellings(@cast) and has_no_spoilers(@cast)
 }
 
-// In a settled series, a caption only has a label if its speaker is pinned or meets every color.
-// `shown` are the lines that a route shows, such as one episode's.
+// In a settled series, a caption only has a label if whoever it's shown as is pinned or meets every
+// color. `shown` are the lines that a route shows, such as one episode's.
 pub proof fn labels_are_a_last_resort(series: Series, shown: [Line]) {
   require series.is_settled()
-  require every line in shown { series.lines.has(line) and series.cast.has(line.speaker) }
+  require every line in shown {
+    series.lines.has(line) and series.cast.has(shown_as(series.cast, line))
+  }
 
   claim every at, look in looks.of(series.cast, shown) {
-    id = shown[at].speaker
+    id = shown_as(series.cast, shown[at])
     if look.label is not none and not series.cast[id].is_pinned {
-      every color in series.palette { is_worn_near(series.cast, series.lines, id, color) }
+      every color in series.palette {
+        is_worn_near(series.cast, as_shown(series.cast, series.lines), id, color)
+      }
     }
   }
 }
@@ -78,8 +89,8 @@ pub proof fn labels_are_a_last_resort(series: Series, shown: [Line]) {
 // dialogue.
 spec fn Series.is_repair_of(self, cast: Cast) -> Bool {
   only_unpinned_colors_differ(cast, @cast)
-    and is_repaired_in_order(cast, @cast, @palette, @lines)
-    and spares_the_leads(cast, @cast, @palette, @lines)
+    and is_repaired_in_order(cast, @cast, @palette, as_shown(@cast, @lines))
+    and spares_the_leads(cast, @cast, @palette, as_shown(@cast, @lines))
 }
 
 // The same, once `id` has become `speaker`, and `removed` has gone.
@@ -101,6 +112,14 @@ spec fn Identity.as_speaker(self, color: Color, is_pinned: Bool) -> Speaker {
   Speaker { alias: @alias, name: @name, revealed_at: @revealed_at, color, is_pinned }
 }
 
+fn Series.repair_colors(edit self) {
+  claim @is_repair_of(old @cast) and identical(self, Series { ..old self, cast: @cast })
+  claim shares_only_as_last_resort(@cast, @palette, as_shown(@cast, @lines))
+
+  shown = @shown_lines()
+  coloring.repair(edit @cast, @palette, shown)
+}
+
 // Every change but an edit goes through here.
 fn settled(take series: Series) -> Series {
   claim succeeds
@@ -111,7 +130,7 @@ fn settled(take series: Series) -> Series {
       and identical(result, Series { ..old series, cast: result.cast })
   }
 
-  coloring.repair(edit series.cast, series.palette, series.lines)
+  series.repair_colors()
   names.check(series.cast)
   series
 }
@@ -248,7 +267,7 @@ pub fn Series.with_edited_speaker(
   if pin is some(color) and not @palette.has(color) { fail Refusal.not_in_palette }
   before = copy @cast
   @cast[id] = Speaker { ..identity.in_color(pin else current.color), is_pinned: pin is not none }
-  coloring.repair(edit @cast, @palette, @lines)
+  @repair_colors()
   proof names_after_edit(before, @cast, id, identity.as_speaker(@palette[0], is_pinned: false))
   names.check_edit(before, @cast, id)
   self
@@ -265,12 +284,12 @@ pub fn Series.with_episode(take self, episode: EpisodeNumber, lines: [Line]) -> 
     result.lines == (old self).lines.filter(line => line.episode != episode) + lines
   }
 
-  // Apart from the repair, only those who hadn't spoken get a color.
+  // Apart from the repair, only those who hadn't been shown get a color.
   claim if succeeds {
     any colored: Cast {
       result.is_repair_of(colored)
         and only_unpinned_colors_differ((old self).cast, colored)
-        and every line in (old self).lines {
+        and every line in as_shown((old self).cast, (old self).lines) {
           colored.get(line.speaker) == (old self).cast.get(line.speaker)
         }
     }
@@ -280,12 +299,14 @@ pub fn Series.with_episode(take self, episode: EpisodeNumber, lines: [Line]) -> 
   if speaking.first_where(id => not @cast.has(id)) is some(id) { fail Refusal.no_speaker(id) }
   if has_crowded_scene(lines) { fail Refusal.crowded_scene }
 
-  earlier = Dialogue.in_lines(@lines)
+  earlier = Dialogue.in_lines(@shown_lines())
+  appearing = Set.of(lines.map(line => shown_as(@cast, line))).keys()
   @lines.retain(line => line.episode != episode)
   @lines.extend(lines)
   if @lines.size > max_captions { fail Refusal.too_many_captions }
 
-  coloring.color_newcomers(edit @cast, @palette, @lines, speaking.filter(id => earlier.of(id) == 0))
+  shown = @shown_lines()
+  coloring.color_newcomers(edit @cast, @palette, shown, appearing.filter(id => earlier.of(id) == 0))
   settled(self)
 }
 
@@ -305,6 +326,7 @@ spec fn merged_speaker(from: Speaker, into: Speaker, has_into_spoken: Bool) -> S
     revealed_at: if keeps_secret(from, into) { into.revealed_at } else { from.revealed_at },
     color: if keeps_color { into.color } else { from.color },
     is_pinned: into.is_pinned or from.is_pinned,
+    disguise_of: into.disguise_of,
   }
 }
 
@@ -364,8 +386,8 @@ pub fn Series.merged(take self, from: SpeakerId, into: SpeakerId) -> Series {
   claim if succeeds { not result.cast.has(from) }
   claim if succeeds {
     was = old self
-    speaker =
-      merged_speaker(was.cast[from], was.cast[into], was.lines.any(line => line.speaker == into))
+    has_spoken = was.lines.any(line => shown_as(was.cast, line) == into)
+    speaker = merged_speaker(was.cast[from], was.cast[into], has_spoken)
     result.is_repair_after(was.cast, into, speaker, removed: from)
   }
 
@@ -405,7 +427,7 @@ pub fn Series.merged(take self, from: SpeakerId, into: SpeakerId) -> Series {
 
   // Viewers have never seen the color of someone who hasn't spoken, so it's no reason to move
   // anyone.
-  if not target.is_pinned and not @lines.any(line => line.speaker == into) {
+  if not target.is_pinned and not @lines.any(line => shown_as(@cast, line) == into) {
     target.color = source.color
   }
 

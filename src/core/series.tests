@@ -115,3 +115,37 @@ test "neither an upload nor a split may put over 100 speakers in a scene" {
   full = series.with_episode(1, crowd[..100] + [Line { ..crowd[0], id: 100 }])
   expect full.split(1, [100], twin()) fails Refusal.crowded_scene
 }
+
+// ## Colors of disguises
+
+// Speaker 3 is a disguise of speaker 1. The samples' lines are in episode 1, so it's revealed.
+fn with_disguise(colors: [Color], scenes: [Str]) -> Series {
+  var cast = cast_of(colors)
+  cast[3].revealed_at = Position { episode: 1, at_ms: 0 }
+  cast[3].disguise_of = 1
+  series_of(cast, scenes)
+}
+
+test "a revealed disguise's scenes and dialogue count as its character's" {
+  cast = [Color.white, :white, :yellow]
+  expect colors(settled(with_disguise(cast, ["1", "2233"])))
+    == [(1, :white), (2, :yellow), (3, :yellow)]
+  expect colors(settled(with_disguise(cast, ["1", "2223"])))
+    == [(1, :yellow), (2, :white), (3, :yellow)]
+}
+
+test "an upload gives a first color to whoever is first shown, and not to who speaks" {
+  series = with_disguise([:white, :white, :white], ["2"])
+  expect colors(series.with_episode(1, lines_of(["2333"])))
+    == [(1, :yellow), (2, :white), (3, :white)]
+
+  // Viewers have seen speaker 1's color, on the disguise's line.
+  seen = with_disguise([:yellow, :white, :white], ["3"])
+  expect seen.with_episode(1, lines_of(["1"])).cast[1].color == :yellow
+}
+
+test "in a merge, `into` has spoken if a line is shown as them" {
+  series = with_disguise([:white, :yellow, :white], ["3", "2"])
+  expect series.merged(2, 1).cast[1].color == :white
+  expect series.merged(2, 3).cast[3].color == :yellow
+}

@@ -79,5 +79,6 @@ pub fn Speaker.joined_by(self, other: Speaker) -> Speaker? {
     revealed_at: if other.is_hidden_longer_than(self) { other.revealed_at } else { @revealed_at },
     color: other.pinned_color() else @color,
     is_pinned: @is_pinned or other.is_pinned,
+    disguise_of: @disguise_of,
   }
 }
