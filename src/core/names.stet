@@ -2,7 +2,7 @@
 import unicode
 import ./looks
 import ./script { Line, Position, SpeakerId }
-import ./speakers { Cast, Speaker, has_distinct_labels }
+import ./speakers { Cast, Speaker, has_distinct_labels, shown_as }
 
 // A name or an alias, as someone typed it.
 pub type Label = Text
@@ -22,6 +22,7 @@ fn is_label(text: Str) -> Bool {
 pub type Problem =
   | same_label(one: SpeakerId, other: SpeakerId)
   | spoiler(label_of: SpeakerId, name_of: SpeakerId)
+  | thin_disguise(disguise: SpeakerId, character: SpeakerId)
 
 // Viewers could mistake a label of one for a label of the other.
 pub spec fn read_alike(one: Speaker, other: Speaker) -> Bool {
@@ -45,6 +46,22 @@ pub spec fn gives_away(speaker: Speaker, hidden: Speaker) -> Bool {
         }))
 }
 
+// `speaker` is a disguise of the character, whose number is `id`, and has an alias that says so.
+pub spec fn unmasks(speaker: Speaker, id: SpeakerId, character: Speaker) -> Bool {
+  speaker.disguise_of == id and has_a_word_of(speaker.alias, character.name else character.alias)
+}
+
+pub spec fn has_no_thin_disguises(cast: Cast) -> Bool {
+  opaque
+  every _, speaker in cast {
+    every id, character in cast { not unmasks(speaker, id, character) }
+  }
+}
+
+pub spec fn are_valid(cast: Cast) -> Bool {
+  has_distinct_spellings(cast) and has_no_spoilers(cast) and has_no_thin_disguises(cast)
+}
+
 pub spec fn has_distinct_spellings(cast: Cast) -> Bool {
   opaque
   every a, one in cast {
@@ -62,7 +79,7 @@ pub spec fn has_no_spoilers(cast: Cast) -> Bool {
 // Until a name's reveal, it isn't in the label of any caption, whoever speaks it.
 pub proof fn no_label_has_a_hidden_name(cast: Cast, lines: [Line], hidden: SpeakerId) {
   require has_no_spoilers(cast), cast.has(hidden)
-  require every line in lines { cast.has(line.speaker) }
+  require every line in lines { cast.has(shown_as(cast, line)) }
 
   claim if cast[hidden].name is some(secret) and cast[hidden].revealed_at is some(mark) {
     every at, look in looks.of(cast, lines) {
@@ -74,14 +91,37 @@ pub proof fn no_label_has_a_hidden_name(cast: Cast, lines: [Line], hidden: Speak
   }
 }
 
+// Until its reveal, a disguise's captions are shown as the disguise, and their labels have no word
+// of the character's name.
+pub proof fn no_caption_unmasks(cast: Cast, lines: [Line], id: SpeakerId) {
+  require has_no_thin_disguises(cast), cast.has(id)
+  require every line in lines { cast.has(shown_as(cast, line)) }
+
+  claim if cast[id].revealed_at is some(mark)
+      and cast[id].disguise_of is some(wearer)
+      and cast.get(wearer) is some(character) {
+    every at, look in looks.of(cast, lines) {
+      if lines[at].speaker == id
+          and (lines[at].episode, lines[at].start_ms) < (mark.episode, mark.at_ms) {
+        look.shown_as == id
+          and look.color == cast[id].color
+          and if look.label is some(label) {
+            not has_a_word_of(label, character.name else character.alias)
+          }
+      }
+    }
+  }
+}
+
 // Fails if viewers could mistake one speaker's label for another's, or if a label would give away
-// a name that's still hidden.
+// a name that's still hidden, or who is in a disguise.
 pub fn check(cast: Cast) {
-  claim succeeds == (has_distinct_spellings(cast) and has_no_spoilers(cast))
+  claim succeeds == are_valid(cast)
   claim if succeeds { has_distinct_labels(cast) }
 
   check_distinct(cast)
   check_no_spoilers(cast)
+  check_disguises(cast)
 }
 
 // The speaker has no part in any problem.
@@ -97,15 +137,17 @@ spec fn go_together(cast: Cast, a: SpeakerId, b: SpeakerId) -> Bool {
     and (a == b or not read_alike(one, other))
     and not gives_away(one, other)
     and not gives_away(other, one)
+    and not unmasks(one, b, other)
+    and not unmasks(other, a, one)
 }
 
-// Any labels that read alike or give away a name did so `before`, and those speakers' aliases,
-// names and reveals haven't changed.
+// Any labels that read alike, or give away a name or a disguise, did so `before`. Those speakers'
+// aliases, names, reveals and characters haven't changed.
 pub spec fn are_no_worse(before: Cast, after: Cast) -> Bool {
   opaque
   every a, one in after {
     every b, other in after {
-      if (a != b and read_alike(one, other)) or gives_away(one, other) {
+      if (a != b and read_alike(one, other)) or gives_away(one, other) or unmasks(one, b, other) {
         is_named_as(one, before.get(a)) and is_named_as(other, before.get(b))
       }
     }
@@ -113,8 +155,9 @@ pub spec fn are_no_worse(before: Cast, after: Cast) -> Bool {
 }
 
 pub spec fn is_named_as(speaker: Speaker, other: Speaker?) -> Bool {
-  other is some(Speaker { alias, name, revealed_at, .. })
+  other is some(Speaker { alias, name, revealed_at, disguise_of, .. })
     and (speaker.alias, speaker.name, speaker.revealed_at) == (alias, name, revealed_at)
+    and speaker.disguise_of == disguise_of
 }
 
 // Everyone but `id` is named as they were.
@@ -133,9 +176,7 @@ pub fn check_edit(before: Cast, after: Cast, id: SpeakerId) {
     succeeds and are_no_worse(before, after)
   }
 
-  claim if succeeds and has_distinct_spellings(before) and has_no_spoilers(before) {
-    has_distinct_labels(after) and has_distinct_spellings(after) and has_no_spoilers(after)
-  }
+  claim if succeeds and are_valid(before) { has_distinct_labels(after) and are_valid(after) }
 
   check(after) catch problem {
     check(before) catch _ { return check_speaker(after, id) }
@@ -156,6 +197,8 @@ fn check_speaker(cast: Cast, id: SpeakerId) {
 
     if shows_too_soon(cast[other], cast[id]) { fail Problem.spoiler(other, id) }
     if shows_too_soon(cast[id], cast[other]) { fail Problem.spoiler(id, other) }
+    check_disguise(cast, other, id)
+    check_disguise(cast, id, other)
     prove go_together(cast, id, other)
   }
 }
@@ -284,6 +327,28 @@ fn check_no_spoilers(cast: Cast) {
     prove if has_distinct_spellings(cast) {
       every _, hidden in cast { not gives_away(speaker, hidden) }
     }
+  }
+}
+
+fn check_disguises(cast: Cast) {
+  claim succeeds == has_no_thin_disguises(cast)
+
+  for id, speaker in cast {
+    if speaker.disguise_of is some(character) { check_disguise(cast, id, character) }
+  }
+}
+
+fn check_disguise(cast: Cast, id: SpeakerId, character_id: SpeakerId) {
+  claim fails
+    == (cast.get(id) is some(speaker)
+      and cast.get(character_id) is some(character)
+      and unmasks(speaker, character_id, character))
+
+  if cast.get(id) is some(speaker)
+      and speaker.disguise_of == character_id
+      and cast.get(character_id) is some(character)
+      and has_a_word_of(speaker.alias, character.name else character.alias) {
+    fail Problem.thin_disguise(id, character_id)
   }
 }
 

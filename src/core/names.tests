@@ -47,6 +47,32 @@ test "an alias is safe if there's a name, and it has none of its words however t
   expect not has_safe_alias(known("田さん", "田中")) and has_safe_alias(known("声", "田中"))
 }
 
+fn disguise(alias: Str) -> Speaker {
+  Speaker { ..voice(alias), revealed_at: Position { episode: 5, at_ms: 0 }, disguise_of: 1 }
+}
+
+test "a disguise's alias has no word of its character's name, or else of their alias" {
+  character = each(voice("Ann Lee"), known("Woman", "Ann Lee"), hidden("Woman", "Ann Lee", 2))
+  for alias in ["Masked Ann", "LEE's shadow", "Dr. L.E.E."] {
+    expect check_pair(character, disguise(alias)) fails :thin_disguise(2, 1)
+    check_pair(character, voice(alias))
+  }
+
+  for alias in ["Masked woman", "Voice in the annex"] { check_pair(character, disguise(alias)) }
+}
+
+test "of two stored disguises that give their character away, either can be mended first" {
+  before = Map.of_pairs([(1, voice("Ann")), (2, disguise("Masked Ann")), (3, disguise("Ann 2"))])
+  id = each(2, 3)
+  var after = copy before
+  expect check_edit(before, after, id) fails :thin_disguise(_, 1)
+  after[id].alias = "Shadow"
+  check_edit(before, after, id)
+
+  // The character has a part in the problem that's left.
+  expect check_edit(after, after, 1) fails :thin_disguise(_, 1)
+}
+
 test "a label is one short line that says something" {
   for text in [
     "",

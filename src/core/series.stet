@@ -7,7 +7,9 @@ import ./color_rules {
   shares_only_as_last_resort, spares_the_leads,
 }
 import ./looks
-import ./names { Label, gives_away, has_a_word_of, has_distinct_spellings, has_no_spoilers }
+import ./names {
+  Label, gives_away, has_a_word_of, has_distinct_spellings, has_no_spoilers, unmasks,
+}
 import ./palette { Color, Palette }
 import ./script { CaptionId, Dialogue, EpisodeNumber, Line, Position, SpeakerId }
 import ./speakers { Cast, Speaker, has_distinct_labels, shown_as }
@@ -64,7 +66,7 @@ pub spec fn Series.is_settled_after_edit(self, before: Series, id: SpeakerId) ->
 }
 
 pub spec fn Series.has_valid_names(self) -> Bool {
-  has_distinct_labels(@cast) and has_distinct_spellings(@cast) and has_no_spoilers(@cast)
+  has_distinct_labels(@cast) and names.are_valid(@cast)
 }
 
 // In a settled series, a caption only has a label if whoever it's shown as is pinned or meets every
@@ -122,8 +124,7 @@ fn Series.repair_colors(edit self) {
 
 // Every change but an edit goes through here.
 fn settled(take series: Series) -> Series {
-  claim succeeds
-    == (has_distinct_spellings((old series).cast) and has_no_spoilers((old series).cast))
+  claim succeeds == names.are_valid((old series).cast)
   claim if succeeds {
     result.is_settled()
       and result.is_repair_of((old series).cast)
@@ -217,12 +218,16 @@ spec fn Series.may_edit(self, id: SpeakerId, identity: Identity, pin: Color?) ->
 // In `id`'s place, the speaker would have no part in any problem, whatever problems others have.
 spec fn would_fit(edited: Speaker, cast: Cast, id: SpeakerId) -> Bool {
   opaque
-  not gives_away(edited, edited) and every other, speaker in cast {
-    other == id
-      or not (names.read_alike(edited, speaker)
-        or gives_away(edited, speaker)
-        or gives_away(speaker, edited))
-  }
+  not gives_away(edited, edited)
+    and not unmasks(edited, id, edited)
+    and every other, speaker in cast {
+      other == id
+        or not (names.read_alike(edited, speaker)
+          or gives_away(edited, speaker)
+          or gives_away(speaker, edited)
+          or unmasks(edited, other, speaker)
+          or unmasks(speaker, id, edited))
+    }
 }
 
 // Colors and pins make no difference to names.

@@ -121,6 +121,7 @@ test "neither an upload nor a split may put over 100 speakers in a scene" {
 // Speaker 3 is a disguise of speaker 1. The samples' lines are in episode 1, so it's revealed.
 fn with_disguise(colors: [Color], scenes: [Str]) -> Series {
   var cast = cast_of(colors)
+  cast[3].alias = "Shadow"
   cast[3].revealed_at = Position { episode: 1, at_ms: 0 }
   cast[3].disguise_of = 1
   series_of(cast, scenes)

@@ -49,5 +49,9 @@ fn of_names(problem: Problem) -> error.Error {
       "A label of speaker {label_of} would show the name of speaker {name_of} before its reveal.",
       code: "spoiler",
     )
+    :thin_disguise(disguise, character) => error.conflict(
+      "The alias of speaker {disguise} would show that they're a disguise of speaker {character}. Give the disguise an alias with no word of the character's name, or of their alias if they have no name.",
+      code: "spoiler",
+    )
   }
 }
