@@ -6,6 +6,7 @@ import ./color_rules {
   as_shown, is_repaired_in_order, is_worn_near, only_unpinned_colors_differ,
   shares_only_as_last_resort, spares_the_leads,
 }
+import ./disguises { handed_over }
 import ./looks
 import ./names {
   Label, gives_away, has_a_word_of, has_distinct_spellings, has_no_spoilers, unmasks,
@@ -95,7 +96,7 @@ spec fn Series.is_repair_of(self, cast: Cast) -> Bool {
     and spares_the_leads(cast, @cast, @palette, as_shown(@cast, @lines))
 }
 
-// The same, once `id` has become `speaker`, and `removed` has gone.
+// The same, once `id` has become `speaker`, and `removed` has gone and left them any disguises.
 spec fn Series.is_repair_after(
   self,
   was: Cast,
@@ -105,9 +106,14 @@ spec fn Series.is_repair_after(
 ) -> Bool {
   any cast: Cast {
     @is_repair_of(cast) and cast.get(id) == speaker and every other: SpeakerId {
-      other == id or cast.get(other) == if removed == other { none } else { was.get(other) }
+      other == id or cast.get(other) == left_of(was, other, removed, id)
     }
   }
+}
+
+spec fn left_of(was: Cast, id: SpeakerId, removed: SpeakerId?, heir: SpeakerId) -> Speaker? {
+  gone = removed else return was.get(id)
+  if id == gone { none } else { handed_over(try was.get(id), gone, heir) }
 }
 
 spec fn Identity.as_speaker(self, color: Color, is_pinned: Bool) -> Speaker {
@@ -341,9 +347,14 @@ pub spec fn Series.may_merge(self, from: SpeakerId, into: SpeakerId) -> Bool {
   target = @cast.get(into) else return false
   merged = merged_speaker(source, target, has_into_spoken: true)
   from != into
+    and source.disguise_of is none
+    and (if target.disguise_of is not none {
+      source.name is none and keeps_secret(source, target) and disguises.has_none(@cast, from)
+    })
     and not (source.is_pinned and target.is_pinned and source.color != target.color)
     and keeps_hidden_name(source, merged)
     and spoils_nothing(merged, @cast, from, into)
+    and unmasks_nobody(merged, @cast, from, into)
     and (keeps_secret(source, target)
       or (merged.name is some(name) and not has_a_word_of(merged.alias, name)))
 }
@@ -354,6 +365,12 @@ spec fn spoils_nothing(merged: Speaker, cast: Cast, from: SpeakerId, into: Speak
   not gives_away(merged, merged) and every id, other in cast {
     id == from or id == into or not (gives_away(other, merged) or gives_away(merged, other))
   }
+}
+
+// No disguise of either speaker would give the merged speaker away.
+spec fn unmasks_nobody(merged: Speaker, cast: Cast, from: SpeakerId, into: SpeakerId) -> Bool {
+  opaque
+  every _, other in cast { not unmasks(handed_over(other, from, into), into, merged) }
 }
 
 // A merge can't make two labels read alike, and any spoiler that it makes is the merged speaker's.
@@ -369,13 +386,15 @@ proof fn names_after_merge(
   require merged.alias == before[into].alias,
     merged.name == (before[into].name else before[from].name)
   require after[into] == Speaker { ..merged, color: after[into].color }
-  require every id: SpeakerId { id == from or id == into or after.get(id) == before.get(id) }
+  require every id: SpeakerId {
+    id == from or id == into or after.get(id) == left_of(before, id, from, into)
+  }
 
   claim has_distinct_spellings(after)
   claim has_no_spoilers(after) == spoils_nothing(merged, before, from, into)
 }
 
-// Gives all of `from`'s lines to `into`, and removes `from`.
+// Gives all of `from`'s lines and disguises to `into`, and removes `from`.
 pub fn Series.merged(take self, from: SpeakerId, into: SpeakerId) -> Series {
   // A merge that no rule refuses goes through, and no other does.
   claim if (old self).has_valid_names() { succeeds == (old self).may_merge(from, into) }
@@ -429,6 +448,7 @@ pub fn Series.merged(take self, from: SpeakerId, into: SpeakerId) -> Series {
   if from == into { fail Refusal.same_speaker }
   source = @cast.get(from) else fail Refusal.no_speaker(from)
   var target = copy @cast.get(into) else fail Refusal.no_speaker(into)
+  disguises.check_merge(@cast, from, into)
 
   // Viewers have never seen the color of someone who hasn't spoken, so it's no reason to move
   // anyone.
@@ -439,6 +459,7 @@ pub fn Series.merged(take self, from: SpeakerId, into: SpeakerId) -> Series {
   @cast[into] = target.joined_by(source) else fail Refusal.pins_differ
   if target.name is not none and source.has_hidden_name() { fail Refusal.names_differ(from, into) }
   @cast.retain((id, _) => id != from)
+  disguises.hand_over(edit @cast, from, into)
   for edit line in @lines {
     if line.speaker == from { line.speaker = into }
   }

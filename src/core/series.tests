@@ -1,3 +1,4 @@
+import ./disguises { Flaw }
 import ./samples { cast_of, lines_of }
 
 fn series_of(take cast: Cast, scenes: [Str]) -> Series {
@@ -149,4 +150,39 @@ test "in a merge, `into` has spoken if a line is shown as them" {
   series = with_disguise([:white, :yellow, :white], ["3", "2"])
   expect series.merged(2, 1).cast[1].color == :white
   expect series.merged(2, 3).cast[3].color == :yellow
+}
+
+// ## Merges of disguises
+
+test "a character's disguises go to whoever they're merged into, unless that gives one away" {
+  var series = with_disguise([:white, :yellow, :white], ["13", "2"])
+  expect series.merged(1, 2).cast[3].disguise_of == 2
+  expect series.merged(2, 1).cast[3].disguise_of == 1
+
+  series.cast[2].name = "Mr Shadow"
+  expect series.merged(1, 2) fails names.Problem.thin_disguise(3, 2)
+  expect series.merged(2, 1) fails names.Problem.thin_disguise(3, 1)
+}
+
+test "a merge into a disguise leaves it one, with the same reveal" {
+  var series = with_disguise([:white, :yellow, :white], ["2"])
+  series.cast[3].revealed_at = Position { episode: 5, at_ms: 10 }
+  series.cast[2].revealed_at =
+    each(none, some(Position { episode: 4, at_ms: 99 }), series.cast[3].revealed_at)
+  merged = series.merged(2, 3).cast[3]
+  expect merged.disguise_of == 1 and merged.revealed_at == series.cast[3].revealed_at
+
+  series.cast[2].revealed_at = Position { episode: 5, at_ms: 11 }
+  expect series.merged(2, 3) fails Flaw.later_reveal(2, 3)
+}
+
+test "a merge that would end or break a disguise is refused, before pins are compared" {
+  var series = with_disguise([:white, :yellow, :cyan], [])
+  for _, edit speaker in series.cast { speaker.is_pinned = true }
+  series.cast[2].name = "Bo"
+  expect series.merged(3, 3) fails Refusal.same_speaker
+  expect series.merged(3, 4) fails Refusal.no_speaker(4)
+  expect series.merged(3, 1) fails Flaw.already_disguise(3)
+  expect series.merged(1, 3) fails Flaw.has_disguise(1, 3)
+  expect series.merged(2, 3) fails Flaw.has_name(3, 2)
 }

@@ -1,13 +1,15 @@
 // What a client is told when a rule refuses a change.
 import error
+import /src/core/disguises { Flaw }
 import /src/core/names { Problem }
 import /src/core/series { Refusal, Series, max_captions, max_speakers, max_speakers_in_scene }
 
 // Runs `change`, and turns a refusal into an error with a status and a code.
-pub fn explained(change: fn() -> Series fails Refusal | Problem | error.Error) -> Series {
+pub fn explained(change: fn() -> Series fails Refusal | Flaw | Problem | error.Error) -> Series {
   change() catch e {
     fail match e {
       Refusal(refusal) => of_series(refusal)
+      Flaw(flaw) => error.conflict(advice_on(flaw), code: "bad_disguise")
       Problem(problem) => of_names(problem)
       error.Error(other) => other
     }
@@ -38,6 +40,16 @@ fn of_series(refusal: Refusal) -> error.Error {
       error.conflict("A series can have {max_captions} captions.", code: "quota")
     :crowded_scene =>
       error.conflict("A scene can have {max_speakers_in_scene} speakers.", code: "quota")
+  }
+}
+
+fn advice_on(flaw: Flaw) -> error.Sentence {
+  match flaw {
+    :already_disguise(id) =>
+      "Speaker {id} is already a disguise. End that first, by editing their `disguise_of` to null."
+    :has_disguise(character, disguise) => "Speaker {character} can't be part of a disguise while speaker {disguise} is a disguise of theirs. End that one first."
+    :has_name(disguise, name_of) => "Speaker {disguise} would be a disguise with a name. Clear the name of speaker {name_of}, or give it to the character instead."
+    :later_reveal(from, into) => "Speaker {into} is a disguise, and would get the later reveal of speaker {from}. Move one of the reveals first."
   }
 }
 

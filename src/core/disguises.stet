@@ -1,0 +1,60 @@
+// Who may be a disguise, and of whom. What its alias may be is in names.stet.
+import ./script { SpeakerId }
+import ./speakers { Cast, Speaker }
+
+pub type Flaw =
+  | already_disguise(SpeakerId)
+  | has_disguise(character: SpeakerId, disguise: SpeakerId)
+  | has_name(disguise: SpeakerId, name_of: SpeakerId)
+  | later_reveal(from: SpeakerId, into: SpeakerId)
+
+// Each disguise has a reveal and no name, and its character is a speaker who is no disguise.
+pub spec fn are_sound(cast: Cast) -> Bool {
+  every _, speaker in cast {
+    if speaker.disguise_of is some(id) {
+      speaker.name is none
+        and speaker.revealed_at is not none
+        and cast.get(id) is some(character)
+        and character.disguise_of is none
+    }
+  }
+}
+
+pub spec fn has_none(cast: Cast, character: SpeakerId) -> Bool {
+  every _, speaker in cast { speaker.disguise_of != character }
+}
+
+// The speaker, once any disguise of `from` has gone to `into`.
+pub spec fn handed_over(speaker: Speaker, from: SpeakerId, into: SpeakerId) -> Speaker {
+  if speaker.disguise_of == from { Speaker { ..speaker, disguise_of: into } } else { speaker }
+}
+
+// Fails if the merge would end a disguise, move its reveal or leave it unsound.
+pub fn check_merge(cast: Cast, from: SpeakerId, into: SpeakerId) {
+  require cast.has(from), cast.has(into)
+
+  (source, target) = (cast[from], cast[into])
+  if source.disguise_of is not none { fail Flaw.already_disguise(from) }
+  if target.disguise_of is none { return }
+  check_has_none(cast, from)
+  if source.name is not none { fail Flaw.has_name(into, from) }
+  if source.is_hidden_longer_than(target) { fail Flaw.later_reveal(from, into) }
+}
+
+fn check_has_none(cast: Cast, character: SpeakerId) {
+  claim succeeds == has_none(cast, character)
+
+  for id, speaker in cast {
+    if speaker.disguise_of == character { fail Flaw.has_disguise(character, id) }
+  }
+}
+
+// Gives all of `from`'s disguises to `into`.
+pub fn hand_over(edit cast: Cast, from: SpeakerId, into: SpeakerId) {
+  claim every id, _ in cast { (old cast).has(id) }
+  claim every id, was in old cast { cast.get(id) == handed_over(was, from, into) }
+
+  for _, edit speaker in cast {
+    if speaker.disguise_of == from { speaker.disguise_of = into }
+  }
+}
