@@ -93,6 +93,21 @@ test "only an editor edits a speaker, and what isn't sent is kept" {
   })
 }
 
+test "neither an edit nor a new speaker makes a disguise" {
+  with_server(() => {
+    series = add_series()
+    add_speakers(series, [known_bo, masked_voice])
+    for value in ["1", "2", "9", `"1"`, "false", `{}`] {
+      expect admin().patch("{series}/speakers/2", "\{\"disguise_of\":{value}}").status() == 400
+    }
+
+    expect admin().post("{series}/speakers", `{"alias":"Cook","disguise_of":1}`).status() == 400
+    before = speakers_in(series)
+    expect admin().patch("{series}/speakers/2", `{"disguise_of":null}`).int_at("revision") == 3
+    expect speakers_in(series) == before
+  })
+}
+
 test "a speaker with a bad label or color is refused" {
   with_server(() => {
     series = add_series()

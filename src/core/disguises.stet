@@ -6,6 +6,7 @@ pub type Flaw =
   | already_disguise(SpeakerId)
   | has_disguise(character: SpeakerId, disguise: SpeakerId)
   | has_name(disguise: SpeakerId, name_of: SpeakerId)
+  | no_reveal(SpeakerId)
   | later_reveal(from: SpeakerId, into: SpeakerId)
 
 // Each disguise has a reveal and no name, and its character is a speaker who is no disguise.
@@ -27,6 +28,13 @@ pub spec fn has_none(cast: Cast, character: SpeakerId) -> Bool {
 // The speaker, once any disguise of `from` has gone to `into`.
 pub spec fn handed_over(speaker: Speaker, from: SpeakerId, into: SpeakerId) -> Speaker {
   if speaker.disguise_of == from { Speaker { ..speaker, disguise_of: into } } else { speaker }
+}
+
+// Fails if the speaker is a disguise, and has a name or no reveal.
+pub fn check_speaker(id: SpeakerId, speaker: Speaker) {
+  if speaker.disguise_of is none { return }
+  if speaker.name is not none { fail Flaw.has_name(id, id) }
+  if speaker.revealed_at is none { fail Flaw.no_reveal(id) }
 }
 
 // Fails if the merge would end a disguise, move its reveal or leave it unsound.

@@ -116,8 +116,13 @@ spec fn left_of(was: Cast, id: SpeakerId, removed: SpeakerId?, heir: SpeakerId) 
   if id == gone { none } else { handed_over(try was.get(id), gone, heir) }
 }
 
-spec fn Identity.as_speaker(self, color: Color, is_pinned: Bool) -> Speaker {
-  Speaker { alias: @alias, name: @name, revealed_at: @revealed_at, color, is_pinned }
+spec fn Identity.as_speaker(
+  self,
+  color: Color,
+  is_pinned: Bool,
+  disguise_of: SpeakerId?,
+) -> Speaker {
+  Speaker { alias: @alias, name: @name, revealed_at: @revealed_at, color, is_pinned, disguise_of }
 }
 
 fn Series.repair_colors(edit self) {
@@ -205,7 +210,7 @@ pub fn Series.with_speaker(take self, identity: Identity) -> Series {
 
   claim if succeeds {
     was = old self
-    speaker = identity.as_speaker(was.palette[0], is_pinned: false)
+    speaker = identity.as_speaker(was.palette[0], is_pinned: false, disguise_of: none)
     result.lines == was.lines
       and result.is_repair_after(was.cast, was.next_speaker, speaker, removed: none)
   }
@@ -215,10 +220,18 @@ pub fn Series.with_speaker(take self, identity: Identity) -> Series {
 }
 
 // No rule refuses the edit.
-spec fn Series.may_edit(self, id: SpeakerId, identity: Identity, pin: Color?) -> Bool {
-  @cast.has(id)
+spec fn Series.may_edit(
+  self,
+  id: SpeakerId,
+  identity: Identity,
+  pin: Color?,
+  ends_disguise: Bool,
+) -> Bool {
+  current = @cast.get(id) else return false
+  character = if ends_disguise { none } else { current.disguise_of }
+  (if character is not none { identity.name is none and identity.revealed_at is not none })
     and (if pin is some(color) { @palette.has(color) })
-    and would_fit(identity.as_speaker(@palette[0], is_pinned: false), @cast, id)
+    and would_fit(identity.as_speaker(@palette[0], is_pinned: false, character), @cast, id)
 }
 
 // In `id`'s place, the speaker would have no part in any problem, whatever problems others have.
@@ -252,9 +265,10 @@ pub fn Series.with_edited_speaker(
   id: SpeakerId,
   identity: Identity,
   pin: Color?,
+  ends_disguise: Bool,
 ) -> Series {
   // An edit that no rule refuses goes through, in any series, and no other does.
-  claim succeeds == (old self).may_edit(id, identity, pin)
+  claim succeeds == (old self).may_edit(id, identity, pin, ends_disguise)
 
   claim if succeeds {
     result.is_settled_after_edit(old self, id) and result.palette == (old self).palette
@@ -269,17 +283,32 @@ pub fn Series.with_edited_speaker(
   }
 
   claim if succeeds {
-    speaker = identity.as_speaker(pin else (old self).cast[id].color, is_pinned: pin is not none)
+    was = (old self).cast[id]
+    character = if ends_disguise { none } else { was.disguise_of }
+    speaker = identity.as_speaker(pin else was.color, is_pinned: pin is not none, character)
     result.lines == (old self).lines
       and result.is_repair_after((old self).cast, id, speaker, removed: none)
   }
 
   current = @cast.get(id) else fail Refusal.no_speaker(id)
+  disguise_of = if ends_disguise { none } else { current.disguise_of }
+  edited = Speaker {
+    ..identity.in_color(pin else current.color),
+    is_pinned: pin is not none,
+    disguise_of,
+  }
+
+  disguises.check_speaker(id, edited)
   if pin is some(color) and not @palette.has(color) { fail Refusal.not_in_palette }
   before = copy @cast
-  @cast[id] = Speaker { ..identity.in_color(pin else current.color), is_pinned: pin is not none }
+  @cast[id] = edited
   @repair_colors()
-  proof names_after_edit(before, @cast, id, identity.as_speaker(@palette[0], is_pinned: false))
+  proof names_after_edit(
+    before,
+    @cast,
+    id,
+    identity.as_speaker(@palette[0], is_pinned: false, disguise_of),
+  )
   names.check_edit(before, @cast, id)
   self
 }
@@ -507,7 +536,7 @@ pub fn Series.split(
 
   claim if succeeds {
     was = old self
-    speaker = identity.as_speaker(was.cast[from].color, is_pinned: false)
+    speaker = identity.as_speaker(was.cast[from].color, is_pinned: false, disguise_of: none)
     result.is_repair_after(was.cast, was.next_speaker, speaker, removed: none)
   }
 

@@ -49,6 +49,7 @@ fn advice_on(flaw: Flaw) -> error.Sentence {
       "Speaker {id} is already a disguise. End that first, by editing their `disguise_of` to null."
     :has_disguise(character, disguise) => "Speaker {character} can't be part of a disguise while speaker {disguise} is a disguise of theirs. End that one first."
     :has_name(disguise, name_of) => "Speaker {disguise} would be a disguise with a name. Clear the name of speaker {name_of}, or give it to the character instead."
+    :no_reveal(id) => "Speaker {id} would be a disguise with no reveal. Give them a `revealed_at`, for when they're unmasked."
     :later_reveal(from, into) => "Speaker {into} is a disguise, and would get the later reveal of speaker {from}. Move one of the reveals first."
   }
 }

@@ -57,7 +57,13 @@ fn list_speakers(caller: SignedIn<Text>, edit tx: Tx, series_id: Int) -> Speaker
   SpeakerList { items: store.load_cast(edit tx, head).map(SpeakerView.of) }
 }
 
-data Editable is Json { alias: Label, name: Label?, revealed_at: Position?, pinned_color: Color? }
+data Editable is Json {
+  alias: Label,
+  name: Label?,
+  revealed_at: Position?,
+  pinned_color: Color?,
+  disguise_of: SpeakerId?,
+}
 
 fn edit_speaker(
   editor: Editor,
@@ -68,15 +74,28 @@ fn edit_speaker(
 ) -> Saved {
   locked = store.lock(edit tx, editor.caller, series_id)
   current = error.found(locked.series.cast.get(id))
-  Editable { alias, name, revealed_at, pinned_color } = patch.applied_to(Editable {
+  fields = Editable {
     alias: current.alias,
     name: current.name,
     revealed_at: current.revealed_at,
     pinned_color: current.pinned_color(),
-  })
+    disguise_of: current.disguise_of,
+  }
 
+  // Starting from none shows any value that was sent, even the one that the speaker has.
+  if patch.applied_to(Editable { ..fields, disguise_of: none }).disguise_of is not none {
+    fail error.bad_request("`disguise_of` can only be null. To make a disguise, propose one.")
+  }
+
+  Editable { alias, name, revealed_at, pinned_color, disguise_of } = patch.applied_to(fields)
   after = refusals.explained(() => {
-    locked.series.with_edited_speaker(id, Identity { alias, name, revealed_at }, pinned_color)
+    identity = Identity { alias, name, revealed_at }
+    locked.series.with_edited_speaker(
+      id,
+      identity,
+      pinned_color,
+      ends_disguise: disguise_of is none,
+    )
   })
 
   store.save_edit(edit tx, editor, locked, after, edited: id)
