@@ -1,9 +1,9 @@
-// A merge or a split that someone proposes.
+// A merge, a split or a disguise that someone proposes.
 import json { Json }
 import ./script { CaptionId, SpeakerId }
 import ./series { Identity, Series }
 
-pub type Change = merge(Merge) | split(Split)
+pub type Change = merge(Merge) | split(Split) | disguise(Disguise)
 
 pub Change is Json {
   tag = :member("type")
@@ -12,6 +12,7 @@ pub Change is Json {
 
 pub data Merge { from: SpeakerId, into: SpeakerId }
 pub data Split { from: SpeakerId, captions: SomeCaptions, new_speaker: Identity }
+pub data Disguise { from: SpeakerId, into: SpeakerId }
 pub type SomeCaptions = List<CaptionId> where not it.is_empty(), "can't be empty"
 
 pub fn Change.applied_to(self, take series: Series) -> Series {
@@ -26,8 +27,13 @@ pub fn Change.applied_to(self, take series: Series) -> Series {
     succeeds == (old series).may_merge(merge.from, merge.into)
   }
 
+  claim if self is :disguise(disguise) and (old series).has_valid_names() {
+    succeeds == (old series).may_disguise(disguise.from, disguise.into)
+  }
+
   match self {
     :merge(merge) => series.merged(merge.from, merge.into)
     :split(split) => series.split(split.from, split.captions, split.new_speaker)
+    :disguise(disguise) => series.disguised(disguise.from, disguise.into)
   }
 }

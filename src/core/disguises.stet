@@ -4,6 +4,7 @@ import ./speakers { Cast, Speaker }
 
 pub type Flaw =
   | already_disguise(SpeakerId)
+  | of_a_disguise(from: SpeakerId, into: SpeakerId)
   | has_disguise(character: SpeakerId, disguise: SpeakerId)
   | has_name(disguise: SpeakerId, name_of: SpeakerId)
   | no_reveal(SpeakerId)
@@ -35,6 +36,16 @@ pub fn check_speaker(id: SpeakerId, speaker: Speaker) {
   if speaker.disguise_of is none { return }
   if speaker.name is not none { fail Flaw.has_name(id, id) }
   if speaker.revealed_at is none { fail Flaw.no_reveal(id) }
+}
+
+// Fails if `from` can't become a disguise of `into`.
+pub fn check_new(cast: Cast, from: SpeakerId, into: SpeakerId) {
+  require cast.has(from), cast.has(into)
+
+  if cast[from].disguise_of is not none { fail Flaw.already_disguise(from) }
+  if cast[into].disguise_of is not none { fail Flaw.of_a_disguise(from, into) }
+  check_has_none(cast, from)
+  check_speaker(from, Speaker { ..cast[from], disguise_of: into })
 }
 
 // Fails if the merge would end a disguise, move its reveal or leave it unsound.

@@ -30,6 +30,7 @@ pub type Refusal =
   | no_speaker(SpeakerId)
   | not_their_caption(CaptionId)
   | same_speaker
+  | own_disguise
   | pins_differ
   | names_differ(from: SpeakerId, into: SpeakerId)
   | unsafe_alias(SpeakerId)
@@ -509,6 +510,41 @@ pub fn Series.merged(take self, from: SpeakerId, into: SpeakerId) -> Series {
   }
 
   after
+}
+
+// No rule refuses the disguise.
+pub spec fn Series.may_disguise(self, from: SpeakerId, into: SpeakerId) -> Bool {
+  voice = @cast.get(from) else return false
+  character = @cast.get(into) else return false
+  from != into
+    and voice.name is none
+    and voice.revealed_at is not none
+    and voice.disguise_of is none
+    and character.disguise_of is none
+    and disguises.has_none(@cast, from)
+    and not has_a_word_of(voice.alias, character.name else character.alias)
+}
+
+// Makes `from` a disguise of `into`. Every line keeps its speaker.
+pub fn Series.disguised(take self, from: SpeakerId, into: SpeakerId) -> Series {
+  // A disguise that no rule refuses goes through, and no other does.
+  claim if (old self).has_valid_names() { succeeds == (old self).may_disguise(from, into) }
+
+  claim if succeeds { result.is_settled() and result.palette == (old self).palette }
+
+  // Nothing else changes, except by the repair.
+  claim if succeeds {
+    was = old self
+    speaker = Speaker { ..was.cast[from], disguise_of: into }
+    result.lines == was.lines and result.is_repair_after(was.cast, from, speaker, removed: none)
+  }
+
+  if from == into { fail Refusal.own_disguise }
+  if not @cast.has(from) { fail Refusal.no_speaker(from) }
+  if not @cast.has(into) { fail Refusal.no_speaker(into) }
+  disguises.check_new(@cast, from, into)
+  @cast[from].disguise_of = into
+  settled(self)
 }
 
 // Gives some of `from`'s lines to a new speaker, whose number is `next_speaker`. They start in

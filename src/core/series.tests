@@ -152,6 +152,13 @@ test "in a merge, `into` has spoken if a line is shown as them" {
   expect series.merged(2, 3).cast[3].color == :yellow
 }
 
+test "a scene's quota counts those who speak, whoever they're shown as" {
+  crowd =
+    List.filled_by(101, at => Line { id: at, episode: 1, scene: 1, start_ms: 0, speaker: at + 1 })
+  series = with_disguise(List.filled(101, Color.white), [])
+  expect series.with_episode(1, crowd) fails Refusal.crowded_scene
+}
+
 // ## Merges of disguises
 
 test "a character's disguises go to whoever they're merged into, unless that gives one away" {

@@ -1,4 +1,4 @@
-// Anyone may propose a merge or a split. Nothing changes until an editor accepts it.
+// Anyone may propose a merge, a split or a disguise. Nothing changes until an editor accepts it.
 import error
 import json { Json }
 import sql { Row }

@@ -23,6 +23,8 @@ fn of_series(refusal: Refusal) -> error.Error {
       error.conflict("That speaker has no caption {id}.", code: "no_caption")
     :same_speaker =>
       error.conflict("A speaker can't be merged into themselves.", code: "same_speaker")
+    :own_disguise =>
+      error.conflict("A speaker can't be a disguise of themselves.", code: "same_speaker")
     :pins_differ =>
       error.conflict("They're pinned to different colors. Unpin one first.", code: "pins_differ")
     :names_differ(from, into) => error.conflict(
@@ -47,6 +49,7 @@ fn advice_on(flaw: Flaw) -> error.Sentence {
   match flaw {
     :already_disguise(id) =>
       "Speaker {id} is already a disguise. End that first, by editing their `disguise_of` to null."
+    :of_a_disguise(from, into) => "Speaker {into} is a disguise, and can't have one. Make speaker {from} a disguise of the character instead."
     :has_disguise(character, disguise) => "Speaker {character} can't be part of a disguise while speaker {disguise} is a disguise of theirs. End that one first."
     :has_name(disguise, name_of) => "Speaker {disguise} would be a disguise with a name. Clear the name of speaker {name_of}, or give it to the character instead."
     :no_reveal(id) => "Speaker {id} would be a disguise with no reveal. Give them a `revealed_at`, for when they're unmasked."
