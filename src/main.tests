@@ -1354,7 +1354,7 @@ fn all_captions(series: Str) -> List<(Int, SeenCaption)> {
 fn expect_told_apart(captions: [(Int, SeenCaption)], speakers: Map<Int, SeenSpeaker>, colors: Int) {
   for (episode, one) in captions {
     scene = captions.filter_map(((number, other)) => {
-      if number == episode and other.scene == one.scene and other.speaker != one.speaker {
+      if number == episode and other.scene == one.scene and other.shown_as != one.shown_as {
         other
       } else {
         none
@@ -1369,12 +1369,12 @@ fn expect_told_apart(captions: [(Int, SeenCaption)], speakers: Map<Int, SeenSpea
 
     // Whoever has a label and no pin meets every color somewhere.
     theirs = captions
-      .filter(((_, caption)) => caption.speaker == one.speaker)
+      .filter(((_, caption)) => caption.shown_as == one.shown_as)
       .map(((number, caption)) => (number, caption.scene))
     near = captions.filter(
-      ((number, other)) => other.speaker != one.speaker and theirs.has((number, other.scene))
+      ((number, other)) => other.shown_as != one.shown_as and theirs.has((number, other.scene))
     )
-    expect speakers[one.speaker].pinned_color is not none
+    expect speakers[one.shown_as].pinned_color is not none
       or Set.of(near.map(((_, other)) => other.color)).size == colors
   }
 }
@@ -1382,7 +1382,7 @@ fn expect_told_apart(captions: [(Int, SeenCaption)], speakers: Map<Int, SeenSpea
 fn labels_before(captions: [(Int, SeenCaption)], mark: SeenMark) -> List<(Int, Text)> {
   captions
     .filter(((episode, caption)) => (episode, caption.start_ms) < (mark.episode, mark.at_ms))
-    .filter_map(((_, caption)) => (caption.speaker, try caption.label))
+    .filter_map(((_, caption)) => (caption.shown_as, try caption.label))
 }
 
 // Checks what one step did to the speakers that there were before it, and to what viewers see.
@@ -1396,6 +1396,20 @@ fn expect_rules_hold(series: Str, move: Move, before: [SeenSpeaker]) {
     for (_, label) in labels_before(captions, hidden.revealed_at else continue) {
       expect not model.has_whole_name(label, hidden.name else continue)
     }
+  }
+
+  for was in untouched.filter(was => was.disguise_of is not none) {
+    expect speakers[was.id].disguise_of is not none
+    expect speakers[was.id].revealed_at == was.revealed_at
+  }
+
+  for (episode, caption) in captions {
+    disguise = speakers[caption.speaker]
+    character = speakers[disguise.disguise_of else continue]
+    mark = disguise.revealed_at else panic("a disguise has no reveal")
+    if (episode, caption.start_ms) >= (mark.episode, mark.at_ms) { continue }
+    expect caption.shown_as == disguise.id and caption.color == disguise.color
+    expect not model.share_a_word(caption.label else continue, character.name else character.alias)
   }
 
   for was in untouched {
@@ -1438,7 +1452,7 @@ fn expect_as_previewed(series: Str, proposal: Str) {
   }
 }
 
-// Sends a step, and returns the reply. A merge or a split is only proposed.
+// Sends a step, and returns the reply. A merge, a split or a disguise is only proposed.
 fn send(series: Str, step: Step) -> Reply {
   match step {
     :add(new) => admin().post("{series}/speakers", json.encode(new))
@@ -1447,6 +1461,7 @@ fn send(series: Str, step: Step) -> Reply {
       :name(name) => field("name", name)
       :revealed_at(mark) => field("revealed_at", mark)
       :pinned_color(color) => field("pinned_color", color)
+      :no_disguise => `{"disguise_of":null}`
     })
     :upload(episode, captions, revision) => {
       var body = json.object().put("captions", captions)
@@ -1454,10 +1469,8 @@ fn send(series: Str, step: Step) -> Reply {
       admin().put("{series}/episodes/{episode}", body.finish())
     }
     :delete(episode) => admin().delete("{series}/episodes/{episode}")
-    :merge(from, into) => admin().post(
-      "{series}/proposals",
-      json.object().text("type", "merge").int("from", from).int("into", into).finish(),
-    )
+    :merge(from, into) => admin().post("{series}/proposals", merge_of(from, into))
+    :disguise(from, into) => admin().post("{series}/proposals", disguise_of(from, into))
     :split(from, captions, new) => admin().post(
       "{series}/proposals",
       json.object()
@@ -1483,7 +1496,7 @@ fn expect_as_modeled(series: Str, move: Move) {
     some(refusal) => expect is_refused(reply, refusal.name) and not reply.contains("Give speaker")
     none => match move.step {
       :add(_) => expect reply.int_at("id") == move.before.next_speaker
-      :merge(_, _) | :split(_, _, _) =>
+      :merge(_, _) | :disguise(_, _) | :split(_, _, _) =>
         expect_as_previewed(series, "{series}/proposals/{reply.int_at("id")}")
       :patch(_, _) | :upload(_, _, _) | :delete(_) => expect reply.status() == 200
     }
@@ -1509,7 +1522,7 @@ const walk_count = 16
 
 test "the rules hold through random changes, and the server agrees with a plain model" {
   set_time_limit(5m)
-  moves = walks.walk(u64(each(0..walk_count)))
+  moves = walks.walk(u64(each(0..walk_count)), has_disguises: each(false, true))
   with_server(() => {
     series = add_series(json.encode(walks.palette))
     var revision = 0
@@ -1525,10 +1538,16 @@ test "the rules hold through random changes, and the server agrees with a plain 
   })
 }
 
+fn all_moves(has_disguises: Bool) -> List<Move> {
+  List.filled_by(walk_count, seed => walks.walk(u64(seed), has_disguises)).flat_map(walk => walk)
+}
+
 // The test above holds the server to each move of these walks, so it meets all of this too.
 test "the random changes include each kind that matters" {
-  moves = List.filled_by(walk_count, seed => walks.walk(u64(seed))).flat_map(walk => walk)
-  for refusal in Refusal.all { expect moves.any(move => move.refusal == refusal) }
+  moves = all_moves(has_disguises: false)
+  for refusal in Refusal.all {
+    expect moves.any(move => move.refusal == refusal) == (refusal != :bad_disguise)
+  }
 
   done = moves.filter(move => move.refusal is none)
   merges = done.filter(move => move.step is :merge(_, _))
@@ -1567,6 +1586,40 @@ test "the random changes include each kind that matters" {
   expect visible.any(move => move.step is :delete(_))
   expect visible.any(move => move.step is :merge(_, _))
   expect visible.any(move => move.step is :split(_, _, _))
+}
+
+test "the random changes include each kind that matters to a disguise" {
+  moves = all_moves(has_disguises: true)
+  for refusal in [Refusal.bad_disguise, Refusal.spoiler] {
+    refused = moves.filter(move => move.refusal == refusal)
+    expect refused.any(move => move.step is :disguise(_, _))
+    expect refused.any(move => move.step is :merge(_, _))
+    expect refused.any(
+      move => move.step is :patch(id, _) and move.before.speakers[id].disguise_of is not none
+    )
+  }
+
+  done = moves.filter(move => move.refusal is none)
+  expect done.count(
+    move => move.step is :merge(from, _)
+      and move.before.speakers.any((_, speaker) => speaker.disguise_of == from)
+  ) >= 5
+  expect done.count(
+    move => move.step is :merge(_, into) and move.before.speakers[into].disguise_of is not none
+  ) >= 5
+  expect done.any(
+    move => move.step is :split(from, _, _) and move.before.speakers[from].disguise_of is not none
+  )
+
+  // Each of these changes whom a caption is shown as, and then someone's color.
+  repaired = done.filter(move => {
+    move.changes_who_is_shown()
+      and move.after.speakers.any((id, now) => move.before.speakers.get(id)?.color != now.color)
+  })
+
+  expect repaired.any(move => move.step is :disguise(_, _))
+  expect repaired.any(move => move.step is :patch(_, :revealed_at(_)))
+  expect repaired.any(move => move.step is :patch(_, :no_disguise))
 }
 
 // ## Every route

@@ -29,7 +29,12 @@ pub data SeenCaption is Json {
 pub data NewSpeaker is Json { alias: Text, name: Text? = none, revealed_at: SeenMark? = none }
 pub data NewCaption is Json { scene: Int, start_ms: Int, end_ms: Int, speaker: Int, text: Text }
 
-pub type Edit = alias(Text) | name(Text?) | revealed_at(SeenMark?) | pinned_color(Text?)
+pub type Edit =
+  | alias(Text)
+  | name(Text?)
+  | revealed_at(SeenMark?)
+  | pinned_color(Text?)
+  | no_disguise
 
 pub type Step =
   | add(NewSpeaker)
@@ -37,6 +42,7 @@ pub type Step =
   | upload(episode: Int, captions: List<NewCaption>, revision: Int?)
   | delete(episode: Int)
   | merge(from: Int, into: Int)
+  | disguise(from: Int, into: Int)
   | split(from: Int, captions: List<Int>, new_speaker: NewSpeaker)
 
 // Each is the code of a 409, except that `not_found` is a 404, and `unsafe_alias` is a `spoiler`.
@@ -46,6 +52,7 @@ pub type Refusal =
   | no_speaker
   | no_caption
   | same_speaker
+  | bad_disguise
   | pins_differ
   | names_differ
   | not_in_palette
@@ -84,9 +91,11 @@ pub fn Model.after(take self, step: Step) -> Model {
       if @hands_over_reveal(from, into) { handed_a_reveal = into }
       @merge(from, into)
     }
+    :disguise(from, into) => @disguise(from, into)
     :split(from, captions, new) => @split(from, captions, new)
   }
 
+  @check_disguises()
   @check_labels()
   if handed_a_reveal is some(id) {
     name = @speakers[id].name else fail Refusal.unsafe_alias
@@ -129,6 +138,7 @@ fn Model.patch(edit self, id: Int, change: Edit) {
     :alias(alias) => speaker.alias = alias
     :name(name) => speaker.name = name
     :revealed_at(mark) => speaker.revealed_at = mark
+    :no_disguise => speaker.disguise_of = none
     :pinned_color(pin) => {
       if pin is some(color) and not @palette.has(color) { fail Refusal.not_in_palette }
       speaker.pinned_color = pin
@@ -142,7 +152,7 @@ fn Model.upload(edit self, episode: Int, captions: [NewCaption]) {
   var uncolored = @speakers.keys().filter(id => {
     @dialogue(id) == 0
       and @speakers[id].pinned_color is none
-      and captions.any(caption => caption.speaker == id)
+      and captions.any(caption => @shown_as(Row { id: 0, episode, caption }) == id)
   })
 
   @rows.retain(row => row.episode != episode)
@@ -173,17 +183,21 @@ fn Model.merge(edit self, from: Int, into: Int) {
   if from == into { fail Refusal.same_speaker }
   voice = copy @speakers.get(from) else fail Refusal.no_speaker
   var merged = copy @speakers.get(into) else fail Refusal.no_speaker
+  if voice.disguise_of is not none { fail Refusal.bad_disguise }
+  if merged.disguise_of is not none and @hands_over_reveal(from, into) { fail Refusal.bad_disguise }
+
+  var refusals = List<Refusal>()  // A bad disguise goes before these.
   if merged.pinned_color is none {
     if voice.pinned_color is not none or @dialogue(into) == 0 { merged.color = voice.color }
     merged.pinned_color = voice.pinned_color
   } else if voice.pinned_color is not none and voice.pinned_color != merged.pinned_color {
-    fail Refusal.pins_differ
+    refusals.push(:pins_differ)
   }
 
   if merged.name is none {
     merged.name = voice.name
   } else if voice.name is not none and voice.revealed_at is not none {
-    fail Refusal.names_differ
+    refusals.push(:names_differ)
   }
 
   if @hands_over_reveal(from, into) { merged.revealed_at = voice.revealed_at }
@@ -191,6 +205,31 @@ fn Model.merge(edit self, from: Int, into: Int) {
   @speakers.retain((id, _) => id != from)
   for edit row in @rows {
     if row.caption.speaker == from { row.caption.speaker = into }
+  }
+
+  for _, edit speaker in @speakers {
+    if speaker.disguise_of == from { speaker.disguise_of = into }
+  }
+
+  @check_disguises()
+  if refusals.first() is some(refusal) { fail refusal }
+}
+
+fn Model.disguise(edit self, from: Int, into: Int) {
+  if from == into { fail Refusal.same_speaker }
+  if not (@speakers.has(from) and @speakers.has(into)) { fail Refusal.no_speaker }
+  if @speakers[from].disguise_of is not none { fail Refusal.bad_disguise }
+  @speakers[from].disguise_of = into
+}
+
+fn Model.check_disguises(self) {
+  for _, speaker in @speakers {
+    character = @speakers[speaker.disguise_of else continue]
+    if speaker.name is not none
+        or speaker.revealed_at is none
+        or character.disguise_of is not none {
+      fail Refusal.bad_disguise
+    }
   }
 }
 
@@ -262,22 +301,37 @@ fn Model.check_labels(self) {
       }
     }
   }
+
+  for _, speaker in @speakers {
+    character = @speakers[speaker.disguise_of else continue]
+    if share_a_word(speaker.alias, character.name else character.alias) { fail Refusal.spoiler }
+  }
 }
 
 // ## Colors and labels
 
-fn Model.dialogue(self, id: Int) -> Int { @rows.count(row => row.caption.speaker == id) }
+fn Model.shown_as(self, row: Row) -> Int {
+  speaker = @speakers[row.caption.speaker]
+  if speaker.disguise_of is some(character)
+      and speaker.revealed_at is some(mark)
+      and (row.episode, row.caption.start_ms) >= (mark.episode, mark.at_ms) {
+    return character
+  }
+
+  speaker.id
+}
+
+fn Model.dialogue(self, id: Int) -> Int { @rows.count(row => @shown_as(row) == id) }
 
 fn Model.others_in_scene(self, row: Row) -> List<Int> {
   @rows
     .filter(other => other.episode == row.episode and other.caption.scene == row.caption.scene)
-    .map(other => other.caption.speaker)
-    .filter(id => id != row.caption.speaker)
+    .map(other => @shown_as(other))
+    .filter(id => id != @shown_as(row))
 }
 
 fn Model.partners(self, id: Int) -> List<Int> {
-  Set.of(@rows.filter(row => row.caption.speaker == id).flat_map(row => @others_in_scene(row)))
-    .keys()
+  Set.of(@rows.filter(row => @shown_as(row) == id).flat_map(row => @others_in_scene(row))).keys()
 }
 
 fn Model.next_move(self) -> (Int, Text)? {
@@ -295,23 +349,14 @@ fn Model.next_move(self) -> (Int, Text)? {
 pub fn Model.captions(self) -> List<(Int, SeenCaption)> {
   @rows.map(row => {
     NewCaption { scene, start_ms, end_ms, speaker, text } = row.caption
-    SeenSpeaker { alias, name, revealed_at, color, .. } = @speakers[speaker]
+    shown_as = @shown_as(row)
+    SeenSpeaker { alias, name, revealed_at, color, .. } = @speakers[shown_as]
     is_hidden = revealed_at is some(mark) and (row.episode, start_ms) < (mark.episode, mark.at_ms)
     is_shared = @others_in_scene(row).any(other => @speakers[other].color == color)
     label: Text? = if not is_shared { none } else if is_hidden { alias } else { name else alias }
     (
       row.episode,
-      SeenCaption {
-        id: row.id,
-        scene,
-        speaker,
-        shown_as: speaker,
-        color,
-        label,
-        text,
-        start_ms,
-        end_ms,
-      },
+      SeenCaption { id: row.id, scene, speaker, shown_as, color, label, text, start_ms, end_ms },
     )
   })
 }
