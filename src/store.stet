@@ -183,12 +183,14 @@ pub data Saved is Json { revision: Int, recolored: List<Recolored> }
 
 pub fn save(edit tx: Tx, caller: SignedIn<Text>, locked: Locked, after: Series) -> Saved {
   proved require after.is_settled(), after.keeps_marks_of(locked.series, edited: none)
+  proved require after.keeps_disguises_of(locked.series, edited: none)
   proved require after.keeps_lines_of(locked.series)
 
   write(edit tx, caller, locked, after)
 }
 
-// This is the only way to clear or change a pin or a hidden name, or to make a reveal sooner.
+// This is the only way to clear or change a pin or a hidden name, to make a reveal sooner, or to
+// move or end a disguise.
 pub fn save_edit(
   edit tx: Tx,
   editor: Editor,
@@ -198,6 +200,7 @@ pub fn save_edit(
 ) -> Saved {
   proved require after.is_settled_after_edit(locked.series, edited)
   proved require after.keeps_marks_of(locked.series, edited)
+  proved require after.keeps_disguises_of(locked.series, edited)
   proved require after.lines == locked.series.lines
 
   write(edit tx, editor.caller, locked, after)
@@ -213,6 +216,7 @@ pub fn save_episode(
   captions: [Caption],
 ) -> Saved {
   proved require after.is_settled(), after.keeps_marks_of(locked.series, edited: none)
+  proved require after.keeps_disguises_of(locked.series, edited: none)
   proved require every caption in captions { caption.line.episode == episode }
   proved require after.lines
     == locked.series.lines.filter(line => line.episode != episode)

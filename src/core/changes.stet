@@ -21,6 +21,7 @@ pub fn Change.applied_to(self, take series: Series) -> Series {
   }
 
   claim if succeeds { result.keeps_marks_of(old series, edited: none) }
+  claim if succeeds { result.keeps_disguises_of(old series, edited: none) }
   claim if succeeds { result.keeps_lines_of(old series) }
 
   claim if self is :merge(merge) and (old series).has_valid_names() {

@@ -53,6 +53,32 @@ pub spec fn spares_the_leads(before: Cast, after: Cast, palette: [Color], lines:
   }
 }
 
+// It still holds after the next move, which is `id`'s first since the `start`.
+pub proof fn move_spares_the_leads(
+  start: Cast,
+  before: Cast,
+  after: Cast,
+  palette: [Color],
+  lines: [Line],
+  id: SpeakerId,
+) {
+  require spares_the_leads(start, before, palette, lines),
+    only_unpinned_colors_differ(start, before)
+  require is_next_to_move(before, palette, lines, id), start.has(id), before.has(id), after.has(id)
+  require start[id].color == before[id].color, after[id].color != before[id].color
+  require every other: SpeakerId { other == id or after.get(other) == before.get(other) }
+
+  claim spares_the_leads(start, after, palette, lines)
+
+  prove every minor, _ in start {
+    every color in palette {
+      if is_worn_near(before, lines, minor, color) {
+        is_worn_near(start, lines, minor, color) or is_worn_near(after, lines, minor, color)
+      }
+    }
+  }
+}
+
 // `before` became `after` by moves that each recolored whoever's turn it was.
 pub spec fn is_repaired_in_order(
   before: Cast,

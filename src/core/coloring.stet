@@ -68,6 +68,7 @@ pub fn repair(edit cast: Cast, palette: [Color], lines: [Line]) {
     prove color_rules.is_next_to_move(cast, palette, lines, move.speaker)
     prove color_rules.is_first_free(cast, palette, lines, move.speaker, move.color)
     cast[move.speaker].color = move.color
+    proof color_rules.move_spares_the_leads(old cast, was, cast, palette, lines, move.speaker)
     prove color_rules.is_one_move(was, cast, palette, lines)
     spec stages = Stages { casts: stages.casts + [cast] }
     wearers = Wearers.of(cast)

@@ -1,4 +1,5 @@
 // Who may be a disguise, and of whom. What its alias may be is in names.stet.
+import ./names { is_named_as }
 import ./script { SpeakerId }
 import ./speakers { Cast, Speaker }
 
@@ -12,6 +13,7 @@ pub type Flaw =
 
 // Each disguise has a reveal and no name, and its character is a speaker who is no disguise.
 pub spec fn are_sound(cast: Cast) -> Bool {
+  opaque
   every _, speaker in cast {
     if speaker.disguise_of is some(id) {
       speaker.name is none
@@ -20,6 +22,14 @@ pub spec fn are_sound(cast: Cast) -> Bool {
         and character.disguise_of is none
     }
   }
+}
+
+// Neither colors nor a new speaker who is no disguise make any difference.
+pub proof fn stay_sound(before: Cast, after: Cast) {
+  require every id, was in before { is_named_as(was, after.get(id)) }
+  require every id, now in after { before.has(id) or now.disguise_of is none }
+
+  claim if are_sound(before) { are_sound(after) }
 }
 
 pub spec fn has_none(cast: Cast, character: SpeakerId) -> Bool {
@@ -48,9 +58,23 @@ pub fn check_new(cast: Cast, from: SpeakerId, into: SpeakerId) {
   check_speaker(from, Speaker { ..cast[from], disguise_of: into })
 }
 
+pub spec fn allow_merge(cast: Cast, from: SpeakerId, into: SpeakerId) -> Bool {
+  source = cast.get(from) else return false
+  target = cast.get(into) else return false
+  source.disguise_of is none
+    and if target.disguise_of is not none {
+      source.name is none
+        and has_none(cast, from)
+        and if source.revealed_at is some(mark) {
+          target.revealed_at is some(own) and (mark.episode, mark.at_ms) <= (own.episode, own.at_ms)
+        }
+    }
+}
+
 // Fails if the merge would end a disguise, move its reveal or leave it unsound.
 pub fn check_merge(cast: Cast, from: SpeakerId, into: SpeakerId) {
   require cast.has(from), cast.has(into)
+  claim succeeds == allow_merge(cast, from, into)
 
   (source, target) = (cast[from], cast[into])
   if source.disguise_of is not none { fail Flaw.already_disguise(from) }

@@ -6,10 +6,11 @@ import ./color_rules {
   as_shown, is_repaired_in_order, is_worn_near, only_unpinned_colors_differ,
   shares_only_as_last_resort, spares_the_leads,
 }
-import ./disguises { handed_over }
+import ./disguises { are_sound, handed_over }
 import ./looks
 import ./names {
-  Label, gives_away, has_a_word_of, has_distinct_spellings, has_no_spoilers, unmasks,
+  Label, gives_away, has_a_word_of, has_distinct_spellings, has_no_spoilers, has_no_thin_disguises,
+  unmasks,
 }
 import ./palette { Color, Palette }
 import ./script { CaptionId, Dialogue, EpisodeNumber, Line, Position, SpeakerId }
@@ -137,6 +138,7 @@ fn Series.repair_colors(edit self) {
 // Every change but an edit goes through here.
 fn settled(take series: Series) -> Series {
   claim succeeds == names.are_valid((old series).cast)
+  claim if succeeds and are_sound((old series).cast) { are_sound(result.cast) }
   claim if succeeds {
     result.is_settled()
       and result.is_repair_of((old series).cast)
@@ -144,6 +146,7 @@ fn settled(take series: Series) -> Series {
   }
 
   series.repair_colors()
+  proof disguises.stay_sound((old series).cast, series.cast)
   names.check(series.cast)
   series
 }
@@ -184,6 +187,20 @@ pub spec fn Series.keeps_marks_of(self, before: Series, edited: SpeakerId?) -> B
   }
 }
 
+// Every disguise of `before` is still one, with the same reveal, unless it's the speaker who was
+// `edited`. If its character has gone, it belongs to whoever has their lines. None is made unsound.
+pub spec fn Series.keeps_disguises_of(self, before: Series, edited: SpeakerId?) -> Bool {
+  opaque
+  (if are_sound(before.cast) { are_sound(@cast) }) and every id, was in before.cast {
+    if edited != id and was.disguise_of is some(character) {
+      @cast.get(id) is some(now)
+        and now.revealed_at == was.revealed_at
+        and now.disguise_of is some(heir)
+        and (heir == character or @took_over(before, character, heir))
+    }
+  }
+}
+
 spec fn Series.took_over(self, before: Series, gone: SpeakerId, heir: SpeakerId) -> Bool {
   not @cast.has(gone)
     and every at, line in before.lines { line.speaker != gone or @lines.get(at)?.speaker == heir }
@@ -205,6 +222,7 @@ fn Series.add(edit self, take speaker: Speaker) {
 // The new speaker's number is `next_speaker`. Their color is chosen when they first speak.
 pub fn Series.with_speaker(take self, identity: Identity) -> Series {
   claim if succeeds { result.is_settled() and result.palette == (old self).palette }
+  claim if succeeds { result.keeps_disguises_of(old self, edited: none) }
   claim if succeeds {
     every id, was in (old self).cast { keeps_pin(was, result.cast.get(id)) }
   }
@@ -217,6 +235,7 @@ pub fn Series.with_speaker(take self, identity: Identity) -> Series {
   }
 
   @add(identity.in_color(@palette[0]))
+  proof disguises.stay_sound((old self).cast, @cast)
   settled(self)
 }
 
@@ -275,6 +294,8 @@ pub fn Series.with_edited_speaker(
     result.is_settled_after_edit(old self, id) and result.palette == (old self).palette
   }
 
+  claim if succeeds { result.keeps_disguises_of(old self, edited: id) }
+
   claim if succeeds {
     every other, was in (old self).cast { other == id or keeps_pin(was, result.cast.get(other)) }
   }
@@ -317,6 +338,7 @@ pub fn Series.with_edited_speaker(
 // `lines` take the place of all that the episode had.
 pub fn Series.with_episode(take self, episode: EpisodeNumber, lines: [Line]) -> Series {
   claim if succeeds { result.is_settled() and result.palette == (old self).palette }
+  claim if succeeds { result.keeps_disguises_of(old self, edited: none) }
   claim if succeeds {
     every id, was in (old self).cast { keeps_pin(was, result.cast.get(id)) }
   }
@@ -348,6 +370,7 @@ pub fn Series.with_episode(take self, episode: EpisodeNumber, lines: [Line]) -> 
 
   shown = @shown_lines()
   coloring.color_newcomers(edit @cast, @palette, shown, appearing.filter(id => earlier.of(id) == 0))
+  proof disguises.stay_sound((old self).cast, @cast)
   settled(self)
 }
 
@@ -377,10 +400,7 @@ pub spec fn Series.may_merge(self, from: SpeakerId, into: SpeakerId) -> Bool {
   target = @cast.get(into) else return false
   merged = merged_speaker(source, target, has_into_spoken: true)
   from != into
-    and source.disguise_of is none
-    and (if target.disguise_of is not none {
-      source.name is none and keeps_secret(source, target) and disguises.has_none(@cast, from)
-    })
+    and disguises.allow_merge(@cast, from, into)
     and not (source.is_pinned and target.is_pinned and source.color != target.color)
     and keeps_hidden_name(source, merged)
     and spoils_nothing(merged, @cast, from, into)
@@ -411,10 +431,11 @@ proof fn names_after_merge(
   into: SpeakerId,
   merged: Speaker,
 ) {
-  require has_distinct_spellings(before), has_no_spoilers(before)
+  require names.are_valid(before), before.get(into)?.disguise_of != from
   require from != into, before.has(from), before.has(into), after.has(into), not after.has(from)
   require merged.alias == before[into].alias,
-    merged.name == (before[into].name else before[from].name)
+    merged.name == (before[into].name else before[from].name),
+    merged.disguise_of == before[into].disguise_of
   require after[into] == Speaker { ..merged, color: after[into].color }
   require every id: SpeakerId {
     id == from or id == into or after.get(id) == left_of(before, id, from, into)
@@ -422,6 +443,25 @@ proof fn names_after_merge(
 
   claim has_distinct_spellings(after)
   claim has_no_spoilers(after) == spoils_nothing(merged, before, from, into)
+  claim if before[from].disguise_of is none {
+    has_no_thin_disguises(after) == unmasks_nobody(merged, before, from, into)
+  }
+}
+
+proof fn sound_after_merge(
+  before: Cast,
+  after: Cast,
+  from: SpeakerId,
+  into: SpeakerId,
+  has_spoken: Bool,
+) {
+  require from != into, disguises.allow_merge(before, from, into)
+  require after.get(into) == merged_speaker(before[from], before[into], has_spoken)
+  require every id: SpeakerId {
+    id == into or after.get(id) == left_of(before, id, from, into)
+  }
+
+  claim if are_sound(before) { are_sound(after) }
 }
 
 // Gives all of `from`'s lines and disguises to `into`, and removes `from`.
@@ -438,10 +478,11 @@ pub fn Series.merged(take self, from: SpeakerId, into: SpeakerId) -> Series {
 
   claim if succeeds { result.is_settled() and result.palette == (old self).palette }
   claim if succeeds { not result.cast.has(from) }
+  claim if succeeds { result.keeps_disguises_of(old self, edited: none) }
   claim if succeeds {
     was = old self
-    has_spoken = was.lines.any(line => shown_as(was.cast, line) == into)
-    speaker = merged_speaker(was.cast[from], was.cast[into], has_spoken)
+    was_shown = was.lines.any(line => shown_as(was.cast, line) == into)
+    speaker = merged_speaker(was.cast[from], was.cast[into], was_shown)
     result.is_repair_after(was.cast, into, speaker, removed: from)
   }
 
@@ -494,17 +535,26 @@ pub fn Series.merged(take self, from: SpeakerId, into: SpeakerId) -> Series {
     if line.speaker == from { line.speaker = into }
   }
 
+  spec has_spoken = (old self).lines.any(line => shown_as((old self).cast, line) == into)
+  prove @cast.get(into) == merged_speaker(source, (old self).cast[into], has_spoken)
+  prove every id: SpeakerId {
+    id == into or @cast.get(id) == left_of((old self).cast, id, from, into)
+  }
+
+  proof sound_after_merge((old self).cast, @cast, from, into, has_spoken)
   spec had_valid_names = (old self).has_valid_names()
   spec joined = merged_speaker(source, (old self).cast[into], has_into_spoken: true)
   prove if had_valid_names {
     has_distinct_spellings(@cast)
       and has_no_spoilers(@cast) == spoils_nothing(joined, (old self).cast, from, into)
+      and has_no_thin_disguises(@cast) == unmasks_nobody(joined, (old self).cast, from, into)
   } by {
     names_after_merge((old self).cast, @cast, from, into, joined)
   }
 
   // This comes last, since any other refusal goes before it.
   after = settled(self)
+  prove names.is_named_as(joined, after.cast.get(into))
   if source.is_hidden_longer_than(target) and not names.has_safe_alias(after.cast[into]) {
     fail Refusal.unsafe_alias(into)
   }
@@ -525,12 +575,27 @@ pub spec fn Series.may_disguise(self, from: SpeakerId, into: SpeakerId) -> Bool 
     and not has_a_word_of(voice.alias, character.name else character.alias)
 }
 
+// The only problem that a disguise can bring to names is that its own alias gives it away.
+proof fn names_after_disguise(before: Cast, after: Cast, from: SpeakerId, into: SpeakerId) {
+  require from != into, before.has(from), before.has(into)
+  require after.get(from) == Speaker { ..before[from], disguise_of: into }
+  require every id: SpeakerId { id == from or after.get(id) == before.get(id) }
+
+  claim if has_distinct_spellings(before) { has_distinct_spellings(after) }
+  claim if has_no_spoilers(before) { has_no_spoilers(after) }
+  claim if has_no_thin_disguises(before) {
+    has_no_thin_disguises(after) == not unmasks(after[from], into, before[into])
+  }
+}
+
 // Makes `from` a disguise of `into`. Every line keeps its speaker.
 pub fn Series.disguised(take self, from: SpeakerId, into: SpeakerId) -> Series {
   // A disguise that no rule refuses goes through, and no other does.
   claim if (old self).has_valid_names() { succeeds == (old self).may_disguise(from, into) }
 
   claim if succeeds { result.is_settled() and result.palette == (old self).palette }
+
+  claim if succeeds { result.keeps_disguises_of(old self, edited: none) }
 
   // Nothing else changes, except by the repair.
   claim if succeeds {
@@ -544,6 +609,8 @@ pub fn Series.disguised(take self, from: SpeakerId, into: SpeakerId) -> Series {
   if not @cast.has(into) { fail Refusal.no_speaker(into) }
   disguises.check_new(@cast, from, into)
   @cast[from].disguise_of = into
+  prove if are_sound((old self).cast) { are_sound(@cast) }
+  proof names_after_disguise((old self).cast, @cast, from, into)
   settled(self)
 }
 
@@ -564,6 +631,7 @@ pub fn Series.split(
 
   claim if succeeds { result.is_settled() and result.palette == (old self).palette }
 
+  claim if succeeds { result.keeps_disguises_of(old self, edited: none) }
   claim if succeeds {
     every id, was in (old self).cast {
       keeps_pin(was, result.cast.get(id)) and keeps_secret(was, result.cast.get(id))
@@ -584,6 +652,7 @@ pub fn Series.split(
 
   (moving, newcomer) = (Set.of(captions), @next_speaker)
   @add(identity.in_color(color))
+  proof disguises.stay_sound((old self).cast, @cast)
   for edit line in @lines {
     if moving.has(line.id) { line.speaker = newcomer }
   }
