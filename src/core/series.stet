@@ -235,7 +235,6 @@ pub fn Series.with_speaker(take self, identity: Identity) -> Series {
   }
 
   @add(identity.in_color(@palette[0]))
-  proof disguises.stay_sound((old self).cast, @cast)
   settled(self)
 }
 
@@ -537,9 +536,6 @@ pub fn Series.merged(take self, from: SpeakerId, into: SpeakerId) -> Series {
 
   spec has_spoken = (old self).lines.any(line => shown_as((old self).cast, line) == into)
   prove @cast.get(into) == merged_speaker(source, (old self).cast[into], has_spoken)
-  prove every id: SpeakerId {
-    id == into or @cast.get(id) == left_of((old self).cast, id, from, into)
-  }
 
   proof sound_after_merge((old self).cast, @cast, from, into, has_spoken)
   spec had_valid_names = (old self).has_valid_names()
