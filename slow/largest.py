@@ -1,5 +1,5 @@
 #!/usr/bin/env python3
-"""Fills a series to its quotas, and takes it through a merge and a split on the built program.
+"""Fills a series to its quotas, and takes it through a merge, a split and a disguise on the built program.
 
 It takes a few minutes. It needs the program's path in PROGRAM, an empty database in DATABASE_URL,
 a free port in PORT, and that port's http address in URL.
@@ -89,10 +89,10 @@ def check_episode(series, number, previewed):
     seen = {}
     for caption, sent in zip(captions, episode(number)["captions"], strict=True):
         assert all(caption[field] == sent[field] for field in ["text", "start_ms", "end_ms"])
-        look = {field: caption[field] for field in ["speaker", "color", "label"]}
+        look = {field: caption[field] for field in ["speaker", "shown_as", "color", "label"]}
         assert previewed.get(caption["id"], look) == look
         place = (caption["scene"], caption["color"], caption["label"])
-        assert seen.setdefault(place, caption["speaker"]) == caption["speaker"]
+        assert seen.setdefault(place, caption["shown_as"]) == caption["shown_as"]
 
 
 def recolor_everyone():
@@ -131,10 +131,19 @@ def run():
     moved = [caption["id"] for caption in merged if caption["before"]["speaker"] == 2]
     assert len(moved) > 45_000
     preview_and_accept(series, {"type": "split", "from": 1, "captions": moved, "new_speaker": {"alias": "Twin"}})
+
+    twin = SPEAKERS + 1
+    call("edit", "PATCH", f"{series}/speakers/{twin}", {"revealed_at": {"episode": 2, "at_ms": 2_500_000}})
+    disguised = preview_and_accept(series, {"type": "disguise", "from": twin, "into": 1})
+    assert sum(caption["after"]["shown_as"] != caption["after"]["speaker"] for caption in disguised) > 45_000
+    for number in [1, 2, EPISODES]:
+        check_episode(series, number, {caption["id"]: caption["after"] for caption in disguised})
+
+    call("edit", "PATCH", f"{series}/speakers/{twin}", {"revealed_at": {"episode": 20, "at_ms": 0}})
     assert call("export", "GET", f"{series}/episodes/1/captions.vtt").count(" --> ") == CAPTIONS
     assert len(call("list", "GET", f"{series}/speakers")["items"]) == SPEAKERS
     assert len(call("list", "GET", f"{series}/episodes")["items"]) == EPISODES
-    assert len(call("list", "GET", f"{series}/proposals")["items"]) == 2
+    assert len(call("list", "GET", f"{series}/proposals")["items"]) == 3
     call("delete", "DELETE", f"{series}/episodes/1")
 
 

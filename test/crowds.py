@@ -61,9 +61,9 @@ def upload(series, episode, scenes, **fields):
         for number, scene in enumerate(scenes, 1) for speaker in scene]})
 
 
-def merge(series, source, target):
+def carry_out(series, kind, source, target):
     proposals = f"/series/{series}/proposals"
-    proposal = call("POST", proposals, {"type": "merge", "from": source, "into": target})["id"]
+    proposal = call("POST", proposals, {"type": kind, "from": source, "into": target})["id"]
     revision = call("GET", f"{proposals}/{proposal}/preview")["revision"]
     call("POST", f"{proposals}/{proposal}/accept", {"revision": revision})
 
@@ -88,8 +88,30 @@ def every_scene_is_full():
            f"update series set next_caption = {len(lines) + 1} where id = {series}")
 
     upload(series, EPISODES, scenes_of(CROWD, cast, rng))
-    merge(series, 2, 1)
+    carry_out(series, "merge", 2, 1)
     call("DELETE", f"/series/{series}/episodes/1")
+    return series
+
+
+def nearly_everyone_is_a_disguise(series):
+    """In that full series, all but three speakers are disguises of speaker 1, with the longest labels."""
+    subprocess.run(PSQL, encoding="utf-8", check=True, input=f"""
+        update speaker set alias = (select string_agg(chr(20000 + (id::int + n * n) % 9000), '' order by n)
+                                    from generate_series(1, 60) n),
+          reveal_episode = 2 + id % {EPISODES}, reveal_ms = 0, disguise_of = case when id > 4 then 1 end
+        where series_id = {series} and id > 3;
+        update speaker set name = (select string_agg(chr(30000 + n), '') from generate_series(1, 60) n)
+        where series_id = {series} and id = 1""")
+
+    carry_out(series, "disguise", 4, 1)
+    carry_out(series, "merge", 1, 3)
+    call("PATCH", f"/series/{series}/speakers/5", {"disguise_of": None})
+    speakers = {speaker["id"]: speaker for speaker in call("GET", f"/series/{series}/speakers")["items"]}
+    assert [id for id in speakers if speakers[id]["disguise_of"] != 3] == [3, 5]
+    for caption in call("GET", f"/series/{series}/episodes/20")["captions"]:
+        speaker = speakers[caption["speaker"]]
+        is_unmasked = speaker["disguise_of"] and speaker["revealed_at"]["episode"] <= 20
+        assert caption["shown_as"] == (3 if is_unmasked else speaker["id"])
 
 
 def a_merge_changes_the_most_episodes():
@@ -99,7 +121,7 @@ def a_merge_changes_the_most_episodes():
            [(series, id, id, 1, 2, 0, 900, "Hi.") for id in range(2, LAST_EPISODE + 1)],
            f"update series set next_caption = {LAST_EPISODE + 1} where id = {series}")
 
-    merge(series, 2, 1)
+    carry_out(series, "merge", 2, 1)
     assert upload(series, 1, [[1]], revision=0)["revision"] == 2
     try:
         refusal = upload(series, LAST_EPISODE, [[1]], revision=0)
@@ -158,7 +180,7 @@ try:
     no_shape_is_much_slower()
     a_slow_change_is_saved()
     many_move_while_many_cannot()
-    every_scene_is_full()
+    nearly_everyone_is_a_disguise(every_scene_is_full())
     a_merge_changes_the_most_episodes()
 finally:
     server.terminate()
