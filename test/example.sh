@@ -1,5 +1,5 @@
 #!/bin/sh
-# Runs the README's example on the built program, and reads the result after a restart.
+# Runs the README's examples on the built program, and reads the result after a restart.
 set -e
 export ADMIN_TOKEN=a-token-for-the-example
 
@@ -36,6 +36,18 @@ api /series/1/proposals/1/accept --json '{"revision": 5}' |
 api /series/1/speakers/1 -X PATCH --json '{"pinned_color": "white"}'
 api /series/1/speakers/2 -X PATCH --json '{"pinned_color": "white"}'
 
+api /series --json '{"title": "Masquerade"}'
+api /series/2/speakers --json '{"alias": "Ann"}'
+api /series/2/speakers --json '{"alias": "Masked voice", "revealed_at": {"episode": 5, "at_ms": 2000}}'
+api /series/2/episodes/1 -X PUT --json '{"captions": [
+  {"scene": 1, "start_ms": 0, "end_ms": 900, "speaker": 1, "text": "Good morning."}]}'
+api /series/2/episodes/5 -X PUT --json '{"captions": [
+  {"scene": 1, "start_ms": 0, "end_ms": 900, "speaker": 2, "text": "Guess who."},
+  {"scene": 1, "start_ms": 2000, "end_ms": 2900, "speaker": 2, "text": "It was me."}]}'
+
+api /series/2/proposals --json '{"type": "disguise", "from": 2, "into": 1}'
+api /series/2/proposals/2/accept --json '{"revision": 4}'
+
 kill -9 $server
 wait
 start
@@ -52,4 +64,15 @@ WEBVTT
 
 00:00:02.000 --> 00:00:02.900
 <c.white>Woman: A friend.</c>
+END
+
+api /series/2/episodes/5/captions.vtt >episode.vtt
+diff - episode.vtt <<'END'
+WEBVTT
+
+00:00:00.000 --> 00:00:00.900
+<c.yellow>Guess who.</c>
+
+00:00:02.000 --> 00:00:02.900
+<c.white>It was me.</c>
 END
