@@ -1,16 +1,16 @@
 # Notes
 
 ## Open questions
-None.
+- What should happen when a new palette drops a color that a speaker is pinned to? The ticket gives everyone whose color is dropped a new one, but a pin has to stay (rule 4), and nobody may keep a dropped color (rule 16). So for now the change gets 409 `not_in_palette`, even if that speaker has no captions, and an editor has to move or clear the pin first.
 
 ## Rules that must always hold
 1. I can always tell apart two who are shown as different speakers in a scene, by color or by name label.
 2. A merge, a split or a disguise never changes a caption's words or timings, and never loses one.
 3. No label shows a character's name before its marked reveal. A merge doesn't show it even if I typed that name as their alias, within the limits that README.md gives.
 4. A color that an editor has pinned stays as it is, on the captions that are shown as that speaker.
-5. Those with the least dialogue are recolored first, and labels appear only when colors have run out.
+5. In a repair, those with the least dialogue are recolored first, and labels appear only when colors have run out.
 6. What I accept is exactly what I previewed, and a preview changes nothing.
-7. Only an editor accepts a proposal, pins a color or moves a reveal.
+7. Only an editor accepts a proposal, pins a color, moves a reveal or changes a palette.
 8. A merge that no rule refuses goes through.
 9. A merge never drops a name that has a marked reveal.
 10. An upload that gives its revision never overwrites a later change to that episode, and work elsewhere never makes it stale.
@@ -19,6 +19,8 @@ None.
 13. Only an editor's edit of a disguise ends it or moves its reveal.
 14. A disguise has a reveal and no name, and its character is no disguise.
 15. In a series with no disguises, every caption is shown as its own speaker.
+16. Once a change of palette has gone through, every speaker and every caption has a color from the new palette.
+17. A change of palette never changes a caption's words, timings or speaker.
 
 ## Other rules
 - The service is for one team, so everyone with an account sees every series, hidden names included.
@@ -28,11 +30,13 @@ None.
 - Only names are protected from spoilers. A speaker has one color for the whole series, so after a merge an attentive viewer could match a masked voice to a known character. A disguise has a color of its own, but that may be the same as its character's if they never share a scene.
 - A scene is a number within its episode. Captions of different scenes may share a color, even if their times overlap.
 - A name is shown on captions that start at or after its reveal. A name with no reveal is known from the start.
-- Colors are repaired after every change, so an upload or a pin can recolor speakers in other episodes too. Those two have no preview.
+- Colors are repaired after every change, so an upload, a pin or a new palette can recolor speakers in any episode. Those three have no preview.
 - A recolored speaker gets the palette's first color that no scene partner has. Of two with equal dialogue, the one who was added later moves.
 - Nobody is recolored just to make room, so labels can appear where a different coloring of the whole series would need none.
 - Speakers get their first colors when an upload first shows a caption as them, those with the most dialogue first. If none is free, they share with the scene partners who say the least. One who is first shown because a disguise is made, moved or ended keeps the color that they had, unless the repair changes it.
-- Unpinning a color leaves it as it is, until a repair needs to change it.
+- Speakers whose color is dropped from the palette choose new ones in the same way, before the repair. Of two with equal dialogue, the one who was added earlier chooses first. One who has no dialogue takes the palette's first color.
+- A change of palette raises the revision even if the palette is the same, so earlier previews go stale. It's refused for a pin before it's refused for stored names that break the rules.
+- Unpinning a color leaves it as it is, until a repair needs to change it or the palette drops it.
 - A merged speaker keeps `into`'s number, alias, name and color. They take `from`'s name if they had none, `from`'s color if no caption was shown as them and they had no pin, and `from`'s color and pin if that was pinned. Speakers who are pinned to different colors can't be merged.
 - If both speakers have names and `from` has no reveal, a merge drops `from`'s name. If `from` has one, the merge gets `names_differ`, even if the names read alike. That comes just after `pins_differ`, and so before `spoiler`.
 - A merge keeps the later reveal. So if Ann is known from the start, and a masked voice that's revealed in episode 5 is merged into her, all of her labels before episode 5 show her alias. The preview shows that.
