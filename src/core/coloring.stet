@@ -76,8 +76,9 @@ pub fn repair(edit cast: Cast, palette: [Color], lines: [Line]) {
   }
 }
 
-// Gives speakers who are new to the series their first colors. Here those with the most dialogue
-// choose first, or else minor parts could use up the palette and leave two leads sharing a color.
+// Gives a color to speakers who are new to the series, or whose color has left the palette. Here
+// those with the most dialogue choose first, or else minor parts could use up the palette and leave
+// two leads sharing a color.
 pub fn color_newcomers(edit cast: Cast, palette: Palette, lines: [Line], newcomers: [SpeakerId]) {
   claim only_unpinned_colors_differ(old cast, cast)
   claim every id, speaker in cast { newcomers.has(id) or (old cast).get(id) == speaker }

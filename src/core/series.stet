@@ -36,6 +36,7 @@ pub type Refusal =
   | names_differ(from: SpeakerId, into: SpeakerId)
   | unsafe_alias(SpeakerId)
   | not_in_palette
+  | drops_pin(SpeakerId)
   | too_many_speakers
   | too_many_captions
   | crowded_scene
@@ -378,6 +379,18 @@ fn has_crowded_scene(lines: [Line]) -> Bool {
   lines.group_by(line => (line.episode, line.scene)).any((_, scene) => {
     Set.of(scene.map(line => line.speaker)).size > max_speakers_in_scene
   })
+}
+
+// Those whose color is dropped choose a new one, as newcomers do. A pin can neither move nor stay
+// outside the palette, so its color can't be dropped.
+pub fn Series.with_palette(take self, take palette: Palette) -> Series {
+  dropped = @cast.keys().filter(id => not palette.has(@cast[id].color))
+  if dropped.first_where(id => @cast[id].is_pinned) is some(id) { fail Refusal.drops_pin(id) }
+
+  @palette = palette
+  shown = @shown_lines()
+  coloring.color_newcomers(edit @cast, @palette, shown, dropped)
+  settled(self)
 }
 
 // Who two speakers are once they're merged, before any color is repaired.

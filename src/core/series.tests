@@ -117,6 +117,46 @@ test "neither an upload nor a split may put over 100 speakers in a scene" {
   expect full.split(1, [100], twin()) fails Refusal.crowded_scene
 }
 
+// ## Palettes
+
+test "of those whose color is dropped, the one with the most dialogue chooses first" {
+  cast = cast_of([:white, :yellow])
+  expect colors(series_of(cast, ["122"]).with_palette([:red, :blue])) == [(1, :blue), (2, :red)]
+  expect colors(series_of(cast, ["21"]).with_palette([:red, :blue])) == [(1, :red), (2, :blue)]
+}
+
+test "with no color free, they share with the scene partners who say the least in total" {
+  cast = cast_of([:white, :yellow, :yellow, :cyan], pinned: [1, 2, 3])  // so no repair follows
+  for (scenes, color) in [
+    (["1114", "224", "334"], Color.white),
+    (["1114", "24", "34"], Color.yellow),
+    (["114", "24", "34"], Color.white),
+  ] {
+    series = Series { ..series_of(cast, scenes), palette: [:white, :yellow, :cyan] }
+    expect colors(series.with_palette([:white, :yellow]))
+      == [(1, :white), (2, :yellow), (3, :yellow), (4, color)]
+  }
+}
+
+test "a speaker with no dialogue keeps their color, or takes the first if it's dropped" {
+  expect colors(series_of(cast_of([:white, :yellow]), []).with_palette([:red, :yellow]))
+    == [(1, :red), (2, :yellow)]
+  expect series_of(Cast(), []).with_palette([:red]).palette == [:red]
+}
+
+test "an added color goes to the quietest who needs it, and a new order recolors nobody" {
+  series = series_of(cast_of([:white, :yellow, :yellow]), ["111233"])
+  expect colors(series.with_palette([:white, :yellow, :red]))
+    == [(1, :white), (2, :red), (3, :yellow)]
+  expect series.with_palette([:yellow, :white]).cast == series.cast
+}
+
+test "a pinned color can't be dropped, even if no caption has it" {
+  series = series_of(cast_of([:white, :yellow], pinned: [2]), [each("112", "11")])
+  expect series.with_palette([:white, :red]) fails Refusal.drops_pin(2)
+  expect colors(series.with_palette([:yellow])) == [(1, :yellow), (2, :yellow)]
+}
+
 // ## Colors of disguises
 
 // Speaker 3 is a disguise of speaker 1. The samples' lines are in episode 1, so it's revealed.
@@ -144,6 +184,11 @@ test "an upload gives a first color to whoever is first shown, and not to who sp
   // Viewers have seen speaker 1's color, on the disguise's line.
   seen = with_disguise([:yellow, :white, :white], ["3"])
   expect seen.with_episode(1, lines_of(["1"])).cast[1].color == :yellow
+}
+
+test "when colors are dropped, dialogue and scenes go by who is shown" {
+  series = with_disguise([:white, :yellow, :yellow], ["22333"])
+  expect colors(series.with_palette([:red, :blue])) == [(1, :red), (2, :blue), (3, :red)]
 }
 
 test "in a merge, `into` has spoken if a line is shown as them" {

@@ -36,6 +36,10 @@ fn of_series(refusal: Refusal) -> error.Error {
       code: "spoiler",
     )
     :not_in_palette => error.conflict("That color isn't in the palette.", code: "not_in_palette")
+    :drops_pin(id) => error.conflict(
+      "Speaker {id} is pinned to a color that isn't in the new palette. Move or clear that pin first.",
+      code: "not_in_palette",
+    )
     :too_many_speakers =>
       error.conflict("A series can have {max_speakers} speakers.", code: "quota")
     :too_many_captions =>
