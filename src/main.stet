@@ -12,13 +12,20 @@ import ./access { Role }
 import ./routes/accounts
 import ./database
 import ./routes/episode_routes
+import ./routes/palette_routes
 import ./routes/proposal_routes
 import ./routes/series_routes
 import ./routes/speaker_routes
 import ./store
 
 // Speakers and captions are only written by the functions that make their callers prove the rules.
-claim never uses store.write except [store.save, store.save_edit, store.save_episode]
+claim never uses store.write except [
+  store.save,
+  store.save_edit,
+  store.save_episode,
+  store.save_palette,
+]
+
 claim never uses access.speakers_of except [store.write, store.load_cast]
 claim never uses store.replace_captions except [store.save_episode]
 claim never uses access.episodes_of except [store.write, store.replace_captions, store.last_change]
@@ -40,6 +47,7 @@ fn add_routes(edit router: http.Router<Text>) {
   series_routes.add_routes(edit router)
 
   router.with(http.Options { cpu: series_cpu }, group => {
+    palette_routes.add_routes(edit group)
     speaker_routes.add_routes(edit group)
     episode_routes.add_routes(edit group)
     proposal_routes.add_routes(edit group)

@@ -1330,6 +1330,196 @@ test "of a disguise and an edit that would spoil it at once, only one is saved" 
   })
 }
 
+// ## Changes of palette
+
+const usual_colors: Str = `["white","yellow","cyan","green"]`
+const five_colors: Str = `["white","yellow","cyan","green","magenta"]`
+
+// Ann, Bo, Cy, Di and Ed share episode 1, each with less to say than the last. Ann and Flo share
+// episode 2.
+fn add_ensemble() -> Text {
+  series = "/series/{admin().post("/series", `{"title":"Harbor"}`).int_at("id")}"
+  for alias in ["Ann", "Bo", "Cy", "Di", "Ed", "Flo"] {
+    add_speakers(series, [json.object().text("alias", alias).finish()])
+  }
+
+  _ = put_episode(series, 1, ["111112222333445"])
+  expect put_episode(series, 2, ["16"]).int_at("revision") == 8
+  expect colors_in(series) == ["white", "yellow", "cyan", "green", "green", "yellow"]
+  expect labeled_in(series, 1) == ["Di", "Ed"] and labeled_in(series, 2) == []
+  series
+}
+
+fn set_palette(series: Str, colors: Str, client: TestClient = admin()) -> Reply {
+  client.patch(series, "\{\"palette\":{colors}}")
+}
+
+fn listed_palette() -> Text { admin().get("/series").json_at("items.0.palette") }
+
+fn colors_in(series: Str) -> List<Text> { speakers_in(series).map(speaker => speaker.color) }
+
+// Returns each label that the episode has, once.
+fn labeled_in(series: Str, episode: Int) -> List<Text> {
+  Set.of(captions_in(series, episode).filter_map(caption => caption.label)).keys()
+}
+
+test "an added color makes labels go away, and is still there after a restart" {
+  with_server(() => {
+    (series, _) = (add_ensemble(), add_ensemble())
+    expect set_palette(series, five_colors, add_account("eve", :editor)).body
+      == `{"revision":9,"recolored":[{"speaker":5,"from":"green","to":"magenta"}]}`
+
+    for is_restarted in [false, true] {
+      if is_restarted { start([]) }
+      expect labeled_in(series, 1) == [] and labeled_in(series, 2) == []
+      expect listed_palette() == five_colors and revision_of(series) == 9
+      expect admin()
+        .get("{series}/episodes/1/captions.vtt").body
+        .contains("<c.magenta>Line 15.</c>")
+      expect admin().get("/series").json_at("items.1.palette") == usual_colors
+    }
+  })
+}
+
+test "only those whose color is dropped are recolored, and they share with the quietest" {
+  with_server(() => {
+    series = add_ensemble()
+    expect set_palette(series, `["white","yellow","cyan"]`).json_at("recolored")
+      == `[{"speaker":4,"from":"green","to":"cyan"},{"speaker":5,"from":"green","to":"yellow"}]`
+    expect labeled_in(series, 1) == ["Bo", "Cy", "Di", "Ed"] and labeled_in(series, 2) == []
+    expect is_refused(
+      admin().patch("{series}/speakers/4", `{"pinned_color":"green"}`),
+      "not_in_palette",
+    )
+  })
+}
+
+test "each takes the first free color, and a speaker with no captions takes the first" {
+  with_server(() => {
+    series = add_ensemble()
+    add_speakers(series, [`{"alias":"Gus"}`])
+    expect set_palette(series, `["red","cyan","green","blue"]`).status() == 200
+    expect colors_in(series) == ["red", "blue", "cyan", "green", "green", "cyan", "red"]
+  })
+}
+
+test "a new order recolors nobody, and later work goes by it" {
+  with_server(() => {
+    (series, reordered) = (add_ensemble(), `["green","cyan","yellow","white"]`)
+    expect set_palette(series, reordered).body == `{"revision":9,"recolored":[]}`
+    expect set_palette(series, reordered).body == `{"revision":10,"recolored":[]}`
+    expect listed_palette() == reordered
+
+    add_speakers(series, [`{"alias":"Gus"}`])
+    expect colors_in(series)[6] == "green"
+    expect put_episode(series, 3, ["74"]).json_at("recolored")
+      == `[{"speaker":7,"from":"green","to":"cyan"}]`
+  })
+}
+
+test "one color labels every caption, and the repair undoes that once there are more" {
+  with_server(() => {
+    series = add_ensemble()
+    expect set_palette(series, `["yellow"]`).status() == 200
+    expect colors_in(series) == List.filled(6, "yellow")
+    expect all_captions(series).all(((_, caption)) => caption.label is not none)
+
+    expect set_palette(series, usual_colors).status() == 200
+    expect colors_in(series) == ["yellow", "yellow", "green", "cyan", "white", "white"]
+    expect labeled_in(series, 1) == ["Ann", "Bo"] and labeled_in(series, 2) == []
+  })
+}
+
+test "a disguise and its character each get a color from the new palette" {
+  with_server(() => {
+    series = add_ensemble()
+    add_speakers(series, [`{"alias":"Masked voice","revealed_at":{"episode":3,"at_ms":1000}}`])
+    _ = put_episode(series, 3, ["777777"])
+    carry_out(series, disguise_of(7, 6))
+    expect set_palette(series, `["cyan","green","magenta"]`).status() == 200
+    expect colors_in(series) == ["magenta", "cyan", "cyan", "green", "green", "cyan", "green"]
+    expect looks_in(series, 3) == ["green", "cyan", "cyan", "cyan", "cyan", "cyan"]
+  })
+}
+
+test "a new palette makes a preview stale, but no copy of an episode" {
+  with_server(() => {
+    series = add_ensemble()
+    proposal = propose(series, merge_of(6, 5))
+    expect admin().get("{proposal}/preview").int_at("revision") == 8
+    expect set_palette(series, five_colors).status() == 200
+    expect is_refused(accept(admin(), proposal, 8), "stale_preview")
+    expect admin().get("{series}/proposals?status=open").int_at("items.size") == 1
+
+    expect put_copy(series, 2, revision: 8, scene: "16").status() == 200
+    expect accept(admin(), proposal, 10).status() == 200
+    expect looks_in(series, 2) == ["white", "magenta"]
+  })
+}
+
+test "a change of palette needs a good palette, an editor and a series" {
+  with_server(() => {
+    series = add_ensemble()
+    for colors in [`[]`, `["white","white"]`, `["white","pink"]`, "null"] {
+      expect set_palette(series, colors).status() == 400
+    }
+
+    for body in [`{}`, `{"palette":["red"],"title":"Valley"}`] {
+      expect admin().patch(series, body).status() == 400
+    }
+
+    expect set_palette(series, five_colors, add_account("cap", :captioner)).status() == 403
+    expect set_palette("/series/9", five_colors).status() == 404
+    expect revision_of(series) == 8 and listed_palette() == usual_colors
+  })
+}
+
+test "a palette that drops a pinned color is refused until the pin is moved or cleared" {
+  mended = each(`{"pinned_color":null}`, `{"pinned_color":"cyan"}`)
+  with_server(() => {
+    (series, three_colors) = (add_ensemble(), `["white","yellow","cyan"]`)
+    _ = admin().patch("{series}/speakers/4", `{"pinned_color":"green"}`)
+    before = (revision_of(series), listed_palette(), speakers_in(series))
+    reply = set_palette(series, three_colors)
+    expect is_refused(reply, "not_in_palette") and reply.contains("Speaker 4 is pinned")
+    expect (revision_of(series), listed_palette(), speakers_in(series)) == before
+
+    _ = admin().patch("{series}/speakers/4", mended)
+    expect set_palette(series, three_colors).status() == 200
+    expect colors_in(series) == ["white", "yellow", "cyan", "cyan", "yellow", "yellow"]
+  })
+}
+
+test "a new palette can't bring out stored labels that no longer pass" {
+  with_server(() => {
+    series = add_ensemble()
+    _ = admin().patch("{series}/speakers/1", `{"pinned_color":"white"}`)
+    store_alias(2, "A.N.N.")
+    expect is_refused(set_palette(series, `["red"]`), "not_in_palette")
+    expect is_refused(set_palette(series, `["white"]`), "same_label")
+    expect revision_of(series) == 9 and listed_palette() == usual_colors
+  })
+}
+
+test "of a pin and a palette that drops its color at once, only one is saved" {
+  first = each(0..3)
+  with_server(() => {
+    series = add_ensemble()
+    add_speakers(series, [`{"alias":"Gus"}`])
+    statuses = tasks.map_index(3, at => match (first + at) % 3 {
+      0 => set_palette(series, `["red","blue"]`).status()
+      1 => admin().patch("{series}/speakers/4", `{"pinned_color":"green"}`).status()
+      else => put_episode(series, 3, ["71"]).status()
+    })
+
+    expect statuses.sorted() == [200, 200, 409] and revision_of(series) == 11
+    is_pinned = speakers_in(series)[3].pinned_color == "green"
+    expect listed_palette() == if is_pinned { usual_colors } else { `["red","blue"]` }
+    expect colors_in(series).all(color => listed_palette().contains(color))
+    expect captions_in(series, 3).size == 2
+  })
+}
+
 // ## The rules, over many changes
 // These only look at what the API shows, and use none of the server's own rules.
 
@@ -1627,14 +1817,15 @@ test "the random changes include each kind that matters to a disguise" {
 fn set_up_team(name: Str) -> Customer {
   (editor, captioner) =
     (add_account("{name} editor", :editor), add_account("{name} captioner", :captioner))
-  series =
-    "/series/{editor.post("/series", json.object().text("title", name).finish()).int_at("id")}"
+  id = editor.post("/series", json.object().text("title", name).finish()).int_at("id")
+  series = "/series/{id}"
   for identity in [hidden_ann, known_bo, voice] { _ = editor.post("{series}/speakers", identity) }
   for episode in [1, 2] {
     _ = editor.put("{series}/episodes/{episode}", episode_of(["112", "32"]))
   }
 
   _ = editor.patch("{series}/speakers/2", `{"pinned_color":"cyan"}`)
+  _ = editor.patch(series, `{"palette":["white","yellow","cyan","green","magenta"]}`)
 
   split = `{"type":"split","from":1,"captions":[1],"new_speaker":{"alias":"Twin"}}`
   proposals = [split, voice_is_ann, voice_is_ann].map(change => {
@@ -1649,9 +1840,11 @@ fn set_up_team(name: Str) -> Customer {
     people: [editor, captioner],
     never_changes: [
       ([captioner], "select series_id, id, color from speaker where is_pinned"),
+      ([captioner], "select palette from series where id = {id}"),
       ([captioner], "select id, status from proposal where status <> 'open'"),
     ],
     refused: [
+      (captioner, "PATCH /series/:series_id"),
       (captioner, "PATCH /series/:series_id/speakers/:id"),
       (captioner, "POST /series/:series_id/proposals/:id/*"),
     ],

@@ -10,7 +10,8 @@ import ./core/script { CaptionId, Dialogue, EpisodeNumber, Line, Milliseconds, P
 import ./core/series { Series }
 import ./core/speakers { Cast, Speaker }
 
-// A series' own row. Its revision goes up with each change to its speakers or captions.
+// A series' own row. Its revision goes up with each change to its palette, speakers or
+// captions.
 pub data Head is Row {
   id: Int,
   palette: Palette,
@@ -226,6 +227,11 @@ pub fn save_episode(
   write(edit tx, caller, locked, after)
 }
 
+// This is the only way to change the palette.
+pub fn save_palette(edit tx: Tx, editor: Editor, locked: Locked, after: Series) -> Saved {
+  write(edit tx, editor.caller, locked, after)
+}
+
 fn write(edit tx: Tx, caller: SignedIn<Text>, locked: Locked, after: Series) -> Saved {
   claim if succeeds {
     last load_cast(_, _) returned stored and stored == after.cast
@@ -247,6 +253,7 @@ fn write(edit tx: Tx, caller: SignedIn<Text>, locked: Locked, after: Series) -> 
   revision = head.next_revision()
   tx.save(access.all_series(caller), head, Head {
     ..copy head,
+    palette: after.palette,
     revision,
     next_speaker: after.next_speaker,
   })
