@@ -9,7 +9,7 @@ import server/request_search
 import server/scenarios { Reply, TestClient, anonymous, as_user, start }
 import server/test_db
 import ./model { Model, Refusal, SeenCaption, SeenMark, SeenSpeaker, Step }
-import ./walks { Move }
+import ./walks { Move, Theme }
 
 with scenarios
 
@@ -1525,6 +1525,7 @@ test "of a pin and a palette that drops its color at once, only one is saved" {
 
 data SeenLook is json.Json { speaker: Int, shown_as: Int, color: Text, label: Text? }
 data SeenChange is json.Json { id: Int, before: SeenLook, after: SeenLook }
+data SeenRecolor is json.Json { speaker: Int, from: Text, to: Text }
 
 fn look_of(caption: SeenCaption) -> SeenLook {
   SeenCaption { speaker, shown_as, color, label, .. } = caption
@@ -1579,7 +1580,10 @@ fn labels_before(captions: [(Int, SeenCaption)], mark: SeenMark) -> List<(Int, T
 fn expect_rules_hold(series: Str, move: Move, before: [SeenSpeaker]) {
   (captions, speakers) =
     (all_captions(series), Map.of(speakers_in(series), speaker => (speaker.id, speaker)))
-  expect_told_apart(captions, speakers, walks.palette.size)
+  palette = json.decode<List<Text>>(listed_palette())
+  expect_told_apart(captions, speakers, palette.size)
+  expect speakers.all((_, speaker) => palette.has(speaker.color))
+  expect captions.all(((_, caption)) => palette.has(caption.color))
 
   untouched = before.filter(was => not (move.step is :patch(id, _) and id == was.id))
   for hidden in untouched + speakers.values() {
@@ -1658,6 +1662,7 @@ fn send(series: Str, step: Step) -> Reply {
       if revision is some(copied) { body = body.int("revision", copied) }
       admin().put("{series}/episodes/{episode}", body.finish())
     }
+    :palette(colors) => set_palette(series, json.encode(colors))
     :delete(episode) => admin().delete("{series}/episodes/{episode}")
     :merge(from, into) => admin().post("{series}/proposals", merge_of(from, into))
     :disguise(from, into) => admin().post("{series}/proposals", disguise_of(from, into))
@@ -1689,6 +1694,18 @@ fn expect_as_modeled(series: Str, move: Move) {
       :merge(_, _) | :disguise(_, _) | :split(_, _, _) =>
         expect_as_previewed(series, "{series}/proposals/{reply.int_at("id")}")
       :patch(_, _) | :upload(_, _, _) | :delete(_) => expect reply.status() == 200
+      :palette(colors) => {
+        expect listed_palette() == json.encode(colors)
+        expect json.decode<List<SeenRecolor>>(reply.json_at("recolored"))
+          == speakers.filter_map(was => {
+            to = move.after.speakers[was.id].color
+            if to == was.color {
+              none
+            } else {
+              SeenRecolor { speaker: was.id, from: was.color, to }
+            }
+          })
+      }
     }
   }
 
@@ -1712,7 +1729,7 @@ const walk_count = 16
 
 test "the rules hold through random changes, and the server agrees with a plain model" {
   set_time_limit(5m)
-  moves = walks.walk(u64(each(0..walk_count)), has_disguises: each(false, true))
+  moves = walks.walk(u64(each(0..walk_count)), each(Theme.all))
   with_server(() => {
     series = add_series(json.encode(walks.palette))
     var revision = 0
@@ -1728,13 +1745,13 @@ test "the rules hold through random changes, and the server agrees with a plain 
   })
 }
 
-fn all_moves(has_disguises: Bool) -> List<Move> {
-  List.filled_by(walk_count, seed => walks.walk(u64(seed), has_disguises)).flat_map(walk => walk)
+fn all_moves(theme: Theme) -> List<Move> {
+  List.filled_by(walk_count, seed => walks.walk(u64(seed), theme)).flat_map(walk => walk)
 }
 
 // The test above holds the server to each move of these walks, so it meets all of this too.
 test "the random changes include each kind that matters" {
-  moves = all_moves(has_disguises: false)
+  moves = all_moves(:plain)
   for refusal in Refusal.all {
     expect moves.any(move => move.refusal == refusal) == (refusal != :bad_disguise)
   }
@@ -1779,7 +1796,7 @@ test "the random changes include each kind that matters" {
 }
 
 test "the random changes include each kind that matters to a disguise" {
-  moves = all_moves(has_disguises: true)
+  moves = all_moves(:disguises)
   for refusal in [Refusal.bad_disguise, Refusal.spoiler] {
     refused = moves.filter(move => move.refusal == refusal)
     expect refused.any(move => move.step is :disguise(_, _))
@@ -1810,6 +1827,27 @@ test "the random changes include each kind that matters to a disguise" {
   expect repaired.any(move => move.step is :disguise(_, _))
   expect repaired.any(move => move.step is :patch(_, :revealed_at(_)))
   expect repaired.any(move => move.step is :patch(_, :no_disguise))
+}
+
+test "the random changes include each kind that matters to a palette" {
+  moves = all_moves(:disguises_and_palettes).filter(move => move.step is :palette(_))
+  expect moves.count(move => move.refusal == :not_in_palette) >= 5
+
+  // Each of these changes what viewers see.
+  visible = moves.filter(move => move.changes_a_look())
+  expect visible.any(move => move.before.palette.all(color => move.after.palette.has(color)))
+  expect visible.any(move => move.before.palette.all(color => not move.after.palette.has(color)))
+  expect visible.any(move => move.after.speakers.any((_, now) => now.pinned_color is not none))
+  expect visible.any(
+    move => move.after.captions().any(((_, caption)) => caption.shown_as != caption.speaker)
+  )
+
+  // A color is dropped, and the repair then moves someone whose color wasn't.
+  expect visible.any(move => {
+    kept = move.before.speakers.values().filter(was => move.after.palette.has(was.color))
+    kept.size < move.before.speakers.size
+      and kept.any(was => move.after.speakers[was.id].color != was.color)
+  })
 }
 
 // ## Every route

@@ -44,6 +44,7 @@ pub type Step =
   | merge(from: Int, into: Int)
   | disguise(from: Int, into: Int)
   | split(from: Int, captions: List<Int>, new_speaker: NewSpeaker)
+  | palette(List<Text>)
 
 // Each is the code of a 409, except that `not_found` is a 404, and `unsafe_alias` is a `spoiler`.
 pub type Refusal =
@@ -93,6 +94,7 @@ pub fn Model.after(take self, step: Step) -> Model {
     }
     :disguise(from, into) => @disguise(from, into)
     :split(from, captions, new) => @split(from, captions, new)
+    :palette(colors) => @change_palette(colors)
   }
 
   @check_disguises()
@@ -149,7 +151,7 @@ fn Model.patch(edit self, id: Int, change: Edit) {
 
 fn Model.upload(edit self, episode: Int, captions: [NewCaption]) {
   if captions.any(caption => not @speakers.has(caption.speaker)) { fail Refusal.no_speaker }
-  var uncolored = @speakers.keys().filter(id => {
+  newcomers = @speakers.keys().filter(id => {
     @dialogue(id) == 0
       and @speakers[id].pinned_color is none
       and captions.any(caption => @shown_as(Row { id: 0, episode, caption }) == id)
@@ -162,7 +164,21 @@ fn Model.upload(edit self, episode: Int, captions: [NewCaption]) {
   }
 
   @rows.sort_by(row => row.episode)
-  uncolored.sort_by(id => -@dialogue(id))
+  @choose_colors(newcomers)
+}
+
+fn Model.change_palette(edit self, colors: [Text]) {
+  if @speakers.any((_, speaker) => speaker.pinned_color is some(pin) and not colors.has(pin)) {
+    fail Refusal.not_in_palette
+  }
+
+  @palette = colors
+  @choose_colors(@speakers.keys().filter(id => not colors.has(@speakers[id].color)))
+}
+
+// `ids` are in the order in which they were added.
+fn Model.choose_colors(edit self, ids: [Int]) {
+  var uncolored = ids.sorted_by(id => -@dialogue(id))
   while not uncolored.is_empty() {
     id = uncolored.remove(0)
     colored = @partners(id).filter(other => not uncolored.has(other))

@@ -23,8 +23,12 @@ pub fn Move.changes_who_is_shown(self) -> Bool {
   @after.captions().any(((_, now)) => earlier.get(now.id) is some(was) and was != now.shown_as)
 }
 
+// A walk has every kind of step but disguises and new palettes, which its theme may add.
+pub type Theme = plain | disguises | disguises_and_palettes
+
 // It begins with seven speakers and two episodes.
-pub fn walk(seed: u64, has_disguises: Bool) -> List<Move> {
+pub fn walk(seed: u64, theme: Theme) -> List<Move> {
+  has_disguises = theme is not :plain
   var rng = random.new(seed), model = Model { palette }, moves = List<Move>()
 
   // In smaller scenes, there's more often a free color to move to when someone is unmasked.
@@ -36,6 +40,8 @@ pub fn walk(seed: u64, has_disguises: Bool) -> List<Move> {
       :add(NewSpeaker { ..any_speaker(edit rng, round), alias: "Voice {round}" })
     } else if round < 9 {
       :upload(round - 6, any_captions(edit rng, model, scenes), none)
+    } else if theme is :disguises_and_palettes and rng.below(3) == 0 {
+      :palette(any_palette(edit rng))
     } else if has_disguises and rng.below(2) == 0 {
       any_disguise_step(edit rng, model, round)
     } else {
@@ -102,6 +108,14 @@ fn any_disguise_step(edit rng: Rng, model: Model, round: Int) -> Step {
     14 => :merge(mask, disguise)
     else => :merge(other, disguise)
   }
+}
+
+// It has from one to five colors, in any order.
+fn any_palette(edit rng: Rng) -> List<Text> {
+  var colors = palette + ["green", "red"]
+  rng.shuffle(edit colors)
+  colors.truncate(1 + rng.below(5))
+  colors
 }
 
 // Half of these have a word of some speakers' names, so a merge can give them away.
