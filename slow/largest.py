@@ -1,5 +1,5 @@
 #!/usr/bin/env python3
-"""Fills a series to its quotas, and takes it through a merge, a split and a disguise on the built program.
+"""Fills a series to its quotas, and takes it through each kind of change on the built program.
 
 It takes a few minutes. It needs the program's path in PROGRAM, an empty database in DATABASE_URL,
 a free port in PORT, and that port's http address in URL.
@@ -14,6 +14,7 @@ import urllib.request
 
 TOKEN = "a token for the largest series"
 SPEAKERS, EPISODES, CAPTIONS = 2_000, 40, 5_000
+COLORS = ["white", "yellow", "cyan", "green", "magenta", "red", "blue"]
 slowest = {}
 
 
@@ -95,14 +96,27 @@ def check_episode(series, number, previewed):
         assert seen.setdefault(place, caption["shown_as"]) == caption["shown_as"]
 
 
+def change_palettes(series, episodes):
+    """Every color is dropped, and then one color grows to seven, which leaves the most to repair."""
+    def captions():
+        return [caption for number in episodes for caption in call("show", "GET", f"{series}/episodes/{number}")["captions"]]
+
+    before = captions()
+    for palette in [["white"], COLORS[1:], ["white"], COLORS, COLORS[:4]]:
+        call("palette", "PATCH", series, {"palette": palette})
+        for was, now in zip(before, captions(), strict=True):
+            assert now["color"] in palette and now == {**was, "color": now["color"], "label": now["label"]}
+
+
 def recolor_everyone():
     """All the speakers get white by talking alone, and then meet in scenes of each size."""
-    series = add_series(["white", "yellow", "cyan", "green", "magenta", "red", "blue"])
+    series = add_series(COLORS)
     for number, scene_size in enumerate([1, 2, 7, 100], 1):
         order = random.Random(number).choices(range(1, SPEAKERS + 1), k=CAPTIONS - SPEAKERS)
         captions = [{"scene": 1 + at // scene_size, "start_ms": at, "end_ms": at + 1, "text": "Hi.", "speaker": speaker}
                     for at, speaker in enumerate([*range(1, SPEAKERS + 1), *order])]
         call("upload that recolors", "PUT", f"{series}/episodes/{number}", {"captions": captions})
+    change_palettes(series, [1, 4])
 
 
 def run():
@@ -110,7 +124,9 @@ def run():
     recolor_everyone()
     series = add_series(["white", "yellow", "cyan", "green"])
     fill(series)
+    change_palettes(series, [1, EPISODES])
     call("pin", "PATCH", f"{series}/speakers/1", {"pinned_color": "green"})
+    assert "not_in_palette" in str(call("palette", "PATCH", series, {"palette": ["white"]}, 409))
 
     merge = {"type": "merge", "from": 2, "into": 1}
     assert "names_differ" in str(call("propose", "POST", f"{series}/proposals", merge, 409))

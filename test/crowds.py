@@ -68,6 +68,12 @@ def carry_out(series, kind, source, target):
     call("POST", f"{proposals}/{proposal}/accept", {"revision": revision})
 
 
+def change_palette(series, palette):
+    recolored = call("PATCH", f"/series/{series}", {"palette": palette})["recolored"]
+    assert {speaker["color"] for speaker in call("GET", f"/series/{series}/speakers")["items"]} == set(palette)
+    return recolored
+
+
 def many_move_while_many_cannot():
     """Half the cast have run out of colors. The others speak alone, and then meet in pairs."""
     series, rng = add_series(COLORS[:4]), random.Random(1)
@@ -76,6 +82,9 @@ def many_move_while_many_cannot():
     upload(series, 4, [[id] for id in range(1001, 2001)])
     recolored = upload(series, 5, [[id, id + 1] for id in range(1001, 2001, 2)])["recolored"]
     assert recolored == [{"speaker": id, "from": "white", "to": "yellow"} for id in range(1002, 2001, 2)]
+
+    change_palette(series, ["white"])
+    change_palette(series, COLORS)
 
 
 def every_scene_is_full():
@@ -88,6 +97,8 @@ def every_scene_is_full():
            f"update series set next_caption = {len(lines) + 1} where id = {series}")
 
     upload(series, EPISODES, scenes_of(CROWD, cast, rng))
+    change_palette(series, ["white"])
+    assert len(change_palette(series, COLORS[1:])) == SPEAKERS
     carry_out(series, "merge", 2, 1)
     call("DELETE", f"/series/{series}/episodes/1")
     return series
