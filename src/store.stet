@@ -5,6 +5,7 @@ import sql { Row }
 import server/db { Tx }
 import server/http { SignedIn }
 import ./access { Editor }
+import ./core/color_rules { wears_only }
 import ./core/palette { Color, Palette }
 import ./core/script { CaptionId, Dialogue, EpisodeNumber, Line, Milliseconds, Position, SpeakerId }
 import ./core/series { Series }
@@ -185,7 +186,7 @@ pub data Saved is Json { revision: Int, recolored: List<Recolored> }
 pub fn save(edit tx: Tx, caller: SignedIn<Text>, locked: Locked, after: Series) -> Saved {
   proved require after.is_settled(), after.keeps_marks_of(locked.series, edited: none)
   proved require after.keeps_disguises_of(locked.series, edited: none)
-  proved require after.keeps_lines_of(locked.series)
+  proved require after.keeps_lines_of(locked.series), after.keeps_palette_of(locked.series)
 
   write(edit tx, caller, locked, after)
 }
@@ -202,7 +203,7 @@ pub fn save_edit(
   proved require after.is_settled_after_edit(locked.series, edited)
   proved require after.keeps_marks_of(locked.series, edited)
   proved require after.keeps_disguises_of(locked.series, edited)
-  proved require after.lines == locked.series.lines
+  proved require after.lines == locked.series.lines, after.keeps_palette_of(locked.series)
 
   write(edit tx, editor.caller, locked, after)
 }
@@ -218,6 +219,7 @@ pub fn save_episode(
 ) -> Saved {
   proved require after.is_settled(), after.keeps_marks_of(locked.series, edited: none)
   proved require after.keeps_disguises_of(locked.series, edited: none)
+  proved require after.keeps_palette_of(locked.series)
   proved require every caption in captions { caption.line.episode == episode }
   proved require after.lines
     == locked.series.lines.filter(line => line.episode != episode)
@@ -229,6 +231,10 @@ pub fn save_episode(
 
 // This is the only way to change the palette.
 pub fn save_palette(edit tx: Tx, editor: Editor, locked: Locked, after: Series) -> Saved {
+  proved require after.is_settled(), after.keeps_marks_of(locked.series, edited: none)
+  proved require after.keeps_disguises_of(locked.series, edited: none)
+  proved require after.lines == locked.series.lines, wears_only(after.cast, after.palette)
+
   write(edit tx, editor.caller, locked, after)
 }
 

@@ -16,9 +16,7 @@ pub data Disguise { from: SpeakerId, into: SpeakerId }
 pub type SomeCaptions = List<CaptionId> where not it.is_empty(), "can't be empty"
 
 pub fn Change.applied_to(self, take series: Series) -> Series {
-  claim if succeeds {
-    result.is_settled() and result.palette == (old series).palette
-  }
+  claim if succeeds { result.is_settled() and result.keeps_palette_of(old series) }
 
   claim if succeeds { result.keeps_marks_of(old series, edited: none) }
   claim if succeeds { result.keeps_disguises_of(old series, edited: none) }

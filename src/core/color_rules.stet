@@ -17,6 +17,10 @@ pub spec fn only_unpinned_colors_differ(before: Cast, after: Cast) -> Bool {
   }
 }
 
+pub spec fn wears_only(cast: Cast, palette: [Color]) -> Bool {
+  every _, speaker in cast { palette.has(speaker.color) }
+}
+
 // Someone who shares a scene with `id` has this color.
 pub spec fn is_worn_near(cast: Cast, lines: [Line], id: SpeakerId, color: Color) -> Bool {
   any other, speaker in cast { speaker.color == color and share_a_scene(lines, id, other) }

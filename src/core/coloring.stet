@@ -26,6 +26,7 @@ pub fn repair(edit cast: Cast, palette: [Color], lines: [Line]) {
     }
   }
 
+  claim if shares_only_as_last_resort(old cast, palette, lines) { identical(cast, old cast) }
   claim shares_only_as_last_resort(cast, palette, lines)
   claim is_repaired_in_order(old cast, cast, palette, lines)
   claim spares_the_leads(old cast, cast, palette, lines)
@@ -40,6 +41,7 @@ pub fn repair(edit cast: Cast, palette: [Color], lines: [Line]) {
   spec var stages = Stages { casts: [cast] }
   while next_move(cast, wearers, palette, meetings, dialogue, waiting) is some(move) {
     invariant wearers.are_of(cast)
+    invariant if shares_only_as_last_resort(old cast, palette, lines) { identical(cast, old cast) }
     invariant stages.lead_from(old cast, cast, palette, lines)
     invariant spares_the_leads(old cast, cast, palette, lines)
     invariant only_unpinned_colors_differ(old cast, cast)
@@ -82,13 +84,23 @@ pub fn repair(edit cast: Cast, palette: [Color], lines: [Line]) {
 pub fn color_newcomers(edit cast: Cast, palette: Palette, lines: [Line], newcomers: [SpeakerId]) {
   claim only_unpinned_colors_differ(old cast, cast)
   claim every id, speaker in cast { newcomers.has(id) or (old cast).get(id) == speaker }
+  claim if newcomers.is_empty() { identical(cast, old cast) }
+  claim every id, speaker in cast {
+    if newcomers.has(id) and not speaker.is_pinned { palette.has(speaker.color) }
+  }
 
   (meetings, dialogue) = (Meetings.of(lines), Dialogue.in_lines(lines))
   var uncolored = Set.of(newcomers.filter(id => not cast[id].is_pinned))
-  for id in newcomers.sorted_by(id => (-dialogue.of(id), id)) {
+  in_turn = newcomers.sorted_by(id => (-dialogue.of(id), id))
+  for at, id in in_turn {
+    invariant if newcomers.is_empty() { identical(cast, old cast) }
     invariant only_unpinned_colors_differ(old cast, cast)
     invariant every other, speaker in cast {
       newcomers.has(other) or (old cast).get(other) == speaker
+    }
+
+    invariant every done in in_turn[..at] {
+      if cast.get(done) is some(speaker) and not speaker.is_pinned { palette.has(speaker.color) }
     }
 
     if cast[id].is_pinned { continue }

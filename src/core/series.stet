@@ -4,7 +4,7 @@ import json { Json }
 import ./coloring
 import ./color_rules {
   as_shown, is_repaired_in_order, is_worn_near, only_unpinned_colors_differ,
-  shares_only_as_last_resort, spares_the_leads,
+  shares_only_as_last_resort, spares_the_leads, wears_only,
 }
 import ./disguises { are_sound, handed_over }
 import ./looks
@@ -91,6 +91,14 @@ pub proof fn labels_are_a_last_resort(series: Series, shown: [Line]) {
   }
 }
 
+// If every speaker's color is from the palette, so is every caption's.
+pub proof fn captions_are_in_palette(series: Series, shown: [Line]) {
+  require wears_only(series.cast, series.palette)
+  require every line in shown { series.cast.has(shown_as(series.cast, line)) }
+
+  claim every look in looks.of(series.cast, shown) { series.palette.has(look.color) }
+}
+
 // The series has these very speakers, except for the colors that a repair moved, in order of least
 // dialogue.
 spec fn Series.is_repair_of(self, cast: Cast) -> Bool {
@@ -128,9 +136,15 @@ spec fn Identity.as_speaker(
   Speaker { alias: @alias, name: @name, revealed_at: @revealed_at, color, is_pinned, disguise_of }
 }
 
+spec fn Series.needs_no_repair(self) -> Bool {
+  shares_only_as_last_resort(@cast, @palette, as_shown(@cast, @lines))
+}
+
 fn Series.repair_colors(edit self) {
   claim @is_repair_of(old @cast) and identical(self, Series { ..old self, cast: @cast })
   claim shares_only_as_last_resort(@cast, @palette, as_shown(@cast, @lines))
+  claim @keeps_palette_of(old self)
+  claim if (old self).needs_no_repair() { identical(@cast, old @cast) }
 
   shown = @shown_lines()
   coloring.repair(edit @cast, @palette, shown)
@@ -145,6 +159,9 @@ fn settled(take series: Series) -> Series {
       and result.is_repair_of((old series).cast)
       and identical(result, Series { ..old series, cast: result.cast })
   }
+
+  claim if succeeds { result.keeps_palette_of(old series) }
+  claim if succeeds and (old series).needs_no_repair() { identical(result.cast, (old series).cast) }
 
   series.repair_colors()
   proof disguises.stay_sound((old series).cast, series.cast)
@@ -213,6 +230,12 @@ pub spec fn Series.keeps_lines_of(self, before: Series) -> Bool {
     and every at, line in @lines { Line { ..before.lines[at], speaker: line.speaker } == line }
 }
 
+// It has the same palette as `before`. If everyone had a color from that, they still do.
+pub spec fn Series.keeps_palette_of(self, before: Series) -> Bool {
+  @palette == before.palette
+    and if wears_only(before.cast, before.palette) { wears_only(@cast, @palette) }
+}
+
 fn Series.add(edit self, take speaker: Speaker) {
   if @cast.size >= max_speakers { fail Refusal.too_many_speakers }
   if @cast.has(@next_speaker) { panic("a speaker's number is never used twice") }
@@ -222,7 +245,7 @@ fn Series.add(edit self, take speaker: Speaker) {
 
 // The new speaker's number is `next_speaker`. Their color is chosen when they first speak.
 pub fn Series.with_speaker(take self, identity: Identity) -> Series {
-  claim if succeeds { result.is_settled() and result.palette == (old self).palette }
+  claim if succeeds { result.is_settled() and result.keeps_palette_of(old self) }
   claim if succeeds { result.keeps_disguises_of(old self, edited: none) }
   claim if succeeds {
     every id, was in (old self).cast { keeps_pin(was, result.cast.get(id)) }
@@ -291,7 +314,7 @@ pub fn Series.with_edited_speaker(
   claim succeeds == (old self).may_edit(id, identity, pin, ends_disguise)
 
   claim if succeeds {
-    result.is_settled_after_edit(old self, id) and result.palette == (old self).palette
+    result.is_settled_after_edit(old self, id) and result.keeps_palette_of(old self)
   }
 
   claim if succeeds { result.keeps_disguises_of(old self, edited: id) }
@@ -337,7 +360,7 @@ pub fn Series.with_edited_speaker(
 
 // `lines` take the place of all that the episode had.
 pub fn Series.with_episode(take self, episode: EpisodeNumber, lines: [Line]) -> Series {
-  claim if succeeds { result.is_settled() and result.palette == (old self).palette }
+  claim if succeeds { result.is_settled() and result.keeps_palette_of(old self) }
   claim if succeeds { result.keeps_disguises_of(old self, edited: none) }
   claim if succeeds {
     every id, was in (old self).cast { keeps_pin(was, result.cast.get(id)) }
@@ -381,15 +404,66 @@ fn has_crowded_scene(lines: [Line]) -> Bool {
   })
 }
 
+proof fn names_after_recoloring(before: Cast, after: Cast) {
+  require only_unpinned_colors_differ(before, after)
+
+  claim has_distinct_spellings(after) == has_distinct_spellings(before)
+  claim has_no_spoilers(after) == has_no_spoilers(before)
+  claim has_no_thin_disguises(after) == has_no_thin_disguises(before)
+}
+
+// The series is as a change leaves it, and `palette` has the very colors that its own has.
+spec fn Series.is_only_reordered_by(self, palette: [Color]) -> Bool {
+  @needs_no_repair()
+    and wears_only(@cast, @palette)
+    and every color: Color { palette.has(color) == @palette.has(color) }
+}
+
 // Those whose color is dropped choose a new one, as newcomers do. A pin can neither move nor stay
 // outside the palette, so its color can't be dropped.
 pub fn Series.with_palette(take self, take palette: Palette) -> Series {
+  // It goes through exactly when the series' names pass, and no pinned color is dropped.
+  claim succeeds
+    == (names.are_valid((old self).cast) and every _, was in (old self).cast {
+      if was.is_pinned { (old palette).has(was.color) }
+    })
+
+  claim if succeeds {
+    result.palette == old palette and wears_only(result.cast, old palette)
+  }
+
+  claim if succeeds { result.is_settled() and result.lines == (old self).lines }
+  claim if succeeds { result.keeps_disguises_of(old self, edited: none) }
+  claim if succeeds { only_unpinned_colors_differ((old self).cast, result.cast) }
+
+  // Apart from the repair, only those whose color is dropped get another.
+  claim if succeeds {
+    any colored: Cast {
+      result.is_repair_of(colored) and every id, was in (old self).cast {
+        if (old palette).has(was.color) { colored.get(id) == was }
+      }
+    }
+  }
+
+  // A new order alone recolors nobody.
+  claim if succeeds and (old self).is_only_reordered_by(old palette) {
+    result.cast == (old self).cast
+  }
+
   dropped = @cast.keys().filter(id => not palette.has(@cast[id].color))
   if dropped.first_where(id => @cast[id].is_pinned) is some(id) { fail Refusal.drops_pin(id) }
 
+  prove every id, was in @cast { dropped.has(id) == not palette.has(was.color) }
+  prove every id, was in @cast { not (dropped.has(id) and was.is_pinned) }
   @palette = palette
   shown = @shown_lines()
   coloring.color_newcomers(edit @cast, @palette, shown, dropped)
+  proof names_after_recoloring((old self).cast, @cast)
+  prove wears_only(@cast, @palette)
+  prove if (old self).is_only_reordered_by(@palette) { dropped.is_empty() }
+  prove if (old self).is_only_reordered_by(@palette) { identical(@cast, (old self).cast) }
+  prove if (old self).is_only_reordered_by(@palette) { @needs_no_repair() }
+  proof disguises.stay_sound((old self).cast, @cast)
   settled(self)
 }
 
@@ -488,7 +562,7 @@ pub fn Series.merged(take self, from: SpeakerId, into: SpeakerId) -> Series {
     })
   }
 
-  claim if succeeds { result.is_settled() and result.palette == (old self).palette }
+  claim if succeeds { result.is_settled() and result.keeps_palette_of(old self) }
   claim if succeeds { not result.cast.has(from) }
   claim if succeeds { result.keeps_disguises_of(old self, edited: none) }
   claim if succeeds {
@@ -602,7 +676,7 @@ pub fn Series.disguised(take self, from: SpeakerId, into: SpeakerId) -> Series {
   // A disguise that no rule refuses goes through, and no other does.
   claim if (old self).has_valid_names() { succeeds == (old self).may_disguise(from, into) }
 
-  claim if succeeds { result.is_settled() and result.palette == (old self).palette }
+  claim if succeeds { result.is_settled() and result.keeps_palette_of(old self) }
 
   claim if succeeds { result.keeps_disguises_of(old self, edited: none) }
 
@@ -638,7 +712,7 @@ pub fn Series.split(
     })
   }
 
-  claim if succeeds { result.is_settled() and result.palette == (old self).palette }
+  claim if succeeds { result.is_settled() and result.keeps_palette_of(old self) }
 
   claim if succeeds { result.keeps_disguises_of(old self, edited: none) }
   claim if succeeds {
