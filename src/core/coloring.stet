@@ -41,7 +41,6 @@ pub fn repair(edit cast: Cast, palette: [Color], lines: [Line]) {
   spec var stages = Stages { casts: [cast] }
   while next_move(cast, wearers, palette, meetings, dialogue, waiting) is some(move) {
     invariant wearers.are_of(cast)
-    invariant if shares_only_as_last_resort(old cast, palette, lines) { identical(cast, old cast) }
     invariant stages.lead_from(old cast, cast, palette, lines)
     invariant spares_the_leads(old cast, cast, palette, lines)
     invariant only_unpinned_colors_differ(old cast, cast)

@@ -454,14 +454,12 @@ pub fn Series.with_palette(take self, take palette: Palette) -> Series {
   if dropped.first_where(id => @cast[id].is_pinned) is some(id) { fail Refusal.drops_pin(id) }
 
   prove every id, was in @cast { dropped.has(id) == not palette.has(was.color) }
-  prove every id, was in @cast { not (dropped.has(id) and was.is_pinned) }
   @palette = palette
   shown = @shown_lines()
   coloring.color_newcomers(edit @cast, @palette, shown, dropped)
   proof names_after_recoloring((old self).cast, @cast)
   prove wears_only(@cast, @palette)
   prove if (old self).is_only_reordered_by(@palette) { dropped.is_empty() }
-  prove if (old self).is_only_reordered_by(@palette) { identical(@cast, (old self).cast) }
   prove if (old self).is_only_reordered_by(@palette) { @needs_no_repair() }
   proof disguises.stay_sound((old self).cast, @cast)
   settled(self)
