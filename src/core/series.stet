@@ -393,6 +393,12 @@ pub fn Series.with_episode(take self, episode: EpisodeNumber, lines: [Line]) -> 
 
   shown = @shown_lines()
   coloring.color_newcomers(edit @cast, @palette, shown, appearing.filter(id => earlier.of(id) == 0))
+
+  // Nobody who had been shown is a newcomer.
+  prove every line in as_shown((old self).cast, (old self).lines) {
+    earlier.of(line.speaker) > 0 and @cast.get(line.speaker) == (old self).cast.get(line.speaker)
+  }
+
   proof disguises.stay_sound((old self).cast, @cast)
   settled(self)
 }

@@ -124,6 +124,7 @@ fn accept(editor: Editor, edit tx: Tx, series_id: Int, id: Int, seen: Seen) -> S
 
   claim if succeeds { store.save returned _ }
   claim store.save_edit never called and store.save_episode never called
+  claim store.save_palette never called
 
   locked = store.lock(edit tx, editor.caller, series_id)
   change = decide(edit tx, editor, series_id, id, :accepted)
