@@ -76,3 +76,6 @@ WEBVTT
 00:00:02.000 --> 00:00:02.900
 <c.white>It was me.</c>
 END
+
+api /series/2 -X PATCH --json '{"palette": ["white", "cyan", "magenta"]}' |
+  grep -F '{"revision":6,"recolored":[{"speaker":2,"from":"yellow","to":"cyan"}]}'
