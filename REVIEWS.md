@@ -1,5 +1,54 @@
 # Reviews
 
+## 2027-01-09, second review, at 66fc813
+I looked where the review below didn't, and found two bugs. Both need a very large series, and neither loses data. Everything here was seen on the built program, on Postgres 15. The code hasn't changed since that review, so its bug and its questions are still open.
+
+### Bug 1: a frozen copy can hold up a large series for as long as it stays frozen
+**Input.** Run two copies on one database, with a series of 200,000 captions. Send a change to the first copy, and stop it with SIGSTOP while Postgres is sending it the captions. Then send `PATCH /series/:id/speakers/3` to the second copy.
+
+That moment is short, and I hit it twice in some 150 random freezes at 100,000 to 200,000 captions. To hit it every time:
+1. In psql, run `begin; lock table caption;`.
+2. Send the change to the first copy, wait a second, and stop that copy.
+3. End the psql session.
+
+**The right answer** is 200, after 30 seconds at most. README.md says of copies, "One that freezes in the middle of a change holds up that series for 30 seconds." That's what happened when I froze it between two statements.
+
+**What it did.** Each try waited 30 seconds and got 503, until I resumed the frozen copy after five minutes. The series could still be read. It happened at 100,000 captions too, but not at 80,000. That was over loopback, and the size may differ on a real network.
+
+### Bug 2: a merge within the limits can be accepted, but not previewed
+This takes very unusual names, so it's minor.
+
+**Input.** In a series whose palette is white alone:
+1. Add speakers 1, 2 and 3. Their names are U+20001, U+20002 and U+20003, each repeated 60 times. Those are Chinese characters that take four bytes.
+2. Upload 40 episodes of 100 scenes. Each scene has 49 captions of speaker 2's, and one of speaker 3's.
+3. Propose `{"type": "merge", "from": 2, "into": 1}`, and ask for its preview.
+
+**The right answer** is the first page. SPEC.md says that editors can preview every affected caption, and README.md allows 200,000 captions and names of 60 characters.
+
+**What it did.** It replied 507, "this needs more than a request's memory limit of 268435456 bytes: ask for less at a time", even with `?limit=1`. The accept then got 200. Names of 57 such characters fail too. Those of 56 work, and so do 60 Latin, Cyrillic or common Chinese ones.
+
+### For the owner to decide
+Each of these could hurt a user, but you could fairly have wanted it. They're numbered on from the review below.
+
+9. **Retiming an episode can show a name before its reveal.** Ann's reveal was at 2,000 ms, and her line at 0 was labeled "Woman". A captioner uploaded the episode with everything 10 seconds later, as for an added recap. The reveal stayed where it was, so that line was labeled "Ann", with a 200 and no warning.
+10. **A captioner can do by an upload what a merge is refused for.** Merging the masked voice into `{"alias": "Ann"}` got `spoiler`. A captioner then uploaded the episode with that line given to Ann, and it was labeled "Ann" three episodes before the reveal. No editor saw it.
+11. **A deletion can't be guarded against a later change.** A captioner's `DELETE` with a stale `revision`, in the body or the query, got 200 and removed the newer captions for good. An upload also ignores `?revision=0` and `If-Match`, and overwrites.
+12. **A mistaken merge is hard to undo.** Once it's accepted, no route says which captions were `from`'s, or what their alias and name were. The proposal has only the two numbers.
+13. **Changes that wait for one series hold up the others.** With 20 of them waiting behind a frozen copy, the WebVTT of another series took 30 seconds on the healthy copy. With no freeze, 40 uploads at once to a full series held it up for 3 seconds.
+14. **`/healthz` says "ok" while the database can't be reached,** and a read gets 503. So a load balancer would keep using a copy that's cut off.
+15. **More spellings pass for a hidden name,** beyond item 5. A merge labeled the masked lines "サクラ" for "さくら", "張偉" for "张伟", and "عـلي" (stretched by U+0640) for "علي". While "Ann Lee" is hidden, a bystander can be "Ann Lee™", though not "Ann Lee®".
+16. **A fetched episode can't be sent back as it is.** It gets 400 for `captions[0].id`. README.md's "Editing a copy of an episode" doesn't say which fields to take out.
+
+For whoever fixes the apostrophes: 34 more marks get "Ann Lee" past the check when they stand between its words, as `´` does. They include `¨`, `¯`, `¸`, `˜`, `΄`, `᾽`, `゛` and `‾`.
+
+### What I tried, and found right
+- Upgrades from databases that the builds at 5af11ba and 6d932df had filled. Captions, tokens, open proposals and an `Idempotency-Key` carried over, an old copy of an episode was stale, broken names could be mended, and the old builds then wouldn't start.
+- Six uploaders, with the database's connections cut 62 times in 25 seconds. Each of 6,360 uploads was saved exactly once. The server also came back by itself after an outage.
+- Two accepts, a reject and two previews of one proposal at once, 200 times. Exactly one decision won, and each preview was whole or got `decided`.
+- Some 7,000 pairs of a letter and its other case or Unicode form, all of which were noticed in a hidden name. I also put each of 8,755 marks, symbols and spaces after a name and inside it, which is how I found those above.
+- A full series added to four databases whose statistics knew only small ones. No upload, preview or accept took over 1.4 s. Forty of the largest previews at once took 4 s, and all 196 pages of one took 39 s.
+- A proposal reached through another series, partial and empty edits, a caption listed three times in a split, and a NUL in a title or an account's name.
+
 ## 2027-01-09, at f53e506
 I found one bug. Everything here was seen on the built program, on Postgres.
 
