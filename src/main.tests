@@ -848,6 +848,92 @@ test "any other refusal goes before the one for an unsafe alias" {
   })
 }
 
+// ## Apostrophes, and accents that are typed by themselves
+
+fn named(alias: Str, name: Str) -> Text {
+  json.object().text("alias", alias).text("name", name).finish()
+}
+
+fn add_alias(series: Str, alias: Str) -> Reply {
+  admin().post("{series}/speakers", json.object().text("alias", alias).finish())
+}
+
+test "a merge doesn't show a name that's typed with another apostrophe" {
+  (alias, name) = each(
+    ("Mr O\u{2bc}Brien", "O'Brien"),
+    ("Мар\u{2bc}яна", "Мар'яна"),
+    ("Mr OBrien", "O´Brien"),
+    ("Ka'iulani", "Ka\u{2bb}iulani"),
+  )
+
+  with_server(() => {
+    series = add_mystery(named(alias, name))
+    expect is_refused(admin().post("{series}/proposals", voice_is_ann), "spoiler")
+    expect labels_in(series) == [copy name, "Masked voice", "Masked voice"]
+  })
+}
+
+test "a name is shown with the apostrophe that it was typed with" {
+  with_server(() => {
+    expect labels_after(add_mystery(named("Man", "O\u{2bc}Brien")))
+      == ["Man", "Man", "O\u{2bc}Brien"]
+  })
+}
+
+test "no apostrophe, and no accent by itself, hides a name in a bystander's alias" {
+  with_server(() => {
+    series = add_series()
+    add_speakers(series, [
+      masked_ann,
+      masked_ann.replace("Masked", "Deep").replace("Ann Lee", "O'Brien"),
+    ])
+    for name in ["O´Brien's", "O\u{2bc}Brien's", "Ann Lee\u{2bc}s"] {
+      expect is_refused(add_alias(series, "{name} mother"), "spoiler")
+    }
+
+    for mark in "¨¯¸˜΄᾽゛‾".chars {
+      expect is_refused(add_alias(series, "Ann{mark}Lee's mother"), "spoiler")
+    }
+  })
+}
+
+test "another apostrophe makes neither a new label nor a safe disguise" {
+  with_server(() => {
+    series = add_series()
+    add_speakers(series, [
+      `{"alias":"O'Brien"}`,
+      masked_voice.replace("Masked voice", "O\u{2bc}Brien in a mask"),
+    ])
+    for alias in ["O´Brien", "O\u{2bc}Brien"] {
+      expect is_refused(add_alias(series, alias), "same_label")
+    }
+
+    expect is_refused(admin().post("{series}/proposals", disguise_of(2, 1)), "spoiler")
+    add_speakers(series, [`{"alias":"Zoe"}`, `{"alias":"Zoë"}`])
+  })
+}
+
+test "stored aliases that differ by an apostrophe, or are only one, can be read and mended" {
+  with_server(() => {
+    series = add_series(`["white"]`)
+    add_speakers(series, [`{"alias":"O'Brien"}`, `{"alias":"Bo"}`, voice])
+    expect put_episode(series, 1, ["123"]).status() == 200
+    store_alias(2, "O\u{2bc}Brien")
+    store_alias(3, "\u{2bc}")
+
+    aliases: List<Text> = ["O'Brien", "O\u{2bc}Brien", "\u{2bc}"]
+    expect speakers_in(series).map(speaker => speaker.alias) == aliases
+    expect names_in(series, 1) == aliases
+    file = admin().get("{series}/episodes/1/captions.vtt").body
+    expect aliases.all(alias => file.contains("<c.white>{alias}: Line"))
+
+    expect is_refused(put_episode(series, 1, ["123"]), "same_label")
+    expect admin().patch("{series}/speakers/2", `{"alias":"Porter"}`).status() == 200
+    expect admin().patch("{series}/speakers/3", `{"alias":"Cook"}`).status() == 200
+    expect put_episode(series, 1, ["123"]).status() == 200
+  })
+}
+
 // ## Merges of two names
 
 const masked_ann: Str =
