@@ -6,7 +6,7 @@
 ## Rules that must always hold
 1. I can always tell apart two who are shown as different speakers in a scene, by color or by name label.
 2. A merge, a split or a disguise never changes a caption's words or timings, and never loses one.
-3. No label shows a character's name before its marked reveal. A merge doesn't show it even if I typed that name as their alias, within the limits that README.md gives.
+3. No label shows a character's name before its marked reveal, whichever apostrophes or lone accents it's typed with. A merge doesn't show it even if I typed that name as their alias, within the limits that README.md gives.
 4. A color that an editor has pinned stays as it is, on the captions that are shown as that speaker.
 5. In a repair, those with the least dialogue are recolored first, and labels appear only when colors have run out.
 6. What I accept is exactly what I previewed, and a preview changes nothing.
@@ -46,6 +46,8 @@
 - An edit that sends any `disguise_of` but null gets 400, even if that's the value that it has. Null is fine for a speaker who is no disguise, and changes nothing.
 - A disguise that's ended keeps its alias, reveal, color and pin.
 - No two speakers can have names or aliases that differ only in case, spacing or punctuation. Accents count, except in Greek, whose capitals drop them. Turkish i and ı count as one letter.
+- A label with a mark that's typed by itself is compared both with that mark as punctuation and as it's typed, and either match counts. So "Ива´н" reads like both "Иван" and "Ива́н". Those marks include the accents and tone marks that Unicode calls letters, such as `ˇ`, but not the Japanese `ー` or `々`, or a half-width `ﾞ` after a kana.
+- A label needs a letter or a digit, by Unicode's categories. So `ʼ` alone is a label, though `'` alone isn't.
 - If a series' stored names break these rules, as they can when the comparison gets stricter, its captions can still be read, but a change that leaves the names so is refused, and says whose they are. The exception is an edit, which is only refused for its own speaker's labels, or for a disguise's alias that has a word of them, so that an editor can mend them one at a time.
 - A label can't have the whole of a hidden name among its words, as "Ann's mother" does, even if it's spaced another way, as in "TJ's mother" for "T.J.". A part of one, such as "Ann" of "Ann Lee", is only noticed in the merged speaker's alias, by a merge that hands over a reveal, and in the alias of that character's own disguise. A caption's own words are never looked at.
 - A caption ends after it starts, within 24 hours of its episode's start. It may have several lines, but no blank one.

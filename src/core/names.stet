@@ -26,21 +26,21 @@ pub type Problem =
 
 // Viewers could mistake a label of one for a label of the other.
 pub spec fn read_alike(one: Speaker, other: Speaker) -> Bool {
-  is_spelled(other, spelling(one.alias))
-    or (one.name is some(name) and is_spelled(other, spelling(name)))
+  any spelled: Text { is_spelled(one, spelled) and is_spelled(other, spelled) }
 }
 
 spec fn is_spelled(speaker: Speaker, spelled: Text) -> Bool {
-  spelling(speaker.alias) == spelled or (speaker.name is some(name) and spelling(name) == spelled)
+  spellings(speaker.alias).has(spelled)
+    or (speaker.name is some(name) and spellings(name).has(spelled))
 }
 
 // A label that `speaker` could have before `hidden`'s reveal has the whole of their name in it.
 pub spec fn gives_away(speaker: Speaker, hidden: Speaker) -> Bool {
   hidden.name is some(secret)
     and hidden.revealed_at is some(mark)
-    and (phrases(speaker.alias).has(spelling(secret))
+    and (has_whole_name(speaker.alias, secret)
       or (speaker.name is some(name)
-        and phrases(name).has(spelling(secret))
+        and has_whole_name(name, secret)
         and if speaker.revealed_at is some(own) {
           (own.episode, own.at_ms) < (mark.episode, mark.at_ms)
         }))
@@ -69,6 +69,18 @@ pub spec fn has_distinct_spellings(cast: Cast) -> Bool {
   }
 }
 
+proof fn a_spelling_has_one_owner(cast: Cast) {
+  claim if has_distinct_spellings(cast) {
+    every spelled: Text {
+      every a, one in cast {
+        every b, other in cast {
+          if is_spelled(one, spelled) and is_spelled(other, spelled) { a == b }
+        }
+      }
+    }
+  }
+}
+
 pub spec fn has_no_spoilers(cast: Cast) -> Bool {
   opaque
   every _, speaker in cast {
@@ -85,7 +97,7 @@ pub proof fn no_label_has_a_hidden_name(cast: Cast, lines: [Line], hidden: Speak
     every at, look in looks.of(cast, lines) {
       if (lines[at].episode, lines[at].start_ms) < (mark.episode, mark.at_ms)
           and look.label is some(label) {
-        not phrases(label).has(spelling(secret))
+        not has_whole_name(label, secret)
       }
     }
   }
@@ -206,25 +218,27 @@ fn check_speaker(cast: Cast, id: SpeakerId) {
 fn have_one_spelling(one: Speaker, other: Speaker) -> Bool {
   claim result == read_alike(one, other)
 
-  theirs = [spelling(other.alias), spelling(other.name else other.alias)]
-  theirs.has(spelling(one.alias)) or theirs.has(spelling(one.name else one.alias))
+  theirs = spellings(other.alias) + spellings(other.name else other.alias)
+  spellings(one.alias).any(spelled => theirs.has(spelled))
+    or spellings(one.name else one.alias).any(spelled => theirs.has(spelled))
 }
 
 fn shows_too_soon(speaker: Speaker, hidden: Speaker) -> Bool {
   claim result == gives_away(speaker, hidden)
 
-  secret = spelling(hidden.name else return false)
+  secret = hidden.name else return false
   mark = hidden.revealed_at else return false
-  phrases(speaker.alias).has(secret)
+  has_whole_name(speaker.alias, secret)
     or (speaker.name is some(name)
       and speaker.is_revealed_before(mark)
-      and phrases(name).has(secret))
+      and has_whole_name(name, secret))
 }
 
 fn check_distinct(cast: Cast) {
   claim succeeds == has_distinct_spellings(cast)
   claim if succeeds { has_distinct_labels(cast) }
 
+  proof a_spelling_has_one_owner(cast)
   var owners = Owners {}
   for id, speaker in cast {
     invariant every done, earlier in cast {
@@ -236,8 +250,9 @@ fn check_distinct(cast: Cast) {
 
     invariant every done, earlier in cast {
       if not _rest.has(done) {
-        owners.by_spelling.get(spelling(earlier.alias)) == some(done)
-          and if earlier.name is some(name) { owners.by_spelling.get(spelling(name)) == some(done) }
+        every spelled: Text {
+          if is_spelled(earlier, spelled) { owners.by_spelling.get(spelled) == some(done) }
+        }
       }
     }
 
@@ -245,51 +260,86 @@ fn check_distinct(cast: Cast) {
       cast.get(owner) is some(earlier) and is_spelled(earlier, spelled)
     }
 
-    invariant every text, owner in owners.by_text {
-      cast.get(owner) is some(earlier) and (earlier.alias == text or earlier.name == some(text))
-    }
-
     owners.assign(speaker.alias, id)
     if speaker.name is some(name) { owners.assign(name, id) }
   }
 }
 
-// Labels that are the same have the same spelling too, but the proof can only follow `by_text`.
+// Labels that are the same have the same spellings too, but the proof can only follow `by_text`.
 type Owners { by_text: Map<Text, SpeakerId> = Map(), by_spelling: Map<Text, SpeakerId> = Map() }
 
 fn Owners.assign(edit self, label: Str, id: SpeakerId) {
-  assign(edit @by_text, label, id)
-  assign(edit @by_spelling, spelling(label), id)
+  assign(edit @by_spelling, spellings(label), id)
+  if @by_text.get(label) is some(owner) and owner != id {
+    panic("the same label has the same spellings")
+  }
+
+  @by_text[label] = id
 }
 
-fn assign(edit owners: Map<Text, SpeakerId>, key: Str, id: SpeakerId) {
-  if owners.get(key) is some(owner) and owner != id { fail Problem.same_label(owner, id) }
-  owners[key] = id
+fn assign(edit owners: Map<Text, SpeakerId>, keys: [Text], id: SpeakerId) {
+  claim fails == any key in keys { (old owners).get(key) is some(owner) and owner != id }
+  claim if succeeds {
+    every key: Text {
+      owners.get(key) == if keys.has(key) { some(id) } else { (old owners).get(key) }
+    }
+  }
+
+  for key in keys {
+    if owners.get(key) is some(owner) and owner != id { fail Problem.same_label(owner, id) }
+    owners[key] = id
+  }
+}
+
+// Returns the speaker and the reveal for each spelling of a hidden name.
+fn hidden_names_in(cast: Cast) -> Map<Text, (SpeakerId, Position)> {
+  claim every spelled, found in result {
+    cast.get(found.0) is some(hidden)
+      and hidden.revealed_at == found.1
+      and hidden.name is some(name)
+      and spellings(name).has(spelled)
+  }
+
+  claim if has_distinct_spellings(cast) {
+    every _, hidden in cast {
+      if hidden.revealed_at is some(mark) and hidden.name is some(name) {
+        every spelled in spellings(name) { result.get(spelled) is some(found) and found.1 == mark }
+      }
+    }
+  }
+
+  proof a_spelling_has_one_owner(cast)
+  var names = Map<Text, (SpeakerId, Position)>()
+  for id, speaker in cast {
+    if speaker.name is some(name) and speaker.revealed_at is some(mark) {
+      put_all(edit names, spellings(name), (id, mark))
+    }
+  }
+
+  names
+}
+
+fn put_all(
+  edit names: Map<Text, (SpeakerId, Position)>,
+  keys: [Text],
+  found: (SpeakerId, Position),
+) {
+  claim every key: Text {
+    names.get(key) == if keys.has(key) { some(found) } else { (old names).get(key) }
+  }
+
+  for key in keys { names[key] = found }
+}
+
+proof fn is_a_spoiler(cast: Cast, id: SpeakerId, owner: SpeakerId) {
+  require cast.has(id), cast.has(owner), gives_away(cast[id], cast[owner])
+  claim not has_no_spoilers(cast)
 }
 
 fn check_no_spoilers(cast: Cast) {
   claim if has_distinct_spellings(cast) { succeeds == has_no_spoilers(cast) }
 
-  var hidden_names = Map<Text, (SpeakerId, Position)>()
-  for id, speaker in cast {
-    invariant every spelled, found in hidden_names {
-      cast.get(found.0) is some(hidden)
-        and hidden.revealed_at == found.1
-        and hidden.name is some(name)
-        and spelling(name) == spelled
-    }
-
-    invariant every done, hidden in cast {
-      if not _rest.has(done) and hidden.revealed_at is not none and hidden.name is some(name) {
-        hidden_names.has(spelling(name))
-      }
-    }
-
-    if speaker.name is some(name) and speaker.revealed_at is some(mark) {
-      hidden_names[spelling(name)] = (id, mark)
-    }
-  }
-
+  hidden_names = hidden_names_in(cast)
   for id, speaker in cast {
     invariant if has_distinct_spellings(cast) {
       every done, earlier in cast {
@@ -298,12 +348,16 @@ fn check_no_spoilers(cast: Cast) {
     }
 
     for phrase in phrases(speaker.alias) {
-      if hidden_names.get(phrase) is some((owner, _)) { fail Problem.spoiler(id, owner) }
+      if hidden_names.get(phrase) is some((owner, _)) {
+        proof is_a_spoiler(cast, id, owner)
+        fail Problem.spoiler(id, owner)
+      }
     }
 
     if speaker.name is some(name) {
       for phrase in phrases(name) {
         if hidden_names.get(phrase) is some((owner, mark)) and speaker.is_revealed_before(mark) {
+          proof is_a_spoiler(cast, id, owner)
           fail Problem.spoiler(id, owner)
         }
       }
@@ -313,14 +367,6 @@ fn check_no_spoilers(cast: Cast) {
     prove if speaker.name is some(name) {
       every spelled in phrases(name) {
         if hidden_names.get(spelled) is some(found) { not speaker.is_revealed_before(found.1) }
-      }
-    }
-
-    prove if has_distinct_spellings(cast) {
-      every _, hidden in cast {
-        if hidden.revealed_at is some(mark) and hidden.name is some(name) {
-          hidden_names.get(spelling(name)) is some(found) and found.1 == mark
-        }
       }
     }
 
@@ -358,28 +404,75 @@ pub fn has_safe_alias(speaker: Speaker) -> Bool {
   speaker.name is some(name) and not has_a_word_of(speaker.alias, name)
 }
 
+fn has_whole_name(label: Str, name: Str) -> Bool {
+  claim result == any spelled in spellings(name) { phrases(label).has(spelled) }
+
+  shown = phrases(label)
+  spellings(name).any(spelled => shown.has(spelled))
+}
+
 // A word may be written in parts on either side, as "TJ" is in "T.J.".
 pub fn has_a_word_of(label: Str, name: Str) -> Bool {
   shown = Set.of(phrases(label))
   phrases(name).any(phrase => shown.has(phrase))
 }
 
-// Returns a label without case, spaces or punctuation.
-fn spelling(label: Str) -> Text { words(label).join("") }
+// Returns each reading of a label, without case, spaces or punctuation.
+fn spellings(label: Str) -> List<Text> { readings(label).map(all => all.join("")) }
 
-// Returns the spelling of each run of one or more of a label's words.
+// Returns the spelling of each run of one or more of a label's words, in each of its readings.
 fn phrases(label: Str) -> List<Text> {
-  all = words(label)
   var found = List<Text>()
-  for start in 0..all.size {
-    var run = ""
-    for word in all[start..] {
-      run.add(word)
-      found.push(run)
+  for all in readings(label) {
+    for start in 0..all.size {
+      var run = ""
+      for word in all[start..] {
+        run.add(word)
+        found.push(run)
+      }
     }
   }
 
   found
+}
+
+// A mark that's typed by itself is punctuation in "O´Brien", but "Ива´н" is also how someone types
+// "Ива́н". So a label that has such marks is read both with and without them. Returns the words of
+// each reading.
+fn readings(label: Str) -> List<List<Text>> {
+  typed = unicode.nfkd(label)
+  bare = without_lone_marks(typed)
+  if bare == typed { [words(typed)] } else { [words(typed), words(bare)] }
+}
+
+// Puts a space for each mark that isn't on a letter or a digit. The text has to be in NFKD, which
+// writes most lone accents as a space and a combining mark.
+fn without_lone_marks(text: Str) -> Text {
+  var bare = "", base: Char = ' '
+  for c in text.chars {
+    if unicode.category(c) is :nonspacing_mark | :spacing_mark | :enclosing_mark {
+      bare.push_char(if can_carry(base, c) { c } else { ' ' })
+    } else {
+      kept = if is_mark_among_letters(c) { ' ' } else { c }
+      if not unicode.is_default_ignorable(c) { base = kept }
+      bare.push_char(kept)
+    }
+  }
+
+  bare
+}
+
+// The half-width voicing marks of Japanese stand by themselves unless they follow a kana, though
+// NFKD gives them no space.
+fn can_carry(base: Char, mark: Char) -> Bool {
+  if mark is '\u{3099}' | '\u{309a}' { return unicode.script(base) is :hiragana | :katakana }
+  not (base.is_space() or unicode.is_punctuation_or_symbol(base))
+}
+
+// Unicode counts these apostrophes, accents and tone marks as letters.
+fn is_mark_among_letters(c: Char) -> Bool {
+  c is '\u{2b9}'..='\u{2ff}' | '\u{559}' | '\u{7f4}' | '\u{7f5}' | '\u{971}' | '\u{2e2f}'
+    | '\u{a67f}' | '\u{a717}'..='\u{a71f}' | '\u{a788}'
 }
 
 // Returns a label's words without case or punctuation. Chinese and Japanese have no spaces, so each
@@ -400,10 +493,11 @@ fn words(label: Str) -> List<Text> {
 }
 
 // Folding isn't enough for two languages. Turkish pairs i with İ and ı with I, so all four count as
-// one letter. Greek drops its accents in capitals, so those don't count.
+// one letter. Greek drops its accents in capitals, so those don't count. The label has to be in
+// NFKD.
 fn without_case(label: Str) -> Text {
   var plain = "", letter: Char = ' '
-  for c in unicode.nfkd(unicode.fold_full(unicode.nfkd(label))).chars {
+  for c in unicode.nfkd(unicode.fold_full(label)).chars {
     if unicode.is_default_ignorable(c) { continue }
     if unicode.category(c) is not :nonspacing_mark {
       letter = if c == 'ı' { 'i' } else { c }
