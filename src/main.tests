@@ -1158,6 +1158,98 @@ test "episodes from before uploads had a revision last changed at their series' 
   })
 }
 
+// ## Deletions of an old copy
+
+fn delete_copy(series: Str, episode: Int, revision: Int) -> Reply {
+  admin().delete("{series}/episodes/{episode}?revision={revision}")
+}
+
+// Episode 1 last changed at revision 4, and episode 2 at 5.
+fn add_reuploaded_series() -> Text {
+  series = add_copied_series()
+  expect put_episode(series, 1, ["12"]).int_at("revision") == 4
+  expect put_episode(series, 2, ["12"]).int_at("revision") == 5
+  series
+}
+
+test "a deletion that gives an old revision doesn't remove newer captions" {
+  with_server(() => {
+    series = add_reuploaded_series()
+    before = all_captions(series)
+    for revision in [0, 3, 6, Int.max_value()] { expect is_stale(delete_copy(series, 1, revision)) }
+    expect revision_of(series) == 5 and all_captions(series) == before
+
+    expect delete_copy(series, 1, revision: 4).int_at("revision") == 6
+    for revision in [3, 4, 6, 7] { expect delete_copy(series, 1, revision).status() == 404 }
+    expect admin().delete("{series}/episodes/2").int_at("revision") == 7
+    expect episodes_in(series).is_empty()
+  })
+}
+
+test "a deletion's revision is one whole number from 0 up" {
+  with_server(() => {
+    series = add_reuploaded_series()
+    for bad in ["-1", "1.5", "x", "", "null", "4e0", "9223372036854775808", "4&revision=3"] {
+      for episode in [1, 9] {
+        expect admin().delete("{series}/episodes/{episode}?revision={bad}").status() == 400
+      }
+    }
+
+    expect admin().delete("{series}/episodes/1?revision").status() == 400
+    expect revision_of(series) == 5 and episodes_in(series) == [1, 2]
+  })
+}
+
+test "a revision in a deletion's body or an upload's query is refused, and not ignored" {
+  with_server(() => {
+    series = add_reuploaded_series()
+    episode = "{series}/episodes/1"
+    for body in [
+      `{"revision":4}`,
+      `{"revision":null}`,
+      `{"\u0072evision":3}`,
+      copy_of("4"),
+      `{revision:4}`,
+    ] {
+      for path in [copy episode, "{episode}?revision=4"] {
+        expect admin().call("DELETE", path, body).status() == 400
+      }
+    }
+
+    expect admin().call("DELETE", episode, "revision=4", :form).status() == 400
+    for query in [
+      "revision=4", "revision=x", "revision=", "revision", "a=1&revision=4&revision=4",
+    ] {
+      for body in [episode_of(["1"]), copy_of("4")] {
+        expect admin().put("{episode}?{query}", body).status() == 400
+      }
+    }
+
+    expect revision_of(series) == 5 and episodes_in(series) == [1, 2]
+
+    // Anything else there is ignored.
+    expect admin().put("{episode}?a=1", episode_of(["1"])).status() == 200
+    expect admin().call("DELETE", "{episode}?a=1", `{"why":"an old revision"}`).status() == 200
+    expect admin().call("DELETE", "{series}/episodes/2", "Bye.", :text).status() == 200
+  })
+}
+
+test "of an upload and a deletion of one copy at once, only one is saved" {
+  deletes_first = each(true, false)
+  with_server(() => {
+    series = add_copied_series()
+    replies = tasks.map_index(2, at => {
+      if (at == 0) == deletes_first { return delete_copy(series, 1, revision: 3) }
+      put_copy(series, 1, revision: 3)
+    })
+
+    expect replies.count(reply => reply.status() == 200) == 1 and replies.count(is_stale) == 1
+    expect admin().get("/series").int_at("items.0.revision") == 4
+    was_deleted = (replies[0].status() == 200) == deletes_first
+    expect episodes_in(series).is_empty() == was_deleted
+  })
+}
+
 // ## Disguises
 
 const late_voice: Str = `{"alias":"Masked voice","revealed_at":{"episode":5,"at_ms":2000}}`
