@@ -1841,7 +1841,8 @@ fn send(series: Str, step: Step) -> Reply {
       admin().put("{series}/episodes/{episode}", body.finish())
     }
     :palette(colors) => set_palette(series, json.encode(colors))
-    :delete(episode) => admin().delete("{series}/episodes/{episode}")
+    :delete(episode, none) => admin().delete("{series}/episodes/{episode}")
+    :delete(episode, some(copied)) => delete_copy(series, episode, copied)
     :merge(from, into) => admin().post("{series}/proposals", merge_of(from, into))
     :disguise(from, into) => admin().post("{series}/proposals", disguise_of(from, into))
     :split(from, captions, new) => admin().post(
@@ -1871,7 +1872,7 @@ fn expect_as_modeled(series: Str, move: Move) {
       :add(_) => expect reply.int_at("id") == move.before.next_speaker
       :merge(_, _) | :disguise(_, _) | :split(_, _, _) =>
         expect_as_previewed(series, "{series}/proposals/{reply.int_at("id")}")
-      :patch(_, _) | :upload(_, _, _) | :delete(_) => expect reply.status() == 200
+      :patch(_, _) | :upload(_, _, _) | :delete(_, _) => expect reply.status() == 200
       :palette(colors) => {
         expect listed_palette() == json.encode(colors)
         expect json.decode<List<SeenRecolor>>(reply.json_at("recolored"))
@@ -1893,13 +1894,16 @@ fn expect_as_modeled(series: Str, move: Move) {
 }
 
 // Tries the oldest good copy of each episode, and the one before it. Nobody is speaker 0, so even
-// the good one changes nothing.
+// the good upload changes nothing.
 fn expect_copies_as_modeled(series: Str, now: Model) {
   for episode in 1..=3 {
     var oldest = 0
     while now.is_stale(episode, oldest) { oldest += 1 }
     expect is_refused(put_copy(series, episode, oldest, scene: "0"), "no_speaker")
     expect oldest == 0 or is_stale(put_copy(series, episode, oldest - 1, scene: "0"))
+    if now.rows.any(row => row.episode == episode) {
+      expect is_stale(delete_copy(series, episode, oldest - 1))
+    }
   }
 }
 
@@ -1961,6 +1965,9 @@ test "the random changes include each kind that matters" {
     move => move.step is :upload(_, _, some(copied)) and copied < move.before.revision()
   )
 
+  expect done.any(move => move.step is :delete(_, some(copied)) and copied < move.before.revision())
+  expect moves.any(move => move.step is :delete(_, _) and move.refusal == :stale_episode)
+
   // Each of these changes what viewers see of a caption that was already there.
   visible = done.filter(move => move.changes_a_look())
   expect visible.any(move => move.step is :patch(_, :alias(_)))
@@ -1968,7 +1975,7 @@ test "the random changes include each kind that matters" {
   expect visible.any(move => move.step is :patch(_, :revealed_at(_)))
   expect visible.any(move => move.step is :patch(_, :pinned_color(_)))
   expect visible.any(move => move.step is :upload(_, _, _))
-  expect visible.any(move => move.step is :delete(_))
+  expect visible.any(move => move.step is :delete(_, _))
   expect visible.any(move => move.step is :merge(_, _))
   expect visible.any(move => move.step is :split(_, _, _))
 }

@@ -40,7 +40,7 @@ pub type Step =
   | add(NewSpeaker)
   | patch(speaker: Int, change: Edit)
   | upload(episode: Int, captions: List<NewCaption>, revision: Int?)
-  | delete(episode: Int)
+  | delete(episode: Int, revision: Int?)
   | merge(from: Int, into: Int)
   | disguise(from: Int, into: Int)
   | split(from: Int, captions: List<Int>, new_speaker: NewSpeaker)
@@ -84,8 +84,9 @@ pub fn Model.after(take self, step: Step) -> Model {
       if revision is some(copied) and @is_stale(episode, copied) { fail Refusal.stale_episode }
       @upload(episode, captions)
     }
-    :delete(episode) => {
+    :delete(episode, revision) => {
       if not @rows.any(row => row.episode == episode) { fail Refusal.not_found }
+      if revision is some(copied) and @is_stale(episode, copied) { fail Refusal.stale_episode }
       @upload(episode, [])
     }
     :merge(from, into) => {

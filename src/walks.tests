@@ -71,7 +71,7 @@ fn any_step(edit rng: Rng, model: Model, round: Int, scenes: Int) -> Step {
       any_captions(edit rng, model, scenes),
       any_revision(edit rng, model),
     )
-    12 => :delete(1 + rng.below(3))
+    12 => :delete(1 + rng.below(3), any_revision(edit rng, model))
     13..=16 => :merge(id, any_id(edit rng, model))
     else => {
       var captions = model.rows.filter(row => row.caption.speaker == id).map(row => row.id)
