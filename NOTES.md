@@ -13,7 +13,7 @@
 7. Only an editor accepts a proposal, pins a color, moves a reveal or changes a palette.
 8. A merge that no rule refuses goes through.
 9. A merge never drops a name that has a marked reveal.
-10. An upload that gives its revision never overwrites a later change to that episode, and work elsewhere never makes it stale.
+10. An upload or a deletion that gives its revision never removes a later change to that episode, and work elsewhere never makes it stale.
 11. An edit never makes a series' names worse, and broken names can be mended one at a time.
 12. Until its reveal, a disguise's captions are shown as the disguise, and their labels have no word of the character's name.
 13. Only an editor's edit of a disguise ends it or moves its reveal.
@@ -52,6 +52,7 @@
 - A label can't have the whole of a hidden name among its words, as "Ann's mother" does, even if it's spaced another way, as in "TJ's mother" for "T.J.". A part of one, such as "Ann" of "Ann Lee", is only noticed in the merged speaker's alias, by a merge that hands over a reveal, and in the alias of that character's own disguise. A caption's own words are never looked at.
 - A caption ends after it starts, within 24 hours of its episode's start. It may have several lines, but no blank one.
 - Uploading an episode again gives its captions new ids, so a split that names the old ones is refused.
-- An upload gets `stale_episode` before any other refusal by a rule, but after a 400 or a 404. Uploading the very same captions again counts as a change. Like any other number, a `revision` gets 400 if it has an exponent or is 2^63 or more.
+- An upload or a deletion gets `stale_episode` before any other refusal by a rule, but after a 400 or a 404. Uploading the very same captions again counts as a change. Like any other number, a `revision` gets 400 if it has an exponent or is 2^63 or more.
+- A deletion gets 400 if its `?revision=` is empty or repeated, if its JSON body has a `revision`, even a null one, or if a body that isn't JSON has that word. Any other body is ignored.
 - An episode that was stored before uploads had a revision counts as last changed at the revision that its series had at the upgrade. One that had been deleted by then left no trace, so it counts as never changed.
 - A proposal stays open while the series changes. If it can no longer work, its preview says why. A decided one has no preview, and the list of proposals leaves out a split's captions.

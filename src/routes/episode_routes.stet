@@ -46,6 +46,9 @@ type Revision = Int where it >= 0
 // `revision` is the one that came with the copy that the captions were made from.
 data NewEpisode is Json { captions: NewCaptions, revision: Revision? = none }
 
+// This is only read so that a `revision` in the wrong place isn't ignored.
+data UploadQuery is http.Query { revision: List<Text> = [] }
+
 // Replaces all of an episode's captions. They get new ids, so a split that was proposed for the
 // old ones can't move the wrong lines.
 fn put_episode(
@@ -54,6 +57,7 @@ fn put_episode(
   series_id: Int,
   episode: EpisodeNumber,
   new: NewEpisode,
+  query: UploadQuery,
 ) -> Saved {
   // Under the lock that it saves with, it saw no change to the episode since the client's copy.
   claim before store.save_episode(_, _, current, _, replaced, _) {
@@ -61,6 +65,10 @@ fn put_episode(
       last store.last_change(_, current, replaced) returned changed_at
         and changed_at <= copied_at <= current.head.revision
     }
+  }
+
+  if not query.revision.is_empty() {
+    fail error.bad_request("An upload's `revision` goes in its body, and not in the query.")
   }
 
   locked = store.lock(edit tx, caller, series_id)
@@ -87,15 +95,40 @@ fn check_copy(edit tx: Tx, locked: store.Locked, episode: EpisodeNumber, copied_
   }
 }
 
+// An empty `revision` gets 400, since taking it for none would delete whatever is there.
+data DeletionQuery { revision: Revision? = none }
+DeletionQuery is http.Query { null_is_none = false }
+
 fn delete_episode(
   caller: SignedIn<Text>,
   edit tx: Tx,
   series_id: Int,
   episode: EpisodeNumber,
+  query: DeletionQuery,
+  body: http.Body,
 ) -> Saved {
+  // Under the lock that it saves with, it saw no change to the episode since the client's copy.
+  claim before store.save_episode(_, _, current, _, replaced, _) {
+    if query.revision is some(copied_at) {
+      last store.last_change(_, current, replaced) returned changed_at
+        and changed_at <= copied_at <= current.head.revision
+    }
+  }
+
+  if has_revision(body.bytes) {
+    fail error.bad_request("A deletion's `revision` goes in the query, as in `?revision=4`.")
+  }
+
   locked = store.lock(edit tx, caller, series_id)
   if not locked.series.lines.any(line => line.episode == episode) { fail error.not_found() }
+  if query.revision is some(copied_at) { check_copy(edit tx, locked, episode, copied_at) }
   replace_episode(edit tx, caller, locked, episode, [])
+}
+
+// A body that isn't JSON may be a form, or JSON with a typo, so there the word alone counts.
+fn has_revision(body: [u8]) -> Bool {
+  parsed = json.parse(body) catch _ { return body.contains("revision") }
+  parsed.root().get("revision") is not none
 }
 
 fn replace_episode(
