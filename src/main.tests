@@ -1508,6 +1508,88 @@ test "of a disguise and an edit that would spoil it at once, only one is saved" 
   })
 }
 
+// ## Edits among stored names that don't pass
+
+// Speaker 1's alias is his hidden name, and he's pinned to white. He talks to Bo (2), who is
+// yellow, so there are no labels. The masked voice (3) is Bo's disguise.
+fn add_older_series() -> Text {
+  series = add_series(usual_colors)
+  add_speakers(series, [
+    `{"alias":"Man","name":"T.J.","revealed_at":{"episode":5,"at_ms":0}}`,
+    `{"alias":"Bo"}`,
+    masked_voice,
+  ])
+  expect admin().patch("{series}/speakers/1", `{"pinned_color":"white"}`).status() == 200
+  expect put_episode(series, 1, ["12"]).status() == 200
+  carry_out(series, disguise_of(3, 2))
+  store_alias(1, "TJ")
+  series
+}
+
+test "neither a pin nor a change to a disguise brings out a stored hidden name" {
+  with_server(() => {
+    series = add_older_series()
+    before = (revision_of(series), speakers_in(series))
+    for (id, change) in [
+      (2, `{"pinned_color":"white"}`),
+      (2, `{"pinned_color":"yellow"}`),
+      (3, `{"disguise_of":null}`),
+      (3, `{"revealed_at":{"episode":4,"at_ms":0}}`),
+    ] {
+      reply = admin().patch("{series}/speakers/{id}", change)
+      expect is_refused(reply, "spoiler") and reply.contains("the name of speaker 1")
+    }
+
+    expect (revision_of(series), speakers_in(series)) == before
+    expect looks_in(series, 1) == ["white", "yellow"]
+
+    expect admin().patch("{series}/speakers/2", `{"alias":"Cook","pinned_color":null}`).status()
+      == 200
+    expect admin().patch("{series}/speakers/1", `{"alias":"Man"}`).status() == 200
+    expect admin().patch("{series}/speakers/2", `{"pinned_color":"white"}`).status() == 200
+    expect names_in(series, 1) == ["Man", "Cook"]
+  })
+}
+
+test "among stored names that don't pass, a pin can be sent again, but not changed or cleared" {
+  with_server(() => {
+    series = add_older_series()
+    store_alias(1, "Man")
+    expect admin().patch("{series}/speakers/2", `{"pinned_color":"yellow"}`).status() == 200
+    store_alias(1, "TJ")
+    for pin in [`"cyan"`, "null"] {
+      expect is_refused(
+        admin().patch("{series}/speakers/2", "\{\"pinned_color\":{pin}}"),
+        "spoiler",
+      )
+    }
+
+    for (id, change) in [
+      (2, `{"pinned_color":"yellow","disguise_of":null}`),
+      (2, `{"revealed_at":{"episode":4,"at_ms":0}}`),
+      (3, `{"alias":"Shadow","revealed_at":{"episode":5,"at_ms":0}}`),
+      (1, `{"alias":"Man","pinned_color":"cyan"}`),  // The names pass afterwards.
+    ] {
+      expect admin().patch("{series}/speakers/{id}", change).status() == 200
+    }
+  })
+}
+
+test "a pin gets an upload's refusal for other speakers' names, after its own refusals" {
+  with_server(() => {
+    series = add_older_series()
+    store_alias(1, "B.O.")
+    mask = "{series}/speakers/3"
+    expect is_refused(admin().patch(mask, `{"pinned_color":"white","name":"Zed"}`), "bad_disguise")
+    expect is_refused(admin().patch(mask, `{"pinned_color":"red"}`), "not_in_palette")
+    expect is_refused(admin().patch(mask, `{"pinned_color":"white","alias":"TJ 2"}`), "spoiler")
+
+    for reply in [admin().patch(mask, `{"pinned_color":"white"}`), put_episode(series, 1, ["12"])] {
+      expect is_refused(reply, "same_label") and reply.contains("Speakers 1 and 2")
+    }
+  })
+}
+
 // ## Changes of palette
 
 const usual_colors: Str = `["white","yellow","cyan","green"]`
