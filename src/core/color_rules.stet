@@ -2,7 +2,7 @@
 // code that chooses colors.
 import ./meetings { share_a_scene }
 import ./palette { Color }
-import ./script { Line, SpeakerId }
+import ./script { Line, SpeakerId, in_one_scene }
 import ./speakers { Cast, Speaker, shown_as }
 
 // The lines as viewers take them. These are the `lines` that every rule below is given.
@@ -24,6 +24,17 @@ pub spec fn wears_only(cast: Cast, palette: [Color]) -> Bool {
 // Someone who shares a scene with `id` has this color.
 pub spec fn is_worn_near(cast: Cast, lines: [Line], id: SpeakerId, color: Color) -> Bool {
   any other, speaker in cast { speaker.color == color and share_a_scene(lines, id, other) }
+}
+
+// The speakers of two lines of one scene who have the same color each have it worn near them.
+pub proof fn both_wear_it(cast: Cast, lines: [Line], i: Size, j: Size) {
+  require i < lines.size, j < lines.size, in_one_scene(lines[i], lines[j])
+
+  spec (a, b) = (lines[i].speaker, lines[j].speaker)
+
+  require a != b, cast.has(a), cast.has(b), cast[a].color == cast[b].color
+
+  claim is_worn_near(cast, lines, a, cast[a].color) and is_worn_near(cast, lines, b, cast[b].color)
 }
 
 // Whoever shares a color is pinned, or has run out of colors.

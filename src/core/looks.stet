@@ -43,16 +43,14 @@ pub fn of(cast: Cast, lines: [Line]) -> List<Look> {
     }
   }
 
-  // A caption has the color of whoever it's shown as, and a label only if someone else in its scene
-  // has it too.
+  // A caption has the color of whoever it's shown as, and a label exactly if someone else in its
+  // scene has it too.
   claim every i, line in lines {
     cast.get(result[i].shown_as)?.color == some(result[i].color)
-      and if result[i].label is not none {
-        any j, other in lines {
-          in_one_scene(line, other)
-            and result[j].shown_as != result[i].shown_as
-            and result[j].color == result[i].color
-        }
+      and (result[i].label is not none) == any j, other in lines {
+        in_one_scene(line, other)
+          and result[j].shown_as != result[i].shown_as
+          and result[j].color == result[i].color
       }
   }
 

@@ -404,7 +404,7 @@ pub fn has_safe_alias(speaker: Speaker) -> Bool {
   speaker.name is some(name) and not has_a_word_of(speaker.alias, name)
 }
 
-fn has_whole_name(label: Str, name: Str) -> Bool {
+pub fn has_whole_name(label: Str, name: Str) -> Bool {
   claim result == any spelled in spellings(name) { phrases(label).has(spelled) }
 
   shown = phrases(label)

@@ -61,12 +61,84 @@ pub spec fn Series.is_settled(self) -> Bool {
 }
 
 // The same after an edit, except that other speakers' names may keep the problems that they had
-// `before`.
+// `before`, so long as no more captions show them.
 pub spec fn Series.is_settled_after_edit(self, before: Series, id: SpeakerId) -> Bool {
   shares_only_as_last_resort(@cast, @palette, as_shown(@cast, @lines))
     and names.fits_in(@cast, id)
     and names.are_no_worse(before.cast, @cast)
-    and if before.has_valid_names() { @has_valid_names() }
+    and (@has_valid_names() or (not before.has_valid_names() and @labels_no_more_than(before)))
+}
+
+// Every caption is shown as it was `before`, and whoever shares a color in a scene already had it.
+spec fn Series.labels_no_more_than(self, before: Series) -> Bool {
+  opaque
+  as_shown(@cast, @lines) == as_shown(before.cast, before.lines)
+    and @moved_only_to_free_colors(before.cast)
+}
+
+spec fn Series.moved_only_to_free_colors(self, was: Cast) -> Bool {
+  every id, now in @cast {
+    was.get(id)?.color == now.color
+      or not is_worn_near(@cast, as_shown(@cast, @lines), id, now.color)
+  }
+}
+
+proof fn no_caption_gains_a_label(before: Series, after: Series, at: Size) {
+  require after.labels_no_more_than(before), after.lines == before.lines, at < after.lines.size
+  require looks.of(before.cast, before.lines) returns _, looks.of(after.cast, after.lines) returns _
+
+  spec was = looks.of(before.cast, before.lines)
+  spec now = looks.of(after.cast, after.lines)
+  claim was[at].shown_as == now[at].shown_as
+    and (now[at].label is none or was[at].label is not none)
+
+  spec shown = as_shown(after.cast, after.lines)
+  prove shown == as_shown(before.cast, before.lines)
+    and after.moved_only_to_free_colors(before.cast)
+  prove every i, line in after.lines {
+    shown[i] == Line { ..line, speaker: now[i].shown_as } and was[i].shown_as == now[i].shown_as
+  }
+
+  prove every i, other in after.lines {
+    if script.in_one_scene(after.lines[at], other)
+        and now[i].shown_as != now[at].shown_as
+        and now[i].color == now[at].color {
+      was[i].color == was[at].color
+    }
+  } by {
+    if script.in_one_scene(after.lines[at], other)
+        and now[i].shown_as != now[at].shown_as
+        and now[i].color == now[at].color {
+      color_rules.both_wear_it(after.cast, shown, at, i)
+    }
+  }
+}
+
+// In any series, if a caption's label has a name in it that's still hidden after an edit, it had
+// the same label before.
+pub proof fn no_edit_brings_out_a_name(
+  before: Series,
+  after: Series,
+  id: SpeakerId,
+  hidden: SpeakerId,
+  at: Size,
+) {
+  require after.is_settled_after_edit(before, id), after.lines == before.lines
+  require after.cast.has(hidden), at < after.lines.size
+  require looks.of(before.cast, before.lines) returns _, looks.of(after.cast, after.lines) returns _
+
+  spec look = looks.of(after.cast, after.lines)[at]
+  spec shows_name = after.cast[hidden].name is some(secret)
+    and after.cast[hidden].revealed_at is some(mark)
+    and (after.lines[at].episode, after.lines[at].start_ms) < (mark.episode, mark.at_ms)
+    and look.label is some(label)
+    and names.has_whole_name(label, secret)
+  claim if shows_name { looks.of(before.cast, before.lines)[at].label == look.label }
+
+  if not shows_name { return }
+  prove gives_away(after.cast[look.shown_as], after.cast[hidden])
+  prove names.is_named_as(after.cast[look.shown_as], before.cast.get(look.shown_as))
+  no_caption_gains_a_label(before, after, at)
 }
 
 pub spec fn Series.has_valid_names(self) -> Bool {
@@ -143,7 +215,7 @@ spec fn Series.needs_no_repair(self) -> Bool {
 fn Series.repair_colors(edit self) {
   claim @is_repair_of(old @cast) and identical(self, Series { ..old self, cast: @cast })
   claim shares_only_as_last_resort(@cast, @palette, as_shown(@cast, @lines))
-  claim @keeps_palette_of(old self)
+  claim @keeps_palette_of(old self) and @moved_only_to_free_colors(old @cast)
   claim if (old self).needs_no_repair() { identical(@cast, old @cast) }
 
   shown = @shown_lines()
