@@ -14,7 +14,7 @@
 8. A merge that no rule refuses goes through.
 9. A merge never drops a name that has a marked reveal.
 10. An upload or a deletion that gives its revision never removes a later change to that episode, and work elsewhere never makes it stale.
-11. An edit never makes a series' names worse, and broken names can be mended one at a time.
+11. An edit never makes a series' names worse, or puts a hidden name on a caption that didn't show it, and broken names can be mended one at a time.
 12. Until its reveal, a disguise's captions are shown as the disguise, and their labels have no word of the character's name.
 13. Only an editor's edit of a disguise ends it or moves its reveal.
 14. A disguise has a reveal and no name, and its character is no disguise.
@@ -48,7 +48,7 @@
 - No two speakers can have names or aliases that differ only in case, spacing or punctuation. Accents count, except in Greek, whose capitals drop them. Turkish i and ı count as one letter.
 - A label with a mark that's typed by itself is compared both with that mark as punctuation and as it's typed, and either match counts. So "Ива´н" reads like both "Иван" and "Ива́н". Those marks include the accents and tone marks that Unicode calls letters, such as `ˇ`, but not the Japanese `ー` or `々`, or a half-width `ﾞ` after a kana.
 - A label needs a letter or a digit, by Unicode's categories. So `ʼ` alone is a label, though `'` alone isn't.
-- If a series' stored names break these rules, as they can when the comparison gets stricter, its captions can still be read, but a change that leaves the names so is refused, and says whose they are. The exception is an edit, which is only refused for its own speaker's labels, or for a disguise's alias that has a word of them, so that an editor can mend them one at a time.
+- If a series' stored names break these rules, as they can when the comparison gets stricter, its captions can still be read, but a change that leaves the names so is refused, and says whose they are. The exception is an edit, which is only refused for its own speaker's labels, or for a disguise's alias that has a word of them, so that an editor can mend them one at a time. An edit that sets, changes or clears a pin, ends a disguise or moves a disguise's reveal is no exception, and gets an upload's refusal after its own. Sending a value that the speaker already has changes nothing, but pinning them to the color that they wear sets a pin.
 - A label can't have the whole of a hidden name among its words, as "Ann's mother" does, even if it's spaced another way, as in "TJ's mother" for "T.J.". A part of one, such as "Ann" of "Ann Lee", is only noticed in the merged speaker's alias, by a merge that hands over a reveal, and in the alias of that character's own disguise. A caption's own words are never looked at.
 - A caption ends after it starts, within 24 hours of its episode's start. It may have several lines, but no blank one.
 - Uploading an episode again gives its captions new ids, so a split that names the old ones is refused.

@@ -347,6 +347,24 @@ spec fn Series.may_edit(
   (if character is not none { identity.name is none and identity.revealed_at is not none })
     and (if pin is some(color) { @palette.has(color) })
     and would_fit(identity.as_speaker(@palette[0], is_pinned: false, character), @cast, id)
+    and (others_pass(@cast, id)
+      or (pin == current.pinned_color()
+        and character == current.disguise_of
+        and if character is not none { identity.revealed_at == current.revealed_at }))
+}
+
+// There's no problem among the speakers other than `id`.
+spec fn others_pass(cast: Cast, id: SpeakerId) -> Bool {
+  opaque
+  every a, one in cast {
+    every b, other in cast {
+      a == id
+        or b == id
+        or not ((a != b and names.read_alike(one, other))
+          or gives_away(one, other)
+          or unmasks(one, b, other))
+    }
+  }
 }
 
 // In `id`'s place, the speaker would have no part in any problem, whatever problems others have.
@@ -372,6 +390,7 @@ proof fn names_after_edit(before: Cast, after: Cast, id: SpeakerId, edited: Spea
 
   claim names.renames_only(before, after, id)
   claim names.fits_in(after, id) == would_fit(edited, before, id)
+  claim if names.fits_in(after, id) { names.are_valid(after) == others_pass(before, id) }
 }
 
 // A speaker who is unpinned keeps their color until a repair needs to change it.
@@ -417,6 +436,13 @@ pub fn Series.with_edited_speaker(
 
   disguises.check_speaker(id, edited)
   if pin is some(color) and not @palette.has(color) { fail Refusal.not_in_palette }
+
+  // These decide which captions have labels, so they could show names that are no worse than
+  // before.
+  can_bring_labels = pin != current.pinned_color()
+    or (current.disguise_of is not none
+      and (ends_disguise or identity.revealed_at != current.revealed_at))
+
   before = copy @cast
   @cast[id] = edited
   @repair_colors()
@@ -427,6 +453,7 @@ pub fn Series.with_edited_speaker(
     identity.as_speaker(@palette[0], is_pinned: false, disguise_of),
   )
   names.check_edit(before, @cast, id)
+  if can_bring_labels { names.check(@cast) }
   self
 }
 
