@@ -1,45 +1,17 @@
 #!/usr/bin/env python3
 """Changes series that are within every quota, but have big casts who meet in crowded scenes."""
-import json
 import os
 import random
 import signal
 import subprocess
 import time
-import urllib.error
-import urllib.request
 from concurrent.futures import ThreadPoolExecutor
 
-TOKEN = "a token for the crowded series"
-SPEAKERS, EPISODES, CAPTIONS, CROWD = 2_000, 40, 5_000, 100
+from helpers import CAPTIONS, EPISODES, PSQL, SPEAKERS, call, insert, running_server
+
+CROWD = 100
 LAST_EPISODE = 99_999
 COLORS = ["white", "yellow", "cyan", "green", "magenta", "red", "blue"]
-PSQL = ["psql", "-qAt", "-v", "ON_ERROR_STOP=1", os.environ["DATABASE_URL"]]
-
-
-def call(method, path, body=None):
-    data = None if body is None else json.dumps(body).encode()
-    headers = {"authorization": f"Bearer {TOKEN}", "content-type": "application/json"}
-    request = urllib.request.Request(os.environ["URL"] + path, data, headers, method=method)
-    try:
-        return json.load(urllib.request.urlopen(request, timeout=120))
-    except urllib.error.HTTPError as refusal:
-        raise AssertionError(f"{method} {path}: {refusal.status} {refusal.read()}") from None
-
-
-def wait_until_up():
-    for _ in range(300):
-        try:
-            return call("GET", "/series")
-        except OSError:
-            time.sleep(0.1)
-    raise TimeoutError("the server didn't start")
-
-
-def insert(table, rows, then):
-    """Stores rows directly, since thousands of requests would take minutes."""
-    lines = "".join("\t".join(map(str, row)) + "\n" for row in rows)
-    subprocess.run(PSQL, input=f"copy {table} from stdin;\n{lines}\\.\n{then}", encoding="utf-8", check=True)
 
 
 def add_series(palette, color_of=lambda speaker: "white"):
@@ -185,14 +157,9 @@ def a_slow_change_is_saved():
         assert reply.result()["revision"] == 1
 
 
-server = subprocess.Popen([os.environ["PROGRAM"]], env={**os.environ, "ADMIN_TOKEN": TOKEN})
-try:
-    wait_until_up()
+with running_server() as server:
     no_shape_is_much_slower()
     a_slow_change_is_saved()
     many_move_while_many_cannot()
     nearly_everyone_is_a_disguise(every_scene_is_full())
     a_merge_changes_the_most_episodes()
-finally:
-    server.terminate()
-    server.wait()
