@@ -47,3 +47,10 @@ def insert(table, rows, then):
     """Stores rows directly, since thousands of requests would take minutes."""
     lines = "".join("\t".join(map(str, row)) + "\n" for row in rows)
     subprocess.run(PSQL, input=f"copy {table} from stdin;\n{lines}\\.\n{then}", encoding="utf-8", check=True)
+
+
+def insert_full_series(series, caption_at):
+    """`caption_at` gives the scene, the speaker and the words of each caption, counting from 0."""
+    insert("caption (series_id, id, episode, start_ms, end_ms, scene, speaker, text)",
+           [(series, at + 1, 1 + at // CAPTIONS, 0, 900, *caption_at(at)) for at in range(EPISODES * CAPTIONS)],
+           f"update series set next_caption = {EPISODES * CAPTIONS + 1} where id = {series}")
