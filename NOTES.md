@@ -9,7 +9,7 @@
 3. No label shows a character's name before its marked reveal, whichever apostrophes or lone accents it's typed with. A merge doesn't show it even if I typed that name as their alias, within the limits that README.md gives.
 4. A color that an editor has pinned stays as it is, on the captions that are shown as that speaker.
 5. In a repair, those with the least dialogue are recolored first, and labels appear only when colors have run out.
-6. What I accept is exactly what I previewed, and a preview changes nothing.
+6. Whatever I can accept, I can preview. What I accept is exactly what I previewed, and a preview changes nothing.
 7. Only an editor accepts a proposal, pins a color, moves a reveal or changes a palette.
 8. A merge that no rule refuses goes through.
 9. A merge never drops a name that has a marked reveal.

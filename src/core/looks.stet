@@ -1,15 +1,15 @@
 // How each caption looks to a viewer. Labels aren't stored. They're worked out here from the
 // colors, so none can be missing or left behind after a change.
-import json { Json }
 import ./palette { Color }
 import ./script { EpisodeNumber, Line, SceneNumber, SpeakerId, in_one_scene }
 import ./speakers { Cast, has_distinct_labels, shown_as }
 
-pub data Look { shown_as: SpeakerId, color: Color, label: Text? }
-pub Look is Json { writes_null = true }
+// The label is borrowed from the cast, so a whole series' looks take no more memory for long names.
+pub data Look { shown_as: SpeakerId, color: Color, label: Str? }
 
 // Returns a look for each of `lines`, which have to include the whole of each of their scenes.
 pub fn of(cast: Cast, lines: [Line]) -> List<Look> {
+  from cast
   claim result.size == lines.size
 
   claim every i, line in lines { result[i].shown_as == shown_as(cast, line) }

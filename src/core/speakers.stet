@@ -30,7 +30,7 @@ pub fn Speaker.is_revealed_before(self, position: Position) -> Bool {
   if @revealed_at is some(mark) { mark.is_before(position) } else { true }
 }
 
-pub fn Speaker.label_at(self, position: Position) -> Text {
+pub fn Speaker.label_at(self, position: Position) -> Str {
   if @name is some(name) and not @is_hidden_at(position) { name } else { @alias }
 }
 

@@ -7,6 +7,7 @@ import server/verbs { Verbs }
 import /src/core/looks { Look }
 import /src/core/palette { Color }
 import /src/core/script { CaptionId, EpisodeNumber, Line, Milliseconds, SceneNumber, SpeakerId }
+import /src/core/speakers { Cast }
 import /src/core/webvtt { Cue }
 import /src/store { Caption, Saved }
 import ./refusals
@@ -169,7 +170,8 @@ fn show_episode(
   episode: EpisodeNumber,
 ) -> EpisodeView {
   head = store.find(edit tx, caller, series_id)
-  captions = captions_with_looks(edit tx, head, episode).map(((caption, look)) => {
+  cast = store.load_cast(edit tx, head)
+  captions = captions_with_looks(edit tx, head, cast, episode).map(((caption, look)) => {
     Caption { line, end_ms, text } = caption
     Line { id, scene, start_ms, speaker, .. } = line
     Look { shown_as, color, label } = look
@@ -186,7 +188,8 @@ fn export_episode(
   episode: EpisodeNumber,
 ) -> http.Response {
   head = store.find(edit tx, caller, series_id)
-  cues = captions_with_looks(edit tx, head, episode).map(((caption, look)) => {
+  cast = store.load_cast(edit tx, head)
+  cues = captions_with_looks(edit tx, head, cast, episode).map(((caption, look)) => {
     Cue { start_ms: caption.line.start_ms, end_ms: caption.end_ms, text: caption.text, look }
   })
 
@@ -196,10 +199,13 @@ fn export_episode(
 fn captions_with_looks(
   edit tx: Tx,
   head: store.Head,
+  cast: Cast,
   episode: EpisodeNumber,
 ) -> List<(Caption, Look)> {
+  from cast
+
   captions = store.load_episode(edit tx, head, episode)
   if captions.is_empty() { fail error.not_found() }
-  shown = looks.of(store.load_cast(edit tx, head), captions.map(caption => caption.line))
+  shown = looks.of(cast, captions.map(caption => caption.line))
   List.filled_by(captions.size, i => (captions[i], shown[i]))
 }
