@@ -1,8 +1,8 @@
 #!/usr/bin/env python3
-"""Freezes one of two copies of the server in the middle of a change, and changes that series on the other.
+"""Freezes copies of the server at each stage of a change, and changes those series on another copy.
 
 It takes about a minute. It needs the program's path in PROGRAM, an empty database in DATABASE_URL,
-and a free port in PORT, with the next one free too.
+and a free port in PORT, with the next two free too.
 """
 import contextlib
 import pathlib
@@ -15,7 +15,7 @@ from concurrent.futures import ThreadPoolExecutor
 sys.path.append(str(pathlib.Path(__file__).resolve().parent.parent / "test"))
 from helpers import CAPTIONS, PORT, PSQL, call, insert_full_series, running_server
 
-FROZEN, HEALTHY = PORT, PORT + 1
+HEALTHY, FIRST, SECOND = PORT, PORT + 1, PORT + 2
 
 
 def add_full_series():
@@ -44,25 +44,93 @@ def state_of(series, port):
     return revisions[series], call("GET", f"/series/{series}/speakers", port=port)["items"]
 
 
-def frozen_while_it_is_sent_the_captions(copy, pool):
-    series = add_full_series()
-    with ThreadPoolExecutor(4) as editors:  # Its connections then have each statement prepared.
-        list(editors.map(lambda _: call("PATCH", f"/series/{series}/speakers/2", {"alias": "Voice 2"}), range(40)))
+def wait_until_blocked(count):
+    query = "select count(*) from pg_stat_activity where wait_event_type = 'Lock'"
+    for _ in range(100):
+        if int(subprocess.check_output(PSQL, input=query, text=True)) >= count:
+            return time.sleep(1)
+        time.sleep(0.1)
+    raise TimeoutError("the changes didn't reach the lock")
 
-    with transaction("lock table caption"):
-        frozen_pin = pool.submit(pin, series, 1, FROZEN)
-        time.sleep(1)
+
+def freeze(copy, lock, changes):
+    """Holds the changes up with a lock, so that the copy stops at a known point. Returns their replies."""
+    with transaction(lock):
+        replies = [pool.submit(change) for change in changes]
+        wait_until_blocked(len(changes))
         copy.send_signal(signal.SIGSTOP)
-
-    time.sleep(40)
-    assert pin(series, 3, HEALTHY)["revision"] == 44
-
-    copy.send_signal(signal.SIGCONT)
-    was_saved = frozen_pin.exception() is None
-    revision, speakers = state_of(series, FROZEN)
-    assert (revision, speakers) == state_of(series, HEALTHY) and revision == 44 + was_saved
-    assert [speaker["pinned_color"] == "white" for speaker in speakers] == [was_saved, False, True]
+    return replies
 
 
-with ThreadPoolExecutor(64) as pool, running_server(FROZEN) as copy, running_server(HEALTHY):
-    frozen_while_it_is_sent_the_captions(copy, pool)
+def is_saved(reply):
+    """A frozen change gets 503, unless it's saved after all."""
+    assert reply.exception() is None or ": 503 " in str(reply.exception()), reply.exception()
+    return reply.exception() is None
+
+
+def upload(series, port):
+    """At 7 MB, it's more than the network holds on its way to the database."""
+    caption = {"scene": 1, "start_ms": 0, "end_ms": 900, "speaker": 1, "text": "田" * 500}
+    return call("PUT", f"/series/{series}/episodes/1", {"captions": [caption] * CAPTIONS}, port)
+
+
+def speakers_in(series):
+    return [caption["speaker"] for caption in call("GET", f"/series/{series}/episodes/1", port=HEALTHY)["captions"]]
+
+
+def run(first, second):
+    reading, queued, uploading, merging, untouched = [add_full_series() for _ in range(5)]
+    with ThreadPoolExecutor(4) as editors:  # Its connections then have each statement prepared.
+        edit = lambda _: call("PATCH", f"/series/{reading}/speakers/2", {"alias": "Voice 2"}, FIRST)
+        list(editors.map(edit, range(40)))
+    proposals = f"/series/{merging}/proposals"
+    merge = call("POST", proposals, {"type": "merge", "from": 3, "into": 1})["id"]
+    as_stored = speakers_in(merging)
+
+    # The first copy freezes while it's being sent a series' captions.
+    [frozen_pin] = freeze(first, "lock table caption", [lambda: pin(reading, 1, FIRST)])
+    frozen_at = time.monotonic()
+
+    # The second freezes while it's sending an upload, when it has saved part of a merge, and with four
+    # changes waiting their turn for one series.
+    frozen_upload, frozen_merge, *frozen_queue = freeze(
+        second,
+        f"""select from caption where series_id in ({uploading}, {merging}) and id = 50 for update;
+            select from series where id = {queued} for update""",
+        [lambda: upload(uploading, SECOND),
+         lambda: call("POST", f"{proposals}/{merge}/accept", {"revision": 3}, SECOND),
+         *[lambda: pin(queued, 1, SECOND)] * 4])
+    second_frozen_at = time.monotonic()
+
+    # Someone's own long transaction is left alone, and changes that wait take all the connections.
+    with transaction(f"select from series where id = {untouched} for update") as session:
+        time.sleep(max(frozen_at + 25 - time.monotonic(), 0))
+        waiting = [pool.submit(pin, reading, 2, HEALTHY) for _ in range(20)]
+
+        time.sleep(frozen_at + 40 - time.monotonic())
+        pin(reading, 3, HEALTHY)
+        time.sleep(max(second_frozen_at + 40 - time.monotonic(), 0))
+        for series in [queued, uploading, merging]:
+            pin(series, 3, HEALTHY)
+        assert session.communicate("select 'open'; commit;")[0] == "open\n"
+
+    first.send_signal(signal.SIGCONT)
+    second.send_signal(signal.SIGCONT)
+    assert all(map(is_saved, waiting)) and not is_saved(frozen_merge)
+    for series, revision in [(reading, 64 + is_saved(frozen_pin)),
+                             (queued, 4 + sum(map(is_saved, frozen_queue))),
+                             (uploading, 4 + is_saved(frozen_upload)),
+                             (merging, 4)]:
+        assert state_of(series, FIRST) == state_of(series, SECOND) == state_of(series, HEALTHY)
+        assert state_of(series, HEALTHY)[0] == revision
+
+    # Each was saved whole or not at all.
+    pinned = [speaker["id"] for speaker in state_of(reading, FIRST)[1] if speaker["pinned_color"]]
+    assert pinned == ([1, 2, 3] if is_saved(frozen_pin) else [2, 3])
+    assert speakers_in(uploading) == ([1] * CAPTIONS if is_saved(frozen_upload) else as_stored)
+    assert speakers_in(merging) == as_stored and call("GET", proposals)["items"][0]["status"] == "open"
+
+
+with ThreadPoolExecutor(64) as pool, running_server(HEALTHY), \
+        running_server(FIRST) as first, running_server(SECOND) as second:
+    run(first, second)
