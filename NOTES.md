@@ -21,6 +21,7 @@
 15. In a series with no disguises, every caption is shown as its own speaker.
 16. Once a change of palette has gone through, every speaker and every caption has a color from the new palette.
 17. A change of palette never changes a caption's words, timings or speaker.
+18. A change that's sent 40 seconds after a copy froze isn't held up by that copy, within the limits that README.md gives. The frozen change is saved whole or not at all.
 
 ## Other rules
 - The service is for one team, so everyone with an account sees every series, hidden names included.

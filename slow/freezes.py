@@ -69,7 +69,6 @@ def is_saved(reply):
 
 
 def upload(series, port):
-    """At 7 MB, it's more than the network holds on its way to the database."""
     caption = {"scene": 1, "start_ms": 0, "end_ms": 900, "speaker": 1, "text": "田" * 500}
     return call("PUT", f"/series/{series}/episodes/1", {"captions": [caption] * CAPTIONS}, port)
 
@@ -91,8 +90,8 @@ def run(first, second):
     [frozen_pin] = freeze(first, "lock table caption", [lambda: pin(reading, 1, FIRST)])
     frozen_at = time.monotonic()
 
-    # The second freezes while it's sending an upload, when it has saved part of a merge, and with four
-    # changes waiting their turn for one series.
+    # The second freezes partway through saving a large upload and a merge, and with four changes
+    # waiting their turn for one series.
     frozen_upload, frozen_merge, *frozen_queue = freeze(
         second,
         f"""select from caption where series_id in ({uploading}, {merging}) and id = 50 for update;

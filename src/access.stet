@@ -93,3 +93,11 @@ pub fn episodes_of(series_id: Int) -> sql.Writable<Episodes, sql.Everyone> {
 pub fn proposals_of(series_id: Int) -> sql.Writable<Proposals, sql.Everyone> {
   Proposals.rows().restrict_to("series_id = {series_id}")
 }
+
+// ## Postgres' own views and functions
+
+// These find and end changes that are overdue. They reach none of our rows.
+pub const system_names =
+  tables.views_and_functions(["pg_locks", "pg_stat_activity", "pg_terminate_backend"])
+
+pub fn allow_system_names() { tables.any_views_and_functions() }

@@ -2,12 +2,14 @@
 import server/db
 import server/db_rules
 import server/idempotency_sql
+import ./access
 
 pub type Migrations {}
 
 // At startup the server runs any of these that it hasn't run before. To change a table, add a step
 // at the end, and never edit one that has run.
 pub Migrations is db.Schema {
+  plain = access.system_names
   steps = [
     // Another app has another id, so neither starts on the other's database. Only change it if you
     // copy this project to begin a new app.

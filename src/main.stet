@@ -11,6 +11,7 @@ import server/http
 import ./access { Role }
 import ./routes/accounts
 import ./database
+import ./overdue
 import ./routes/episode_routes
 import ./routes/palette_routes
 import ./routes/proposal_routes
@@ -54,6 +55,7 @@ fn add_routes(edit router: http.Router<Text>) {
   })
 
   router.health("/healthz", () => true)
+  router.background(overdue.keep_ending)
 }
 
 // HOSTS lists the names that the server answers to, and DATABASE_URL names the database.
@@ -66,14 +68,21 @@ fn main() {
     fail config.invalid("ADMIN_TOKEN", "it's under 16 bytes, so it could be guessed")
   }
 
-  http_config = http.Config { max_body: 65_536, staff_role: Int(Role.staff) }
+  http_config = http.Config {
+    max_body: 65_536,
+    time_limit: overdue.time_limit,
+    staff_role: Int(Role.staff),
+  }
 
   // Check the settings first, since a migration can't be undone.
   http_config.validate(host)
 
+  access.allow_system_names()
+
   // Every change to a series begins by locking its row, so they take turns, across all copies of
   // the server.
-  var opened = db.open_from_settings(db.all_read_committed())
+  var opened =
+    db.open_from_settings(db.all_read_committed(), plain: db.plain_of<database.Migrations>)
   opened.migrate<database.Migrations>()
 
   // A transaction is idle while its change is worked out, and while others have its core.

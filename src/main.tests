@@ -505,6 +505,41 @@ test "an accept whose reply is lost can be sent again" {
   })
 }
 
+// ## Frozen copies
+// Postgres' clock isn't simulated, so slow/freezes.py tests how long it takes.
+
+// Locks a series as a change does, or as someone in psql might, and stalls while a second task ends
+// the changes that are older than `limit`. Returns whether its own was still saved.
+fn outlasts(limit: Duration, is_change: Bool) -> Bool {
+  with db.Pool = db.new_pool(), Db = test_db.of_scene() {
+    tasks.map_index(2, at => {
+      if at == 1 {
+        _ = tasks.sleep(500ms)
+        return overdue.end_older_than(limit) == 0
+      }
+
+      db.transaction_no_retry(tx => {
+        if is_change { overdue.watch(edit tx) }
+        _ = tx.execute_and_count("update series set revision = revision + 1")
+        _ = tasks.sleep(1s)
+      }) catch _ {
+        return false
+      }
+
+      true
+    }) == [true, true]
+  }
+}
+
+test "only a change that's overdue is ended, and it saves nothing" {
+  with_server(() => {
+    series = add_series()
+    expect outlasts(1h, is_change: true) and outlasts(0s, is_change: false)
+    expect not outlasts(0s, is_change: true)
+    expect set_palette(series, usual_colors).int_at("revision") == 3
+  })
+}
+
 // ## What's saved
 
 test "a merge saves the pin and the reveal that it hands over" {

@@ -10,6 +10,7 @@ import ./core/palette { Color, Palette }
 import ./core/script { CaptionId, Dialogue, EpisodeNumber, Line, Milliseconds, Position, SpeakerId }
 import ./core/series { Series }
 import ./core/speakers { Cast, Speaker }
+import ./overdue
 
 // A series' own row. Its revision goes up with each change to its palette, speakers or
 // captions.
@@ -32,6 +33,9 @@ pub fn find(edit tx: Tx, caller: SignedIn<Text>, id: Int) -> Head {
 pub check Locked { pub head: Head, pub series: Series }
 
 pub fn lock(edit tx: Tx, caller: SignedIn<Text>, id: Int) -> Locked {
+  claim if succeeds { overdue.watch called }
+
+  overdue.watch(edit tx)
   head = error.found(tx.find_for_update<Head>(access.all_series(caller), id))
   Locked { series: load(edit tx, head), head }
 }

@@ -10,6 +10,7 @@ import server/verbs { Verbs }
 import /src/access { Editor }
 import /src/core/changes { Change }
 import /src/core/series { Refusal }
+import /src/overdue
 import /src/store { Saved }
 import ./previews { Paging, Preview }
 import ./refusals
@@ -134,6 +135,7 @@ fn accept(editor: Editor, edit tx: Tx, series_id: Int, id: Int, seen: Seen) -> S
 }
 
 fn reject(editor: Editor, edit tx: Tx, series_id: Int, id: Int) {
+  overdue.watch(edit tx)  // An accept would wait for this proposal, with the series locked.
   _ = decide(edit tx, editor, series_id, id, :rejected)
 }
 
