@@ -1,7 +1,7 @@
 # Notes
 
 ## Open questions
-- What should happen when a new palette drops a color that a speaker is pinned to? The ticket gives everyone whose color is dropped a new one, but a pin has to stay (rule 4), and nobody may keep a dropped color (rule 16). So for now the change gets 409 `not_in_palette`, even if that speaker has no captions, and an editor has to move or clear the pin first.
+None.
 
 ## Rules that must always hold
 1. I can always tell apart two who are shown as different speakers in a scene, by color or by name label.
@@ -37,6 +37,7 @@
 - Speakers get their first colors when an upload first shows a caption as them, those with the most dialogue first. If none is free, they share with the scene partners who say the least. One who is first shown because a disguise is made, moved or ended keeps the color that they had, unless the repair changes it.
 - Speakers whose color is dropped from the palette choose new ones in the same way, before the repair. Of two with equal dialogue, the one who was added earlier chooses first. One who has no dialogue takes the palette's first color.
 - A change of palette raises the revision even if the palette is the same, so earlier previews go stale. It's refused for a pin before it's refused for stored names that break the rules.
+- A palette that drops a pinned color gets `not_in_palette`, even if that speaker has no captions.
 - Unpinning a color leaves it as it is, until a repair needs to change it or the palette drops it.
 - A merged speaker keeps `into`'s number, alias, name and color. They take `from`'s name if they had none, `from`'s color if no caption was shown as them and they had no pin, and `from`'s color and pin if that was pinned. Speakers who are pinned to different colors can't be merged.
 - If both speakers have names and `from` has no reveal, a merge drops `from`'s name. If `from` has one, the merge gets `names_differ`, even if the names read alike. That comes just after `pins_differ`, and so before `spoiler`.

@@ -1,4 +1,5 @@
 # Reviews
+These are as they were written. Their three bugs have since been fixed, and so have items 2 and 11, except that `If-Match` is still ignored.
 
 ## 2027-01-09, second review, at 66fc813
 I looked where the review below didn't, and found two bugs. Both need a very large series, and neither loses data. Everything here was seen on the built program, on Postgres 15. The code hasn't changed since that review, so its bug and its questions are still open.
