@@ -26,8 +26,8 @@ def a_merge_of_long_names_is_previewed():
 
 
 def longest_label(number):
-    """Nearly all of its 60 characters take four bytes, and each is a word. The accent gives it two readings."""
-    return "´" + "".join(chr(0x20000 + (number + at * at) % 40_000) for at in range(58)) + chr(0x30000 + number)
+    """Nearly all of its 60 characters take four bytes, and each is a word. The apostrophe gives it two readings."""
+    return "\u02bc" + "".join(chr(0x20000 + (number + at * at) % 40_000) for at in range(58)) + chr(0x30000 + number)
 
 
 def whatever_can_be_accepted_can_be_previewed():
