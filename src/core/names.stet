@@ -180,18 +180,24 @@ pub spec fn renames_only(before: Cast, after: Cast, id: SpeakerId) -> Bool {
 
 // Like `check`, after an edit of one speaker. Names that were saved under a looser comparison may
 // have several problems, which an editor can only mend one at a time. So in such a cast, only the
-// edited speaker's count.
-pub fn check_edit(before: Cast, after: Cast, id: SpeakerId) {
+// edited speaker's count, unless `all_must_pass`. Then the others' come after theirs.
+pub fn check_edit(before: Cast, after: Cast, id: SpeakerId, all_must_pass: Bool = false) {
   require after.has(id)
   claim if succeeds { fits_in(after, id) }
   claim if renames_only(before, after, id) and fits_in(after, id) {
-    succeeds and are_no_worse(before, after)
+    succeeds == (are_valid(after) or not all_must_pass) and are_no_worse(before, after)
   }
 
-  claim if succeeds and are_valid(before) { has_distinct_labels(after) and are_valid(after) }
+  claim if succeeds and (are_valid(before) or all_must_pass) {
+    has_distinct_labels(after) and are_valid(after)
+  }
 
   check(after) catch problem {
-    check(before) catch _ { return check_speaker(after, id) }
+    check(before) catch _ {
+      check_speaker(after, id)
+      if not all_must_pass { return }
+    }
+
     fail problem
   }
 }

@@ -452,8 +452,7 @@ pub fn Series.with_edited_speaker(
     id,
     identity.as_speaker(@palette[0], is_pinned: false, disguise_of),
   )
-  names.check_edit(before, @cast, id)
-  if can_bring_labels { names.check(@cast) }
+  names.check_edit(before, @cast, id, all_must_pass: can_bring_labels)
   self
 }
 
