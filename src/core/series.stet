@@ -161,6 +161,17 @@ pub proof fn labels_are_a_last_resort(series: Series, shown: [Line]) {
       }
     }
   }
+
+  prove every one in shown {
+    every other in shown {
+      (a, b) = (shown_as(series.cast, one), shown_as(series.cast, other))
+      if script.in_one_scene(one, other)
+          and a != b
+          and series.cast[a].color == series.cast[b].color {
+        is_worn_near(series.cast, as_shown(series.cast, series.lines), a, series.cast[a].color)
+      }
+    }
+  }
 }
 
 // If every speaker's color is from the palette, so is every caption's.
@@ -237,6 +248,7 @@ fn settled(take series: Series) -> Series {
 
   series.repair_colors()
   proof disguises.stay_sound((old series).cast, series.cast)
+  proof names_after_recoloring((old series).cast, series.cast)
   names.check(series.cast)
   series
 }
