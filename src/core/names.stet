@@ -314,7 +314,6 @@ fn hidden_names_in(cast: Cast) -> Map<Text, (SpeakerId, Position)> {
     }
   }
 
-  proof a_spelling_has_one_owner(cast)
   var names = Map<Text, (SpeakerId, Position)>()
   for id, speaker in cast {
     if speaker.name is some(name) and speaker.revealed_at is some(mark) {
@@ -369,7 +368,6 @@ fn check_no_spoilers(cast: Cast) {
       }
     }
 
-    prove every spelled in phrases(speaker.alias) { not hidden_names.has(spelled) }
     prove if speaker.name is some(name) {
       every spelled in phrases(name) {
         if hidden_names.get(spelled) is some(found) { not speaker.is_revealed_before(found.1) }

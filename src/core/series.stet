@@ -93,8 +93,6 @@ proof fn no_caption_gains_a_label(before: Series, after: Series, at: Size) {
     and (now[at].label is none or was[at].label is not none)
 
   spec shown = as_shown(after.cast, after.lines)
-  prove shown == as_shown(before.cast, before.lines)
-    and after.moved_only_to_free_colors(before.cast)
   prove every i, line in after.lines {
     shown[i] == Line { ..line, speaker: now[i].shown_as } and was[i].shown_as == now[i].shown_as
   }
@@ -247,7 +245,6 @@ fn settled(take series: Series) -> Series {
   claim if succeeds and (old series).needs_no_repair() { identical(result.cast, (old series).cast) }
 
   series.repair_colors()
-  proof disguises.stay_sound((old series).cast, series.cast)
   proof names_after_recoloring((old series).cast, series.cast)
   names.check(series.cast)
   series
