@@ -160,7 +160,10 @@ def run():
     assert len(call("list", "GET", f"{series}/speakers")["items"]) == SPEAKERS
     assert len(call("list", "GET", f"{series}/episodes")["items"]) == EPISODES
     assert len(call("list", "GET", f"{series}/proposals")["items"]) == 3
-    call("delete", "DELETE", f"{series}/episodes/1")
+    assert "stale_episode" in str(call("delete", "DELETE", f"{series}/episodes/1?revision={stale['revision']}", status=409))
+    current = call("show", "GET", f"{series}/episodes/1")["revision"]
+    call("delete", "DELETE", f"{series}/episodes/1?revision={current}")
+    call("delete", "DELETE", f"{series}/episodes/2")
 
 
 server = subprocess.Popen([os.environ["PROGRAM"]], env={**os.environ, "ADMIN_TOKEN": TOKEN})
