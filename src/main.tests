@@ -70,6 +70,21 @@ fn add_speakers(series: Str, identities: [Str]) {
   }
 }
 
+// `fields` is JSON.
+fn edit_speaker(series: Str, id: Int, fields: Str, client: TestClient = admin()) -> Reply {
+  client.patch("{series}/speakers/{id}", fields)
+}
+
+fn set_alias(series: Str, id: Int, alias: Str) -> Reply {
+  edit_speaker(series, id, json.object().text("alias", alias).finish())
+}
+
+fn pin(series: Str, id: Int, color: Str) -> Reply {
+  edit_speaker(series, id, json.object().text("pinned_color", color).finish())
+}
+
+fn unpin(series: Str, id: Int) -> Reply { edit_speaker(series, id, `{"pinned_color":null}`) }
+
 fn is_refused(reply: Reply, code: Str) -> Bool {
   reply.status() == 409 and reply.contains("\"{code}\"")
 }
@@ -81,12 +96,12 @@ test "only an editor edits a speaker, and what isn't sent is kept" {
     (cap, eve, series) = (add_account("cap", :captioner), add_account("eve", :editor), add_series())
     expect cap.post("{series}/speakers", hidden_ann).int_at("id") == 1
     for change in [`{"pinned_color":"yellow"}`, `{"revealed_at":null}`] {
-      expect cap.patch("{series}/speakers/1", change).status() == 403
+      expect edit_speaker(series, 1, change, cap).status() == 403
     }
 
-    pinned = eve.patch("{series}/speakers/1", `{"pinned_color":"yellow"}`)
+    pinned = edit_speaker(series, 1, `{"pinned_color":"yellow"}`, eve)
     expect pinned.json_at("recolored") == `[{"speaker":1,"from":"white","to":"yellow"}]`
-    expect eve.patch("{series}/speakers/1", `{"alias":"Stranger"}`).int_at("revision") == 3
+    expect edit_speaker(series, 1, `{"alias":"Stranger"}`, eve).int_at("revision") == 3
     expect cap.get("{series}/speakers").json_at("items.0")
       == `{"id":1,"alias":"Stranger","name":"Ann","revealed_at":{"episode":2,"at_ms":1000},`
         + `"color":"yellow","pinned_color":"yellow","disguise_of":null}`
@@ -98,12 +113,12 @@ test "neither an edit nor a new speaker makes a disguise" {
     series = add_series()
     add_speakers(series, [known_bo, masked_voice])
     for value in ["1", "2", "9", `"1"`, "false", `{}`] {
-      expect admin().patch("{series}/speakers/2", "\{\"disguise_of\":{value}}").status() == 400
+      expect edit_speaker(series, 2, "\{\"disguise_of\":{value}}").status() == 400
     }
 
     expect admin().post("{series}/speakers", `{"alias":"Cook","disguise_of":1}`).status() == 400
     before = speakers_in(series)
-    expect admin().patch("{series}/speakers/2", `{"disguise_of":null}`).int_at("revision") == 3
+    expect edit_speaker(series, 2, `{"disguise_of":null}`).int_at("revision") == 3
     expect speakers_in(series) == before
   })
 }
@@ -113,13 +128,10 @@ test "a speaker with a bad label or color is refused" {
     series = add_series()
     add_speakers(series, [hidden_ann, `{"alias":"Waiter"}`])
     expect is_refused(admin().post("{series}/speakers", `{"alias":"WOMAN"}`), "same_label")
-    expect is_refused(admin().patch("{series}/speakers/2", `{"alias":"Ann's dad"}`), "spoiler")
-    expect is_refused(
-      admin().patch("{series}/speakers/2", `{"pinned_color":"red"}`),
-      "not_in_palette",
-    )
+    expect is_refused(set_alias(series, 2, "Ann's dad"), "spoiler")
+    expect is_refused(pin(series, 2, "red"), "not_in_palette")
     expect admin().post("{series}/speakers", `{"alias":" "}`).status() == 400
-    expect admin().patch("{series}/speakers/3", `{"alias":"Cook"}`).status() == 404
+    expect set_alias(series, 3, "Cook").status() == 404
     expect admin().post("/series/9/speakers", hidden_ann).status() == 404
     expect admin().get("{series}/speakers").int_at("items.size") == 2
   })
@@ -149,11 +161,11 @@ test "stored labels that no longer pass can be mended one at a time" {
     store_alias(4, "A.N.N.")
 
     expect is_refused(put_episode(series, 1, ["12"]), "same_label")
-    expect is_refused(admin().patch("{series}/speakers/3", `{"alias":"WOMAN"}`), "same_label")
-    expect is_refused(admin().patch("{series}/speakers/3", `{"alias":"Ann's cook"}`), "spoiler")
-    expect admin().patch("{series}/speakers/3", `{"alias":"Cook"}`).status() == 200
+    expect is_refused(set_alias(series, 3, "WOMAN"), "same_label")
+    expect is_refused(set_alias(series, 3, "Ann's cook"), "spoiler")
+    expect set_alias(series, 3, "Cook").status() == 200
     expect is_refused(put_episode(series, 1, ["12"]), "same_label")
-    expect admin().patch("{series}/speakers/4", `{"alias":"Voice"}`).status() == 200
+    expect set_alias(series, 4, "Voice").status() == 200
     expect put_episode(series, 1, ["12"]).status() == 200
   })
 }
@@ -171,13 +183,13 @@ test "where stored labels no longer pass, an edit changes nobody else's names" {
     store_alias(3, "Man1")
 
     var speakers = speakers_in(series)
-    expect is_refused(admin().patch("{series}/speakers/4", `{"alias":"Ann's cook"}`), "spoiler")
-    expect is_refused(admin().patch("{series}/speakers/4", `{"alias":"VOICE"}`), "same_label")
-    expect admin().patch("{series}/speakers/4", `{"alias":"Chef"}`).status() == 200
+    expect is_refused(set_alias(series, 4, "Ann's cook"), "spoiler")
+    expect is_refused(set_alias(series, 4, "VOICE"), "same_label")
+    expect set_alias(series, 4, "Chef").status() == 200
     speakers[3].alias = "Chef"
     expect speakers_in(series) == speakers
 
-    expect admin().patch("{series}/speakers/3", `{"alias":"Porter"}`).status() == 200
+    expect set_alias(series, 3, "Porter").status() == 200
     expect put_episode(series, 1, ["12"]).status() == 200
   })
 }
@@ -192,9 +204,9 @@ test "two stored aliases that each give away their own name can be mended one at
     store_alias(1, "A.N.N.")
     store_alias(2, "TJ")
 
-    expect admin().patch("{series}/speakers/1", `{"alias":"Woman"}`).status() == 200
+    expect set_alias(series, 1, "Woman").status() == 200
     expect is_refused(put_episode(series, 1, ["12"]), "spoiler")
-    expect admin().patch("{series}/speakers/2", `{"alias":"Man"}`).status() == 200
+    expect set_alias(series, 2, "Man").status() == 200
     expect put_episode(series, 1, ["12"]).status() == 200
   })
 }
@@ -259,11 +271,11 @@ test "a pin moves the others, and two pins on one color bring labels" {
     series = add_series()
     add_speakers(series, [known_bo, voice])
     _ = put_episode(series, 1, ["112"])
-    _ = admin().patch("{series}/speakers/2", `{"pinned_color":"white"}`)
+    _ = pin(series, 2, "white")
     expect looks_in(series, 1) == ["yellow", "yellow", "white"]
-    _ = admin().patch("{series}/speakers/1", `{"pinned_color":"white"}`)
+    _ = pin(series, 1, "white")
     expect looks_in(series, 1) == ["white Bo", "white Bo", "white Voice"]
-    _ = admin().patch("{series}/speakers/2", `{"pinned_color":null}`)
+    _ = unpin(series, 2)
     expect looks_in(series, 1) == ["white", "white", "yellow"]
   })
 }
@@ -421,10 +433,7 @@ test "a merge waits for an editor, and then recolors every episode" {
 test "a merge between pinned speakers brings labels, which keep a name hidden" {
   with_server(() => {
     series = add_harbor()
-    for id in [1, 2] {
-      _ = admin().patch("{series}/speakers/{id}", `{"pinned_color":"white"}`)
-    }
-
+    for id in [1, 2] { _ = pin(series, id, "white") }
     _ = accept(admin(), propose(series, voice_is_ann), revision_of(series))
     expect looks_in(series, 2) == ["white Woman", "white Bo", "white Bo"]
   })
@@ -481,7 +490,7 @@ test "when editors accept opposite merges and pin a color at once, each sees the
     seen = revision_of(series)
     statuses = tasks.map_index(3, i => {
       if i < 2 { return accept(admin(), proposals[i], seen).status() }
-      admin().patch("{series}/speakers/2", `{"pinned_color":"white"}`).status()
+      pin(series, 2, "white").status()
     })
 
     merges = statuses[..2].count(status => status == 200)
@@ -545,7 +554,7 @@ test "only a change that's overdue is ended, and it saves nothing" {
 test "a merge saves the pin and the reveal that it hands over" {
   with_server(() => {
     series = add_mystery(`{"alias":"Woman","name":"Ann"}`, palette: `["white","yellow"]`)
-    _ = admin().patch("{series}/speakers/3", `{"pinned_color":"yellow"}`)
+    _ = pin(series, 3, "yellow")
     expect accept(admin(), propose(series, voice_is_ann), revision_of(series)).status() == 200
     expect test_db.rows("""
       select concat_ws(' ', id, alias, name, reveal_episode, reveal_ms, color, is_pinned)
@@ -648,7 +657,7 @@ test "a change that isn't stored as it was worked out is rolled back" {
   slip = each(Slip.all)
   with_server(() => {
     series = add_mystery(`{"alias":"Woman","name":"Ann"}`)
-    _ = admin().patch("{series}/speakers/3", `{"pinned_color":"white"}`)
+    _ = pin(series, 3, "white")
     proposal = propose(series, voice_is_ann)
     before = (revision_of(series), speakers_in(series), all_captions(series))
     with db.Pool = db.new_pool(), Db = test_db.of_scene() {
@@ -688,10 +697,7 @@ test "a preview has each affected caption of every episode, and changes nothing"
 test "a preview has a bystander's captions that only gain a label" {
   with_server(() => {
     series = add_harbor()
-    for id in [1, 2] {
-      _ = admin().patch("{series}/speakers/{id}", `{"pinned_color":"white"}`)
-    }
-
+    for id in [1, 2] { _ = pin(series, id, "white") }
     preview = admin().get("{propose(series, voice_is_ann)}/preview")
     expect preview.int_at("total_captions") == 3
     expect [0, 1, 2].map(at => preview.text_at("captions.{at}.after.label"))
@@ -753,10 +759,7 @@ test "a merge doesn't name the masked voice in the file for viewers" {
   ann = each(`{"alias":"Ann"}`, `{"alias":"Ann","name":"Ann Lee"}`)
   with_server(() => {
     series = add_mystery(ann, palette: `["white","yellow"]`)
-    for id in [1, 2] {
-      _ = admin().patch("{series}/speakers/{id}", `{"pinned_color":"white"}`)
-    }
-
+    for id in [1, 2] { _ = pin(series, id, "white") }
     reply = admin().post("{series}/proposals", voice_is_ann)
     if reply.status() == 201 {
       _ = accept(admin(), "{series}/proposals/{reply.int_at("id")}", revision_of(series))
@@ -840,7 +843,7 @@ fn propose_before_marking(series: Str) -> (Text, Text) {
   proposal = propose(series, voice_is_ann)
   next = admin().get("{proposal}/preview?limit=1").text_at("next")
   mark = `{"revealed_at":{"episode":5,"at_ms":0}}`
-  expect admin().patch("{series}/speakers/3", mark).status() == 200
+  expect edit_speaker(series, 3, mark).status() == 200
   (proposal, next)
 }
 
@@ -855,7 +858,7 @@ test "a proposal that a new reveal makes unsafe stays open until the alias is me
     expect revision_of(series) == seen
     expect labels_in(series) == ["Ann", "Masked voice", "Masked voice"]
 
-    _ = admin().patch("{series}/speakers/1", `{"alias":"Woman","name":"Ann"}`)
+    _ = edit_speaker(series, 1, `{"alias":"Woman","name":"Ann"}`)
     expect_as_previewed(series, proposal)
     expect labels_in(series) == ["Woman", "Woman", "Ann"]
   })
@@ -869,15 +872,15 @@ test "any other refusal goes before the one for an unsafe alias" {
     expect is_refused(admin().get("{proposal}/preview?after={stale}"), "stale_preview")
     expect admin().get("{proposal}/preview?after=x").status() == 400
 
-    _ = admin().patch("{series}/speakers/1", `{"name":"Ann"}`)
+    _ = edit_speaker(series, 1, `{"name":"Ann"}`)
     expect admin().get("{proposal}/preview").contains("would show the name of speaker 1")
 
-    _ = admin().patch("{series}/speakers/1", `{"name":null,"pinned_color":"white"}`)
-    _ = admin().patch("{series}/speakers/3", `{"pinned_color":"yellow"}`)
+    _ = edit_speaker(series, 1, `{"name":null,"pinned_color":"white"}`)
+    _ = pin(series, 3, "yellow")
     expect is_refused(admin().get("{proposal}/preview"), "pins_differ")
     expect is_refused(admin().get("{proposal}/preview?after={stale}"), "pins_differ")
 
-    _ = admin().patch("{series}/speakers/3", `{"pinned_color":null}`)
+    _ = unpin(series, 3)
     expect admin().post("{proposal}/reject", "").status() == 204
     expect is_refused(admin().get("{proposal}/preview"), "decided")
   })
@@ -963,8 +966,8 @@ test "stored aliases that differ by an apostrophe, or are only one, can be read 
     expect aliases.all(alias => file.contains("<c.white>{alias}: Line"))
 
     expect is_refused(put_episode(series, 1, ["123"]), "same_label")
-    expect admin().patch("{series}/speakers/2", `{"alias":"Porter"}`).status() == 200
-    expect admin().patch("{series}/speakers/3", `{"alias":"Cook"}`).status() == 200
+    expect set_alias(series, 2, "Porter").status() == 200
+    expect set_alias(series, 3, "Cook").status() == 200
     expect put_episode(series, 1, ["123"]).status() == 200
   })
 }
@@ -1002,7 +1005,7 @@ test "a merge that would drop a hidden name is refused, and the name stays prote
 
 fn labels_after_clearing(id: Int, patch: Str) -> List<Text> {
   series = add_mystery(mrs_smith, masked_ann)
-  expect admin().patch("{series}/speakers/{id}", patch).status() == 200
+  expect edit_speaker(series, id, patch).status() == 200
   labels_after(series)
 }
 
@@ -1019,7 +1022,7 @@ test "a proposal stays open if a new name means that it would drop a hidden one"
   with_server(() => {
     series = add_mystery(`{"alias":"Woman"}`, masked_ann)
     proposal = propose(series, voice_is_ann)
-    expect admin().patch("{series}/speakers/1", `{"name":"Mrs Smith"}`).status() == 200
+    expect edit_speaker(series, 1, `{"name":"Mrs Smith"}`).status() == 200
     seen = revision_of(series)
     expect is_refused_for_names(admin().get("{proposal}/preview"))
     expect is_refused_for_names(accept(admin(), proposal, seen))
@@ -1035,13 +1038,13 @@ test "the refusal for two names comes just after the one for two pins" {
     stale = admin().get("{proposal}/preview?limit=1").text_at("next")
 
     // With the voice's reveal, this alias would be a spoiler too.
-    _ = admin().patch("{series}/speakers/1", `{"alias":"Mrs Smith?","name":"Mrs Smith"}`)
+    _ = edit_speaker(series, 1, `{"alias":"Mrs Smith?","name":"Mrs Smith"}`)
     expect is_refused_for_names(admin().get("{proposal}/preview"))
     expect is_refused_for_names(admin().get("{proposal}/preview?after={stale}"))
     expect is_refused(accept(admin(), proposal, revision_of(series) - 1), "stale_preview")
 
-    _ = admin().patch("{series}/speakers/1", `{"pinned_color":"white"}`)
-    _ = admin().patch("{series}/speakers/3", `{"pinned_color":"yellow"}`)
+    _ = pin(series, 1, "white")
+    _ = pin(series, 3, "yellow")
     expect is_refused(admin().get("{proposal}/preview"), "pins_differ")
   })
 }
@@ -1095,7 +1098,7 @@ test "new colors, and work on other episodes or series, don't make a copy stale"
     (series, other) = (add_copied_series(), add_copied_series())
     expect split_off_twin(other, 3) == 4
     expect put_copy(series, 2, revision: 0).int_at("revision") == 4
-    expect admin().patch("{series}/speakers/2", `{"pinned_color":"white"}`).int_at("revision") == 5
+    expect pin(series, 2, "white").int_at("revision") == 5
     expect looks_in(series, 1) == ["yellow", "white", "yellow"]
     expect split_off_twin(series, 6) == 6
     expect put_copy(series, 1, revision: 3).int_at("revision") == 7
@@ -1395,12 +1398,12 @@ test "dialogue and pins go by whom a caption is shown as" {
   is_ann_pinned = each(false, true)
   with_server(() => {
     series = add_masquerade()
-    expect admin().patch("{series}/speakers/3", `{"pinned_color":"green"}`).status() == 200
+    expect pin(series, 3, "green").status() == 200
     add_speakers(series, [`{"alias":"Cy"}`])
     _ = put_episode(series, 6, ["3444"])
     expect looks_in(series, 6) == ["green", "white", "white", "white"]
     if is_ann_pinned {
-      expect admin().patch("{series}/speakers/1", `{"pinned_color":"white"}`).status() == 200
+      expect pin(series, 1, "white").status() == 200
       expect is_refused(admin().post("{series}/proposals", merge_of(3, 1)), "pins_differ")
     }
 
@@ -1414,18 +1417,18 @@ test "dialogue and pins go by whom a caption is shown as" {
 test "an editor moves or ends a disguise, and no copy goes stale" {
   with_server(() => {
     series = add_disguised()
-    path = "{series}/speakers/3"
-    expect admin().patch(path, `{"revealed_at":{"episode":2,"at_ms":1000}}`).status() == 200
+    expect edit_speaker(series, 3, `{"revealed_at":{"episode":2,"at_ms":1000}}`).status() == 200
     expect shown_in(series, 2) == [3, 2, 1] and shown_in(series, 5) == [1, 2, 1, 1]
     expect put_copy(series, 5, revision: 6, scene: "3233").status() == 200
     expect shown_in(series, 5) == [1, 2, 1, 1]
 
     for change in [`{"disguise_of":2}`, `{"disguise_of":1}`] {
-      expect admin().patch(path, change).status() == 400
+      expect edit_speaker(series, 3, change).status() == 400
     }
 
-    expect add_account("cap", :captioner).patch(path, `{"disguise_of":null}`).status() == 403
-    expect admin().patch(path, `{"disguise_of":null}`).status() == 200
+    expect edit_speaker(series, 3, `{"disguise_of":null}`, add_account("cap", :captioner)).status()
+      == 403
+    expect edit_speaker(series, 3, `{"disguise_of":null}`).status() == 200
     expect shown_in(series, 2) == [3, 2, 3] and shown_in(series, 5) == [3, 2, 3, 3]
     expect looks_in(series, 2) == ["cyan", "yellow", "cyan"]
     expect looks_in(series, 5) == ["cyan", "yellow", "cyan", "cyan"]
@@ -1464,7 +1467,7 @@ test "no change leaves a disguise with a name, with no reveal or as a disguise o
   with_server(() => {
     series = add_disguised()
     add_speakers(series, [`{"alias":"Ghost","revealed_at":{"episode":7,"at_ms":0}}`, hidden_cy])
-    (proposals, path) = ("{series}/proposals", "{series}/speakers/3")
+    proposals = "{series}/proposals"
     before = (revision_of(series), speakers_in(series))
     for (change, message) in [
       (merge_of(3, 1), "Speaker 3 is already a disguise."),
@@ -1480,15 +1483,15 @@ test "no change leaves a disguise with a name, with no reveal or as a disguise o
       expect is_bad_disguise(admin().post(proposals, change), message)
     }
 
-    expect is_bad_disguise(admin().patch(path, `{"name":"Zed"}`), "Speaker 3")
-    expect is_bad_disguise(admin().patch(path, `{"revealed_at":null}`), "Speaker 3")
+    expect is_bad_disguise(edit_speaker(series, 3, `{"name":"Zed"}`), "Speaker 3")
+    expect is_bad_disguise(edit_speaker(series, 3, `{"revealed_at":null}`), "Speaker 3")
     expect is_refused(admin().post(proposals, disguise_of(4, 4)), "same_speaker")
     expect is_refused(admin().post(proposals, disguise_of(4, 9)), "no_speaker")
     expect is_refused(admin().post(proposals, disguise_of(9, 3)), "no_speaker")
     expect (revision_of(series), speakers_in(series)) == before
 
     carry_out(series, disguise_of(4, 1))
-    expect admin().patch(path, `{"disguise_of":null,"revealed_at":null}`).status() == 200
+    expect edit_speaker(series, 3, `{"disguise_of":null,"revealed_at":null}`).status() == 200
     expect speakers_in(series).map(speaker => speaker.disguise_of)
       == [none, none, none, some(1), none]
   })
@@ -1500,16 +1503,16 @@ test "no change leaves a disguise's alias with a word of its character's name" {
   with_server(() => {
     series = add_disguised()
     add_speakers(series, [`{"alias":"Singer","name":"The Voice"}`])
-    (ann, mask) = ("{series}/speakers/1", "{series}/speakers/3")
-    expect is_refused(admin().patch(mask, `{"alias":"Masked Ann"}`), "spoiler")
-    expect is_refused(admin().patch(ann, `{"name":"Ann Voice"}`), "spoiler")
+    (ann, mask) = (1, 3)
+    expect is_refused(set_alias(series, mask, "Masked Ann"), "spoiler")
+    expect is_refused(edit_speaker(series, ann, `{"name":"Ann Voice"}`), "spoiler")
     for change in [merge_of(1, 4), merge_of(4, 1)] {
       expect is_refused(admin().post("{series}/proposals", change), "spoiler")
     }
 
-    expect admin().patch(ann, `{"alias":"Woman","name":"Ann"}`).status() == 200
-    expect admin().patch(mask, `{"alias":"Masked woman"}`).status() == 200
-    expect is_refused(admin().patch(ann, `{"name":null}`), "spoiler")
+    expect edit_speaker(series, ann, `{"alias":"Woman","name":"Ann"}`).status() == 200
+    expect set_alias(series, mask, "Masked woman").status() == 200
+    expect is_refused(edit_speaker(series, ann, `{"name":null}`), "spoiler")
   })
 }
 
@@ -1517,12 +1520,12 @@ test "a disguise that a new alias gives away stays open until that's mended" {
   with_server(() => {
     series = add_masquerade()
     proposal = propose(series, disguise_of(3, 1))
-    expect admin().patch("{series}/speakers/3", `{"alias":"ANN's shadow"}`).status() == 200
+    expect set_alias(series, 3, "ANN's shadow").status() == 200
     expect is_refused(admin().get("{proposal}/preview"), "spoiler")
     expect is_refused(accept(admin(), proposal, revision_of(series)), "spoiler")
     expect admin().get("{series}/proposals?status=open").int_at("items.size") == 1
 
-    expect admin().patch("{series}/speakers/3", `{"alias":"Shadow"}`).status() == 200
+    expect set_alias(series, 3, "Shadow").status() == 200
     expect_as_previewed(series, proposal)
   })
 }
@@ -1534,7 +1537,7 @@ test "of a disguise and an edit that would spoil it at once, only one is saved" 
     proposal = propose(series, disguise_of(3, 1))
     statuses = tasks.map_index(2, at => {
       if (at == 0) == accepts_first { return accept(admin(), proposal, 6).status() }
-      admin().patch("{series}/speakers/1", `{"name":"Ann Voice"}`).status()
+      edit_speaker(series, 1, `{"name":"Ann Voice"}`).status()
     })
 
     expect statuses.sorted() == [200, 409] and revision_of(series) == 7
@@ -1554,7 +1557,7 @@ fn add_older_series() -> Text {
     `{"alias":"Bo"}`,
     masked_voice,
   ])
-  expect admin().patch("{series}/speakers/1", `{"pinned_color":"white"}`).status() == 200
+  expect pin(series, 1, "white").status() == 200
   expect put_episode(series, 1, ["12"]).status() == 200
   carry_out(series, disguise_of(3, 2))
   store_alias(1, "TJ")
@@ -1571,17 +1574,16 @@ test "neither a pin nor a change to a disguise brings out a stored hidden name" 
       (3, `{"disguise_of":null}`),
       (3, `{"revealed_at":{"episode":4,"at_ms":0}}`),
     ] {
-      reply = admin().patch("{series}/speakers/{id}", change)
+      reply = edit_speaker(series, id, change)
       expect is_refused(reply, "spoiler") and reply.contains("the name of speaker 1")
     }
 
     expect (revision_of(series), speakers_in(series)) == before
     expect looks_in(series, 1) == ["white", "yellow"]
 
-    expect admin().patch("{series}/speakers/2", `{"alias":"Cook","pinned_color":null}`).status()
-      == 200
-    expect admin().patch("{series}/speakers/1", `{"alias":"Man"}`).status() == 200
-    expect admin().patch("{series}/speakers/2", `{"pinned_color":"white"}`).status() == 200
+    expect edit_speaker(series, 2, `{"alias":"Cook","pinned_color":null}`).status() == 200
+    expect set_alias(series, 1, "Man").status() == 200
+    expect pin(series, 2, "white").status() == 200
     expect names_in(series, 1) == ["Man", "Cook"]
   })
 }
@@ -1590,14 +1592,10 @@ test "among stored names that don't pass, a pin can be sent again, but not chang
   with_server(() => {
     series = add_older_series()
     store_alias(1, "Man")
-    expect admin().patch("{series}/speakers/2", `{"pinned_color":"yellow"}`).status() == 200
+    expect pin(series, 2, "yellow").status() == 200
     store_alias(1, "TJ")
-    for pin in [`"cyan"`, "null"] {
-      expect is_refused(
-        admin().patch("{series}/speakers/2", "\{\"pinned_color\":{pin}}"),
-        "spoiler",
-      )
-    }
+    expect is_refused(pin(series, 2, "cyan"), "spoiler")
+    expect is_refused(unpin(series, 2), "spoiler")
 
     for (id, change) in [
       (2, `{"pinned_color":"yellow","disguise_of":null}`),
@@ -1605,7 +1603,7 @@ test "among stored names that don't pass, a pin can be sent again, but not chang
       (3, `{"alias":"Shadow","revealed_at":{"episode":5,"at_ms":0}}`),
       (1, `{"alias":"Man","pinned_color":"cyan"}`),  // The names pass afterwards.
     ] {
-      expect admin().patch("{series}/speakers/{id}", change).status() == 200
+      expect edit_speaker(series, id, change).status() == 200
     }
   })
 }
@@ -1614,12 +1612,18 @@ test "a pin gets an upload's refusal for other speakers' names, after its own re
   with_server(() => {
     series = add_older_series()
     store_alias(1, "B.O.")
-    mask = "{series}/speakers/3"
-    expect is_refused(admin().patch(mask, `{"pinned_color":"white","name":"Zed"}`), "bad_disguise")
-    expect is_refused(admin().patch(mask, `{"pinned_color":"red"}`), "not_in_palette")
-    expect is_refused(admin().patch(mask, `{"pinned_color":"white","alias":"TJ 2"}`), "spoiler")
+    mask = 3
+    expect is_refused(
+      edit_speaker(series, mask, `{"pinned_color":"white","name":"Zed"}`),
+      "bad_disguise",
+    )
+    expect is_refused(pin(series, mask, "red"), "not_in_palette")
+    expect is_refused(
+      edit_speaker(series, mask, `{"pinned_color":"white","alias":"TJ 2"}`),
+      "spoiler",
+    )
 
-    for reply in [admin().patch(mask, `{"pinned_color":"white"}`), put_episode(series, 1, ["12"])] {
+    for reply in [pin(series, mask, "white"), put_episode(series, 1, ["12"])] {
       expect is_refused(reply, "same_label") and reply.contains("Speakers 1 and 2")
     }
   })
@@ -1682,10 +1686,7 @@ test "only those whose color is dropped are recolored, and they share with the q
     expect set_palette(series, `["white","yellow","cyan"]`).json_at("recolored")
       == `[{"speaker":4,"from":"green","to":"cyan"},{"speaker":5,"from":"green","to":"yellow"}]`
     expect labeled_in(series, 1) == ["Bo", "Cy", "Di", "Ed"] and labeled_in(series, 2) == []
-    expect is_refused(
-      admin().patch("{series}/speakers/4", `{"pinned_color":"green"}`),
-      "not_in_palette",
-    )
+    expect is_refused(pin(series, 4, "green"), "not_in_palette")
   })
 }
 
@@ -1773,13 +1774,13 @@ test "a palette that drops a pinned color is refused until the pin is moved or c
   mended = each(`{"pinned_color":null}`, `{"pinned_color":"cyan"}`)
   with_server(() => {
     (series, three_colors) = (add_ensemble(), `["white","yellow","cyan"]`)
-    _ = admin().patch("{series}/speakers/4", `{"pinned_color":"green"}`)
+    _ = pin(series, 4, "green")
     before = (revision_of(series), listed_palette(), speakers_in(series))
     reply = set_palette(series, three_colors)
     expect is_refused(reply, "not_in_palette") and reply.contains("Speaker 4 is pinned")
     expect (revision_of(series), listed_palette(), speakers_in(series)) == before
 
-    _ = admin().patch("{series}/speakers/4", mended)
+    _ = edit_speaker(series, 4, mended)
     expect set_palette(series, three_colors).status() == 200
     expect colors_in(series) == ["white", "yellow", "cyan", "cyan", "yellow", "yellow"]
   })
@@ -1788,7 +1789,7 @@ test "a palette that drops a pinned color is refused until the pin is moved or c
 test "a new palette can't bring out stored labels that no longer pass" {
   with_server(() => {
     series = add_ensemble()
-    _ = admin().patch("{series}/speakers/1", `{"pinned_color":"white"}`)
+    _ = pin(series, 1, "white")
     store_alias(2, "A.N.N.")
     expect is_refused(set_palette(series, `["red"]`), "not_in_palette")
     expect is_refused(set_palette(series, `["white"]`), "same_label")
@@ -1803,7 +1804,7 @@ test "of a pin and a palette that drops its color at once, only one is saved" {
     add_speakers(series, [`{"alias":"Gus"}`])
     statuses = tasks.map_index(3, at => match (first + at) % 3 {
       0 => set_palette(series, `["red","blue"]`).status()
-      1 => admin().patch("{series}/speakers/4", `{"pinned_color":"green"}`).status()
+      1 => pin(series, 4, "green").status()
       else => put_episode(series, 3, ["71"]).status()
     })
 
@@ -1945,7 +1946,7 @@ fn expect_as_previewed(series: Str, proposal: Str) {
 fn send(series: Str, step: Step) -> Reply {
   match step {
     :add(new) => admin().post("{series}/speakers", json.encode(new))
-    :patch(id, change) => admin().patch("{series}/speakers/{id}", match change {
+    :patch(id, change) => edit_speaker(series, id, match change {
       :alias(alias) => field("alias", some(alias))
       :name(name) => field("name", name)
       :revealed_at(mark) => field("revealed_at", mark)
