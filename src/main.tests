@@ -385,12 +385,26 @@ fn add_harbor() -> Text {
 
 const voice_is_ann: Str = `{"type":"merge","from":3,"into":1}`
 
-// Returns the proposal's path.
-fn propose(series: Str, change: Str) -> Text {
-  "{series}/proposals/{admin().post("{series}/proposals", change).int_at("id")}"
+fn try_proposal(series: Str, change: Str, client: TestClient = admin()) -> Reply {
+  client.post("{series}/proposals", change)
 }
 
-fn revision_of(series: Str) -> Int { admin().get("{series}/episodes/1").int_at("revision") }
+// Returns the proposal's path.
+fn propose(series: Str, change: Str, client: TestClient = admin()) -> Text {
+  "{series}/proposals/{try_proposal(series, change, client).int_at("id")}"
+}
+
+data SeenSeries is json.Json { id: Int, palette: List<Text>, revision: Int }
+
+fn as_listed(series: Str) -> SeenSeries {
+  all = json.decode<List<SeenSeries>>(admin().get("/series").json_at("items"))
+  all.first_where(item => series == "/series/{item.id}") else panic("the series isn't listed")
+}
+
+fn revision_of(series: Str) -> Int { as_listed(series).revision }
+
+// Returns it as JSON.
+fn palette_of(series: Str) -> Text { json.encode(as_listed(series).palette) }
 
 fn accept(client: TestClient, proposal: Str, revision: Int) -> Reply {
   client.post("{proposal}/accept", json.object().int("revision", revision).finish())
@@ -411,7 +425,7 @@ test "a merge waits for an editor, and then recolors every episode" {
   with_server(() => {
     (cap, eve, series) = (add_account("cap", :captioner), add_account("eve", :editor), add_harbor())
     before = words_and_timings(series)
-    proposal = "{series}/proposals/{cap.post("{series}/proposals", voice_is_ann).int_at("id")}"
+    proposal = propose(series, voice_is_ann, cap)
     expect accept(cap, proposal, revision_of(series)).status() == 403
     expect cap.post("{proposal}/reject", "").status() == 403
     expect looks_in(series, 2) == ["yellow", "white", "white"]
@@ -468,10 +482,7 @@ test "a proposal is decided once, in its own series, and only as it was seen" {
 test "a proposal that can't work is refused, when it's made or when it's accepted" {
   with_server(() => {
     series = add_harbor()
-    expect is_refused(
-      admin().post("{series}/proposals", `{"type":"merge","from":9,"into":1}`),
-      "no_speaker",
-    )
+    expect is_refused(try_proposal(series, `{"type":"merge","from":9,"into":1}`), "no_speaker")
     split =
       propose(series, `{"type":"split","from":2,"captions":[7],"new_speaker":{"alias":"Twin"}}`)
     _ = put_episode(series, 2, ["322"])
@@ -750,8 +761,8 @@ test "a merge doesn't show a name that's typed with other capitals, spaces or pu
 
   with_server(() => {
     series = add_mystery(json.object().text("alias", alias).text("name", name).finish())
-    expect is_refused(admin().post("{series}/proposals", voice_is_ann), "spoiler")
-    expect labels_in(series) == [copy name, "Masked voice", "Masked voice"]
+    expect is_refused(try_proposal(series, voice_is_ann), "spoiler")
+    expect opening_labels(series) == [copy name, "Masked voice", "Masked voice"]
   })
 }
 
@@ -760,19 +771,15 @@ test "a merge doesn't name the masked voice in the file for viewers" {
   with_server(() => {
     series = add_mystery(ann, palette: `["white","yellow"]`)
     for id in [1, 2] { _ = pin(series, id, "white") }
-    reply = admin().post("{series}/proposals", voice_is_ann)
-    if reply.status() == 201 {
-      _ = accept(admin(), "{series}/proposals/{reply.int_at("id")}", revision_of(series))
-    }
-
+    expect is_refused_for_alias(try_proposal(series, voice_is_ann))
     file = admin().get("{series}/episodes/2/captions.vtt").body
     expect file.contains("Line 1.") and not file.contains("Ann")
   })
 }
 
 // Returns the label of the first caption of each episode.
-fn labels_in(series: Str) -> List<Text> {
-  episodes_in(series).map(episode => captions_in(series, episode)[0].label else "-")
+fn opening_labels(series: Str) -> List<Text> {
+  episodes_in(series).map(episode => caption_labels(series, episode)[0])
 }
 
 fn is_refused_for_alias(reply: Reply) -> Bool {
@@ -781,26 +788,26 @@ fn is_refused_for_alias(reply: Reply) -> Bool {
 }
 
 fn expect_merge_refused(series: Str) {
-  before = (revision_of(series), labels_in(series), speakers_in(series))
-  expect is_refused_for_alias(admin().post("{series}/proposals", voice_is_ann))
+  before = (revision_of(series), opening_labels(series), speakers_in(series))
+  expect is_refused_for_alias(try_proposal(series, voice_is_ann))
   expect admin().get("{series}/proposals").int_at("items.size") == 0
-  expect (revision_of(series), labels_in(series), speakers_in(series)) == before
+  expect (revision_of(series), opening_labels(series), speakers_in(series)) == before
 }
 
-fn labels_after(series: Str, change: Str = voice_is_ann) -> List<Text> {
+fn opening_labels_after(series: Str, change: Str = voice_is_ann) -> List<Text> {
   expect_as_previewed(series, propose(series, change))
-  labels_in(series)
+  opening_labels(series)
 }
 
 test "a reveal isn't handed to a speaker with no name, even if no caption has a label" {
   with_server(() => {
     series = add_mystery(`{"alias":"Ann"}`)
     expect_merge_refused(series)
-    expect labels_in(series) == ["Ann", "Masked voice", "Masked voice"]
+    expect opening_labels(series) == ["Ann", "Masked voice", "Masked voice"]
 
     colorful = add_mystery(`{"alias":"Ann"}`, palette: `["white","yellow","cyan","green"]`)
     expect_merge_refused(colorful)
-    expect labels_in(colorful) == ["-", "-", "-"]
+    expect opening_labels(colorful) == ["-", "-", "-"]
   })
 }
 
@@ -810,7 +817,7 @@ test "a reveal is only handed to a speaker whose alias has no word of their name
     expect_merge_refused(
       add_mystery(`{"alias":"Dr. LEE","name":"Ann Lee","revealed_at":{"episode":3,"at_ms":0}}`)
     )
-    expect labels_after(add_mystery(`{"alias":"Woman in the annex","name":"Ann"}`))
+    expect opening_labels_after(add_mystery(`{"alias":"Woman in the annex","name":"Ann"}`))
       == ["Woman in the annex", "Woman in the annex", "Ann"]
   })
 }
@@ -819,20 +826,22 @@ test "the name that the alias is compared with may come from the voice" {
   with_server(() => {
     named = `{"alias":"Masked voice","name":"Ann Lee","revealed_at":{"episode":5,"at_ms":0}}`
     expect_merge_refused(add_mystery(`{"alias":"Ann"}`, named))
-    expect labels_after(add_mystery(`{"alias":"Woman"}`, named)) == ["Woman", "Woman", "Ann Lee"]
+    expect opening_labels_after(add_mystery(`{"alias":"Woman"}`, named))
+      == ["Woman", "Woman", "Ann Lee"]
   })
 }
 
 test "a merge that hands over no reveal needs no name" {
   with_server(() => {
-    expect labels_after(add_mystery(`{"alias":"Ann"}`, `{"alias":"Masked voice"}`))
+    expect opening_labels_after(add_mystery(`{"alias":"Ann"}`, `{"alias":"Masked voice"}`))
       == ["Ann", "Ann", "Ann"]
-    expect labels_after(add_mystery(`{"alias":"Caller","revealed_at":{"episode":5,"at_ms":0}}`))
-      == ["Caller", "Caller", "Caller"]
+    expect opening_labels_after(
+      add_mystery(`{"alias":"Caller","revealed_at":{"episode":5,"at_ms":0}}`)
+    ) == ["Caller", "Caller", "Caller"]
 
     series = add_mystery(`{"alias":"Caller","revealed_at":{"episode":4,"at_ms":0}}`)
     expect_merge_refused(series)
-    expect labels_after(series, `{"type":"merge","from":1,"into":3}`)
+    expect opening_labels_after(series, `{"type":"merge","from":1,"into":3}`)
       == ["Masked voice", "Masked voice", "Masked voice"]
   })
 }
@@ -856,11 +865,11 @@ test "a proposal that a new reveal makes unsafe stays open until the alias is me
     expect is_refused_for_alias(accept(admin(), proposal, seen))
     expect admin().get("{series}/proposals?status=open").int_at("items.size") == 1
     expect revision_of(series) == seen
-    expect labels_in(series) == ["Ann", "Masked voice", "Masked voice"]
+    expect opening_labels(series) == ["Ann", "Masked voice", "Masked voice"]
 
     _ = edit_speaker(series, 1, `{"alias":"Woman","name":"Ann"}`)
     expect_as_previewed(series, proposal)
-    expect labels_in(series) == ["Woman", "Woman", "Ann"]
+    expect opening_labels(series) == ["Woman", "Woman", "Ann"]
   })
 }
 
@@ -906,14 +915,14 @@ test "a merge doesn't show a name that's typed with another apostrophe" {
 
   with_server(() => {
     series = add_mystery(named(alias, name))
-    expect is_refused(admin().post("{series}/proposals", voice_is_ann), "spoiler")
-    expect labels_in(series) == [copy name, "Masked voice", "Masked voice"]
+    expect is_refused(try_proposal(series, voice_is_ann), "spoiler")
+    expect opening_labels(series) == [copy name, "Masked voice", "Masked voice"]
   })
 }
 
 test "a name is shown with the apostrophe that it was typed with" {
   with_server(() => {
-    expect labels_after(add_mystery(named("Man", "O\u{2bc}Brien")))
+    expect opening_labels_after(add_mystery(named("Man", "O\u{2bc}Brien")))
       == ["Man", "Man", "O\u{2bc}Brien"]
   })
 }
@@ -946,7 +955,7 @@ test "another apostrophe makes neither a new label nor a safe disguise" {
       expect is_refused(add_alias(series, alias), "same_label")
     }
 
-    expect is_refused(admin().post("{series}/proposals", disguise_of(2, 1)), "spoiler")
+    expect is_refused(try_proposal(series, disguise_of(2, 1)), "spoiler")
     add_speakers(series, [`{"alias":"Zoe"}`, `{"alias":"Zoë"}`])
   })
 }
@@ -961,7 +970,7 @@ test "stored aliases that differ by an apostrophe, or are only one, can be read 
 
     aliases: List<Text> = ["O'Brien", "O\u{2bc}Brien", "\u{2bc}"]
     expect speakers_in(series).map(speaker => speaker.alias) == aliases
-    expect names_in(series, 1) == aliases
+    expect caption_labels(series, 1) == aliases
     file = admin().get("{series}/episodes/1/captions.vtt").body
     expect aliases.all(alias => file.contains("<c.white>{alias}: Line"))
 
@@ -995,25 +1004,25 @@ test "a merge that would drop a hidden name is refused, and the name stays prote
 
   with_server(() => {
     series = add_mystery(first, masked_ann)
-    before = (revision_of(series), labels_in(series), speakers_in(series))
-    expect is_refused_for_names(admin().post("{series}/proposals", voice_is_ann))
+    before = (revision_of(series), opening_labels(series), speakers_in(series))
+    expect is_refused_for_names(try_proposal(series, voice_is_ann))
     expect admin().get("{series}/proposals").int_at("items.size") == 0
     expect is_refused(admin().post("{series}/speakers", `{"alias":"Ann Lee's mother"}`), "spoiler")
-    expect (revision_of(series), labels_in(series), speakers_in(series)) == before
+    expect (revision_of(series), opening_labels(series), speakers_in(series)) == before
   })
 }
 
-fn labels_after_clearing(id: Int, patch: Str) -> List<Text> {
+fn opening_labels_after_clearing(id: Int, patch: Str) -> List<Text> {
   series = add_mystery(mrs_smith, masked_ann)
   expect edit_speaker(series, id, patch).status() == 200
-  labels_after(series)
+  opening_labels_after(series)
 }
 
 test "two named speakers can be merged once a name or the voice's reveal is cleared" {
   with_server(() => {
-    expect labels_after_clearing(1, `{"name":null}`) == ["Woman", "Woman", "Ann Lee"]
-    expect labels_after_clearing(3, `{"name":null}`) == ["Woman", "Woman", "Mrs Smith"]
-    expect labels_after_clearing(3, `{"revealed_at":null}`)
+    expect opening_labels_after_clearing(1, `{"name":null}`) == ["Woman", "Woman", "Ann Lee"]
+    expect opening_labels_after_clearing(3, `{"name":null}`) == ["Woman", "Woman", "Mrs Smith"]
+    expect opening_labels_after_clearing(3, `{"revealed_at":null}`)
       == ["Mrs Smith", "Mrs Smith", "Mrs Smith"]
   })
 }
@@ -1282,7 +1291,7 @@ test "of an upload and a deletion of one copy at once, only one is saved" {
     })
 
     expect replies.count(reply => reply.status() == 200) == 1 and replies.count(is_stale) == 1
-    expect admin().get("/series").int_at("items.0.revision") == 4
+    expect revision_of(series) == 4
     was_deleted = (replies[0].status() == 200) == deletes_first
     expect episodes_in(series).is_empty() == was_deleted
   })
@@ -1328,7 +1337,8 @@ fn shown_in(series: Str, episode: Int) -> List<Int> {
   captions_in(series, episode).map(caption => caption.shown_as)
 }
 
-fn names_in(series: Str, episode: Int) -> List<Text> {
+// Returns each caption's label, or "-" if it has none.
+fn caption_labels(series: Str, episode: Int) -> List<Text> {
   captions_in(series, episode).map(caption => caption.label else "-")
 }
 
@@ -1336,7 +1346,7 @@ test "a disguise looks like someone else until its reveal, and like its characte
   with_server(() => {
     (cap, series) = (add_account("cap", :captioner), add_masquerade())
     expect speakers_in(series).map(speaker => speaker.color) == ["white", "yellow", "white"]
-    proposal = "{series}/proposals/{cap.post("{series}/proposals", disguise_of(3, 1)).int_at("id")}"
+    proposal = propose(series, disguise_of(3, 1), cap)
     preview = cap.get("{proposal}/preview")
     expect preview.int_at("speakers.size") == 1
     expect preview.json_at("speakers.0.before.disguise_of") == "null"
@@ -1381,16 +1391,16 @@ test "a disguise has its own label until its reveal, and then the one that its c
   with_server(() => {
     series = add_masquerade(`["white"]`)
     carry_out(series, disguise_of(3, 1))
-    expect names_in(series, 1) == ["Ann", "Bo", "Ann"]
-    expect names_in(series, 2) == ["Masked voice", "Bo", "Masked voice"]
-    expect names_in(series, 5) == ["Masked voice", "Bo", "Ann", "Ann"]
+    expect caption_labels(series, 1) == ["Ann", "Bo", "Ann"]
+    expect caption_labels(series, 2) == ["Masked voice", "Bo", "Masked voice"]
+    expect caption_labels(series, 5) == ["Masked voice", "Bo", "Ann", "Ann"]
     expect put_episode(series, 6, ["31"]).status() == 200
-    expect names_in(series, 6) == ["-", "-"]
+    expect caption_labels(series, 6) == ["-", "-"]
 
     ann = `{"alias":"Woman","name":"Ann","revealed_at":{"episode":5,"at_ms":3000}}`
     hidden = add_masquerade(`["white"]`, ann)
     carry_out(hidden, disguise_of(3, 1))
-    expect names_in(hidden, 5) == ["Masked voice", "Bo", "Woman", "Ann"]
+    expect caption_labels(hidden, 5) == ["Masked voice", "Bo", "Woman", "Ann"]
   })
 }
 
@@ -1404,7 +1414,7 @@ test "dialogue and pins go by whom a caption is shown as" {
     expect looks_in(series, 6) == ["green", "white", "white", "white"]
     if is_ann_pinned {
       expect pin(series, 1, "white").status() == 200
-      expect is_refused(admin().post("{series}/proposals", merge_of(3, 1)), "pins_differ")
+      expect is_refused(try_proposal(series, merge_of(3, 1)), "pins_differ")
     }
 
     proposal = propose(series, disguise_of(3, 1))
@@ -1451,7 +1461,7 @@ test "a disguise follows its character's merge, takes in another speaker and can
     expect (call.id, call.speaker, call.shown_as, call.color) == (11, 3, 4, "white")
 
     split = `{"type":"split","from":4,"captions":[10],"new_speaker":{"alias":"Twin"}}`
-    expect is_refused(admin().post("{series}/proposals", split), "no_caption")
+    expect is_refused(try_proposal(series, split), "no_caption")
     carry_out(series, split.replace(`"from":4`, `"from":3`))
     expect shown_in(series, 5) == [3, 2, 4, 6] and looks_in(series, 5)[3] == "green"
     expect speakers_in(series).map(speaker => (speaker.id, speaker.disguise_of))
@@ -1467,7 +1477,6 @@ test "no change leaves a disguise with a name, with no reveal or as a disguise o
   with_server(() => {
     series = add_disguised()
     add_speakers(series, [`{"alias":"Ghost","revealed_at":{"episode":7,"at_ms":0}}`, hidden_cy])
-    proposals = "{series}/proposals"
     before = (revision_of(series), speakers_in(series))
     for (change, message) in [
       (merge_of(3, 1), "Speaker 3 is already a disguise."),
@@ -1480,14 +1489,14 @@ test "no change leaves a disguise with a name, with no reveal or as a disguise o
       (disguise_of(5, 1), "Speaker 5 would be a disguise with a name."),
       (disguise_of(1, 2), "while speaker 3 is a disguise of theirs"),
     ] {
-      expect is_bad_disguise(admin().post(proposals, change), message)
+      expect is_bad_disguise(try_proposal(series, change), message)
     }
 
     expect is_bad_disguise(edit_speaker(series, 3, `{"name":"Zed"}`), "Speaker 3")
     expect is_bad_disguise(edit_speaker(series, 3, `{"revealed_at":null}`), "Speaker 3")
-    expect is_refused(admin().post(proposals, disguise_of(4, 4)), "same_speaker")
-    expect is_refused(admin().post(proposals, disguise_of(4, 9)), "no_speaker")
-    expect is_refused(admin().post(proposals, disguise_of(9, 3)), "no_speaker")
+    expect is_refused(try_proposal(series, disguise_of(4, 4)), "same_speaker")
+    expect is_refused(try_proposal(series, disguise_of(4, 9)), "no_speaker")
+    expect is_refused(try_proposal(series, disguise_of(9, 3)), "no_speaker")
     expect (revision_of(series), speakers_in(series)) == before
 
     carry_out(series, disguise_of(4, 1))
@@ -1507,7 +1516,7 @@ test "no change leaves a disguise's alias with a word of its character's name" {
     expect is_refused(set_alias(series, mask, "Masked Ann"), "spoiler")
     expect is_refused(edit_speaker(series, ann, `{"name":"Ann Voice"}`), "spoiler")
     for change in [merge_of(1, 4), merge_of(4, 1)] {
-      expect is_refused(admin().post("{series}/proposals", change), "spoiler")
+      expect is_refused(try_proposal(series, change), "spoiler")
     }
 
     expect edit_speaker(series, ann, `{"alias":"Woman","name":"Ann"}`).status() == 200
@@ -1584,7 +1593,7 @@ test "neither a pin nor a change to a disguise brings out a stored hidden name" 
     expect edit_speaker(series, 2, `{"alias":"Cook","pinned_color":null}`).status() == 200
     expect set_alias(series, 1, "Man").status() == 200
     expect pin(series, 2, "white").status() == 200
-    expect names_in(series, 1) == ["Man", "Cook"]
+    expect caption_labels(series, 1) == ["Man", "Cook"]
   })
 }
 
@@ -1645,7 +1654,7 @@ fn add_ensemble() -> Text {
   _ = put_episode(series, 1, ["111112222333445"])
   expect put_episode(series, 2, ["16"]).int_at("revision") == 8
   expect colors_in(series) == ["white", "yellow", "cyan", "green", "green", "yellow"]
-  expect labeled_in(series, 1) == ["Di", "Ed"] and labeled_in(series, 2) == []
+  expect distinct_labels(series, 1) == ["Di", "Ed"] and distinct_labels(series, 2) == []
   series
 }
 
@@ -1653,29 +1662,27 @@ fn set_palette(series: Str, colors: Str, client: TestClient = admin()) -> Reply 
   client.patch(series, "\{\"palette\":{colors}}")
 }
 
-fn listed_palette() -> Text { admin().get("/series").json_at("items.0.palette") }
-
 fn colors_in(series: Str) -> List<Text> { speakers_in(series).map(speaker => speaker.color) }
 
 // Returns each label that the episode has, once.
-fn labeled_in(series: Str, episode: Int) -> List<Text> {
+fn distinct_labels(series: Str, episode: Int) -> List<Text> {
   Set.of(captions_in(series, episode).filter_map(caption => caption.label)).keys()
 }
 
 test "an added color makes labels go away, and is still there after a restart" {
   with_server(() => {
-    (series, _) = (add_ensemble(), add_ensemble())
+    (series, other) = (add_ensemble(), add_ensemble())
     expect set_palette(series, five_colors, add_account("eve", :editor)).body
       == `{"revision":9,"recolored":[{"speaker":5,"from":"green","to":"magenta"}]}`
 
     for is_restarted in [false, true] {
       if is_restarted { start([]) }
-      expect labeled_in(series, 1) == [] and labeled_in(series, 2) == []
-      expect listed_palette() == five_colors and revision_of(series) == 9
+      expect distinct_labels(series, 1) == [] and distinct_labels(series, 2) == []
+      expect palette_of(series) == five_colors and revision_of(series) == 9
       expect admin()
         .get("{series}/episodes/1/captions.vtt").body
         .contains("<c.magenta>Line 15.</c>")
-      expect admin().get("/series").json_at("items.1.palette") == usual_colors
+      expect palette_of(other) == usual_colors
     }
   })
 }
@@ -1685,7 +1692,8 @@ test "only those whose color is dropped are recolored, and they share with the q
     series = add_ensemble()
     expect set_palette(series, `["white","yellow","cyan"]`).json_at("recolored")
       == `[{"speaker":4,"from":"green","to":"cyan"},{"speaker":5,"from":"green","to":"yellow"}]`
-    expect labeled_in(series, 1) == ["Bo", "Cy", "Di", "Ed"] and labeled_in(series, 2) == []
+    expect distinct_labels(series, 1) == ["Bo", "Cy", "Di", "Ed"]
+      and distinct_labels(series, 2) == []
     expect is_refused(pin(series, 4, "green"), "not_in_palette")
   })
 }
@@ -1704,7 +1712,7 @@ test "a new order recolors nobody, and later work goes by it" {
     (series, reordered) = (add_ensemble(), `["green","cyan","yellow","white"]`)
     expect set_palette(series, reordered).body == `{"revision":9,"recolored":[]}`
     expect set_palette(series, reordered).body == `{"revision":10,"recolored":[]}`
-    expect listed_palette() == reordered
+    expect palette_of(series) == reordered
 
     add_speakers(series, [`{"alias":"Gus"}`])
     expect colors_in(series)[6] == "green"
@@ -1722,7 +1730,7 @@ test "one color labels every caption, and the repair undoes that once there are 
 
     expect set_palette(series, usual_colors).status() == 200
     expect colors_in(series) == ["yellow", "yellow", "green", "cyan", "white", "white"]
-    expect labeled_in(series, 1) == ["Ann", "Bo"] and labeled_in(series, 2) == []
+    expect distinct_labels(series, 1) == ["Ann", "Bo"] and distinct_labels(series, 2) == []
   })
 }
 
@@ -1766,7 +1774,7 @@ test "a change of palette needs a good palette, an editor and a series" {
 
     expect set_palette(series, five_colors, add_account("cap", :captioner)).status() == 403
     expect set_palette("/series/9", five_colors).status() == 404
-    expect revision_of(series) == 8 and listed_palette() == usual_colors
+    expect revision_of(series) == 8 and palette_of(series) == usual_colors
   })
 }
 
@@ -1775,10 +1783,10 @@ test "a palette that drops a pinned color is refused until the pin is moved or c
   with_server(() => {
     (series, three_colors) = (add_ensemble(), `["white","yellow","cyan"]`)
     _ = pin(series, 4, "green")
-    before = (revision_of(series), listed_palette(), speakers_in(series))
+    before = (revision_of(series), palette_of(series), speakers_in(series))
     reply = set_palette(series, three_colors)
     expect is_refused(reply, "not_in_palette") and reply.contains("Speaker 4 is pinned")
-    expect (revision_of(series), listed_palette(), speakers_in(series)) == before
+    expect (revision_of(series), palette_of(series), speakers_in(series)) == before
 
     _ = edit_speaker(series, 4, mended)
     expect set_palette(series, three_colors).status() == 200
@@ -1793,7 +1801,7 @@ test "a new palette can't bring out stored labels that no longer pass" {
     store_alias(2, "A.N.N.")
     expect is_refused(set_palette(series, `["red"]`), "not_in_palette")
     expect is_refused(set_palette(series, `["white"]`), "same_label")
-    expect revision_of(series) == 9 and listed_palette() == usual_colors
+    expect revision_of(series) == 9 and palette_of(series) == usual_colors
   })
 }
 
@@ -1810,8 +1818,8 @@ test "of a pin and a palette that drops its color at once, only one is saved" {
 
     expect statuses.sorted() == [200, 200, 409] and revision_of(series) == 11
     is_pinned = speakers_in(series)[3].pinned_color == "green"
-    expect listed_palette() == if is_pinned { usual_colors } else { `["red","blue"]` }
-    expect colors_in(series).all(color => listed_palette().contains(color))
+    expect palette_of(series) == if is_pinned { usual_colors } else { `["red","blue"]` }
+    expect colors_in(series).all(color => palette_of(series).contains(color))
     expect captions_in(series, 3).size == 2
   })
 }
@@ -1876,7 +1884,7 @@ fn labels_before(captions: [(Int, SeenCaption)], mark: SeenMark) -> List<(Int, T
 fn expect_rules_hold(series: Str, move: Move, before: [SeenSpeaker]) {
   (captions, speakers) =
     (all_captions(series), Map.of(speakers_in(series), speaker => (speaker.id, speaker)))
-  palette = json.decode<List<Text>>(listed_palette())
+  palette = as_listed(series).palette
   expect_told_apart(captions, speakers, palette.size)
   expect speakers.all((_, speaker) => palette.has(speaker.color))
   expect captions.all(((_, caption)) => palette.has(caption.color))
@@ -1961,10 +1969,10 @@ fn send(series: Str, step: Step) -> Reply {
     :palette(colors) => set_palette(series, json.encode(colors))
     :delete(episode, none) => admin().delete("{series}/episodes/{episode}")
     :delete(episode, some(copied)) => delete_copy(series, episode, copied)
-    :merge(from, into) => admin().post("{series}/proposals", merge_of(from, into))
-    :disguise(from, into) => admin().post("{series}/proposals", disguise_of(from, into))
-    :split(from, captions, new) => admin().post(
-      "{series}/proposals",
+    :merge(from, into) => try_proposal(series, merge_of(from, into))
+    :disguise(from, into) => try_proposal(series, disguise_of(from, into))
+    :split(from, captions, new) => try_proposal(
+      series,
       json.object()
         .text("type", "split")
         .int("from", from)
@@ -1992,7 +2000,7 @@ fn expect_as_modeled(series: Str, move: Move) {
         expect_as_previewed(series, "{series}/proposals/{reply.int_at("id")}")
       :patch(_, _) | :upload(_, _, _) | :delete(_, _) => expect reply.status() == 200
       :palette(colors) => {
-        expect listed_palette() == json.encode(colors)
+        expect palette_of(series) == json.encode(colors)
         expect json.decode<List<SeenRecolor>>(reply.json_at("recolored"))
           == speakers.filter_map(was => {
             to = move.after.speakers[was.id].color
@@ -2040,7 +2048,10 @@ test "the rules hold through random changes, and the server agrees with a plain 
         expect_copies_as_modeled(series, move.after)
       }
 
-      expect admin().get("/series").int_at("items.0.revision") == revision
+      expect revision_of(series) == revision
+      if move.after.rows.first() is some(row) {
+        expect admin().get("{series}/episodes/{row.episode}").int_at("revision") == revision
+      }
     }
   })
 }
@@ -2169,9 +2180,7 @@ fn set_up_team(name: Str) -> Customer {
   _ = editor.patch(series, `{"palette":["white","yellow","cyan","green","magenta"]}`)
 
   split = `{"type":"split","from":1,"captions":[1],"new_speaker":{"alias":"Twin"}}`
-  proposals = [split, voice_is_ann, voice_is_ann].map(change => {
-    "{series}/proposals/{editor.post("{series}/proposals", change).int_at("id")}"
-  })
+  proposals = [split, voice_is_ann, voice_is_ann].map(change => propose(series, change, editor))
 
   _ = accept(editor, proposals[0], editor.get("{proposals[0]}/preview").int_at("revision"))
   _ = editor.post("{proposals[1]}/reject", "")
