@@ -8,30 +8,26 @@ import server/db { Schema }
 import server/request_search
 import server/scenarios { Reply, TestClient, anonymous, as_user, start }
 import server/test_db
+import ./api_tests/api {
+  SeenChange, SeenLook, SeenSeries, accept, add_account, add_series, add_speakers, admin,
+  admin_token, all_captions, as_listed, caption_labels, captions_in, carry_out, copy_of,
+  delete_copy, disguise_of, edit_speaker, episode_of, episodes_in, expect_as_previewed, is_refused,
+  is_stale, looks_in, merge_of, palette_of, pin, propose, put_copy, put_episode, revision_of,
+  set_alias, set_palette, speakers_in, try_proposal, unpin, usual_colors, words_and_timings,
+}
+import ./api_tests/samples {
+  add_harbor, add_mystery, hidden_ann, known_bo, masked_voice, voice, voice_is_ann,
+}
 import ./model { Model, Refusal, SeenCaption, SeenMark, SeenSpeaker, Step }
 import ./walks { Move, Theme }
 
 with scenarios
-
-const admin_token: Str = "the admin's token for tests"
 
 // The test database accepts any client, so its password is empty.
 with Keys, KeyChecks =
   FakeKeys.with_keys([("DATABASE_URL", "".bytes), ("ADMIN_TOKEN", admin_token.bytes)])
 
 fn with_server(scene: fn()) { test_db.run(main, database.Migrations.steps, scene) }
-
-fn with_token(name: Str, token: Str) -> TestClient {
-  as_user(name).with_header("authorization", "Bearer {token}")
-}
-
-fn admin() -> TestClient { with_token("admin", admin_token) }
-
-fn add_account(name: Str, role: Role) -> TestClient {
-  body = json.object().text("name", name).text("role", role.name).finish()
-  id = admin().post("/accounts", body).int_at("id")
-  with_token(name, admin().post("/accounts/{id}/token", "").text_at("token"))
-}
 
 // ## Accounts and series
 
@@ -57,39 +53,6 @@ test "a palette has one or more different colors" {
 }
 
 // ## Speakers
-
-// Returns the series' path.
-fn add_series(palette: Str = `["white","yellow"]`) -> Text {
-  id = admin().post("/series", "\{\"title\":\"Harbor\",\"palette\":{palette}}").int_at("id")
-  "/series/{id}"
-}
-
-fn add_speakers(series: Str, identities: [Str]) {
-  for identity in identities {
-    expect admin().post("{series}/speakers", identity).status() == 201
-  }
-}
-
-// `fields` is JSON.
-fn edit_speaker(series: Str, id: Int, fields: Str, client: TestClient = admin()) -> Reply {
-  client.patch("{series}/speakers/{id}", fields)
-}
-
-fn set_alias(series: Str, id: Int, alias: Str) -> Reply {
-  edit_speaker(series, id, json.object().text("alias", alias).finish())
-}
-
-fn pin(series: Str, id: Int, color: Str) -> Reply {
-  edit_speaker(series, id, json.object().text("pinned_color", color).finish())
-}
-
-fn unpin(series: Str, id: Int) -> Reply { edit_speaker(series, id, `{"pinned_color":null}`) }
-
-fn is_refused(reply: Reply, code: Str) -> Bool {
-  reply.status() == 409 and reply.contains("\"{code}\"")
-}
-
-const hidden_ann: Str = `{"alias":"Woman","name":"Ann","revealed_at":{"episode":2,"at_ms":1000}}`
 
 test "only an editor edits a speaker, and what isn't sent is kept" {
   with_server(() => {
@@ -213,47 +176,6 @@ test "two stored aliases that each give away their own name can be mended one at
 
 // ## Episodes
 
-// Each scene is written as who speaks, with a digit for each caption. Captions are a second apart.
-fn episode_of(scenes: [Str]) -> Text {
-  var captions = List<Text>()
-  for at, scene in scenes {
-    for digit in scene.chars {
-      start_ms = 1000 * captions.size
-      captions.push(
-        json.object()
-          .int("scene", at + 1)
-          .int("start_ms", start_ms)
-          .int("end_ms", start_ms + 900)
-          .int("speaker", Int(digit) - Int('0'))
-          .text("text", "Line {captions.size + 1}.")
-          .finish()
-      )
-    }
-  }
-
-  "\{\"captions\":[{captions.join(",")}]}"
-}
-
-fn put_episode(series: Str, episode: Int, scenes: [Str]) -> Reply {
-  admin().put("{series}/episodes/{episode}", episode_of(scenes))
-}
-
-data SeenEpisode is json.Json { captions: List<SeenCaption> }
-
-fn captions_in(series: Str, episode: Int) -> List<SeenCaption> {
-  json.decode<SeenEpisode>(admin().get("{series}/episodes/{episode}").body).captions
-}
-
-// Returns what viewers see of each caption, such as "white" or "white Ann".
-fn looks_in(series: Str, episode: Int) -> List<Text> {
-  captions_in(series, episode).map(caption => {
-    if caption.label is some(label) { "{caption.color} {label}" } else { caption.color }
-  })
-}
-
-const known_bo: Str = `{"alias":"Detective","name":"Bo"}`
-const voice: Str = `{"alias":"Voice"}`
-
 test "an upload colors its speakers, and labels them when colors run out" {
   with_server(() => {
     series = add_series()
@@ -373,53 +295,6 @@ test "series and their episodes are listed" {
 }
 
 // ## Merges and splits
-
-// Ann (1) is white in episode 1. In episode 2, a yellow voice (3) talks to Bo (2), who is white.
-fn add_harbor() -> Text {
-  series = add_series()
-  add_speakers(series, [hidden_ann, known_bo, voice])
-  _ = put_episode(series, 1, ["1111", "2"])
-  _ = put_episode(series, 2, ["322"])
-  series
-}
-
-const voice_is_ann: Str = `{"type":"merge","from":3,"into":1}`
-
-fn try_proposal(series: Str, change: Str, client: TestClient = admin()) -> Reply {
-  client.post("{series}/proposals", change)
-}
-
-// Returns the proposal's path.
-fn propose(series: Str, change: Str, client: TestClient = admin()) -> Text {
-  "{series}/proposals/{try_proposal(series, change, client).int_at("id")}"
-}
-
-data SeenSeries is json.Json { id: Int, palette: List<Text>, revision: Int }
-
-fn as_listed(series: Str) -> SeenSeries {
-  all = json.decode<List<SeenSeries>>(admin().get("/series").json_at("items"))
-  all.first_where(item => series == "/series/{item.id}") else panic("the series isn't listed")
-}
-
-fn revision_of(series: Str) -> Int { as_listed(series).revision }
-
-// Returns it as JSON.
-fn palette_of(series: Str) -> Text { json.encode(as_listed(series).palette) }
-
-fn accept(client: TestClient, proposal: Str, revision: Int) -> Reply {
-  client.post("{proposal}/accept", json.object().int("revision", revision).finish())
-}
-
-fn episodes_in(series: Str) -> List<Int> {
-  listed = admin().get("{series}/episodes")
-  List.filled_by(listed.int_at("items.size"), at => listed.int_at("items.{at}.episode"))
-}
-
-fn words_and_timings(series: Str) -> List<(Int, Int, Int, Text)> {
-  episodes_in(series)
-    .flat_map(episode => captions_in(series, episode))
-    .map(caption => { (caption.id, caption.start_ms, caption.end_ms, caption.text) })
-}
 
 test "a merge waits for an editor, and then recolors every episode" {
   with_server(() => {
@@ -735,19 +610,6 @@ test "the pages of a preview are all of one revision" {
 }
 
 // ## Merges that hand over a reveal
-
-const masked_voice: Str = `{"alias":"Masked voice","revealed_at":{"episode":5,"at_ms":0}}`
-
-// Bo (2) talks to speaker 1 in episode 1, and to speaker 3 in episodes 2 and 6.
-fn add_mystery(first: Str, third: Str = masked_voice, palette: Str = `["white"]`) -> Text {
-  series = add_series(palette)
-  add_speakers(series, [first, `{"alias":"Bo"}`, third])
-  for (episode, scene) in [(1, "12"), (2, "32"), (6, "32")] {
-    expect put_episode(series, episode, [scene]).status() == 200
-  }
-
-  series
-}
 
 test "a merge doesn't show a name that's typed with other capitals, spaces or punctuation" {
   (alias, name) = each(
@@ -1068,17 +930,6 @@ fn add_copied_series() -> Text {
   series
 }
 
-// `revision` is JSON.
-fn copy_of(revision: Str, scene: Str = "121") -> Text {
-  "\{\"revision\":{revision},{episode_of([scene]).trim_prefix("\{")}"
-}
-
-fn put_copy(series: Str, episode: Int, revision: Int, scene: Str = "121") -> Reply {
-  admin().put("{series}/episodes/{episode}", copy_of("{revision}", scene))
-}
-
-fn is_stale(reply: Reply) -> Bool { is_refused(reply, "stale_episode") }
-
 // Returns the revision that it makes.
 fn split_off_twin(series: Str, caption: Int) -> Int {
   split =
@@ -1207,10 +1058,6 @@ test "episodes from before uploads had a revision last changed at their series' 
 
 // ## Deletions of an old copy
 
-fn delete_copy(series: Str, episode: Int, revision: Int) -> Reply {
-  admin().delete("{series}/episodes/{episode}?revision={revision}")
-}
-
 // Episode 1 last changed at revision 4, and episode 2 at 5.
 fn add_reuploaded_series() -> Text {
   series = add_copied_series()
@@ -1316,16 +1163,6 @@ fn add_masquerade(
   series
 }
 
-fn merge_of(from: Int, into: Int) -> Text {
-  json.object().text("type", "merge").int("from", from).int("into", into).finish()
-}
-
-fn disguise_of(from: Int, into: Int) -> Text {
-  json.object().text("type", "disguise").int("from", from).int("into", into).finish()
-}
-
-fn carry_out(series: Str, change: Str) { expect_as_previewed(series, propose(series, change)) }
-
 // The same series, once the voice is a disguise of Ann.
 fn add_disguised() -> Text {
   series = add_masquerade()
@@ -1335,11 +1172,6 @@ fn add_disguised() -> Text {
 
 fn shown_in(series: Str, episode: Int) -> List<Int> {
   captions_in(series, episode).map(caption => caption.shown_as)
-}
-
-// Returns each caption's label, or "-" if it has none.
-fn caption_labels(series: Str, episode: Int) -> List<Text> {
-  captions_in(series, episode).map(caption => caption.label else "-")
 }
 
 test "a disguise looks like someone else until its reveal, and like its character from then on" {
@@ -1640,7 +1472,6 @@ test "a pin gets an upload's refusal for other speakers' names, after its own re
 
 // ## Changes of palette
 
-const usual_colors: Str = `["white","yellow","cyan","green"]`
 const five_colors: Str = `["white","yellow","cyan","green","magenta"]`
 
 // Ann, Bo, Cy, Di and Ed share episode 1, each with less to say than the last. Ann and Flo share
@@ -1656,10 +1487,6 @@ fn add_ensemble() -> Text {
   expect colors_in(series) == ["white", "yellow", "cyan", "green", "green", "yellow"]
   expect distinct_labels(series, 1) == ["Di", "Ed"] and distinct_labels(series, 2) == []
   series
-}
-
-fn set_palette(series: Str, colors: Str, client: TestClient = admin()) -> Reply {
-  client.patch(series, "\{\"palette\":{colors}}")
 }
 
 fn colors_in(series: Str) -> List<Text> { speakers_in(series).map(speaker => speaker.color) }
@@ -1827,24 +1654,7 @@ test "of a pin and a palette that drops its color at once, only one is saved" {
 // ## The rules, over many changes
 // These only look at what the API shows, and use none of the server's own rules.
 
-data SeenLook is json.Json { speaker: Int, shown_as: Int, color: Text, label: Text? }
-data SeenChange is json.Json { id: Int, before: SeenLook, after: SeenLook }
 data SeenRecolor is json.Json { speaker: Int, from: Text, to: Text }
-
-fn look_of(caption: SeenCaption) -> SeenLook {
-  SeenCaption { speaker, shown_as, color, label, .. } = caption
-  SeenLook { speaker, shown_as, color, label }
-}
-
-fn speakers_in(series: Str) -> List<SeenSpeaker> {
-  json.decode<List<SeenSpeaker>>(admin().get("{series}/speakers").json_at("items"))
-}
-
-// Returns each caption with its episode's number.
-fn all_captions(series: Str) -> List<(Int, SeenCaption)> {
-  episodes_in(series)
-    .flat_map(episode => captions_in(series, episode).map(caption => (episode, caption)))
-}
 
 fn expect_told_apart(captions: [(Int, SeenCaption)], speakers: Map<Int, SeenSpeaker>, colors: Int) {
   for (episode, one) in captions {
@@ -1925,28 +1735,6 @@ fn expect_rules_hold(series: Str, move: Move, before: [SeenSpeaker]) {
         expect speaker != now.id or not model.share_a_word(label, name)
       }
     }
-  }
-}
-
-// Previews a proposal and accepts it, and compares the preview with what happened.
-fn expect_as_previewed(series: Str, proposal: Str) {
-  (before, words, speakers) = (all_captions(series), words_and_timings(series), speakers_in(series))
-  preview = admin().get("{proposal}/preview")
-  expect accept(admin(), proposal, preview.int_at("revision")).status() == 200
-
-  var changes = List<SeenChange>()
-  for at, (_, now) in all_captions(series) {
-    was = look_of(before[at].1)
-    if was != look_of(now) {
-      changes.push(SeenChange { id: now.id, before: was, after: look_of(now) })
-    }
-  }
-
-  expect json.decode<List<SeenChange>>(preview.json_at("captions")) == changes
-  expect words_and_timings(series) == words
-  for now in speakers_in(series) {
-    pin = speakers.first_where(was => was.id == now.id)?.pinned_color else continue
-    expect now.color == pin and now.pinned_color == some(pin)
   }
 }
 

@@ -1,0 +1,31 @@
+// Speakers and series that the tests in several files begin with.
+import ./api { add_series, add_speakers, put_episode }
+
+pub const hidden_ann: Str =
+  `{"alias":"Woman","name":"Ann","revealed_at":{"episode":2,"at_ms":1000}}`
+
+pub const known_bo: Str = `{"alias":"Detective","name":"Bo"}`
+pub const voice: Str = `{"alias":"Voice"}`
+pub const masked_voice: Str = `{"alias":"Masked voice","revealed_at":{"episode":5,"at_ms":0}}`
+
+pub const voice_is_ann: Str = `{"type":"merge","from":3,"into":1}`
+
+// Ann (1) is white in episode 1. In episode 2, a yellow voice (3) talks to Bo (2), who is white.
+pub fn add_harbor() -> Text {
+  series = add_series()
+  add_speakers(series, [hidden_ann, known_bo, voice])
+  _ = put_episode(series, 1, ["1111", "2"])
+  _ = put_episode(series, 2, ["322"])
+  series
+}
+
+// Bo (2) talks to speaker 1 in episode 1, and to speaker 3 in episodes 2 and 6.
+pub fn add_mystery(first: Str, third: Str = masked_voice, palette: Str = `["white"]`) -> Text {
+  series = add_series(palette)
+  add_speakers(series, [first, `{"alias":"Bo"}`, third])
+  for (episode, scene) in [(1, "12"), (2, "32"), (6, "32")] {
+    expect put_episode(series, episode, [scene]).status() == 200
+  }
+
+  series
+}
