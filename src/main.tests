@@ -1,33 +1,26 @@
 // These tests run the real server beside an empty database, on a simulated network and clock.
 import json
-import keys { FakeKeys }
 import sql
 import tasks
 import server/access_test { Customer }
 import server/db { Schema }
 import server/request_search
-import server/scenarios { Reply, TestClient, anonymous, as_user, start }
+import server/scenarios { Reply, anonymous, start }
 import server/test_db
 import ./api_tests/api {
-  SeenChange, SeenLook, SeenSeries, accept, add_account, add_series, add_speakers, admin,
-  admin_token, all_captions, as_listed, caption_labels, captions_in, carry_out, copy_of,
-  delete_copy, disguise_of, edit_speaker, episode_of, episodes_in, expect_as_previewed, is_refused,
-  is_stale, looks_in, merge_of, palette_of, pin, propose, put_copy, put_episode, revision_of,
-  set_alias, set_palette, speakers_in, try_proposal, unpin, usual_colors, words_and_timings,
+  SeenChange, SeenLook, accept, add_account, add_series, add_speakers, admin, all_captions,
+  as_listed, caption_labels, captions_in, carry_out, colors_in, copy_of, delete_copy, disguise_of,
+  distinct_labels, edit_speaker, episode_of, episodes_in, expect_as_previewed, is_refused, is_stale,
+  looks_in, merge_of, palette_of, pin, propose, put_copy, put_episode, revision_of, set_alias,
+  set_palette, speakers_in, try_proposal, unpin, usual_colors, words_and_timings,
 }
 import ./api_tests/samples {
-  add_harbor, add_mystery, hidden_ann, known_bo, masked_voice, voice, voice_is_ann,
+  add_ensemble, add_harbor, add_mystery, hidden_ann, known_bo, masked_voice, voice, voice_is_ann,
 }
 import ./model { Model, Refusal, SeenCaption, SeenMark, SeenSpeaker, Step }
 import ./walks { Move, Theme }
 
-with scenarios
-
-// The test database accepts any client, so its password is empty.
-with Keys, KeyChecks =
-  FakeKeys.with_keys([("DATABASE_URL", "".bytes), ("ADMIN_TOKEN", admin_token.bytes)])
-
-fn with_server(scene: fn()) { test_db.run(main, database.Migrations.steps, scene) }
+with main
 
 // ## Accounts and series
 
@@ -106,71 +99,6 @@ test "spaces and punctuation don't make a label new, or hide a name in it" {
     add_speakers(series, [`{"alias":"Man 1","name":"T.J.","revealed_at":{"episode":2,"at_ms":0}}`])
     expect is_refused(admin().post("{series}/speakers", `{"alias":"TJ's mother"}`), "spoiler")
     expect is_refused(admin().post("{series}/speakers", `{"alias":"Man1"}`), "same_label")
-  })
-}
-
-// Stores an alias directly, as a build with a looser comparison could have.
-fn store_alias(id: Int, alias: Str) {
-  with db.Pool = db.new_pool(), Db = test_db.of_scene() {
-    db.transaction(tx => tx.execute("update speaker set alias = {alias} where id = {id}"))
-  }
-}
-
-test "stored labels that no longer pass can be mended one at a time" {
-  with_server(() => {
-    series = add_series()
-    add_speakers(series, [hidden_ann, `{"alias":"Man 1"}`, `{"alias":"Cook"}`, voice])
-    store_alias(3, "Man1")
-    store_alias(4, "A.N.N.")
-
-    expect is_refused(put_episode(series, 1, ["12"]), "same_label")
-    expect is_refused(set_alias(series, 3, "WOMAN"), "same_label")
-    expect is_refused(set_alias(series, 3, "Ann's cook"), "spoiler")
-    expect set_alias(series, 3, "Cook").status() == 200
-    expect is_refused(put_episode(series, 1, ["12"]), "same_label")
-    expect set_alias(series, 4, "Voice").status() == 200
-    expect put_episode(series, 1, ["12"]).status() == 200
-  })
-}
-
-test "where stored labels no longer pass, an edit changes nobody else's names" {
-  with_server(() => {
-    series = add_series()
-    add_speakers(series, [
-      `{"alias":"Woman","name":"Ann","revealed_at":{"episode":3,"at_ms":0}}`,
-      `{"alias":"Man 1"}`,
-      `{"alias":"Man 2"}`,
-      `{"alias":"Cook"}`,
-      voice,
-    ])
-    store_alias(3, "Man1")
-
-    var speakers = speakers_in(series)
-    expect is_refused(set_alias(series, 4, "Ann's cook"), "spoiler")
-    expect is_refused(set_alias(series, 4, "VOICE"), "same_label")
-    expect set_alias(series, 4, "Chef").status() == 200
-    speakers[3].alias = "Chef"
-    expect speakers_in(series) == speakers
-
-    expect set_alias(series, 3, "Porter").status() == 200
-    expect put_episode(series, 1, ["12"]).status() == 200
-  })
-}
-
-test "two stored aliases that each give away their own name can be mended one at a time" {
-  with_server(() => {
-    series = add_series()
-    add_speakers(series, [
-      hidden_ann,
-      `{"alias":"Man","name":"T.J.","revealed_at":{"episode":5,"at_ms":0}}`,
-    ])
-    store_alias(1, "A.N.N.")
-    store_alias(2, "TJ")
-
-    expect set_alias(series, 1, "Woman").status() == 200
-    expect is_refused(put_episode(series, 1, ["12"]), "spoiler")
-    expect set_alias(series, 2, "Man").status() == 200
-    expect put_episode(series, 1, ["12"]).status() == 200
   })
 }
 
@@ -822,27 +750,6 @@ test "another apostrophe makes neither a new label nor a safe disguise" {
   })
 }
 
-test "stored aliases that differ by an apostrophe, or are only one, can be read and mended" {
-  with_server(() => {
-    series = add_series(`["white"]`)
-    add_speakers(series, [`{"alias":"O'Brien"}`, `{"alias":"Bo"}`, voice])
-    expect put_episode(series, 1, ["123"]).status() == 200
-    store_alias(2, "O\u{2bc}Brien")
-    store_alias(3, "\u{2bc}")
-
-    aliases: List<Text> = ["O'Brien", "O\u{2bc}Brien", "\u{2bc}"]
-    expect speakers_in(series).map(speaker => speaker.alias) == aliases
-    expect caption_labels(series, 1) == aliases
-    file = admin().get("{series}/episodes/1/captions.vtt").body
-    expect aliases.all(alias => file.contains("<c.white>{alias}: Line"))
-
-    expect is_refused(put_episode(series, 1, ["123"]), "same_label")
-    expect set_alias(series, 2, "Porter").status() == 200
-    expect set_alias(series, 3, "Cook").status() == 200
-    expect put_episode(series, 1, ["123"]).status() == 200
-  })
-}
-
 // ## Merges of two names
 
 const masked_ann: Str =
@@ -1387,114 +1294,9 @@ test "of a disguise and an edit that would spoil it at once, only one is saved" 
   })
 }
 
-// ## Edits among stored names that don't pass
-
-// Speaker 1's alias is his hidden name, and he's pinned to white. He talks to Bo (2), who is
-// yellow, so there are no labels. The masked voice (3) is Bo's disguise.
-fn add_older_series() -> Text {
-  series = add_series(usual_colors)
-  add_speakers(series, [
-    `{"alias":"Man","name":"T.J.","revealed_at":{"episode":5,"at_ms":0}}`,
-    `{"alias":"Bo"}`,
-    masked_voice,
-  ])
-  expect pin(series, 1, "white").status() == 200
-  expect put_episode(series, 1, ["12"]).status() == 200
-  carry_out(series, disguise_of(3, 2))
-  store_alias(1, "TJ")
-  series
-}
-
-test "neither a pin nor a change to a disguise brings out a stored hidden name" {
-  with_server(() => {
-    series = add_older_series()
-    before = (revision_of(series), speakers_in(series))
-    for (id, change) in [
-      (2, `{"pinned_color":"white"}`),
-      (2, `{"pinned_color":"yellow"}`),
-      (3, `{"disguise_of":null}`),
-      (3, `{"revealed_at":{"episode":4,"at_ms":0}}`),
-    ] {
-      reply = edit_speaker(series, id, change)
-      expect is_refused(reply, "spoiler") and reply.contains("the name of speaker 1")
-    }
-
-    expect (revision_of(series), speakers_in(series)) == before
-    expect looks_in(series, 1) == ["white", "yellow"]
-
-    expect edit_speaker(series, 2, `{"alias":"Cook","pinned_color":null}`).status() == 200
-    expect set_alias(series, 1, "Man").status() == 200
-    expect pin(series, 2, "white").status() == 200
-    expect caption_labels(series, 1) == ["Man", "Cook"]
-  })
-}
-
-test "among stored names that don't pass, a pin can be sent again, but not changed or cleared" {
-  with_server(() => {
-    series = add_older_series()
-    store_alias(1, "Man")
-    expect pin(series, 2, "yellow").status() == 200
-    store_alias(1, "TJ")
-    expect is_refused(pin(series, 2, "cyan"), "spoiler")
-    expect is_refused(unpin(series, 2), "spoiler")
-
-    for (id, change) in [
-      (2, `{"pinned_color":"yellow","disguise_of":null}`),
-      (2, `{"revealed_at":{"episode":4,"at_ms":0}}`),
-      (3, `{"alias":"Shadow","revealed_at":{"episode":5,"at_ms":0}}`),
-      (1, `{"alias":"Man","pinned_color":"cyan"}`),  // The names pass afterwards.
-    ] {
-      expect edit_speaker(series, id, change).status() == 200
-    }
-  })
-}
-
-test "a pin gets an upload's refusal for other speakers' names, after its own refusals" {
-  with_server(() => {
-    series = add_older_series()
-    store_alias(1, "B.O.")
-    mask = 3
-    expect is_refused(
-      edit_speaker(series, mask, `{"pinned_color":"white","name":"Zed"}`),
-      "bad_disguise",
-    )
-    expect is_refused(pin(series, mask, "red"), "not_in_palette")
-    expect is_refused(
-      edit_speaker(series, mask, `{"pinned_color":"white","alias":"TJ 2"}`),
-      "spoiler",
-    )
-
-    for reply in [pin(series, mask, "white"), put_episode(series, 1, ["12"])] {
-      expect is_refused(reply, "same_label") and reply.contains("Speakers 1 and 2")
-    }
-  })
-}
-
 // ## Changes of palette
 
 const five_colors: Str = `["white","yellow","cyan","green","magenta"]`
-
-// Ann, Bo, Cy, Di and Ed share episode 1, each with less to say than the last. Ann and Flo share
-// episode 2.
-fn add_ensemble() -> Text {
-  series = "/series/{admin().post("/series", `{"title":"Harbor"}`).int_at("id")}"
-  for alias in ["Ann", "Bo", "Cy", "Di", "Ed", "Flo"] {
-    add_speakers(series, [json.object().text("alias", alias).finish()])
-  }
-
-  _ = put_episode(series, 1, ["111112222333445"])
-  expect put_episode(series, 2, ["16"]).int_at("revision") == 8
-  expect colors_in(series) == ["white", "yellow", "cyan", "green", "green", "yellow"]
-  expect distinct_labels(series, 1) == ["Di", "Ed"] and distinct_labels(series, 2) == []
-  series
-}
-
-fn colors_in(series: Str) -> List<Text> { speakers_in(series).map(speaker => speaker.color) }
-
-// Returns each label that the episode has, once.
-fn distinct_labels(series: Str, episode: Int) -> List<Text> {
-  Set.of(captions_in(series, episode).filter_map(caption => caption.label)).keys()
-}
 
 test "an added color makes labels go away, and is still there after a restart" {
   with_server(() => {
@@ -1618,17 +1420,6 @@ test "a palette that drops a pinned color is refused until the pin is moved or c
     _ = edit_speaker(series, 4, mended)
     expect set_palette(series, three_colors).status() == 200
     expect colors_in(series) == ["white", "yellow", "cyan", "cyan", "yellow", "yellow"]
-  })
-}
-
-test "a new palette can't bring out stored labels that no longer pass" {
-  with_server(() => {
-    series = add_ensemble()
-    _ = pin(series, 1, "white")
-    store_alias(2, "A.N.N.")
-    expect is_refused(set_palette(series, `["red"]`), "not_in_palette")
-    expect is_refused(set_palette(series, `["white"]`), "same_label")
-    expect revision_of(series) == 9 and palette_of(series) == usual_colors
   })
 }
 

@@ -3,11 +3,10 @@
 import json
 import server/scenarios { Reply, TestClient, as_user }
 import /src/access { Role }
+import /src/main { admin_token }
 import /src/model { SeenCaption, SeenSpeaker }
 
 // ## Accounts
-
-pub const admin_token: Str = "the admin's token for tests"
 
 fn with_token(name: Str, token: Str) -> TestClient {
   as_user(name).with_header("authorization", "Bearer {token}")
@@ -73,6 +72,8 @@ pub fn unpin(series: Str, id: Int) -> Reply { edit_speaker(series, id, `{"pinned
 pub fn speakers_in(series: Str) -> List<SeenSpeaker> {
   json.decode<List<SeenSpeaker>>(admin().get("{series}/speakers").json_at("items"))
 }
+
+pub fn colors_in(series: Str) -> List<Text> { speakers_in(series).map(speaker => speaker.color) }
 
 // ## Changing episodes
 
@@ -149,6 +150,11 @@ pub fn looks_in(series: Str, episode: Int) -> List<Text> {
 // Returns each caption's label, or "-" if it has none.
 pub fn caption_labels(series: Str, episode: Int) -> List<Text> {
   captions_in(series, episode).map(caption => caption.label else "-")
+}
+
+// Returns each label that the episode has, once.
+pub fn distinct_labels(series: Str, episode: Int) -> List<Text> {
+  Set.of(captions_in(series, episode).filter_map(caption => caption.label)).keys()
 }
 
 // ## Proposals

@@ -1,5 +1,6 @@
 // Speakers and series that the tests in several files begin with.
-import ./api { add_series, add_speakers, put_episode }
+import json
+import ./api { add_series, add_speakers, admin, colors_in, distinct_labels, put_episode }
 
 pub const hidden_ann: Str =
   `{"alias":"Woman","name":"Ann","revealed_at":{"episode":2,"at_ms":1000}}`
@@ -27,5 +28,20 @@ pub fn add_mystery(first: Str, third: Str = masked_voice, palette: Str = `["whit
     expect put_episode(series, episode, [scene]).status() == 200
   }
 
+  series
+}
+
+// Ann, Bo, Cy, Di and Ed share episode 1, each with less to say than the last. Ann and Flo share
+// episode 2.
+pub fn add_ensemble() -> Text {
+  series = "/series/{admin().post("/series", `{"title":"Harbor"}`).int_at("id")}"
+  for alias in ["Ann", "Bo", "Cy", "Di", "Ed", "Flo"] {
+    add_speakers(series, [json.object().text("alias", alias).finish()])
+  }
+
+  _ = put_episode(series, 1, ["111112222333445"])
+  expect put_episode(series, 2, ["16"]).int_at("revision") == 8
+  expect colors_in(series) == ["white", "yellow", "cyan", "green", "green", "yellow"]
+  expect distinct_labels(series, 1) == ["Di", "Ed"] and distinct_labels(series, 2) == []
   series
 }
