@@ -11,11 +11,12 @@ import ./api_tests/api {
   SeenChange, SeenLook, accept, add_account, add_series, add_speakers, admin, all_captions,
   as_listed, caption_labels, captions_in, carry_out, colors_in, copy_of, delete_copy, disguise_of,
   distinct_labels, edit_speaker, episode_of, episodes_in, expect_as_previewed, is_refused, is_stale,
-  looks_in, merge_of, palette_of, pin, propose, put_copy, put_episode, revision_of, set_alias,
-  set_palette, speakers_in, try_proposal, unpin, usual_colors, words_and_timings,
+  looks_in, merge_of, opening_labels, palette_of, pin, propose, put_copy, put_episode, revision_of,
+  set_alias, set_palette, speakers_in, try_proposal, unpin, usual_colors, words_and_timings,
 }
 import ./api_tests/samples {
-  add_ensemble, add_harbor, add_mystery, hidden_ann, known_bo, masked_voice, voice, voice_is_ann,
+  add_ensemble, add_harbor, add_mystery, hidden_ann, known_bo, masked_ann, masked_voice,
+  opening_labels_after, voice, voice_is_ann,
 }
 import ./model { Model, Refusal, SeenCaption, SeenMark, SeenSpeaker, Step }
 import ./walks { Move, Theme }
@@ -42,63 +43,6 @@ test "a palette has one or more different colors" {
     }
 
     expect admin().post("/series", `{"title":"Harbor","palette":["red"]}`).status() == 201
-  })
-}
-
-// ## Speakers
-
-test "only an editor edits a speaker, and what isn't sent is kept" {
-  with_server(() => {
-    (cap, eve, series) = (add_account("cap", :captioner), add_account("eve", :editor), add_series())
-    expect cap.post("{series}/speakers", hidden_ann).int_at("id") == 1
-    for change in [`{"pinned_color":"yellow"}`, `{"revealed_at":null}`] {
-      expect edit_speaker(series, 1, change, cap).status() == 403
-    }
-
-    pinned = edit_speaker(series, 1, `{"pinned_color":"yellow"}`, eve)
-    expect pinned.json_at("recolored") == `[{"speaker":1,"from":"white","to":"yellow"}]`
-    expect edit_speaker(series, 1, `{"alias":"Stranger"}`, eve).int_at("revision") == 3
-    expect cap.get("{series}/speakers").json_at("items.0")
-      == `{"id":1,"alias":"Stranger","name":"Ann","revealed_at":{"episode":2,"at_ms":1000},`
-        + `"color":"yellow","pinned_color":"yellow","disguise_of":null}`
-  })
-}
-
-test "neither an edit nor a new speaker makes a disguise" {
-  with_server(() => {
-    series = add_series()
-    add_speakers(series, [known_bo, masked_voice])
-    for value in ["1", "2", "9", `"1"`, "false", `{}`] {
-      expect edit_speaker(series, 2, "\{\"disguise_of\":{value}}").status() == 400
-    }
-
-    expect admin().post("{series}/speakers", `{"alias":"Cook","disguise_of":1}`).status() == 400
-    before = speakers_in(series)
-    expect edit_speaker(series, 2, `{"disguise_of":null}`).int_at("revision") == 3
-    expect speakers_in(series) == before
-  })
-}
-
-test "a speaker with a bad label or color is refused" {
-  with_server(() => {
-    series = add_series()
-    add_speakers(series, [hidden_ann, `{"alias":"Waiter"}`])
-    expect is_refused(admin().post("{series}/speakers", `{"alias":"WOMAN"}`), "same_label")
-    expect is_refused(set_alias(series, 2, "Ann's dad"), "spoiler")
-    expect is_refused(pin(series, 2, "red"), "not_in_palette")
-    expect admin().post("{series}/speakers", `{"alias":" "}`).status() == 400
-    expect set_alias(series, 3, "Cook").status() == 404
-    expect admin().post("/series/9/speakers", hidden_ann).status() == 404
-    expect admin().get("{series}/speakers").int_at("items.size") == 2
-  })
-}
-
-test "spaces and punctuation don't make a label new, or hide a name in it" {
-  with_server(() => {
-    series = add_series()
-    add_speakers(series, [`{"alias":"Man 1","name":"T.J.","revealed_at":{"episode":2,"at_ms":0}}`])
-    expect is_refused(admin().post("{series}/speakers", `{"alias":"TJ's mother"}`), "spoiler")
-    expect is_refused(admin().post("{series}/speakers", `{"alias":"Man1"}`), "same_label")
   })
 }
 
@@ -539,23 +483,6 @@ test "the pages of a preview are all of one revision" {
 
 // ## Merges that hand over a reveal
 
-test "a merge doesn't show a name that's typed with other capitals, spaces or punctuation" {
-  (alias, name) = each(
-    ("TJ", "T.J."),
-    ("Mr OBrien", "Pat O'Brien"),
-    ("De Luca", "DeLuca"),
-    ("ALİ", "Ali"),
-    ("IŞIK", "Işık"),
-    ("ΝΙΚΟΣ", "Νίκος"),
-  )
-
-  with_server(() => {
-    series = add_mystery(json.object().text("alias", alias).text("name", name).finish())
-    expect is_refused(try_proposal(series, voice_is_ann), "spoiler")
-    expect opening_labels(series) == [copy name, "Masked voice", "Masked voice"]
-  })
-}
-
 test "a merge doesn't name the masked voice in the file for viewers" {
   ann = each(`{"alias":"Ann"}`, `{"alias":"Ann","name":"Ann Lee"}`)
   with_server(() => {
@@ -565,11 +492,6 @@ test "a merge doesn't name the masked voice in the file for viewers" {
     file = admin().get("{series}/episodes/2/captions.vtt").body
     expect file.contains("Line 1.") and not file.contains("Ann")
   })
-}
-
-// Returns the label of the first caption of each episode.
-fn opening_labels(series: Str) -> List<Text> {
-  episodes_in(series).map(episode => caption_labels(series, episode)[0])
 }
 
 fn is_refused_for_alias(reply: Reply) -> Bool {
@@ -582,11 +504,6 @@ fn expect_merge_refused(series: Str) {
   expect is_refused_for_alias(try_proposal(series, voice_is_ann))
   expect admin().get("{series}/proposals").int_at("items.size") == 0
   expect (revision_of(series), opening_labels(series), speakers_in(series)) == before
-}
-
-fn opening_labels_after(series: Str, change: Str = voice_is_ann) -> List<Text> {
-  expect_as_previewed(series, propose(series, change))
-  opening_labels(series)
 }
 
 test "a reveal isn't handed to a speaker with no name, even if no caption has a label" {
@@ -685,75 +602,7 @@ test "any other refusal goes before the one for an unsafe alias" {
   })
 }
 
-// ## Apostrophes, and accents that are typed by themselves
-
-fn named(alias: Str, name: Str) -> Text {
-  json.object().text("alias", alias).text("name", name).finish()
-}
-
-fn add_alias(series: Str, alias: Str) -> Reply {
-  admin().post("{series}/speakers", json.object().text("alias", alias).finish())
-}
-
-test "a merge doesn't show a name that's typed with another apostrophe" {
-  (alias, name) = each(
-    ("Mr O\u{2bc}Brien", "O'Brien"),
-    ("Мар\u{2bc}яна", "Мар'яна"),
-    ("Mr OBrien", "O´Brien"),
-    ("Ka'iulani", "Ka\u{2bb}iulani"),
-  )
-
-  with_server(() => {
-    series = add_mystery(named(alias, name))
-    expect is_refused(try_proposal(series, voice_is_ann), "spoiler")
-    expect opening_labels(series) == [copy name, "Masked voice", "Masked voice"]
-  })
-}
-
-test "a name is shown with the apostrophe that it was typed with" {
-  with_server(() => {
-    expect opening_labels_after(add_mystery(named("Man", "O\u{2bc}Brien")))
-      == ["Man", "Man", "O\u{2bc}Brien"]
-  })
-}
-
-test "no apostrophe, and no accent by itself, hides a name in a bystander's alias" {
-  with_server(() => {
-    series = add_series()
-    add_speakers(series, [
-      masked_ann,
-      masked_ann.replace("Masked", "Deep").replace("Ann Lee", "O'Brien"),
-    ])
-    for name in ["O´Brien's", "O\u{2bc}Brien's", "Ann Lee\u{2bc}s"] {
-      expect is_refused(add_alias(series, "{name} mother"), "spoiler")
-    }
-
-    for mark in "¨¯¸˜΄᾽゛‾".chars {
-      expect is_refused(add_alias(series, "Ann{mark}Lee's mother"), "spoiler")
-    }
-  })
-}
-
-test "another apostrophe makes neither a new label nor a safe disguise" {
-  with_server(() => {
-    series = add_series()
-    add_speakers(series, [
-      `{"alias":"O'Brien"}`,
-      masked_voice.replace("Masked voice", "O\u{2bc}Brien in a mask"),
-    ])
-    for alias in ["O´Brien", "O\u{2bc}Brien"] {
-      expect is_refused(add_alias(series, alias), "same_label")
-    }
-
-    expect is_refused(try_proposal(series, disguise_of(2, 1)), "spoiler")
-    add_speakers(series, [`{"alias":"Zoe"}`, `{"alias":"Zoë"}`])
-  })
-}
-
 // ## Merges of two names
-
-const masked_ann: Str =
-  `{"alias":"Masked voice","name":"Ann Lee","revealed_at":{"episode":5,"at_ms":0}}`
 
 const mrs_smith: Str = `{"alias":"Woman","name":"Mrs Smith"}`
 

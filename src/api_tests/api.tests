@@ -157,6 +157,11 @@ pub fn distinct_labels(series: Str, episode: Int) -> List<Text> {
   Set.of(captions_in(series, episode).filter_map(caption => caption.label)).keys()
 }
 
+// Returns the label of the first caption of each episode.
+pub fn opening_labels(series: Str) -> List<Text> {
+  episodes_in(series).map(episode => caption_labels(series, episode)[0])
+}
+
 // ## Proposals
 
 pub fn merge_of(from: Int, into: Int) -> Text {

@@ -1,6 +1,9 @@
 // Speakers and series that the tests in several files begin with.
 import json
-import ./api { add_series, add_speakers, admin, colors_in, distinct_labels, put_episode }
+import ./api {
+  add_series, add_speakers, admin, colors_in, distinct_labels, expect_as_previewed, opening_labels,
+  propose, put_episode,
+}
 
 pub const hidden_ann: Str =
   `{"alias":"Woman","name":"Ann","revealed_at":{"episode":2,"at_ms":1000}}`
@@ -8,6 +11,9 @@ pub const hidden_ann: Str =
 pub const known_bo: Str = `{"alias":"Detective","name":"Bo"}`
 pub const voice: Str = `{"alias":"Voice"}`
 pub const masked_voice: Str = `{"alias":"Masked voice","revealed_at":{"episode":5,"at_ms":0}}`
+
+pub const masked_ann: Str =
+  `{"alias":"Masked voice","name":"Ann Lee","revealed_at":{"episode":5,"at_ms":0}}`
 
 pub const voice_is_ann: Str = `{"type":"merge","from":3,"into":1}`
 
@@ -29,6 +35,11 @@ pub fn add_mystery(first: Str, third: Str = masked_voice, palette: Str = `["whit
   }
 
   series
+}
+
+pub fn opening_labels_after(series: Str, change: Str = voice_is_ann) -> List<Text> {
+  expect_as_previewed(series, propose(series, change))
+  opening_labels(series)
 }
 
 // Ann, Bo, Cy, Di and Ed share episode 1, each with less to say than the last. Ann and Flo share
