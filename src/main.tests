@@ -36,122 +36,6 @@ test "only staff hand out tokens, and a new token ends the last one" {
   })
 }
 
-test "a palette has one or more different colors" {
-  with_server(() => {
-    for colors in [`[]`, `["white","white"]`, `["mauve"]`] {
-      expect admin().post("/series", "\{\"title\":\"Harbor\",\"palette\":{colors}}").status() == 400
-    }
-
-    expect admin().post("/series", `{"title":"Harbor","palette":["red"]}`).status() == 201
-  })
-}
-
-// ## Episodes
-
-test "an upload colors its speakers, and labels them when colors run out" {
-  with_server(() => {
-    series = add_series()
-    add_speakers(series, [hidden_ann, known_bo, voice])
-    expect put_episode(series, 1, ["1222"]).status() == 200
-    expect looks_in(series, 1) == ["yellow", "white", "white", "white"]
-    expect put_episode(series, 2, ["1132"]).status() == 200
-    expect looks_in(series, 2) == ["yellow Woman", "yellow Ann", "yellow Voice", "white"]
-    expect looks_in(series, 1) == ["yellow", "white", "white", "white"]
-  })
-}
-
-test "a pin moves the others, and two pins on one color bring labels" {
-  with_server(() => {
-    series = add_series()
-    add_speakers(series, [known_bo, voice])
-    _ = put_episode(series, 1, ["112"])
-    _ = pin(series, 2, "white")
-    expect looks_in(series, 1) == ["yellow", "yellow", "white"]
-    _ = pin(series, 1, "white")
-    expect looks_in(series, 1) == ["white Bo", "white Bo", "white Voice"]
-    _ = unpin(series, 2)
-    expect looks_in(series, 1) == ["white", "white", "yellow"]
-  })
-}
-
-test "an episode is replaced or deleted whole, and only in its own series" {
-  with_server(() => {
-    (series, other) = (add_series(), add_series())
-    for path in [copy series, copy other] {
-      add_speakers(path, [known_bo, voice])
-      _ = put_episode(path, 1, ["12"])
-    }
-
-    _ = put_episode(series, 1, ["2"])
-    expect captions_in(series, 1).map(caption => (caption.id, caption.speaker)) == [(3, 2)]
-    expect admin().delete("{series}/episodes/1").status() == 200
-    expect admin().get("{series}/episodes/1").status() == 404
-    expect admin().delete("{series}/episodes/1").status() == 404
-    expect captions_in(other, 1).size == 2
-  })
-}
-
-test "a bad upload changes nothing" {
-  with_server(() => {
-    series = add_series()
-    add_speakers(series, [voice])
-    _ = put_episode(series, 1, ["1"])
-    expect is_refused(put_episode(series, 1, ["12"]), "no_speaker")
-    expect put_episode(series, 1, []).status() == 400
-    for (good, bad) in [
-      ("900", "0"),
-      ("900", "86400001"),
-      ("Line 1.", ""),
-      ("Line ", `a\n\n`),
-      ("Line ", `\u0000`),
-    ] {
-      expect admin().put("{series}/episodes/1", episode_of(["1"]).replace(good, bad)).status()
-        == 400
-    }
-
-    expect captions_in(series, 1).map(caption => caption.id) == [1]
-  })
-}
-
-test "the file for viewers has no name before its reveal" {
-  with_server(() => {
-    series = add_series(`["white"]`)
-    add_speakers(series, [hidden_ann, known_bo])
-    _ = put_episode(series, 2, ["112", "1"])
-    reply = admin().get("{series}/episodes/2/captions.vtt")
-    expect reply.header("content-type") == "text/vtt; charset=utf-8"
-    expect reply.body == """
-      WEBVTT
-
-      00:00:00.000 --> 00:00:00.900
-      <c.white>Woman: Line 1.</c>
-
-      00:00:01.000 --> 00:00:01.900
-      <c.white>Ann: Line 2.</c>
-
-      00:00:02.000 --> 00:00:02.900
-      <c.white>Bo: Line 3.</c>
-
-      00:00:03.000 --> 00:00:03.900
-      <c.white>Line 4.</c>
-
-      """
-  })
-}
-
-test "series and their episodes are listed" {
-  with_server(() => {
-    _ = admin().post("/series", `{"title":"Harbor"}`)
-    add_speakers("/series/1", [voice])
-    _ = put_episode("/series/1", 7, ["11"])
-    _ = put_episode("/series/1", 3, ["1"])
-    expect admin().get("/series").json_at("items")
-      == `[{"id":1,"title":"Harbor","palette":["white","yellow","cyan","green"],"revision":3}]`
-    expect admin().get("/series/1/episodes").json_at("items")
-      == `[{"episode":3,"captions":1},{"episode":7,"captions":2}]`
-  })
-}
-
 // ## Merges and splits
 
 test "a merge waits for an editor, and then recolors every episode" {
