@@ -78,11 +78,11 @@ pub fn colors_in(series: Str) -> List<Text> { speakers_in(series).map(speaker =>
 // ## Changing episodes
 
 // Each scene is written as who speaks, with a digit for each caption. Captions are a second apart.
-pub fn episode_of(scenes: [Str]) -> Text {
+pub fn episode_of(scenes: [Str], from_ms: Int = 0) -> Text {
   var captions = List<Text>()
   for at, scene in scenes {
     for digit in scene.chars {
-      start_ms = 1000 * captions.size
+      start_ms = from_ms + 1000 * captions.size
       captions.push(
         json.object()
           .int("scene", at + 1)
@@ -186,7 +186,6 @@ pub fn accept(client: TestClient, proposal: Str, revision: Int) -> Reply {
 }
 
 pub data SeenLook is json.Json { speaker: Int, shown_as: Int, color: Text, label: Text? }
-
 pub data SeenChange is json.Json { id: Int, before: SeenLook, after: SeenLook }
 
 fn look_of(caption: SeenCaption) -> SeenLook {

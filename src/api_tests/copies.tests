@@ -1,25 +1,19 @@
 // An old copy of an episode never undoes later work.
+import json
 import sql
 import tasks
 import server/scenarios { start }
 import /src/main { with_server, with_upgraded_server }
+import /src/model { NewCaption }
 import ./api {
-  accept, add_account, add_series, add_speakers, admin, all_captions, captions_in, copy_of,
-  delete_copy, episode_of, episodes_in, is_refused, is_stale, looks_in, pin, propose, put_copy,
-  put_episode, revision_of,
+  accept, add_account, admin, all_captions, captions_in, copy_of, delete_copy, episode_of,
+  episodes_in, is_refused, is_stale, looks_in, pin, propose, put_copy, put_episode, revision_of,
 }
+import ./samples { add_conversation }
 
 with main
 
 // ## Uploads
-
-// Ann (1) has captions 1 and 3 of episode 1, and Bo (2) has caption 2. It's at revision 3.
-fn add_copied_series() -> Text {
-  series = add_series(`["white","yellow","cyan","green"]`)
-  add_speakers(series, [`{"alias":"Woman","name":"Ann"}`, `{"alias":"Bo"}`])
-  expect put_episode(series, 1, ["121"]).int_at("revision") == 3
-  series
-}
 
 // Returns the revision that it makes.
 fn split_off_twin(series: Str, caption: Int) -> Int {
@@ -28,9 +22,26 @@ fn split_off_twin(series: Str, caption: Int) -> Int {
   accept(admin(), propose(series, split), revision_of(series)).int_at("revision")
 }
 
+test "a fetched episode can be uploaded without what the server added, and If-Match is ignored" {
+  with_server(() => {
+    series = add_conversation()
+    episode = "{series}/episodes/1"
+    fetched = admin().get(episode)
+    expect admin().put(episode, fetched.body).status() == 400
+
+    captions = json.decode<List<NewCaption>>(fetched.json_at("captions"))
+    trimmed = json.object().int("revision", fetched.int_at("revision")).put("captions", captions)
+    expect admin().put(episode, trimmed.finish()).body == `{"revision":4,"recolored":[]}`
+    expect captions_in(series, 1).map(caption => caption.id) == [4, 5, 6]
+
+    unguarded = json.object().put("captions", captions).finish()
+    expect admin().with_header("if-match", `"0"`).put(episode, unguarded).int_at("revision") == 5
+  })
+}
+
 test "an old copy doesn't undo a split" {
   with_server(() => {
-    (cap, series) = (add_account("cap", :captioner), add_copied_series())
+    (cap, series) = (add_account("cap", :captioner), add_conversation())
     expect split_off_twin(series, 3) == 4
     expect is_stale(cap.put("{series}/episodes/1", copy_of("3")))
     twin = captions_in(series, 1)[2]
@@ -46,7 +57,7 @@ test "an old copy doesn't undo a split" {
 
 test "new colors, and work on other episodes or series, don't make a copy stale" {
   with_server(() => {
-    (series, other) = (add_copied_series(), add_copied_series())
+    (series, other) = (add_conversation(), add_conversation())
     expect split_off_twin(other, 3) == 4
     expect put_copy(series, 2, revision: 0).int_at("revision") == 4
     expect pin(series, 2, "white").int_at("revision") == 5
@@ -58,7 +69,7 @@ test "new colors, and work on other episodes or series, don't make a copy stale"
 
 test "an upload's revision is a whole number that the series has reached" {
   with_server(() => {
-    series = add_copied_series()
+    series = add_conversation()
     for episode in [1, 2] {
       for revision in [4, Int.max_value()] { expect is_stale(put_copy(series, episode, revision)) }
     }
@@ -73,7 +84,7 @@ test "an upload's revision is a whole number that the series has reached" {
 
 test "a merge or a deletion makes a copy stale, before any other refusal and after a restart" {
   with_server(() => {
-    series = add_copied_series()
+    series = add_conversation()
     merge = propose(series, `{"type":"merge","from":2,"into":1}`)
     expect accept(admin(), merge, 3).int_at("revision") == 4
     expect is_stale(put_copy(series, 1, revision: 3))
@@ -88,7 +99,7 @@ test "a merge or a deletion makes a copy stale, before any other refusal and aft
 
 test "of ten uploads of one copy at once, one is saved, and that one can be repeated" {
   with_server(() => {
-    (series, body) = (add_copied_series(), copy_of("3"))
+    (series, body) = (add_conversation(), copy_of("3"))
     clients = List.filled_by(10, at => admin().with_header("idempotency-key", "key {at}"))
     replies = tasks.map_index(10, at => clients[at].put("{series}/episodes/1", body))
     expect replies.count(is_stale) == 9
@@ -102,7 +113,7 @@ test "of ten uploads of one copy at once, one is saved, and that one can be repe
 
 test "of an upload and a split at once, only one is saved" {
   with_server(() => {
-    series = add_copied_series()
+    series = add_conversation()
     split =
       propose(series, `{"type":"split","from":1,"captions":[3],"new_speaker":{"alias":"Twin"}}`)
     splits_first = each(true, false)
@@ -151,7 +162,7 @@ test "episodes from before uploads had a revision last changed at their series' 
 
 // Episode 1 last changed at revision 4, and episode 2 at 5.
 fn add_reuploaded_series() -> Text {
-  series = add_copied_series()
+  series = add_conversation()
   expect put_episode(series, 1, ["12"]).int_at("revision") == 4
   expect put_episode(series, 2, ["12"]).int_at("revision") == 5
   series
@@ -222,7 +233,7 @@ test "a revision in a deletion's body or an upload's query is refused, and not i
 test "of an upload and a deletion of one copy at once, only one is saved" {
   deletes_first = each(true, false)
   with_server(() => {
-    series = add_copied_series()
+    series = add_conversation()
     replies = tasks.map_index(2, at => {
       if (at == 0) == deletes_first { return delete_copy(series, 1, revision: 3) }
       put_copy(series, 1, revision: 3)

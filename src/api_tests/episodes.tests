@@ -1,8 +1,11 @@
 // Uploading, showing and deleting episodes.
+import json
+import server/scenarios { Reply }
 import /src/main { with_server }
+import /src/model { NewCaption }
 import ./api {
-  add_series, add_speakers, admin, captions_in, episode_of, is_refused, looks_in, pin, put_episode,
-  unpin,
+  add_series, add_speakers, admin, caption_labels, captions_in, edit_speaker, episode_of,
+  is_refused, looks_in, pin, put_episode, unpin, usual_colors,
 }
 import ./samples { hidden_ann, known_bo, voice }
 
@@ -70,6 +73,67 @@ test "a bad upload changes nothing" {
     }
 
     expect captions_in(series, 1).map(caption => caption.id) == [1]
+  })
+}
+
+test "a reveal doesn't move when its episode is retimed" {
+  with_server(() => {
+    series = add_series(`["white"]`)
+    add_speakers(series, [
+      `{"alias":"Woman","name":"Ann","revealed_at":{"episode":1,"at_ms":2000}}`,
+      `{"alias":"Bo"}`,
+    ])
+    expect put_episode(series, 1, ["121"]).status() == 200
+    expect caption_labels(series, 1) == ["Woman", "Bo", "Ann"]
+
+    expect admin().put("{series}/episodes/1", episode_of(["121"], from_ms: 10_000)).status() == 200
+    expect caption_labels(series, 1) == ["Ann", "Bo", "Ann"]
+
+    expect edit_speaker(series, 1, `{"revealed_at":{"episode":1,"at_ms":12000}}`).status() == 200
+    expect caption_labels(series, 1) == ["Woman", "Bo", "Ann"]
+  })
+}
+
+fn put_captions(series: Str, episode: Int, captions: [NewCaption]) -> Reply {
+  admin().put("{series}/episodes/{episode}", json.object().put("captions", captions).finish())
+}
+
+const greeting = NewCaption { scene: 1, start_ms: 0, end_ms: 900, speaker: 1, text: "Hi." }
+
+test "two who speak at once are only told apart if they're in one scene" {
+  with_server(() => {
+    series = add_series(usual_colors)
+    add_speakers(series, [`{"alias":"Ann"}`, `{"alias":"Bo"}`])
+    bo = NewCaption { ..greeting, speaker: 2 }
+    expect put_captions(series, 1, [greeting, NewCaption { ..bo, scene: 2 }]).status() == 200
+    expect looks_in(series, 1) == ["white", "white"]
+    expect put_captions(series, 1, [greeting, bo]).json_at("recolored")
+      == `[{"speaker":2,"from":"white","to":"yellow"}]`
+  })
+}
+
+test "an upload may reach each limit, but not pass it" {
+  with_server(() => {
+    series = add_series(usual_colors)
+    add_speakers(series, [voice])
+    for (caption, status) in [
+      (NewCaption { ..greeting, text: "😀".repeat(500) }, 200),
+      (NewCaption { ..greeting, text: "😀".repeat(501) }, 400),
+      (NewCaption { ..greeting, start_ms: 86_399_100, end_ms: 86_400_000 }, 200),
+      (NewCaption { ..greeting, scene: 99_999 }, 200),
+      (NewCaption { ..greeting, scene: 100_000 }, 400),
+      (NewCaption { ..greeting, scene: 0 }, 400),
+    ] {
+      expect put_captions(series, 1, [caption]).status() == status
+    }
+
+    for (count, status) in [(5_000, 200), (5_001, 400)] {
+      expect put_captions(series, 1, List.filled(count, greeting)).status() == status
+    }
+
+    for (episode, status) in [(99_999, 200), (100_000, 404), (0, 404)] {
+      expect put_captions(series, episode, [greeting]).status() == status
+    }
   })
 }
 

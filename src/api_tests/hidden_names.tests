@@ -2,8 +2,8 @@
 import server/scenarios { Reply }
 import /src/main { with_server }
 import ./api {
-  accept, admin, edit_speaker, expect_as_previewed, is_refused, opening_labels, pin, propose,
-  revision_of, speakers_in, try_proposal, unpin,
+  accept, add_series, add_speakers, admin, edit_speaker, expect_as_previewed, is_refused,
+  opening_labels, pin, propose, put_episode, revision_of, speakers_in, try_proposal, unpin,
 }
 import ./samples { add_mystery, masked_ann, opening_labels_after, voice_is_ann }
 
@@ -127,6 +127,27 @@ test "any other refusal goes before the one for an unsafe alias" {
     _ = unpin(series, 3)
     expect admin().post("{proposal}/reject", "").status() == 204
     expect is_refused(admin().get("{proposal}/preview"), "decided")
+  })
+}
+
+test "an unsafe alias is refused after a bad or stale page, but any other spoiler before" {
+  with_server(() => {
+    series = add_series(`["white"]`)
+    add_speakers(series, [`{"alias":"Ann"}`, `{"alias":"Bo"}`, `{"alias":"Masked voice"}`])
+    _ = put_episode(series, 1, ["323"])
+    preview = "{propose(series, voice_is_ann)}/preview"
+    expect admin().get("{preview}?limit=1").text_at("next") == "4-1"
+    expect admin().get("{preview}?after=4-99").status() == 400
+
+    expect edit_speaker(series, 3, `{"revealed_at":{"episode":5,"at_ms":0}}`).status() == 200
+    expect is_refused(admin().get("{preview}?after=4-1"), "stale_preview")
+    expect admin().get("{preview}?after=x").status() == 400
+    expect is_refused_for_alias(admin().get("{preview}?after=5-99"))
+
+    expect edit_speaker(series, 1, `{"name":"Ann"}`).status() == 200
+    for cursor in ["4-1", "x", "6-99"] {
+      expect is_refused(admin().get("{preview}?after={cursor}"), "spoiler")
+    }
   })
 }
 

@@ -1,11 +1,12 @@
 // Proposing merges and splits, and deciding them.
+import json
 import tasks
 import /src/main { with_server }
 import ./api {
-  accept, add_account, admin, captions_in, is_refused, looks_in, pin, propose, put_episode,
-  revision_of, try_proposal, words_and_timings,
+  SeenChange, accept, add_account, admin, captions_in, is_refused, looks_in, pin, propose,
+  put_episode, revision_of, try_proposal, words_and_timings,
 }
-import ./samples { add_harbor, voice_is_ann }
+import ./samples { add_conversation, add_harbor, voice_is_ann }
 
 with main
 
@@ -51,6 +52,27 @@ test "a split takes back the lines of a mistaken merge, under a new number" {
     expect accept(admin(), split, revision_of(series)).status() == 200
     expect captions_in(series, 2).map(caption => caption.speaker) == [4, 2, 2]
     expect words_and_timings(series) == before
+  })
+}
+
+test "a split needs a caption, moves one that's repeated once, and can be rejected" {
+  with_server(() => {
+    series = add_conversation()
+    split = `{"type":"split","from":1,"captions":[3,3,3],"new_speaker":{"alias":"Twin"}}`
+    expect try_proposal(series, split.replace("3,3,3", "")).status() == 400
+
+    proposal = propose(series, split)
+    changes = json.decode<List<SeenChange>>(admin().get("{proposal}/preview").json_at("captions"))
+    expect changes.map(change => (change.id, change.before.color, change.after.color))
+      == [(3, "white", "cyan")]
+
+    expect admin().post("{proposal}/reject", "").status() == 204
+    expect is_refused(admin().post("{proposal}/reject", ""), "decided")
+    listed = admin().get("{series}/proposals?status=rejected")
+    expect listed.int_at("items.size") == 1
+    expect listed.text_at("items.0.change.new_speaker.alias") == "Twin"
+    expect not listed.json_at("items.0.change").contains("captions")
+    expect revision_of(series) == 3
   })
 }
 

@@ -2,7 +2,7 @@
 import json
 import ./api {
   add_series, add_speakers, admin, colors_in, distinct_labels, expect_as_previewed, opening_labels,
-  propose, put_episode,
+  propose, put_episode, usual_colors,
 }
 
 pub const hidden_ann: Str =
@@ -23,6 +23,14 @@ pub fn add_harbor() -> Text {
   add_speakers(series, [hidden_ann, known_bo, voice])
   _ = put_episode(series, 1, ["1111", "2"])
   _ = put_episode(series, 2, ["322"])
+  series
+}
+
+// Ann (1), Bo (2) and Ann again speak in the one scene of episode 1. It's at revision 3.
+pub fn add_conversation() -> Text {
+  series = add_series(usual_colors)
+  add_speakers(series, [`{"alias":"Ann"}`, `{"alias":"Bo"}`])
+  expect put_episode(series, 1, ["121"]).int_at("revision") == 3
   series
 }
 

@@ -3,7 +3,8 @@ import json
 import server/scenarios { Reply }
 import /src/main { with_server }
 import ./api {
-  add_series, add_speakers, admin, disguise_of, is_refused, opening_labels, try_proposal,
+  add_series, add_speakers, admin, carry_out, disguise_of, is_refused, opening_labels, speakers_in,
+  try_proposal, usual_colors,
 }
 import ./samples { add_mystery, masked_ann, masked_voice, opening_labels_after, voice_is_ann }
 
@@ -99,5 +100,35 @@ test "another apostrophe makes neither a new label nor a safe disguise" {
 
     expect is_refused(try_proposal(series, disguise_of(2, 1)), "spoiler")
     add_speakers(series, [`{"alias":"Zoe"}`, `{"alias":"Zoë"}`])
+  })
+}
+
+// ## What isn't noticed
+
+fn add_beside_ann_lee(alias: Str) -> Reply {
+  series = add_series(usual_colors)
+  add_speakers(series, [masked_ann])
+  add_alias(series, alias)
+}
+
+test "a hidden name isn't noticed with its words reordered or parted, or with a sign that's letters" {
+  with_server(() => {
+    for alias in ["Lee, Ann", "Ann M. Lee", "Ann Lee™"] {
+      expect add_beside_ann_lee(alias).status() == 201
+    }
+
+    expect is_refused(add_beside_ann_lee("Ann Lee®"), "same_label")
+  })
+}
+
+test "a disguise's alias may have a word of a named character's alias" {
+  with_server(() => {
+    series = add_series(usual_colors)
+    add_speakers(series, [
+      `{"alias":"The Baker","name":"Ann Lee","revealed_at":{"episode":9,"at_ms":0}}`,
+      masked_voice.replace("Masked voice", "Baker in a mask"),
+    ])
+    carry_out(series, disguise_of(2, 1))
+    expect speakers_in(series)[1].disguise_of == 1
   })
 }
