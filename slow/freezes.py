@@ -13,7 +13,7 @@ import time
 from concurrent.futures import ThreadPoolExecutor
 
 sys.path.append(str(pathlib.Path(__file__).resolve().parent.parent / "test"))
-from helpers import CAPTIONS, PORT, PSQL, call, insert_full_series, running_server
+from helpers import CAPTIONS, PORT, PSQL, Refused, call, insert_full_series, running_server
 
 HEALTHY, FIRST, SECOND = PORT, PORT + 1, PORT + 2
 
@@ -64,8 +64,12 @@ def freeze(copy, lock, changes):
 
 def is_saved(reply):
     """A frozen change gets 503, unless it's saved after all."""
-    assert reply.exception() is None or ": 503 " in str(reply.exception()), reply.exception()
-    return reply.exception() is None
+    try:
+        reply.result()
+    except Refused as refusal:
+        assert refusal.status == 503, refusal
+        return False
+    return True
 
 
 def upload(series, port):

@@ -7,11 +7,10 @@ import subprocess
 import time
 from concurrent.futures import ThreadPoolExecutor
 
-from helpers import CAPTIONS, EPISODES, PSQL, SPEAKERS, call, insert, running_server
+from helpers import CAPTIONS, COLORS, EPISODES, PSQL, SPEAKERS, call, insert, refused, running_server
 
 CROWD = 100
 LAST_EPISODE = 99_999
-COLORS = ["white", "yellow", "cyan", "green", "magenta", "red", "blue"]
 
 
 def add_series(palette, color_of=lambda speaker: "white"):
@@ -106,11 +105,8 @@ def a_merge_changes_the_most_episodes():
 
     carry_out(series, "merge", 2, 1)
     assert upload(series, 1, [[1]], revision=0)["revision"] == 2
-    try:
-        refusal = upload(series, LAST_EPISODE, [[1]], revision=0)
-    except AssertionError as error:
-        refusal = str(error)
-    assert "stale_episode" in refusal
+    with refused("stale_episode"):
+        upload(series, LAST_EPISODE, [[1]], revision=0)
     assert upload(series, LAST_EPISODE, [[1]], revision=1)["revision"] == 3
 
 

@@ -8,25 +8,52 @@ import urllib.error
 import urllib.request
 
 TOKEN = "the admin's token for scripts"
-SPEAKERS, EPISODES, CAPTIONS = 2_000, 40, 5_000
 PORT = int(os.environ["PORT"])
 PSQL = ["psql", "-qAt", "-v", "ON_ERROR_STOP=1", os.environ["DATABASE_URL"]]
 
+# A full series has this many speakers, and this many episodes of this many captions each.
+SPEAKERS, EPISODES, CAPTIONS = 2_000, 40, 5_000
+COLORS = ["white", "yellow", "cyan", "green", "magenta", "red", "blue"]
 
-def call(method, path, body=None, port=PORT):
-    data = None if body is None else json.dumps(body).encode()
+
+class Refused(Exception):
+    """A reply that isn't a success."""
+
+    def __init__(self, request, status, text):
+        super().__init__(f"{request}: {status} {text[:300]}")
+        self.status, self.text = status, text
+
+
+def call(method, path, body=None, port=PORT, status=None):
+    """Returns the reply's JSON, or else its text. If `status` is given, no other success will do."""
+    data = None if body is None else json.dumps(body, ensure_ascii=False).encode()
     headers = {"authorization": f"Bearer {TOKEN}", "content-type": "application/json"}
     request = urllib.request.Request(f"http://127.0.0.1:{port}{path}", data, headers, method=method)
     try:
-        return json.load(urllib.request.urlopen(request, timeout=120))
+        reply = urllib.request.urlopen(request, timeout=120)
     except urllib.error.HTTPError as refusal:
-        raise AssertionError(f"{method} {path}: {refusal.status} {refusal.read()}") from None
+        raise Refused(f"{method} {path}", refusal.status, refusal.read().decode()) from None
+    assert status in [None, reply.status], (method, path, reply.status)
+    text = reply.read().decode()
+    return json.loads(text) if "json" in reply.headers.get("content-type", "") else text
+
+
+@contextlib.contextmanager
+def refused(code):
+    """The block has to end with a 409 that has this code."""
+    try:
+        yield
+    except Refused as refusal:
+        if refusal.status != 409 or json.loads(refusal.text)["code"] != code:
+            raise
+    else:
+        raise AssertionError(f"it wasn't refused with {code}")
 
 
 def wait_until_up(port):
     for _ in range(300):
         try:
-            return call("GET", "/series", port=port)
+            return call("GET", "/healthz", port=port, status=200)
         except OSError:
             time.sleep(0.1)
     raise TimeoutError("the server didn't start")
