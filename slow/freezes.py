@@ -4,39 +4,20 @@
 It takes about a minute. It needs the program's path in PROGRAM, an empty database in DATABASE_URL,
 and a free port in PORT, with the next two free too.
 """
-import contextlib
 import pathlib
 import signal
-import subprocess
 import sys
 import time
 from concurrent.futures import ThreadPoolExecutor
 
 sys.path.append(str(pathlib.Path(__file__).resolve().parent.parent / "test"))
-from helpers import CAPTIONS, PORT, PSQL, Refused, call, insert_full_series, running_server
+from helpers import CAPTIONS, PORT, Refused, add_series_of_long_names, call, propose, psql, running_server, transaction
 
 HEALTHY, FIRST, SECOND = PORT, PORT + 1, PORT + 2
 
 
-def add_full_series():
-    series = call("POST", "/series", {"title": "Harbor", "palette": ["white"]})["id"]
-    for id in [1, 2, 3]:
-        call("POST", f"/series/{series}/speakers", {"alias": f"Voice {id}", "name": chr(0x20000 + id) * 60})
-    insert_full_series(series, lambda at: (1 + at % CAPTIONS // 50, 3 if at % 50 == 49 else 2, "Hi."))
-    return series
-
-
 def pin(series, speaker, port):
     return call("PATCH", f"/series/{series}/speakers/{speaker}", {"pinned_color": "white"}, port)
-
-
-@contextlib.contextmanager
-def transaction(statement):
-    """Runs a statement in psql, and keeps its locks until the block ends."""
-    with subprocess.Popen(PSQL, stdin=subprocess.PIPE, stdout=subprocess.PIPE, text=True) as session:
-        print(f"begin; {statement}; select 1;", file=session.stdin, flush=True)
-        session.stdout.readline()
-        yield session
 
 
 def state_of(series, port):
@@ -47,7 +28,7 @@ def state_of(series, port):
 def wait_until_blocked(count):
     query = "select count(*) from pg_stat_activity where wait_event_type = 'Lock'"
     for _ in range(100):
-        if int(subprocess.check_output(PSQL, input=query, text=True)) >= count:
+        if int(psql(query)) >= count:
             return time.sleep(1)
         time.sleep(0.1)
     raise TimeoutError("the changes didn't reach the lock")
@@ -82,12 +63,11 @@ def speakers_in(series):
 
 
 def run(first, second):
-    reading, queued, uploading, merging, untouched = [add_full_series() for _ in range(5)]
+    reading, queued, uploading, merging, untouched = [add_series_of_long_names() for _ in range(5)]
     with ThreadPoolExecutor(4) as editors:  # Its connections then have each statement prepared.
         edit = lambda _: call("PATCH", f"/series/{reading}/speakers/2", {"alias": "Voice 2"}, FIRST)
         list(editors.map(edit, range(40)))
-    proposals = f"/series/{merging}/proposals"
-    merge = call("POST", proposals, {"type": "merge", "from": 3, "into": 1})["id"]
+    merge = propose(merging, {"type": "merge", "from": 3, "into": 1})
     as_stored = speakers_in(merging)
 
     # The first copy freezes while it's being sent a series' captions.
@@ -101,7 +81,7 @@ def run(first, second):
         f"""select from caption where series_id in ({uploading}, {merging}) and id = 50 for update;
             select from series where id = {queued} for update""",
         [lambda: upload(uploading, SECOND),
-         lambda: call("POST", f"{proposals}/{merge}/accept", {"revision": 3}, SECOND),
+         lambda: call("POST", f"{merge}/accept", {"revision": 3}, SECOND),
          *[lambda: pin(queued, 1, SECOND)] * 4])
     second_frozen_at = time.monotonic()
 
@@ -131,7 +111,8 @@ def run(first, second):
     pinned = [speaker["id"] for speaker in state_of(reading, FIRST)[1] if speaker["pinned_color"]]
     assert pinned == ([1, 2, 3] if is_saved(frozen_pin) else [2, 3])
     assert speakers_in(uploading) == ([1] * CAPTIONS if is_saved(frozen_upload) else as_stored)
-    assert speakers_in(merging) == as_stored and call("GET", proposals)["items"][0]["status"] == "open"
+    assert speakers_in(merging) == as_stored
+    assert call("GET", f"/series/{merging}/proposals")["items"][0]["status"] == "open"
 
 
 with ThreadPoolExecutor(64) as pool, running_server(HEALTHY), \

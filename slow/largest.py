@@ -34,7 +34,7 @@ def episode(number):
         for at in range(CAPTIONS)]}
 
 
-def add_series(palette):
+def add_full_cast(palette):
     series = f"/series/{timed('add series', 'POST', '/series', {'title': 'Harbor', 'palette': palette}, 201)['id']}"
     for number in range(1, SPEAKERS + 1):
         speaker = {"alias": f"Voice {number}", "name": f"Name {number}",
@@ -91,7 +91,7 @@ def change_palettes(series, episodes):
 
 def recolor_everyone():
     """All the speakers get white by talking alone, and then meet in scenes of each size."""
-    series = add_series(COLORS)
+    series = add_full_cast(COLORS)
     for number, scene_size in enumerate([1, 2, 7, 100], 1):
         order = random.Random(number).choices(range(1, SPEAKERS + 1), k=CAPTIONS - SPEAKERS)
         captions = [{"scene": 1 + at // scene_size, "start_ms": at, "end_ms": at + 1, "text": "Hi.", "speaker": speaker}
@@ -102,7 +102,7 @@ def recolor_everyone():
 
 def run():
     recolor_everyone()
-    series = add_series(["white", "yellow", "cyan", "green"])
+    series = add_full_cast(["white", "yellow", "cyan", "green"])
     fill(series)
     change_palettes(series, [1, EPISODES])
     timed("pin", "PATCH", f"{series}/speakers/1", {"pinned_color": "green"})

@@ -3,18 +3,18 @@
 import os
 import random
 import signal
-import subprocess
 import time
 from concurrent.futures import ThreadPoolExecutor
 
-from helpers import CAPTIONS, COLORS, EPISODES, PSQL, SPEAKERS, call, insert, refused, running_server
+from helpers import (CAPTIONS, COLORS, EPISODES, SPEAKERS, add_series, call, insert, propose, psql, refused,
+                     running_server, transaction)
 
 CROWD = 100
 LAST_EPISODE = 99_999
 
 
-def add_series(palette, color_of=lambda speaker: "white"):
-    series = call("POST", "/series", {"title": "Harbor", "palette": palette})["id"]
+def add_full_cast(palette, color_of=lambda speaker: "white"):
+    series = add_series(palette)
     insert("speaker (series_id, id, alias, color, is_pinned)",
            [(series, id, f"Voice {id}", color_of(id), False) for id in range(1, SPEAKERS + 1)],
            f"update series set next_speaker = {SPEAKERS + 1} where id = {series}")
@@ -33,10 +33,9 @@ def upload(series, episode, scenes, **fields):
 
 
 def carry_out(series, kind, source, target):
-    proposals = f"/series/{series}/proposals"
-    proposal = call("POST", proposals, {"type": kind, "from": source, "into": target})["id"]
-    revision = call("GET", f"{proposals}/{proposal}/preview")["revision"]
-    call("POST", f"{proposals}/{proposal}/accept", {"revision": revision})
+    proposal = propose(series, {"type": kind, "from": source, "into": target})
+    revision = call("GET", f"{proposal}/preview")["revision"]
+    call("POST", f"{proposal}/accept", {"revision": revision})
 
 
 def change_palette(series, palette):
@@ -47,7 +46,7 @@ def change_palette(series, palette):
 
 def many_move_while_many_cannot():
     """Half the cast have run out of colors. The others speak alone, and then meet in pairs."""
-    series, rng = add_series(COLORS[:4]), random.Random(1)
+    series, rng = add_full_cast(COLORS[:4]), random.Random(1)
     for episode in [1, 2, 3]:
         upload(series, episode, scenes_of(CROWD, range(1, 1001), rng))
     upload(series, 4, [[id] for id in range(1001, 2001)])
@@ -59,7 +58,7 @@ def many_move_while_many_cannot():
 
 
 def every_scene_is_full():
-    series, rng = add_series(COLORS, lambda id: COLORS[id % 7]), random.Random(2)
+    series, rng = add_full_cast(COLORS, lambda id: COLORS[id % 7]), random.Random(2)
     cast = range(1, SPEAKERS + 1)
     lines = [(episode, number, speaker) for episode in range(1, EPISODES)
              for number, scene in enumerate(scenes_of(CROWD, cast, rng), 1) for speaker in scene]
@@ -77,7 +76,7 @@ def every_scene_is_full():
 
 def nearly_everyone_is_a_disguise(series):
     """In that full series, all but three speakers are disguises of speaker 1, with the longest labels."""
-    subprocess.run(PSQL, encoding="utf-8", check=True, input=f"""
+    psql(f"""
         update speaker set alias = (select string_agg(chr(20000 + (id::int + n * n) % 9000), '' order by n)
                                     from generate_series(1, 60) n),
           reveal_episode = 2 + id % {EPISODES}, reveal_ms = 0, disguise_of = case when id > 4 then 1 end
@@ -98,7 +97,7 @@ def nearly_everyone_is_a_disguise(series):
 
 def a_merge_changes_the_most_episodes():
     """Speaker 2 has a caption in every episode that there can be, but the first."""
-    series = add_series(COLORS)
+    series = add_full_cast(COLORS)
     insert("caption (series_id, id, episode, scene, speaker, start_ms, end_ms, text)",
            [(series, id, id, 1, 2, 0, 900, "Hi.") for id in range(2, LAST_EPISODE + 1)],
            f"update series set next_caption = {LAST_EPISODE + 1} where id = {series}")
@@ -117,7 +116,7 @@ def cpu_seconds():
 
 
 def cost_of_uploads(palette, episodes):
-    series, start = add_series(palette), cpu_seconds()
+    series, start = add_full_cast(palette), cpu_seconds()
     for number, scenes in enumerate(episodes, 1):
         upload(series, number, scenes)
     return cpu_seconds() - start
@@ -139,15 +138,14 @@ def no_shape_is_much_slower():
 
 def a_slow_change_is_saved():
     """The server is paused for 5 s while it works out a change, as if its machine were slow or busy."""
-    series = add_series(COLORS)
-    with subprocess.Popen(PSQL, stdin=subprocess.PIPE, stdout=subprocess.PIPE, text=True) as holder, \
-            ThreadPoolExecutor() as pool:
-        print(f"begin; select id from series where id = {series} for update;", file=holder.stdin, flush=True)
-        holder.stdout.readline()
-        reply = pool.submit(upload, series, 1, [[1, 2]])
-        time.sleep(1)
-        server.send_signal(signal.SIGSTOP)
-        holder.stdin.close()  # The server's transaction gets the lock, and then sits idle.
+    series = add_full_cast(COLORS)
+    with ThreadPoolExecutor() as pool:
+        with transaction(f"select from series where id = {series} for update"):
+            reply = pool.submit(upload, series, 1, [[1, 2]])
+            time.sleep(1)
+            server.send_signal(signal.SIGSTOP)
+
+        # The server's transaction now has the lock, and sits idle.
         time.sleep(5)
         server.send_signal(signal.SIGCONT)
         assert reply.result()["revision"] == 1

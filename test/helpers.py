@@ -70,10 +70,24 @@ def running_server(port=PORT):
         server.wait()
 
 
+def psql(statements):
+    """Returns what they print."""
+    return subprocess.check_output(PSQL, input=statements, encoding="utf-8")
+
+
+@contextlib.contextmanager
+def transaction(statement):
+    """Runs a statement that prints nothing in psql, and keeps its locks until the block ends."""
+    with subprocess.Popen(PSQL, stdin=subprocess.PIPE, stdout=subprocess.PIPE, text=True) as session:
+        print(f"begin; {statement}; select 'locked';", file=session.stdin, flush=True)
+        assert session.stdout.readline() == "locked\n"
+        yield session
+
+
 def insert(table, rows, then):
     """Stores rows directly, since thousands of requests would take minutes."""
     lines = "".join("\t".join(map(str, row)) + "\n" for row in rows)
-    subprocess.run(PSQL, input=f"copy {table} from stdin;\n{lines}\\.\n{then}", encoding="utf-8", check=True)
+    psql(f"copy {table} from stdin;\n{lines}\\.\n{then}")
 
 
 def insert_full_series(series, caption_at):
@@ -81,3 +95,26 @@ def insert_full_series(series, caption_at):
     insert("caption (series_id, id, episode, start_ms, end_ms, scene, speaker, text)",
            [(series, at + 1, 1 + at // CAPTIONS, 0, 900, *caption_at(at)) for at in range(EPISODES * CAPTIONS)],
            f"update series set next_caption = {EPISODES * CAPTIONS + 1} where id = {series}")
+
+
+def add_series(palette):
+    return call("POST", "/series", {"title": "Harbor", "palette": palette}, status=201)["id"]
+
+
+# Each of their characters takes four bytes.
+LONG_NAMES = {id: chr(0x20000 + id) * 60 for id in [1, 2, 3]}
+
+
+def add_series_of_long_names():
+    """It's full, and all white. Each scene has 49 captions of speaker 2's and one of speaker 3's."""
+    series = add_series(["white"])
+    for id, name in LONG_NAMES.items():
+        call("POST", f"/series/{series}/speakers", {"alias": f"Voice {id}", "name": name})
+    insert_full_series(series, lambda at: (1 + at % CAPTIONS // 50, 3 if at % 50 == 49 else 2, "Hi."))
+    return series
+
+
+def propose(series, change):
+    """Returns the proposal's path."""
+    proposals = f"/series/{series}/proposals"
+    return f"{proposals}/{call('POST', proposals, change)['id']}"
