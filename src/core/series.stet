@@ -9,12 +9,12 @@ import ./color_rules {
 import ./disguises { are_sound, handed_over }
 import ./looks
 import ./names {
-  Label, gives_away, has_a_word_of, has_distinct_spellings, has_no_spoilers, has_no_thin_disguises,
-  unmasks,
+  gives_away, has_distinct_spellings, has_no_spoilers, has_no_thin_disguises, unmasks,
 }
 import ./palette { Color, Palette }
 import ./script { CaptionId, Dialogue, EpisodeNumber, Line, Position, SpeakerId }
 import ./speakers { Cast, Speaker, has_distinct_labels, shown_as }
+import ./spelling { Label, has_a_word_of, has_whole_name }
 
 pub const max_speakers = 2_000
 pub const max_captions = 200_000
@@ -130,7 +130,7 @@ pub proof fn no_edit_brings_out_a_name(
     and after.cast[hidden].revealed_at is some(mark)
     and (after.lines[at].episode, after.lines[at].start_ms) < (mark.episode, mark.at_ms)
     and look.label is some(label)
-    and names.has_whole_name(label, secret)
+    and has_whole_name(label, secret)
   claim if shows_name { looks.of(before.cast, before.lines)[at].label == look.label }
 
   if not shows_name { return }

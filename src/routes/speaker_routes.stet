@@ -5,11 +5,11 @@ import server/db { Tx }
 import server/http { Created, SignedIn }
 import server/verbs { Verbs }
 import /src/access { Editor }
-import /src/core/names { Label }
 import /src/core/palette { Color }
 import /src/core/script { Position, SpeakerId }
 import /src/core/series { Identity }
 import /src/core/speakers { Speaker }
+import /src/core/spelling { Label }
 import /src/store { Saved }
 import ./refusals
 
