@@ -1,5 +1,5 @@
-// Who may be a disguise, and of whom. What its alias may be is in names.stet.
-import ./names { is_named_as }
+// Who may be a disguise, and of whom. What its alias may be is in name_rules.stet.
+import ./name_rules { is_named_as }
 import ./script { SpeakerId }
 import ./speakers { Cast, Speaker }
 

@@ -1,58 +1,16 @@
-// Which names and aliases a series may have together.
-import ./looks
-import ./script { Line, Position, SpeakerId }
-import ./speakers { Cast, Speaker, has_distinct_labels, shown_as }
+// Checks that a cast's names and aliases can go together, by the rules in name_rules.stet.
+import ./name_rules {
+  are_no_worse, are_valid, fits_in, gives_away, go_together, has_distinct_spellings,
+  has_no_spoilers, has_no_thin_disguises, is_spelled, read_alike, renames_only, unmasks,
+}
+import ./script { Position, SpeakerId }
+import ./speakers { Cast, Speaker, has_distinct_labels }
 import ./spelling { has_a_word_of, has_whole_name, phrases, spellings }
 
 pub type Problem =
   | same_label(one: SpeakerId, other: SpeakerId)
   | spoiler(label_of: SpeakerId, name_of: SpeakerId)
   | thin_disguise(disguise: SpeakerId, character: SpeakerId)
-
-// Viewers could mistake a label of one for a label of the other.
-pub spec fn read_alike(one: Speaker, other: Speaker) -> Bool {
-  any spelled: Text { is_spelled(one, spelled) and is_spelled(other, spelled) }
-}
-
-spec fn is_spelled(speaker: Speaker, spelled: Text) -> Bool {
-  spellings(speaker.alias).has(spelled)
-    or (speaker.name is some(name) and spellings(name).has(spelled))
-}
-
-// A label that `speaker` could have before `hidden`'s reveal has the whole of their name in it.
-pub spec fn gives_away(speaker: Speaker, hidden: Speaker) -> Bool {
-  hidden.name is some(secret)
-    and hidden.revealed_at is some(mark)
-    and (has_whole_name(speaker.alias, secret)
-      or (speaker.name is some(name)
-        and has_whole_name(name, secret)
-        and if speaker.revealed_at is some(own) {
-          (own.episode, own.at_ms) < (mark.episode, mark.at_ms)
-        }))
-}
-
-// `speaker` is a disguise of the character, whose number is `id`, and has an alias that says so.
-pub spec fn unmasks(speaker: Speaker, id: SpeakerId, character: Speaker) -> Bool {
-  speaker.disguise_of == id and has_a_word_of(speaker.alias, character.name else character.alias)
-}
-
-pub spec fn has_no_thin_disguises(cast: Cast) -> Bool {
-  opaque
-  every _, speaker in cast {
-    every id, character in cast { not unmasks(speaker, id, character) }
-  }
-}
-
-pub spec fn are_valid(cast: Cast) -> Bool {
-  has_distinct_spellings(cast) and has_no_spoilers(cast) and has_no_thin_disguises(cast)
-}
-
-pub spec fn has_distinct_spellings(cast: Cast) -> Bool {
-  opaque
-  every a, one in cast {
-    every b, other in cast { a == b or not read_alike(one, other) }
-  }
-}
 
 proof fn a_spelling_has_one_owner(cast: Cast) {
   claim if has_distinct_spellings(cast) {
@@ -61,50 +19,6 @@ proof fn a_spelling_has_one_owner(cast: Cast) {
         every b, other in cast {
           if is_spelled(one, spelled) and is_spelled(other, spelled) { a == b }
         }
-      }
-    }
-  }
-}
-
-pub spec fn has_no_spoilers(cast: Cast) -> Bool {
-  opaque
-  every _, speaker in cast {
-    every _, hidden in cast { not gives_away(speaker, hidden) }
-  }
-}
-
-// Until a name's reveal, it isn't in the label of any caption, whoever speaks it.
-pub proof fn no_label_has_a_hidden_name(cast: Cast, lines: [Line], hidden: SpeakerId) {
-  require has_no_spoilers(cast), cast.has(hidden)
-  require every line in lines { cast.has(shown_as(cast, line)) }
-
-  claim if cast[hidden].name is some(secret) and cast[hidden].revealed_at is some(mark) {
-    every at, look in looks.of(cast, lines) {
-      if (lines[at].episode, lines[at].start_ms) < (mark.episode, mark.at_ms)
-          and look.label is some(label) {
-        not has_whole_name(label, secret)
-      }
-    }
-  }
-}
-
-// Until its reveal, a disguise's captions are shown as the disguise, and their labels have no word
-// of the character's name.
-pub proof fn no_caption_unmasks(cast: Cast, lines: [Line], id: SpeakerId) {
-  require has_no_thin_disguises(cast), cast.has(id)
-  require every line in lines { cast.has(shown_as(cast, line)) }
-
-  claim if cast[id].revealed_at is some(mark)
-      and cast[id].disguise_of is some(wearer)
-      and cast.get(wearer) is some(character) {
-    every at, look in looks.of(cast, lines) {
-      if lines[at].speaker == id
-          and (lines[at].episode, lines[at].start_ms) < (mark.episode, mark.at_ms) {
-        look.shown_as == id
-          and look.color == cast[id].color
-          and if look.label is some(label) {
-            not has_a_word_of(label, character.name else character.alias)
-          }
       }
     }
   }
@@ -119,48 +33,6 @@ pub fn check(cast: Cast) {
   check_distinct(cast)
   check_no_spoilers(cast)
   check_disguises(cast)
-}
-
-// The speaker has no part in any problem.
-pub spec fn fits_in(cast: Cast, id: SpeakerId) -> Bool {
-  opaque
-  cast.has(id) and every other, _ in cast { go_together(cast, id, other) }
-}
-
-spec fn go_together(cast: Cast, a: SpeakerId, b: SpeakerId) -> Bool {
-  opaque
-  cast.get(a) is some(one)
-    and cast.get(b) is some(other)
-    and (a == b or not read_alike(one, other))
-    and not gives_away(one, other)
-    and not gives_away(other, one)
-    and not unmasks(one, b, other)
-    and not unmasks(other, a, one)
-}
-
-// Any labels that read alike, or give away a name or a disguise, did so `before`. Those speakers'
-// aliases, names, reveals and characters haven't changed.
-pub spec fn are_no_worse(before: Cast, after: Cast) -> Bool {
-  opaque
-  every a, one in after {
-    every b, other in after {
-      if (a != b and read_alike(one, other)) or gives_away(one, other) or unmasks(one, b, other) {
-        is_named_as(one, before.get(a)) and is_named_as(other, before.get(b))
-      }
-    }
-  }
-}
-
-pub spec fn is_named_as(speaker: Speaker, other: Speaker?) -> Bool {
-  other is some(Speaker { alias, name, revealed_at, disguise_of, .. })
-    and (speaker.alias, speaker.name, speaker.revealed_at) == (alias, name, revealed_at)
-    and speaker.disguise_of == disguise_of
-}
-
-// Everyone but `id` is named as they were.
-pub spec fn renames_only(before: Cast, after: Cast, id: SpeakerId) -> Bool {
-  opaque
-  every other, speaker in after { other == id or is_named_as(speaker, before.get(other)) }
 }
 
 // Like `check`, after an edit of one speaker. Names that were saved under a looser comparison may

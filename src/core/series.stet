@@ -8,9 +8,11 @@ import ./color_rules {
 }
 import ./disguises { are_sound, handed_over }
 import ./looks
-import ./names {
-  gives_away, has_distinct_spellings, has_no_spoilers, has_no_thin_disguises, unmasks,
+import ./name_rules {
+  gives_away, has_distinct_spellings, has_no_spoilers, has_no_thin_disguises,
+  names_after_recoloring, others_pass, unmasks, would_fit,
 }
+import ./names
 import ./palette { Color, Palette }
 import ./script { CaptionId, Dialogue, EpisodeNumber, Line, Position, SpeakerId }
 import ./speakers { Cast, Speaker, has_distinct_labels, shown_as }
@@ -64,8 +66,8 @@ pub spec fn Series.is_settled(self) -> Bool {
 // `before`, so long as no more captions show them.
 pub spec fn Series.is_settled_after_edit(self, before: Series, id: SpeakerId) -> Bool {
   shares_only_as_last_resort(@cast, @palette, as_shown(@cast, @lines))
-    and names.fits_in(@cast, id)
-    and names.are_no_worse(before.cast, @cast)
+    and name_rules.fits_in(@cast, id)
+    and name_rules.are_no_worse(before.cast, @cast)
     and (@has_valid_names() or (not before.has_valid_names() and @labels_no_more_than(before)))
 }
 
@@ -135,12 +137,12 @@ pub proof fn no_edit_brings_out_a_name(
 
   if not shows_name { return }
   prove gives_away(after.cast[look.shown_as], after.cast[hidden])
-  prove names.is_named_as(after.cast[look.shown_as], before.cast.get(look.shown_as))
+  prove name_rules.is_named_as(after.cast[look.shown_as], before.cast.get(look.shown_as))
   no_caption_gains_a_label(before, after, at)
 }
 
 pub spec fn Series.has_valid_names(self) -> Bool {
-  has_distinct_labels(@cast) and names.are_valid(@cast)
+  has_distinct_labels(@cast) and name_rules.are_valid(@cast)
 }
 
 // In a settled series, a caption only has a label if whoever it's shown as is pinned or meets every
@@ -233,7 +235,7 @@ fn Series.repair_colors(edit self) {
 
 // Every change but an edit goes through here.
 fn settled(take series: Series) -> Series {
-  claim succeeds == names.are_valid((old series).cast)
+  claim succeeds == name_rules.are_valid((old series).cast)
   claim if succeeds and are_sound((old series).cast) { are_sound(result.cast) }
   claim if succeeds {
     result.is_settled()
@@ -362,44 +364,18 @@ spec fn Series.may_edit(
         and if character is not none { identity.revealed_at == current.revealed_at }))
 }
 
-// There's no problem among the speakers other than `id`.
-spec fn others_pass(cast: Cast, id: SpeakerId) -> Bool {
-  opaque
-  every a, one in cast {
-    every b, other in cast {
-      a == id
-        or b == id
-        or not ((a != b and names.read_alike(one, other))
-          or gives_away(one, other)
-          or unmasks(one, b, other))
-    }
-  }
-}
-
-// In `id`'s place, the speaker would have no part in any problem, whatever problems others have.
-spec fn would_fit(edited: Speaker, cast: Cast, id: SpeakerId) -> Bool {
-  opaque
-  not gives_away(edited, edited)
-    and not unmasks(edited, id, edited)
-    and every other, speaker in cast {
-      other == id
-        or not (names.read_alike(edited, speaker)
-          or gives_away(edited, speaker)
-          or gives_away(speaker, edited)
-          or unmasks(edited, other, speaker)
-          or unmasks(speaker, id, edited))
-    }
-}
-
 // Colors and pins make no difference to names.
 proof fn names_after_edit(before: Cast, after: Cast, id: SpeakerId, edited: Speaker) {
-  require after.has(id), names.is_named_as(after[id], edited)
-  require every other, was in before { other == id or names.is_named_as(was, after.get(other)) }
+  require after.has(id), name_rules.is_named_as(after[id], edited)
+  require every other, was in before {
+    other == id or name_rules.is_named_as(was, after.get(other))
+  }
+
   require every other, _ in after { before.has(other) }
 
-  claim names.renames_only(before, after, id)
-  claim names.fits_in(after, id) == would_fit(edited, before, id)
-  claim if names.fits_in(after, id) { names.are_valid(after) == others_pass(before, id) }
+  claim name_rules.renames_only(before, after, id)
+  claim name_rules.fits_in(after, id) == would_fit(edited, before, id)
+  claim if name_rules.fits_in(after, id) { name_rules.are_valid(after) == others_pass(before, id) }
 }
 
 // A speaker who is unpinned keeps their color until a repair needs to change it.
@@ -517,14 +493,6 @@ fn has_crowded_scene(lines: [Line]) -> Bool {
   })
 }
 
-proof fn names_after_recoloring(before: Cast, after: Cast) {
-  require only_unpinned_colors_differ(before, after)
-
-  claim has_distinct_spellings(after) == has_distinct_spellings(before)
-  claim has_no_spoilers(after) == has_no_spoilers(before)
-  claim has_no_thin_disguises(after) == has_no_thin_disguises(before)
-}
-
 // The series is as a change leaves it, and `palette` has the very colors that its own has.
 spec fn Series.is_only_reordered_by(self, palette: [Color]) -> Bool {
   @needs_no_repair()
@@ -537,7 +505,7 @@ spec fn Series.is_only_reordered_by(self, palette: [Color]) -> Bool {
 pub fn Series.with_palette(take self, take palette: Palette) -> Series {
   // It goes through exactly when the series' names pass, and no pinned color is dropped.
   claim succeeds
-    == (names.are_valid((old self).cast) and every _, was in (old self).cast {
+    == (name_rules.are_valid((old self).cast) and every _, was in (old self).cast {
       if was.is_pinned { (old palette).has(was.color) }
     })
 
@@ -628,7 +596,7 @@ proof fn names_after_merge(
   into: SpeakerId,
   merged: Speaker,
 ) {
-  require names.are_valid(before), before.get(into)?.disguise_of != from
+  require name_rules.are_valid(before), before.get(into)?.disguise_of != from
   require from != into, before.has(from), before.has(into), after.has(into), not after.has(from)
   require merged.alias == before[into].alias,
     merged.name == (before[into].name else before[from].name),
@@ -748,7 +716,7 @@ pub fn Series.merged(take self, from: SpeakerId, into: SpeakerId) -> Series {
 
   // This comes last, since any other refusal goes before it.
   after = settled(self)
-  prove names.is_named_as(joined, after.cast.get(into))
+  prove name_rules.is_named_as(joined, after.cast.get(into))
   if source.is_hidden_longer_than(target) and not names.has_safe_alias(after.cast[into]) {
     fail Refusal.unsafe_alias(into)
   }
