@@ -42,7 +42,7 @@ pub spec fn handed_over(speaker: Speaker, from: SpeakerId, into: SpeakerId) -> S
 }
 
 // Fails if the speaker is a disguise, and has a name or no reveal.
-pub fn check_speaker(id: SpeakerId, speaker: Speaker) {
+pub fn check_name_and_reveal(id: SpeakerId, speaker: Speaker) {
   if speaker.disguise_of is none { return }
   if speaker.name is not none { fail Flaw.has_name(id, id) }
   if speaker.revealed_at is none { fail Flaw.no_reveal(id) }
@@ -55,7 +55,7 @@ pub fn check_new(cast: Cast, from: SpeakerId, into: SpeakerId) {
   if cast[from].disguise_of is not none { fail Flaw.already_disguise(from) }
   if cast[into].disguise_of is not none { fail Flaw.of_a_disguise(from, into) }
   check_has_none(cast, from)
-  check_speaker(from, Speaker { ..cast[from], disguise_of: into })
+  check_name_and_reveal(from, Speaker { ..cast[from], disguise_of: into })
 }
 
 pub spec fn allow_merge(cast: Cast, from: SpeakerId, into: SpeakerId) -> Bool {

@@ -12,18 +12,6 @@ pub type Problem =
   | spoiler(label_of: SpeakerId, name_of: SpeakerId)
   | thin_disguise(disguise: SpeakerId, character: SpeakerId)
 
-proof fn a_spelling_has_one_owner(cast: Cast) {
-  claim if has_distinct_spellings(cast) {
-    every spelled: Text {
-      every a, one in cast {
-        every b, other in cast {
-          if is_spelled(one, spelled) and is_spelled(other, spelled) { a == b }
-        }
-      }
-    }
-  }
-}
-
 // Fails if viewers could mistake one speaker's label for another's, or if a label would give away
 // a name that's still hidden, or who is in a disguise.
 pub fn check(cast: Cast) {
@@ -35,31 +23,42 @@ pub fn check(cast: Cast) {
   check_disguises(cast)
 }
 
-// Like `check`, after an edit of one speaker. Names that were saved under a looser comparison may
-// have several problems, which an editor can only mend one at a time. So in such a cast, only the
-// edited speaker's count, unless `all_must_pass`. Then the others' come after theirs.
-pub fn check_edit(before: Cast, after: Cast, id: SpeakerId, all_must_pass: Bool = false) {
-  require after.has(id)
-  claim if succeeds { fits_in(after, id) }
-  claim if renames_only(before, after, id) and fits_in(after, id) {
-    succeeds == (are_valid(after) or not all_must_pass) and are_no_worse(before, after)
-  }
-
-  claim if succeeds and (are_valid(before) or all_must_pass) {
-    has_distinct_labels(after) and are_valid(after)
-  }
-
-  check(after) catch problem {
-    check(before) catch _ {
-      check_speaker(after, id)
-      if not all_must_pass { return }
-    }
-
-    fail problem
-  }
+// Nobody can tell from its letters whether an alias is really a name, so it takes a name to
+// compare it with.
+pub fn has_safe_alias(speaker: Speaker) -> Bool {
+  speaker.name is some(name) and not has_a_word_of(speaker.alias, name)
 }
 
-fn check_speaker(cast: Cast, id: SpeakerId) {
+// ## After an edit
+
+// Like `check`, after an edit of one speaker. Names that were saved under a looser comparison may
+// have several problems, which an editor can only mend one at a time. So in such a cast, this only
+// fails for the edited speaker's. It returns the first problem that's left among the others.
+pub fn check_edit(before: Cast, after: Cast, id: SpeakerId) -> Problem? {
+  require after.has(id)
+  claim if succeeds { fits_in(after, id) and (result is none) == are_valid(after) }
+  claim if renames_only(before, after, id) and fits_in(after, id) {
+    succeeds and are_no_worse(before, after)
+  }
+
+  claim if succeeds and are_valid(before) { result is none }
+  claim if succeeds and result is none { has_distinct_labels(after) }
+
+  problem = first_problem(after) else return none
+  if first_problem(before) is none { fail problem }
+  check_fits_in(after, id)
+  problem
+}
+
+fn first_problem(cast: Cast) -> Problem? {
+  claim (result is none) == are_valid(cast)
+  claim if result is none { has_distinct_labels(cast) }
+
+  check(cast) catch problem { return problem }
+  none
+}
+
+fn check_fits_in(cast: Cast, id: SpeakerId) {
   require cast.has(id)
   claim succeeds == fits_in(cast, id)
 
@@ -97,6 +96,8 @@ fn shows_too_soon(speaker: Speaker, hidden: Speaker) -> Bool {
       and has_whole_name(name, secret))
 }
 
+// ## Labels that read alike
+
 fn check_distinct(cast: Cast) {
   claim succeeds == has_distinct_spellings(cast)
   claim if succeeds { has_distinct_labels(cast) }
@@ -123,16 +124,28 @@ fn check_distinct(cast: Cast) {
       cast.get(owner) is some(earlier) and is_spelled(earlier, spelled)
     }
 
-    owners.assign(speaker.alias, id)
-    if speaker.name is some(name) { owners.assign(name, id) }
+    owners.add_label(speaker.alias, id)
+    if speaker.name is some(name) { owners.add_label(name, id) }
+  }
+}
+
+proof fn a_spelling_has_one_owner(cast: Cast) {
+  claim if has_distinct_spellings(cast) {
+    every spelled: Text {
+      every a, one in cast {
+        every b, other in cast {
+          if is_spelled(one, spelled) and is_spelled(other, spelled) { a == b }
+        }
+      }
+    }
   }
 }
 
 // Labels that are the same have the same spellings too, but the proof can only follow `by_text`.
 type Owners { by_text: Map<Text, SpeakerId> = Map(), by_spelling: Map<Text, SpeakerId> = Map() }
 
-fn Owners.assign(edit self, label: Str, id: SpeakerId) {
-  assign(edit @by_spelling, spellings(label), id)
+fn Owners.add_label(edit self, label: Str, id: SpeakerId) {
+  reserve_spellings(edit @by_spelling, spellings(label), id)
   if @by_text.get(label) is some(owner) and owner != id {
     panic("the same label has the same spellings")
   }
@@ -140,7 +153,8 @@ fn Owners.assign(edit self, label: Str, id: SpeakerId) {
   @by_text[label] = id
 }
 
-fn assign(edit owners: Map<Text, SpeakerId>, keys: [Text], id: SpeakerId) {
+// Fails if another speaker already has one of them.
+fn reserve_spellings(edit owners: Map<Text, SpeakerId>, keys: [Text], id: SpeakerId) {
   claim fails == any key in keys { (old owners).get(key) is some(owner) and owner != id }
   claim if succeeds {
     every key: Text {
@@ -151,6 +165,47 @@ fn assign(edit owners: Map<Text, SpeakerId>, keys: [Text], id: SpeakerId) {
   for key in keys {
     if owners.get(key) is some(owner) and owner != id { fail Problem.same_label(owner, id) }
     owners[key] = id
+  }
+}
+
+// ## Spoilers
+
+fn check_no_spoilers(cast: Cast) {
+  claim if has_distinct_spellings(cast) { succeeds == has_no_spoilers(cast) }
+
+  hidden_names = hidden_names_in(cast)
+  for id, speaker in cast {
+    invariant if has_distinct_spellings(cast) {
+      every done, earlier in cast {
+        _rest.has(done) or every _, hidden in cast { not gives_away(earlier, hidden) }
+      }
+    }
+
+    for phrase in phrases(speaker.alias) {
+      if hidden_names.get(phrase) is some((owner, _)) {
+        proof is_a_spoiler(cast, id, owner)
+        fail Problem.spoiler(id, owner)
+      }
+    }
+
+    if speaker.name is some(name) {
+      for phrase in phrases(name) {
+        if hidden_names.get(phrase) is some((owner, mark)) and speaker.is_revealed_before(mark) {
+          proof is_a_spoiler(cast, id, owner)
+          fail Problem.spoiler(id, owner)
+        }
+      }
+    }
+
+    prove if speaker.name is some(name) {
+      every spelled in phrases(name) {
+        if hidden_names.get(spelled) is some(found) { not speaker.is_revealed_before(found.1) }
+      }
+    }
+
+    prove if has_distinct_spellings(cast) {
+      every _, hidden in cast { not gives_away(speaker, hidden) }
+    }
   }
 }
 
@@ -198,44 +253,7 @@ proof fn is_a_spoiler(cast: Cast, id: SpeakerId, owner: SpeakerId) {
   claim not has_no_spoilers(cast)
 }
 
-fn check_no_spoilers(cast: Cast) {
-  claim if has_distinct_spellings(cast) { succeeds == has_no_spoilers(cast) }
-
-  hidden_names = hidden_names_in(cast)
-  for id, speaker in cast {
-    invariant if has_distinct_spellings(cast) {
-      every done, earlier in cast {
-        _rest.has(done) or every _, hidden in cast { not gives_away(earlier, hidden) }
-      }
-    }
-
-    for phrase in phrases(speaker.alias) {
-      if hidden_names.get(phrase) is some((owner, _)) {
-        proof is_a_spoiler(cast, id, owner)
-        fail Problem.spoiler(id, owner)
-      }
-    }
-
-    if speaker.name is some(name) {
-      for phrase in phrases(name) {
-        if hidden_names.get(phrase) is some((owner, mark)) and speaker.is_revealed_before(mark) {
-          proof is_a_spoiler(cast, id, owner)
-          fail Problem.spoiler(id, owner)
-        }
-      }
-    }
-
-    prove if speaker.name is some(name) {
-      every spelled in phrases(name) {
-        if hidden_names.get(spelled) is some(found) { not speaker.is_revealed_before(found.1) }
-      }
-    }
-
-    prove if has_distinct_spellings(cast) {
-      every _, hidden in cast { not gives_away(speaker, hidden) }
-    }
-  }
-}
+// ## Disguises
 
 fn check_disguises(cast: Cast) {
   claim succeeds == has_no_thin_disguises(cast)
@@ -257,10 +275,4 @@ fn check_disguise(cast: Cast, id: SpeakerId, character_id: SpeakerId) {
       and has_a_word_of(speaker.alias, character.name else character.alias) {
     fail Problem.thin_disguise(id, character_id)
   }
-}
-
-// Nobody can tell from its letters whether an alias is really a name, so it takes a name to
-// compare it with.
-pub fn has_safe_alias(speaker: Speaker) -> Bool {
-  speaker.name is some(name) and not has_a_word_of(speaker.alias, name)
 }

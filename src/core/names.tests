@@ -62,11 +62,11 @@ test "a disguise's alias has no word of its character's name, or else of their a
 
 test "of two stored disguises that give their character away, either can be mended first" {
   before = Map.of_pairs([(1, voice("Ann")), (2, disguise("Masked Ann")), (3, disguise("Ann 2"))])
-  id = each(2, 3)
+  (id, other) = each((2, 3), (3, 2))
   var after = copy before
   expect check_edit(before, after, id) fails :thin_disguise(_, 1)
   after[id].alias = "Shadow"
-  check_edit(before, after, id)
+  expect check_edit(before, after, id) == :thin_disguise(other, 1)
 
   // The character has a part in the problem that's left.
   expect check_edit(after, after, 1) fails :thin_disguise(_, 1)

@@ -419,7 +419,7 @@ pub fn Series.with_edited_speaker(
     disguise_of,
   }
 
-  disguises.check_speaker(id, edited)
+  disguises.check_name_and_reveal(id, edited)
   if pin is some(color) and not @palette.has(color) { fail Refusal.not_in_palette }
 
   // These decide which captions have labels, so they could show names that are no worse than
@@ -437,7 +437,7 @@ pub fn Series.with_edited_speaker(
     id,
     identity.as_speaker(@palette[0], is_pinned: false, disguise_of),
   )
-  names.check_edit(before, @cast, id, all_must_pass: can_bring_labels)
+  if names.check_edit(before, @cast, id) is some(problem) and can_bring_labels { fail problem }
   self
 }
 
