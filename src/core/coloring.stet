@@ -77,25 +77,25 @@ pub fn repair(edit cast: Cast, palette: [Color], lines: [Line]) {
   }
 }
 
-// Gives a color to speakers who are new to the series, or whose color has left the palette. Here
+// Gives a color to speakers who need one, since they're new or theirs has left the palette. Here
 // those with the most dialogue choose first, or else minor parts could use up the palette and leave
 // two leads sharing a color.
-pub fn color_newcomers(edit cast: Cast, palette: Palette, lines: [Line], newcomers: [SpeakerId]) {
+pub fn choose_colors(edit cast: Cast, palette: Palette, lines: [Line], choosers: [SpeakerId]) {
   claim only_unpinned_colors_differ(old cast, cast)
-  claim every id, speaker in cast { newcomers.has(id) or (old cast).get(id) == speaker }
-  claim if newcomers.is_empty() { identical(cast, old cast) }
+  claim every id, speaker in cast { choosers.has(id) or (old cast).get(id) == speaker }
+  claim if choosers.is_empty() { identical(cast, old cast) }
   claim every id, speaker in cast {
-    if newcomers.has(id) and not speaker.is_pinned { palette.has(speaker.color) }
+    if choosers.has(id) and not speaker.is_pinned { palette.has(speaker.color) }
   }
 
   (meetings, dialogue) = (Meetings.of(lines), Dialogue.in_lines(lines))
-  var uncolored = Set.of(newcomers.filter(id => not cast[id].is_pinned))
-  in_turn = newcomers.sorted_by(id => (-dialogue.of(id), id))
+  var uncolored = Set.of(choosers.filter(id => not cast[id].is_pinned))
+  in_turn = choosers.sorted_by(id => (-dialogue.of(id), id))
   for at, id in in_turn {
-    invariant if newcomers.is_empty() { identical(cast, old cast) }
+    invariant if choosers.is_empty() { identical(cast, old cast) }
     invariant only_unpinned_colors_differ(old cast, cast)
     invariant every other, speaker in cast {
-      newcomers.has(other) or (old cast).get(other) == speaker
+      choosers.has(other) or (old cast).get(other) == speaker
     }
 
     invariant every done in in_turn[..at] {
@@ -202,5 +202,6 @@ fn next_move(
     color: try better_color(cast, wearers, palette, meetings, id),
   })
 
+  // `~` reverses the order of ids as `-` would, but can't overflow.
   moves.min_by(move => (dialogue.of(move.speaker), ~move.speaker))
 }

@@ -39,7 +39,7 @@ test "a color that one move frees goes to the quietest speaker who needs it" {
 }
 
 fn first_colors(take cast: Cast, scenes: [Str], newcomers: [SpeakerId]) -> List<Color> {
-  color_newcomers(edit cast, [:white, :yellow], lines_of(scenes), newcomers)
+  choose_colors(edit cast, [:white, :yellow], lines_of(scenes), newcomers)
   cast.map((_, speaker) => speaker.color)
 }
 

@@ -475,7 +475,7 @@ pub fn Series.with_episode(take self, episode: EpisodeNumber, lines: [Line]) -> 
   if @lines.size > max_captions { fail Refusal.too_many_captions }
 
   shown = @shown_lines()
-  coloring.color_newcomers(edit @cast, @palette, shown, appearing.filter(id => earlier.of(id) == 0))
+  coloring.choose_colors(edit @cast, @palette, shown, appearing.filter(id => earlier.of(id) == 0))
 
   // Nobody who had been shown is a newcomer.
   prove every line in as_shown((old self).cast, (old self).lines) {
@@ -537,7 +537,7 @@ pub fn Series.with_palette(take self, take palette: Palette) -> Series {
   prove every id, was in @cast { dropped.has(id) == not palette.has(was.color) }
   @palette = palette
   shown = @shown_lines()
-  coloring.color_newcomers(edit @cast, @palette, shown, dropped)
+  coloring.choose_colors(edit @cast, @palette, shown, dropped)
   proof names_after_recoloring((old self).cast, @cast)
   prove wears_only(@cast, @palette)
   prove if (old self).is_only_reordered_by(@palette) { dropped.is_empty() }
