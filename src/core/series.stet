@@ -1,5 +1,7 @@
 // A whole series, and each way in which it can change. A change returns a new series whose labels
 // have been checked and whose colors have been repaired.
+part series/conditions, series/theorems
+
 import json { Json }
 import ./coloring
 import ./color_rules {
@@ -57,131 +59,6 @@ fn Series.shown_lines(self) -> List<Line> {
   @lines.map(line => Line { ..line, speaker: shown_as(@cast, line) })
 }
 
-// What's true of a series after any change.
-pub spec fn Series.is_settled(self) -> Bool {
-  @has_valid_names() and shares_only_as_last_resort(@cast, @palette, as_shown(@cast, @lines))
-}
-
-// The same after an edit, except that other speakers' names may keep the problems that they had
-// `before`, so long as no more captions show them.
-pub spec fn Series.is_settled_after_edit(self, before: Series, id: SpeakerId) -> Bool {
-  shares_only_as_last_resort(@cast, @palette, as_shown(@cast, @lines))
-    and name_rules.fits_in(@cast, id)
-    and name_rules.are_no_worse(before.cast, @cast)
-    and (@has_valid_names() or (not before.has_valid_names() and @labels_no_more_than(before)))
-}
-
-// Every caption is shown as it was `before`, and whoever shares a color in a scene already had it.
-spec fn Series.labels_no_more_than(self, before: Series) -> Bool {
-  opaque
-  as_shown(@cast, @lines) == as_shown(before.cast, before.lines)
-    and @moved_only_to_free_colors(before.cast)
-}
-
-spec fn Series.moved_only_to_free_colors(self, was: Cast) -> Bool {
-  every id, now in @cast {
-    was.get(id)?.color == now.color
-      or not is_worn_near(@cast, as_shown(@cast, @lines), id, now.color)
-  }
-}
-
-proof fn no_caption_gains_a_label(before: Series, after: Series, at: Size) {
-  require after.labels_no_more_than(before), after.lines == before.lines, at < after.lines.size
-  require looks.of(before.cast, before.lines) returns _, looks.of(after.cast, after.lines) returns _
-
-  spec was = looks.of(before.cast, before.lines)
-  spec now = looks.of(after.cast, after.lines)
-  claim was[at].shown_as == now[at].shown_as
-    and (now[at].label is none or was[at].label is not none)
-
-  spec shown = as_shown(after.cast, after.lines)
-  prove every i, line in after.lines {
-    shown[i] == Line { ..line, speaker: now[i].shown_as } and was[i].shown_as == now[i].shown_as
-  }
-
-  prove every i, other in after.lines {
-    if script.in_one_scene(after.lines[at], other)
-        and now[i].shown_as != now[at].shown_as
-        and now[i].color == now[at].color {
-      was[i].color == was[at].color
-    }
-  } by {
-    if script.in_one_scene(after.lines[at], other)
-        and now[i].shown_as != now[at].shown_as
-        and now[i].color == now[at].color {
-      color_rules.both_wear_it(after.cast, shown, at, i)
-    }
-  }
-}
-
-// In any series, if a caption's label has a name in it that's still hidden after an edit, it had
-// the same label before.
-pub proof fn no_edit_brings_out_a_name(
-  before: Series,
-  after: Series,
-  id: SpeakerId,
-  hidden: SpeakerId,
-  at: Size,
-) {
-  require after.is_settled_after_edit(before, id), after.lines == before.lines
-  require after.cast.has(hidden), at < after.lines.size
-  require looks.of(before.cast, before.lines) returns _, looks.of(after.cast, after.lines) returns _
-
-  spec look = looks.of(after.cast, after.lines)[at]
-  spec shows_name = after.cast[hidden].name is some(secret)
-    and after.cast[hidden].revealed_at is some(mark)
-    and (after.lines[at].episode, after.lines[at].start_ms) < (mark.episode, mark.at_ms)
-    and look.label is some(label)
-    and has_whole_name(label, secret)
-  claim if shows_name { looks.of(before.cast, before.lines)[at].label == look.label }
-
-  if not shows_name { return }
-  prove gives_away(after.cast[look.shown_as], after.cast[hidden])
-  prove name_rules.is_named_as(after.cast[look.shown_as], before.cast.get(look.shown_as))
-  no_caption_gains_a_label(before, after, at)
-}
-
-pub spec fn Series.has_valid_names(self) -> Bool {
-  has_distinct_labels(@cast) and name_rules.are_valid(@cast)
-}
-
-// In a settled series, a caption only has a label if whoever it's shown as is pinned or meets every
-// color. `shown` are the lines that a route shows, such as one episode's.
-pub proof fn labels_are_a_last_resort(series: Series, shown: [Line]) {
-  require series.is_settled()
-  require every line in shown {
-    series.lines.has(line) and series.cast.has(shown_as(series.cast, line))
-  }
-
-  claim every at, look in looks.of(series.cast, shown) {
-    id = shown_as(series.cast, shown[at])
-    if look.label is not none and not series.cast[id].is_pinned {
-      every color in series.palette {
-        is_worn_near(series.cast, as_shown(series.cast, series.lines), id, color)
-      }
-    }
-  }
-
-  prove every one in shown {
-    every other in shown {
-      (a, b) = (shown_as(series.cast, one), shown_as(series.cast, other))
-      if script.in_one_scene(one, other)
-          and a != b
-          and series.cast[a].color == series.cast[b].color {
-        is_worn_near(series.cast, as_shown(series.cast, series.lines), a, series.cast[a].color)
-      }
-    }
-  }
-}
-
-// If every speaker's color is from the palette, so is every caption's.
-pub proof fn captions_are_in_palette(series: Series, shown: [Line]) {
-  require wears_only(series.cast, series.palette)
-  require every line in shown { series.cast.has(shown_as(series.cast, line)) }
-
-  claim every look in looks.of(series.cast, shown) { series.palette.has(look.color) }
-}
-
 // The series has these very speakers, except for the colors that a repair moved, in order of least
 // dialogue.
 spec fn Series.is_repair_of(self, cast: Cast) -> Bool {
@@ -219,13 +96,9 @@ spec fn Identity.as_speaker(
   Speaker { alias: @alias, name: @name, revealed_at: @revealed_at, color, is_pinned, disguise_of }
 }
 
-spec fn Series.needs_no_repair(self) -> Bool {
-  shares_only_as_last_resort(@cast, @palette, as_shown(@cast, @lines))
-}
-
 fn Series.repair_colors(edit self) {
   claim @is_repair_of(old @cast) and identical(self, Series { ..old self, cast: @cast })
-  claim shares_only_as_last_resort(@cast, @palette, as_shown(@cast, @lines))
+  claim @needs_no_repair()
   claim @keeps_palette_of(old self) and @moved_only_to_free_colors(old @cast)
   claim if (old self).needs_no_repair() { identical(@cast, old @cast) }
 
@@ -250,73 +123,6 @@ fn settled(take series: Series) -> Series {
   proof names_after_recoloring((old series).cast, series.cast)
   names.check(series.cast)
   series
-}
-
-// If the speaker was pinned, they still are, and to the same color.
-spec fn keeps_pin(before: Speaker, after: Speaker?) -> Bool {
-  if before.is_pinned {
-    after is some(now) and now.is_pinned and now.color == before.color
-  }
-}
-
-// If the speaker had a reveal, they still do, and it's no sooner.
-spec fn keeps_secret(before: Speaker, after: Speaker?) -> Bool {
-  if before.revealed_at is some(was) {
-    after is some(now)
-      and now.revealed_at is some(mark)
-      and (mark.episode, mark.at_ms) >= (was.episode, was.at_ms)
-  }
-}
-
-// If the speaker had a name with a reveal, they still have that name.
-spec fn keeps_hidden_name(before: Speaker, after: Speaker?) -> Bool {
-  if before.name is not none and before.revealed_at is not none {
-    after is some(now) and now.name == before.name
-  }
-}
-
-// Every pin, reveal and hidden name of `before` still holds, unless it's the speaker's who was
-// `edited`. If a speaker has gone, it holds of whoever has their lines.
-pub spec fn Series.keeps_marks_of(self, before: Series, edited: SpeakerId?) -> Bool {
-  every id, was in before.cast {
-    edited == id or any heir, now in @cast {
-      keeps_pin(was, now)
-        and keeps_secret(was, now)
-        and keeps_hidden_name(was, now)
-        and (heir == id or @took_over(before, id, heir))
-    }
-  }
-}
-
-// Every disguise of `before` is still one, with the same reveal, unless it's the speaker who was
-// `edited`. If its character has gone, it belongs to whoever has their lines. None is made unsound.
-pub spec fn Series.keeps_disguises_of(self, before: Series, edited: SpeakerId?) -> Bool {
-  opaque
-  (if are_sound(before.cast) { are_sound(@cast) }) and every id, was in before.cast {
-    if edited != id and was.disguise_of is some(character) {
-      @cast.get(id) is some(now)
-        and now.revealed_at == was.revealed_at
-        and now.disguise_of is some(heir)
-        and (heir == character or @took_over(before, character, heir))
-    }
-  }
-}
-
-spec fn Series.took_over(self, before: Series, gone: SpeakerId, heir: SpeakerId) -> Bool {
-  not @cast.has(gone)
-    and every at, line in before.lines { line.speaker != gone or @lines.get(at)?.speaker == heir }
-}
-
-// It has the same lines as `before`, except for who speaks them.
-pub spec fn Series.keeps_lines_of(self, before: Series) -> Bool {
-  @lines.size == before.lines.size
-    and every at, line in @lines { Line { ..before.lines[at], speaker: line.speaker } == line }
-}
-
-// It has the same palette as `before`. If everyone had a color from that, they still do.
-pub spec fn Series.keeps_palette_of(self, before: Series) -> Bool {
-  @palette == before.palette
-    and if wears_only(before.cast, before.palette) { wears_only(@cast, @palette) }
 }
 
 fn Series.add(edit self, take speaker: Speaker) {
