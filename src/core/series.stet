@@ -1,6 +1,6 @@
 // A whole series, and each way in which it can change. A change returns a new series whose labels
 // have been checked and whose colors have been repaired.
-part series/conditions, series/merging, series/theorems
+part series/conditions, series/editing, series/merging, series/theorems, series/uploading
 
 import json { Json }
 import ./coloring
@@ -130,166 +130,6 @@ fn Series.add(edit self, take speaker: Speaker) {
   if @cast.has(@next_speaker) { panic("a speaker's number is never used twice") }
   @cast[@next_speaker] = speaker
   @next_speaker += 1
-}
-
-// The new speaker's number is `next_speaker`. Their color is chosen when they first speak.
-pub fn Series.with_speaker(take self, identity: Identity) -> Series {
-  claim if succeeds { result.is_settled() and result.keeps_palette_of(old self) }
-  claim if succeeds { result.keeps_disguises_of(old self, edited: none) }
-  claim if succeeds {
-    every id, was in (old self).cast { keeps_pin(was, result.cast.get(id)) }
-  }
-
-  claim if succeeds {
-    was = old self
-    speaker = identity.as_speaker(was.palette[0], is_pinned: false, disguise_of: none)
-    result.lines == was.lines
-      and result.is_repair_after(was.cast, was.next_speaker, speaker, removed: none)
-  }
-
-  @add(identity.in_color(@palette[0]))
-  settled(self)
-}
-
-// No rule refuses the edit.
-spec fn Series.may_edit(
-  self,
-  id: SpeakerId,
-  identity: Identity,
-  pin: Color?,
-  ends_disguise: Bool,
-) -> Bool {
-  current = @cast.get(id) else return false
-  character = if ends_disguise { none } else { current.disguise_of }
-  (if character is not none { identity.name is none and identity.revealed_at is not none })
-    and (if pin is some(color) { @palette.has(color) })
-    and would_fit(identity.as_speaker(@palette[0], is_pinned: false, character), @cast, id)
-    and (others_pass(@cast, id)
-      or (pin == current.pinned_color()
-        and character == current.disguise_of
-        and if character is not none { identity.revealed_at == current.revealed_at }))
-}
-
-// Colors and pins make no difference to names.
-proof fn names_after_edit(before: Cast, after: Cast, id: SpeakerId, edited: Speaker) {
-  require after.has(id), name_rules.is_named_as(after[id], edited)
-  require every other, was in before {
-    other == id or name_rules.is_named_as(was, after.get(other))
-  }
-
-  require every other, _ in after { before.has(other) }
-
-  claim name_rules.renames_only(before, after, id)
-  claim name_rules.fits_in(after, id) == would_fit(edited, before, id)
-  claim if name_rules.fits_in(after, id) { name_rules.are_valid(after) == others_pass(before, id) }
-}
-
-// A speaker who is unpinned keeps their color until a repair needs to change it.
-pub fn Series.with_edited_speaker(
-  take self,
-  id: SpeakerId,
-  identity: Identity,
-  pin: Color?,
-  ends_disguise: Bool,
-) -> Series {
-  // An edit that no rule refuses goes through, in any series, and no other does.
-  claim succeeds == (old self).may_edit(id, identity, pin, ends_disguise)
-
-  claim if succeeds {
-    result.is_settled_after_edit(old self, id) and result.keeps_palette_of(old self)
-  }
-
-  claim if succeeds { result.keeps_disguises_of(old self, edited: id) }
-
-  claim if succeeds {
-    every other, was in (old self).cast { other == id or keeps_pin(was, result.cast.get(other)) }
-  }
-
-  claim if succeeds and pin is some(color) {
-    result.cast[id].is_pinned and result.cast[id].color == color
-  }
-
-  claim if succeeds {
-    was = (old self).cast[id]
-    character = if ends_disguise { none } else { was.disguise_of }
-    speaker = identity.as_speaker(pin else was.color, is_pinned: pin is not none, character)
-    result.lines == (old self).lines
-      and result.is_repair_after((old self).cast, id, speaker, removed: none)
-  }
-
-  current = @cast.get(id) else fail Refusal.no_speaker(id)
-  disguise_of = if ends_disguise { none } else { current.disguise_of }
-  edited = Speaker {
-    ..identity.in_color(pin else current.color),
-    is_pinned: pin is not none,
-    disguise_of,
-  }
-
-  disguises.check_name_and_reveal(id, edited)
-  if pin is some(color) and not @palette.has(color) { fail Refusal.not_in_palette }
-
-  // These decide which captions have labels, so they could show names that are no worse than
-  // before.
-  can_bring_labels = pin != current.pinned_color()
-    or (current.disguise_of is not none
-      and (ends_disguise or identity.revealed_at != current.revealed_at))
-
-  before = copy @cast
-  @cast[id] = edited
-  @repair_colors()
-  proof names_after_edit(
-    before,
-    @cast,
-    id,
-    identity.as_speaker(@palette[0], is_pinned: false, disguise_of),
-  )
-  if names.check_edit(before, @cast, id) is some(problem) and can_bring_labels { fail problem }
-  self
-}
-
-// `lines` take the place of all that the episode had.
-pub fn Series.with_episode(take self, episode: EpisodeNumber, lines: [Line]) -> Series {
-  claim if succeeds { result.is_settled() and result.keeps_palette_of(old self) }
-  claim if succeeds { result.keeps_disguises_of(old self, edited: none) }
-  claim if succeeds {
-    every id, was in (old self).cast { keeps_pin(was, result.cast.get(id)) }
-  }
-
-  claim if succeeds {
-    result.lines == (old self).lines.filter(line => line.episode != episode) + lines
-  }
-
-  // Apart from the repair, only those who hadn't been shown get a color.
-  claim if succeeds {
-    any colored: Cast {
-      result.is_repair_of(colored)
-        and only_unpinned_colors_differ((old self).cast, colored)
-        and every line in as_shown((old self).cast, (old self).lines) {
-          colored.get(line.speaker) == (old self).cast.get(line.speaker)
-        }
-    }
-  }
-
-  speaking = Set.of(lines.map(line => line.speaker)).keys()
-  if speaking.first_where(id => not @cast.has(id)) is some(id) { fail Refusal.no_speaker(id) }
-  if has_crowded_scene(lines) { fail Refusal.crowded_scene }
-
-  earlier = Dialogue.in_lines(@shown_lines())
-  appearing = Set.of(lines.map(line => shown_as(@cast, line))).keys()
-  @lines.retain(line => line.episode != episode)
-  @lines.extend(lines)
-  if @lines.size > max_captions { fail Refusal.too_many_captions }
-
-  shown = @shown_lines()
-  coloring.choose_colors(edit @cast, @palette, shown, appearing.filter(id => earlier.of(id) == 0))
-
-  // Nobody who had been shown is a newcomer.
-  prove every line in as_shown((old self).cast, (old self).lines) {
-    earlier.of(line.speaker) > 0 and @cast.get(line.speaker) == (old self).cast.get(line.speaker)
-  }
-
-  proof disguises.stay_sound((old self).cast, @cast)
-  settled(self)
 }
 
 // The work of a repair grows with the square of a scene's speakers.

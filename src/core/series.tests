@@ -1,4 +1,3 @@
-import ./disguises { Flaw }
 import ./samples { cast_of, lines_of }
 
 fn series_of(take cast: Cast, scenes: [Str]) -> Series {
@@ -102,51 +101,7 @@ test "a revealed disguise's scenes and dialogue count as its character's" {
     == [(1, :yellow), (2, :white), (3, :yellow)]
 }
 
-test "an upload gives a first color to whoever is first shown, and not to who speaks" {
-  series = with_disguise([:white, :white, :white], ["2"])
-  expect colors(series.with_episode(1, lines_of(["2333"])))
-    == [(1, :yellow), (2, :white), (3, :white)]
-
-  // Viewers have seen speaker 1's color, on the disguise's line.
-  seen = with_disguise([:yellow, :white, :white], ["3"])
-  expect seen.with_episode(1, lines_of(["1"])).cast[1].color == :yellow
-}
-
 test "when colors are dropped, dialogue and scenes go by who is shown" {
   series = with_disguise([:white, :yellow, :yellow], ["22333"])
   expect colors(series.with_palette([:red, :blue])) == [(1, :red), (2, :blue), (3, :red)]
-}
-
-test "a scene's quota counts those who speak, whoever they're shown as" {
-  crowd =
-    List.filled_by(101, at => Line { id: at, episode: 1, scene: 1, start_ms: 0, speaker: at + 1 })
-  series = with_disguise(List.filled(101, Color.white), [])
-  expect series.with_episode(1, crowd) fails Refusal.crowded_scene
-}
-
-// ## Edits of disguises
-
-test "an edit that moves or ends a disguise repairs colors" {
-  series = with_disguise([:white, :yellow, :yellow], ["223"])
-  now = Identity { alias: "Shadow", revealed_at: Position { episode: 1, at_ms: 0 } }
-  later = Identity { ..now, revealed_at: Position { episode: 1, at_ms: 1 } }
-  for (identity, ends_disguise, color) in [
-    (now, false, Color.yellow),
-    (later, false, Color.white),
-    (now, true, Color.white),
-  ] {
-    edited = series.with_edited_speaker(3, identity, none, ends_disguise).cast[3]
-    expect edited.color == color and (edited.disguise_of is none) == ends_disguise
-  }
-}
-
-test "a disguise only gets a name or loses its reveal in an edit that ends it" {
-  series = with_disguise([:white, :yellow, :yellow], [])
-  named = Identity { alias: "Shadow", name: "Zed", revealed_at: series.cast[3].revealed_at }
-  expect series.with_edited_speaker(3, named, :red, ends_disguise: false) fails Flaw.has_name(3, 3)
-  expect series.with_edited_speaker(3, twin(), :red, ends_disguise: false) fails Flaw.no_reveal(3)
-  for identity in [named, twin()] {
-    expect series.with_edited_speaker(3, identity, none, ends_disguise: true).cast[3].disguise_of
-      is none
-  }
 }

@@ -1,0 +1,117 @@
+// Adding a speaker, and editing one.
+part of series
+
+// The new speaker's number is `next_speaker`. Their color is chosen when they first speak.
+pub fn Series.with_speaker(take self, identity: Identity) -> Series {
+  claim if succeeds { result.is_settled() and result.keeps_palette_of(old self) }
+  claim if succeeds { result.keeps_disguises_of(old self, edited: none) }
+  claim if succeeds {
+    every id, was in (old self).cast { keeps_pin(was, result.cast.get(id)) }
+  }
+
+  claim if succeeds {
+    was = old self
+    speaker = identity.as_speaker(was.palette[0], is_pinned: false, disguise_of: none)
+    result.lines == was.lines
+      and result.is_repair_after(was.cast, was.next_speaker, speaker, removed: none)
+  }
+
+  @add(identity.in_color(@palette[0]))
+  settled(self)
+}
+
+// A speaker who is unpinned keeps their color until a repair needs to change it.
+pub fn Series.with_edited_speaker(
+  take self,
+  id: SpeakerId,
+  identity: Identity,
+  pin: Color?,
+  ends_disguise: Bool,
+) -> Series {
+  // An edit that no rule refuses goes through, in any series, and no other does.
+  claim succeeds == (old self).may_edit(id, identity, pin, ends_disguise)
+
+  claim if succeeds {
+    result.is_settled_after_edit(old self, id) and result.keeps_palette_of(old self)
+  }
+
+  claim if succeeds { result.keeps_disguises_of(old self, edited: id) }
+
+  claim if succeeds {
+    every other, was in (old self).cast { other == id or keeps_pin(was, result.cast.get(other)) }
+  }
+
+  claim if succeeds and pin is some(color) {
+    result.cast[id].is_pinned and result.cast[id].color == color
+  }
+
+  claim if succeeds {
+    was = (old self).cast[id]
+    character = if ends_disguise { none } else { was.disguise_of }
+    speaker = identity.as_speaker(pin else was.color, is_pinned: pin is not none, character)
+    result.lines == (old self).lines
+      and result.is_repair_after((old self).cast, id, speaker, removed: none)
+  }
+
+  current = @cast.get(id) else fail Refusal.no_speaker(id)
+  disguise_of = if ends_disguise { none } else { current.disguise_of }
+  edited = Speaker {
+    ..identity.in_color(pin else current.color),
+    is_pinned: pin is not none,
+    disguise_of,
+  }
+
+  disguises.check_name_and_reveal(id, edited)
+  if pin is some(color) and not @palette.has(color) { fail Refusal.not_in_palette }
+
+  // These decide which captions have labels, so they could show names that are no worse than
+  // before.
+  can_bring_labels = pin != current.pinned_color()
+    or (current.disguise_of is not none
+      and (ends_disguise or identity.revealed_at != current.revealed_at))
+
+  before = copy @cast
+  @cast[id] = edited
+  @repair_colors()
+  proof names_after_edit(
+    before,
+    @cast,
+    id,
+    identity.as_speaker(@palette[0], is_pinned: false, disguise_of),
+  )
+  if names.check_edit(before, @cast, id) is some(problem) and can_bring_labels { fail problem }
+  self
+}
+
+// No rule refuses the edit.
+spec fn Series.may_edit(
+  self,
+  id: SpeakerId,
+  identity: Identity,
+  pin: Color?,
+  ends_disguise: Bool,
+) -> Bool {
+  current = @cast.get(id) else return false
+  character = if ends_disguise { none } else { current.disguise_of }
+  (if character is not none { identity.name is none and identity.revealed_at is not none })
+    and (if pin is some(color) { @palette.has(color) })
+    and would_fit(identity.as_speaker(@palette[0], is_pinned: false, character), @cast, id)
+    and (others_pass(@cast, id)
+      or (pin == current.pinned_color()
+        and character == current.disguise_of
+        and if character is not none { identity.revealed_at == current.revealed_at }))
+}
+
+// Colors and pins make no difference to names.
+proof fn names_after_edit(before: Cast, after: Cast, id: SpeakerId, edited: Speaker) {
+  require after.has(id), name_rules.is_named_as(after[id], edited)
+  require every other, was in before {
+    other == id or name_rules.is_named_as(was, after.get(other))
+  }
+
+  require every other, _ in after { before.has(other) }
+
+  claim name_rules.renames_only(before, after, id)
+  claim name_rules.fits_in(after, id) == would_fit(edited, before, id)
+  claim if name_rules.fits_in(after, id) { name_rules.are_valid(after) == others_pass(before, id) }
+}
