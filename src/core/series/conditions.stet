@@ -1,4 +1,4 @@
-// What the store requires of a series before it saves it. Each change claims these of its result.
+// What the store requires of a series before it saves it.
 part of series
 
 // ## The series by itself

@@ -7,7 +7,6 @@ pub fn Series.disguised(take self, from: SpeakerId, into: SpeakerId) -> Series {
   claim if (old self).has_valid_names() { succeeds == (old self).may_disguise(from, into) }
 
   claim if succeeds { result.is_settled() and result.keeps_palette_of(old self) }
-
   claim if succeeds { result.keeps_disguises_of(old self, edited: none) }
 
   // Nothing else changes, except by the repair.

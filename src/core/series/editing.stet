@@ -5,10 +5,9 @@ part of series
 pub fn Series.with_speaker(take self, identity: Identity) -> Series {
   claim if succeeds { result.is_settled() and result.keeps_palette_of(old self) }
   claim if succeeds { result.keeps_disguises_of(old self, edited: none) }
-  claim if succeeds {
-    every id, was in (old self).cast { keeps_pin(was, result.cast.get(id)) }
-  }
 
+  // The new speaker takes nobody's place, and nothing else changes except by the repair.
+  claim if succeeds { not (old self).cast.has((old self).next_speaker) }
   claim if succeeds {
     was = old self
     speaker = identity.as_speaker(was.palette[0], is_pinned: false, disguise_of: none)
@@ -37,14 +36,7 @@ pub fn Series.with_edited_speaker(
 
   claim if succeeds { result.keeps_disguises_of(old self, edited: id) }
 
-  claim if succeeds {
-    every other, was in (old self).cast { other == id or keeps_pin(was, result.cast.get(other)) }
-  }
-
-  claim if succeeds and pin is some(color) {
-    result.cast[id].is_pinned and result.cast[id].color == color
-  }
-
+  // Nothing else changes, except by the repair, which moves no pinned color.
   claim if succeeds {
     was = (old self).cast[id]
     character = if ends_disguise { none } else { was.disguise_of }

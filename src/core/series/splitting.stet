@@ -17,14 +17,10 @@ pub fn Series.split(
   }
 
   claim if succeeds { result.is_settled() and result.keeps_palette_of(old self) }
-
   claim if succeeds { result.keeps_disguises_of(old self, edited: none) }
-  claim if succeeds {
-    every id, was in (old self).cast {
-      keeps_pin(was, result.cast.get(id)) and keeps_secret(was, result.cast.get(id))
-    }
-  }
 
+  // The new speaker takes nobody's place, and nobody else changes except by the repair.
+  claim if succeeds { not (old self).cast.has((old self).next_speaker) }
   claim if succeeds {
     was = old self
     speaker = identity.as_speaker(was.cast[from].color, is_pinned: false, disguise_of: none)

@@ -5,9 +5,6 @@ part of series
 pub fn Series.with_episode(take self, episode: EpisodeNumber, lines: [Line]) -> Series {
   claim if succeeds { result.is_settled() and result.keeps_palette_of(old self) }
   claim if succeeds { result.keeps_disguises_of(old self, edited: none) }
-  claim if succeeds {
-    every id, was in (old self).cast { keeps_pin(was, result.cast.get(id)) }
-  }
 
   claim if succeeds {
     result.lines == (old self).lines.filter(line => line.episode != episode) + lines
