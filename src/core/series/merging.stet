@@ -1,7 +1,8 @@
 // Merging two speakers who turn out to be one.
 part of series
 
-// Gives all of `from`'s lines and disguises to `into`, and removes `from`.
+// Gives all of `from`'s lines and disguises to `into`, removes `from` and repairs the colors.
+// `Speaker.joined_by` says whose alias, name, reveal and pin the merged speaker has.
 pub fn Series.merged(take self, from: SpeakerId, into: SpeakerId) -> Series {
   // A merge that no rule refuses goes through, and no other does.
   claim if (old self).has_valid_names() { succeeds == (old self).may_merge(from, into) }
@@ -72,23 +73,18 @@ pub fn Series.merged(take self, from: SpeakerId, into: SpeakerId) -> Series {
     if line.speaker == from { line.speaker = into }
   }
 
-  spec has_spoken = (old self).lines.any(line => shown_as((old self).cast, line) == into)
-  prove @cast.get(into) == merged_speaker(source, (old self).cast[into], has_spoken)
+  spec before = (old self).cast
+  spec has_spoken = (old self).lines.any(line => shown_as(before, line) == into)
+  spec joined = merged_speaker(source, before[into], has_into_spoken: true)
+  prove @cast.get(into) == merged_speaker(source, before[into], has_spoken)
+  prove @keeps_palette_of(old self)
+  proof sound_after_merge(before, @cast, from, into, has_spoken)
+  proof names_after_merge(before, @cast, from, into, joined)
 
-  proof sound_after_merge((old self).cast, @cast, from, into, has_spoken)
-  spec had_valid_names = (old self).has_valid_names()
-  spec joined = merged_speaker(source, (old self).cast[into], has_into_spoken: true)
-  prove if had_valid_names {
-    has_distinct_spellings(@cast)
-      and has_no_spoilers(@cast) == spoils_nothing(joined, (old self).cast, from, into)
-      and has_no_thin_disguises(@cast) == unmasks_nobody(joined, (old self).cast, from, into)
-  } by {
-    names_after_merge((old self).cast, @cast, from, into, joined)
-  }
-
-  // This comes last, since any other refusal goes before it.
   after = settled(self)
   prove name_rules.is_named_as(joined, after.cast.get(into))
+
+  // This comes last, since any other refusal goes before it.
   if source.is_hidden_longer_than(target) and not names.has_safe_alias(after.cast[into]) {
     fail Refusal.unsafe_alias(into)
   }
@@ -150,7 +146,7 @@ proof fn names_after_merge(
   into: SpeakerId,
   merged: Speaker,
 ) {
-  require name_rules.are_valid(before), before.get(into)?.disguise_of != from
+  require disguises.allow_merge(before, from, into)
   require from != into, before.has(from), before.has(into), after.has(into), not after.has(from)
   require merged.alias == before[into].alias,
     merged.name == (before[into].name else before[from].name),
@@ -160,9 +156,13 @@ proof fn names_after_merge(
     id == from or id == into or after.get(id) == left_of(before, id, from, into)
   }
 
-  claim has_distinct_spellings(after)
-  claim has_no_spoilers(after) == spoils_nothing(merged, before, from, into)
-  claim if before[from].disguise_of is none {
+  spec passed = name_rules.are_valid(before)
+  claim if passed { has_distinct_spellings(after) }
+  claim if passed {
+    has_no_spoilers(after) == spoils_nothing(merged, before, from, into)
+  }
+
+  claim if passed {
     has_no_thin_disguises(after) == unmasks_nobody(merged, before, from, into)
   }
 }
