@@ -13,7 +13,6 @@ import ./routes/accounts
 import ./database
 import ./overdue
 import ./routes/episode_routes
-import ./routes/palette_routes
 import ./routes/proposal_routes
 import ./routes/series_routes
 import ./routes/speaker_routes
@@ -40,19 +39,12 @@ claim never uses access.captions_of except [
   store.episode_sizes,
 ]
 
-// The CPU time of a request that works on a whole series at once.
-const series_cpu = 10s
-
 fn add_routes(edit router: http.Router<Text>) {
   accounts.add_routes(edit router)
   series_routes.add_routes(edit router)
-
-  router.with(http.Options { cpu: series_cpu }, group => {
-    palette_routes.add_routes(edit group)
-    speaker_routes.add_routes(edit group)
-    episode_routes.add_routes(edit group)
-    proposal_routes.add_routes(edit group)
-  })
+  speaker_routes.add_routes(edit router)
+  episode_routes.add_routes(edit router)
+  proposal_routes.add_routes(edit router)
 
   router.health("/healthz", () => true)
   router.background(overdue.keep_ending)
@@ -86,7 +78,7 @@ fn main() {
   opened.migrate<database.Migrations>()
 
   // A transaction is idle while its change is worked out, and while others have its core.
-  opened.idle_transaction_timeout = series_cpu * 3
+  opened.idle_transaction_timeout = store.series_cpu * 3
 
   // Up to four cores serve requests. They share what's created above, and the database's
   // connections. Each has its own copy of anything that's created inside this call.

@@ -12,6 +12,9 @@ import ./core/series { Series }
 import ./core/speakers { Cast, Speaker }
 import ./overdue
 
+// The CPU time of a request that works on a whole series at once.
+pub const series_cpu = 10s
+
 // A series' own row. Its revision goes up with each change to its palette, speakers or
 // captions.
 pub data Head is Row {

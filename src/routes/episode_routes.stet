@@ -1,4 +1,4 @@
-// The routes that upload and show an episode's captions.
+// The routes that list a series' episodes, and upload, show and delete their captions.
 import error
 import json { Json }
 import server/db { Tx }
@@ -9,17 +9,21 @@ import /src/core/palette { Color }
 import /src/core/script { CaptionId, EpisodeNumber, Line, Milliseconds, SceneNumber, SpeakerId }
 import /src/core/speakers { Cast }
 import /src/core/webvtt { Cue }
-import /src/store { Caption, Saved }
+import /src/store { Caption, EpisodeSize, Saved }
 import ./refusals
 
 pub fn add_routes(edit router: http.Router<Text>) {
-  router.with(http.Options { max_body: 16 << 20 }, group => {
+  router.query("GET /series/:series_id/episodes", list_episodes)
+
+  router.with(http.Options { cpu: store.series_cpu, max_body: 16 << 20 }, group => {
     group.change("PUT /series/:series_id/episodes/:episode", put_episode)
   })
 
-  router.query("GET /series/:series_id/episodes/:episode", show_episode)
-  router.query("GET /series/:series_id/episodes/:episode/captions.vtt", export_episode)
-  router.change("DELETE /series/:series_id/episodes/:episode", delete_episode)
+  router.with(http.Options { cpu: store.series_cpu }, group => {
+    group.query("GET /series/:series_id/episodes/:episode", show_episode)
+    group.query("GET /series/:series_id/episodes/:episode/captions.vtt", export_episode)
+    group.change("DELETE /series/:series_id/episodes/:episode", delete_episode)
+  })
 }
 
 // Subtitle formats end a caption at a blank line, so it can't have one.
@@ -145,6 +149,13 @@ fn replace_episode(
     () => locked.series.with_episode(episode, captions.map(caption => caption.line))
   )
   store.save_episode(edit tx, caller, locked, after, episode, captions)
+}
+
+data EpisodeList is Json { items: List<EpisodeSize> }
+
+fn list_episodes(caller: SignedIn<Text>, edit tx: Tx, series_id: Int) -> EpisodeList {
+  head = store.find(edit tx, caller, series_id)
+  EpisodeList { items: store.episode_sizes(edit tx, head) }
 }
 
 data CaptionView {

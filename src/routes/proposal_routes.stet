@@ -17,14 +17,16 @@ import ./refusals
 
 pub fn add_routes(edit router: http.Router<Text>) {
   // A split may list nearly all of a series' captions.
-  router.with(http.Options { max_body: 4 << 20 }, group => {
+  router.with(http.Options { cpu: store.series_cpu, max_body: 4 << 20 }, group => {
     group.change("POST /series/:series_id/proposals", propose)
   })
 
-  router.query("GET /series/:series_id/proposals", list_proposals)
-  router.query("GET /series/:series_id/proposals/:id/preview", show_preview)
-  router.change("POST /series/:series_id/proposals/:id/accept", accept)
-  router.change("POST /series/:series_id/proposals/:id/reject", reject)
+  router.with(http.Options { cpu: store.series_cpu }, group => {
+    group.query("GET /series/:series_id/proposals", list_proposals)
+    group.query("GET /series/:series_id/proposals/:id/preview", show_preview)
+    group.change("POST /series/:series_id/proposals/:id/accept", accept)
+    group.change("POST /series/:series_id/proposals/:id/reject", reject)
+  })
 }
 
 type Status = open | accepted | rejected

@@ -1,4 +1,4 @@
-// The routes that create and list series.
+// The routes that create and list series, and change a series' palette.
 import json { Json }
 import sql { Row }
 import server/db { Page, Tx }
@@ -6,14 +6,17 @@ import server/http { Created, SignedIn }
 import server/owned
 import server/row
 import server/verbs { Verbs }
-import /src/access
+import /src/access { Editor }
 import /src/core/palette { Palette, usual_palette }
-import /src/store { EpisodeSize }
+import /src/store { Saved }
+import ./refusals
 
 pub fn add_routes(edit router: http.Router<Text>) {
   router.change("POST /series", add_series)
   router.read("GET /series", list_series)
-  router.query("GET /series/:series_id/episodes", list_episodes)
+  router.with(http.Options { cpu: store.series_cpu }, group => {
+    group.change("PATCH /series/:series_id", change_palette)
+  })
 }
 
 type Title = Text where 1 <= it.char_count() <= 200
@@ -34,9 +37,10 @@ fn list_series(caller: SignedIn<Text>, paging: owned.Wanted<100>) -> Page<Series
   db.page<SeriesView>(access.all_series(caller), "id", paging.page())
 }
 
-data EpisodeList is Json { items: List<EpisodeSize> }
+data NewPalette is Json { palette: Palette }
 
-fn list_episodes(caller: SignedIn<Text>, edit tx: Tx, series_id: Int) -> EpisodeList {
-  head = store.find(edit tx, caller, series_id)
-  EpisodeList { items: store.episode_sizes(edit tx, head) }
+fn change_palette(editor: Editor, edit tx: Tx, series_id: Int, new: NewPalette) -> Saved {
+  locked = store.lock(edit tx, editor.caller, series_id)
+  after = refusals.explained(() => locked.series.with_palette(new.palette))
+  store.save_palette(edit tx, editor, locked, after)
 }

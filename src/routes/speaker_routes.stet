@@ -14,9 +14,11 @@ import /src/store { Saved }
 import ./refusals
 
 pub fn add_routes(edit router: http.Router<Text>) {
-  router.change("POST /series/:series_id/speakers", add_speaker)
-  router.query("GET /series/:series_id/speakers", list_speakers)
-  router.change("PATCH /series/:series_id/speakers/:id", edit_speaker)
+  router.with(http.Options { cpu: store.series_cpu }, group => {
+    group.change("POST /series/:series_id/speakers", add_speaker)
+    group.query("GET /series/:series_id/speakers", list_speakers)
+    group.change("PATCH /series/:series_id/speakers/:id", edit_speaker)
+  })
 }
 
 data Added is Json { id: SpeakerId }
