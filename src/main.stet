@@ -26,6 +26,9 @@ claim never uses store.write except [
   store.save_palette,
 ]
 
+// No route replaces an episode without the guard against a stale copy.
+claim never uses store.save_episode except [episode_routes.replace_episode]
+
 claim never uses access.speakers_of except [store.write, store.load_cast]
 claim never uses store.replace_captions except [store.save_episode]
 claim never uses access.episodes_of except [store.write, store.replace_captions, store.last_change]

@@ -64,21 +64,13 @@ fn put_episode(
   new: NewEpisode,
   query: UploadQuery,
 ) -> Saved {
-  // Under the lock that it saves with, it saw no change to the episode since the client's copy.
-  claim before store.save_episode(_, _, current, _, replaced, _) {
-    if new.revision is some(copied_at) {
-      last store.last_change(_, current, replaced) returned changed_at
-        and changed_at <= copied_at <= current.head.revision
-    }
-  }
+  claim before replace_episode(_, _, _, _, _, copied_at) { copied_at == new.revision }
 
   if not query.revision.is_empty() {
     fail error.bad_request("An upload's `revision` goes in its body, and not in the query.")
   }
 
   locked = store.lock(edit tx, caller, series_id)
-  if new.revision is some(copied_at) { check_copy(edit tx, locked, episode, copied_at) }
-
   var captions = List<Caption>()
   for NewCaption { scene, start_ms, end_ms, speaker, text } in new.captions.sorted_by(
     caption => caption.start_ms
@@ -87,17 +79,7 @@ fn put_episode(
     captions.push(Caption { line: Line { id, episode, scene, start_ms, speaker }, end_ms, text })
   }
 
-  replace_episode(edit tx, caller, locked, episode, captions)
-}
-
-fn check_copy(edit tx: Tx, locked: store.Locked, episode: EpisodeNumber, copied_at: Revision) {
-  if copied_at > locked.head.revision {
-    fail error.conflict("The series hasn't reached that revision.", code: "stale_episode")
-  }
-
-  if store.last_change(edit tx, locked, episode) > copied_at {
-    fail error.conflict("The episode has changed since that revision.", code: "stale_episode")
-  }
+  replace_episode(edit tx, caller, locked, episode, captions, copied_at: new.revision)
 }
 
 // An empty `revision` gets 400, since taking it for none would delete whatever is there.
@@ -112,13 +94,7 @@ fn delete_episode(
   query: DeletionQuery,
   body: http.Body,
 ) -> Saved {
-  // Under the lock that it saves with, it saw no change to the episode since the client's copy.
-  claim before store.save_episode(_, _, current, _, replaced, _) {
-    if query.revision is some(copied_at) {
-      last store.last_change(_, current, replaced) returned changed_at
-        and changed_at <= copied_at <= current.head.revision
-    }
-  }
+  claim before replace_episode(_, _, _, _, _, copied_at) { copied_at == query.revision }
 
   if has_revision(body.bytes) {
     fail error.bad_request("A deletion's `revision` goes in the query, as in `?revision=4`.")
@@ -126,8 +102,7 @@ fn delete_episode(
 
   locked = store.lock(edit tx, caller, series_id)
   if not locked.series.lines.any(line => line.episode == episode) { fail error.not_found() }
-  if query.revision is some(copied_at) { check_copy(edit tx, locked, episode, copied_at) }
-  replace_episode(edit tx, caller, locked, episode, [])
+  replace_episode(edit tx, caller, locked, episode, [], copied_at: query.revision)
 }
 
 // A body that isn't JSON may be a form, or JSON with a typo, so there the word alone counts.
@@ -136,19 +111,40 @@ fn has_revision(body: [u8]) -> Bool {
   parsed.root().get("revision") is not none
 }
 
+// `copied_at` is the revision of the client's copy, if they gave one.
 fn replace_episode(
   edit tx: Tx,
   caller: SignedIn<Text>,
   locked: store.Locked,
   episode: EpisodeNumber,
   captions: [Caption],
+  copied_at: Revision?,
 ) -> Saved {
   proved require every caption in captions { caption.line.episode == episode }
 
+  // Under the lock that it saves with, it saw no change to the episode since the client's copy.
+  claim before store.save_episode(_, _, current, _, replaced, _) {
+    if copied_at is some(revision) {
+      last store.last_change(_, current, replaced) returned changed_at
+        and changed_at <= revision <= current.head.revision
+    }
+  }
+
+  if copied_at is some(revision) { check_copy(edit tx, locked, episode, revision) }
   after = refusals.explained(
     () => locked.series.with_episode(episode, captions.map(caption => caption.line))
   )
   store.save_episode(edit tx, caller, locked, after, episode, captions)
+}
+
+fn check_copy(edit tx: Tx, locked: store.Locked, episode: EpisodeNumber, copied_at: Revision) {
+  if copied_at > locked.head.revision {
+    fail error.conflict("The series hasn't reached that revision.", code: "stale_episode")
+  }
+
+  if store.last_change(edit tx, locked, episode) > copied_at {
+    fail error.conflict("The episode has changed since that revision.", code: "stale_episode")
+  }
 }
 
 data EpisodeList is Json { items: List<EpisodeSize> }
