@@ -64,7 +64,8 @@ data Editable is Json {
   name: Label?,
   revealed_at: Position?,
   pinned_color: Color?,
-  disguise_of: SpeakerId?,
+  // A patch finds this left out, and not the speaker's own, so whatever is here was sent.
+  disguise_of: SpeakerId?? = none,
 }
 
 fn edit_speaker(
@@ -76,29 +77,23 @@ fn edit_speaker(
 ) -> Saved {
   locked = store.lock(edit tx, editor.caller, series_id)
   current = error.found(locked.series.cast.get(id))
-  fields = Editable {
+  Editable { alias, name, revealed_at, pinned_color, disguise_of } = patch.applied_to(Editable {
     alias: current.alias,
     name: current.name,
     revealed_at: current.revealed_at,
     pinned_color: current.pinned_color(),
-    disguise_of: current.disguise_of,
-  }
-
-  // Starting from none shows any value that was sent, even the one that the speaker has.
-  if patch.applied_to(Editable { ..fields, disguise_of: none }).disguise_of is not none {
-    fail error.bad_request("`disguise_of` can only be null. To make a disguise, propose one.")
-  }
-
-  Editable { alias, name, revealed_at, pinned_color, disguise_of } = patch.applied_to(fields)
-  after = refusals.explained(() => {
-    identity = Identity { alias, name, revealed_at }
-    locked.series.with_edited_speaker(
-      id,
-      identity,
-      pinned_color,
-      ends_disguise: disguise_of is none,
-    )
   })
 
+  ends_disguise = match disguise_of {
+    none => false
+    some(none) => true
+    some(some(_)) =>
+      fail error.bad_request("`disguise_of` can only be null. To make a disguise, propose one.")
+  }
+
+  identity = Identity { alias, name, revealed_at }
+  after = refusals.explained(
+    () => locked.series.with_edited_speaker(id, identity, pinned_color, ends_disguise)
+  )
   store.save_edit(edit tx, editor, locked, after, edited: id)
 }
