@@ -61,7 +61,8 @@ fn parse_cursor(text: Str) -> (Int, Size)? {
   (try revision.to_int(), try Size.of(try (try shown).to_int()))
 }
 
-fn captions_shown(head: Head, paging: Paging) -> Size {
+// Returns how many captions the earlier pages had. Fails if the cursor is bad or stale.
+pub fn start_of_page(head: Head, paging: Paging) -> Size {
   claim if succeeds {
     if paging.after is some(text) {
       parse_cursor(text) == (head.revision, result)
@@ -76,18 +77,22 @@ fn captions_shown(head: Head, paging: Paging) -> Size {
   shown
 }
 
-pub fn check_cursor(head: Head, paging: Paging) { _ = captions_shown(head, paging) }
-
-pub fn page(edit tx: Tx, head: Head, before: Series, after: Series, paging: Paging) -> Preview {
+pub fn page(
+  edit tx: Tx,
+  head: Head,
+  before: Series,
+  after: Series,
+  start: Size,
+  limit: PageSize,
+) -> Preview {
   // A page is the next part of the list, with nothing skipped, and says where the rest begins.
   claim if succeeds and head.revision >= 0 {
     all = preview.affected(before, after)
-    first = captions_shown(head, paging)
-    last = min(first + paging.limit, all.size)
+    last = min(start + limit, all.size)
     result.revision == head.revision
       and result.total_captions == all.size
-      and result.captions.size == last - first
-      and (every at, shown in result.captions { describes(shown, all[first + at]) })
+      and result.captions.size == last - start
+      and (every at, shown in result.captions { describes(shown, all[start + at]) })
       and if result.next is some(next) {
         last < all.size
           and parse_cursor(next) is some(place)
@@ -98,11 +103,10 @@ pub fn page(edit tx: Tx, head: Head, before: Series, after: Series, paging: Pagi
       }
   }
 
-  start = captions_shown(head, paging)
   affected = preview.affected(before, after)
   if start > affected.size { fail error.bad_request("`after` is past the last page.") }
 
-  wanted = affected[start..].first_items(paging.limit)
+  wanted = affected[start..].first_items(limit)
   captions = store.load_captions(edit tx, head, wanted.map(item => item.line.id))
   end = start + wanted.size
   Preview {

@@ -9,7 +9,6 @@ import server/row
 import server/verbs { Verbs }
 import /src/access { Editor }
 import /src/core/changes { Change }
-import /src/core/series { Refusal }
 import /src/overdue
 import /src/store { Saved }
 import ./previews { Paging, Preview }
@@ -94,24 +93,20 @@ fn show_preview(
   id: Int,
   paging: Paging,
 ) -> Preview {
-  claim before previews.page(_, shown, was, now, _) {
+  claim before previews.page(_, shown, was, now, first, limit) {
     last store.load(_, shown) returned loaded
       and identical(was, loaded)
       and last Proposal.open_change returned proposed
       and identical(now, proposed.applied_to(was))
+      and (first, limit) == (previews.start_of_page(shown, paging), paging.limit)
   }
 
   head = store.find(edit tx, caller, series_id)
   change = error.found(tx.find<Proposal>(access.proposals_of(head.id), id)).open_change()
   before = store.load(edit tx, head)
-  after = refusals.explained(() => {
-    change.applied_to(before) catch Refusal.unsafe_alias(speaker) {
-      previews.check_cursor(head, paging)  // Any other refusal goes before this one.
-      fail Refusal.unsafe_alias(speaker)
-    }
-  })
-
-  previews.page(edit tx, head, before, after, paging)
+  outcome = refusals.outcome_of(() => change.applied_to(before))
+  start = previews.start_of_page(head, paging)
+  previews.page(edit tx, head, before, outcome.series(), start, paging.limit)
 }
 
 // The revision of the series that the editor previewed.

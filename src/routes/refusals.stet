@@ -5,15 +5,32 @@ import /src/core/names { Problem }
 import /src/core/series { Refusal, Series, max_captions, max_speakers, max_speakers_in_scene }
 
 // Runs `change`, and turns a refusal into an error with a status and a code.
-pub fn explained(change: fn() -> Series fails Refusal | Flaw | Problem | error.Error) -> Series {
-  change() catch e {
+pub fn explained(change: fn() -> Series fails Refusal | Flaw | Problem) -> Series {
+  outcome_of(change).series()
+}
+
+// The refusal for an unsafe alias goes after any other, even a route's own. So it's held here, and
+// only given when the route asks for the series.
+pub type Outcome = changed(Series) | held(Refusal)
+
+pub fn Outcome.series(take self) -> Series {
+  match take self {
+    :changed(after) => after
+    :held(refusal) => fail of_series(refusal)
+  }
+}
+
+pub fn outcome_of(change: fn() -> Series fails Refusal | Flaw | Problem) -> Outcome {
+  after = change() catch e {
     fail match e {
+      Refusal(refusal) if refusal is :unsafe_alias(_) => return :held(refusal)
       Refusal(refusal) => of_series(refusal)
       Flaw(flaw) => error.conflict(advice_on(flaw), code: "bad_disguise")
       Problem(problem) => of_names(problem)
-      error.Error(other) => other
     }
   }
+
+  :changed(after)
 }
 
 fn of_series(refusal: Refusal) -> error.Error {
