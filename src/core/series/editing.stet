@@ -4,6 +4,7 @@ part of series
 // The new speaker's number is `next_speaker`. Their color is chosen when they first speak.
 pub fn Series.with_speaker(take self, identity: Identity) -> Series {
   claim if succeeds { result.is_settled() and result.keeps_palette_of(old self) }
+  claim if succeeds { result.keeps_marks_of(old self, edited: none) }
   claim if succeeds { result.keeps_disguises_of(old self, edited: none) }
 
   // The new speaker takes nobody's place, and nothing else changes except by the repair.
@@ -16,7 +17,9 @@ pub fn Series.with_speaker(take self, identity: Identity) -> Series {
   }
 
   @add(identity.in_color(@palette[0]))
-  settled(self)
+  after = settled(self)
+  proof marks_stay(old self, after, edited: none)
+  after
 }
 
 // A speaker who is unpinned keeps their color until a repair needs to change it.
@@ -34,6 +37,7 @@ pub fn Series.with_edited_speaker(
     result.is_settled_after_edit(old self, id) and result.keeps_palette_of(old self)
   }
 
+  claim if succeeds { result.keeps_marks_of(old self, edited: id) }
   claim if succeeds { result.keeps_disguises_of(old self, edited: id) }
 
   // Nothing else changes, except by the repair, which moves no pinned color.
@@ -65,6 +69,7 @@ pub fn Series.with_edited_speaker(
   before = copy @cast
   @cast[id] = edited
   @repair_colors()
+  proof disguises_after_edit(old self, self, id)
   proof names_after_edit(
     before,
     @cast,
@@ -72,8 +77,11 @@ pub fn Series.with_edited_speaker(
     identity.as_speaker(@palette[0], is_pinned: false, disguise_of),
   )
   if names.check_edit(before, @cast, id) is some(problem) and can_bring_labels { fail problem }
+  proof marks_stay(old self, self, edited: id)
   self
 }
+
+// ## Terms for an edit's claims
 
 // No rule refuses the edit.
 spec fn Series.may_edit(
@@ -94,6 +102,8 @@ spec fn Series.may_edit(
         and if character is not none { identity.revealed_at == current.revealed_at }))
 }
 
+// ## Lemmas
+
 // Colors and pins make no difference to names.
 proof fn names_after_edit(before: Cast, after: Cast, id: SpeakerId, edited: Speaker) {
   require after.has(id), name_rules.is_named_as(after[id], edited)
@@ -106,4 +116,39 @@ proof fn names_after_edit(before: Cast, after: Cast, id: SpeakerId, edited: Spea
   claim name_rules.renames_only(before, after, id)
   claim name_rules.fits_in(after, id) == would_fit(edited, before, id)
   claim if name_rules.fits_in(after, id) { name_rules.are_valid(after) == others_pass(before, id) }
+}
+
+// An edit only changes who is shown if it ends a disguise or moves its reveal.
+proof fn disguises_after_edit(before: Series, after: Series, id: SpeakerId) {
+  require before.cast.has(id), after.cast.has(id), after.lines == before.lines
+  require every other, speaker in before.cast {
+    other == id or name_rules.is_named_as(speaker, after.cast.get(other))
+  }
+
+  require every other, _ in after.cast { before.cast.has(other) }
+
+  spec (was, now) = (before.cast[id], after.cast[id])
+
+  require now.disguise_of is none
+    or (now.disguise_of == was.disguise_of and now.name is none and now.revealed_at is not none)
+
+  claim after.keeps_disguises_of(before, edited: id)
+  claim if was.disguise_of is none
+      or (now.disguise_of is not none and now.revealed_at == was.revealed_at) {
+    as_shown(after.cast, after.lines) == as_shown(before.cast, before.lines)
+  }
+}
+
+// If nobody has gone, each speaker is their own heir.
+proof fn marks_stay(before: Series, after: Series, edited: SpeakerId?) {
+  require every id, was in before.cast {
+    now = after.cast.get(id)
+    edited == id
+      or (now is not none
+        and keeps_pin(was, now)
+        and keeps_secret(was, now)
+        and keeps_hidden_name(was, now))
+  }
+
+  claim after.keeps_marks_of(before, edited)
 }
