@@ -98,12 +98,15 @@ fn show_preview(
       and identical(was, loaded)
       and last Proposal.open_change returned proposed
       and identical(now, proposed.applied_to(was))
-      and (first, limit) == (previews.start_of_page(shown, paging), paging.limit)
+      and last previews.start_of_page(shown, paging) returned first
+      and limit == paging.limit
   }
 
   head = store.find(edit tx, caller, series_id)
   change = error.found(tx.find<Proposal>(access.proposals_of(head.id), id)).open_change()
   before = store.load(edit tx, head)
+
+  // A bad or stale cursor is refused after the other rules, but before an unsafe alias.
   outcome = refusals.outcome_of(() => change.applied_to(before))
   start = previews.start_of_page(head, paging)
   previews.page(edit tx, head, before, outcome.series(), start, paging.limit)
