@@ -33,6 +33,7 @@ api /series/1/proposals --json '{"type": "merge", "from": 3, "into": 1}'
 api /series/1/proposals/1/preview | grep -F '"total_captions":4,'
 api /series/1/proposals/1/accept --json '{"revision": 5}' |
   grep -F '"recolored":[{"speaker":2,"from":"white","to":"yellow"}]'
+api /series/1/episodes/2/captions.vtt | grep -F '<c.yellow>Who is this?</c>'
 api /series/1/speakers/1 -X PATCH --json '{"pinned_color": "white"}'
 api /series/1/speakers/2 -X PATCH --json '{"pinned_color": "white"}'
 
